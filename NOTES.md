@@ -1,0 +1,18 @@
+# Notes
+
+## Open questions
+- **What is a "complete number"?** SPEC.md leaves the numbering plan open. Here any string of up to
+  15 digits counts as complete, so 112 and 112345 can both be routed. The caller decides when
+  dialling has finished.
+- **Does the budget cover compiling?** It's taken to cover the finished tables alone, and not the
+  working memory that planning needs.
+
+## Rules that must always hold
+1. A call goes out on the line of its number's longest matching prefix, and has no route if no
+   prefix matches.
+2. No call takes more than three table reads.
+3. Routing a call allocates no memory.
+4. The tables take exactly the space that the plan said they would.
+5. The tables never exceed my budget.
+6. When my budget is too small I'm told the least that would do: that much works, and no trie of
+   three levels routes my numbers in less.
