@@ -1,0 +1,37 @@
+type Digit = Int where 0 <= it <= 9
+
+fn text_of(digits: [Digit]) -> Text {
+  digits.first_items(max_digits).map(digit => "{digit}").join("")
+}
+
+fn key_of(digits: Str) -> Key { (Number.parse(digits) else panic("not a number")).key }
+
+test "the code, worked by hand" {
+  expect key_of("") == 0
+  expect key_of("01234") == 0b0001_0010_0011_0100_0101 << 40
+  expect key_of("56789") == 0b011_100_101_110_111 << 45
+  expect key_of("444444444444444") == 0x555_5555_5555_5555
+  expect span_of("") == Span { start: 0, end: key_count }
+  expect span_of("99") == Span { start: 0b111_111 << 54, end: key_count }
+}
+
+test "only strings of up to 15 digits are numbers" {
+  expect Number.parse("123456789012345") is not none
+  expect Number.parse(each("1234567890123456", "+44", "12 3", "1/", "1:", "١٢")) is none
+}
+
+test "a number's key is in a prefix's span exactly when it starts with that prefix" (
+  stem: List<Digit>,
+  prefix_end: List<Digit>,
+  number_end: List<Digit>,
+) {
+  prefix = text_of(stem + prefix_end.first_items(2))
+  number = text_of(stem + number_end)
+  span = span_of(prefix) else panic("not a prefix")
+  expect (span.start <= key_of(number) < span.end) == number.starts_with(prefix)
+}
+
+test "keys sort as their digits do" (stem: List<Digit>, a: List<Digit>, b: List<Digit>) {
+  (first, second) = (text_of(stem + a), text_of(stem + b))
+  expect (key_of(first) < key_of(second)) == (first < second)
+}
