@@ -18,6 +18,9 @@ internal const key_count = 1 << key_bits
 
 internal type Key = Int where 0 <= it < key_count
 
+// A count of a key's bits, from the top.
+internal type Depth = Int where 0 <= it <= key_bits
+
 // A telephone number, packed and ready to route.
 pub type Number { internal readonly key: Key }
 
@@ -51,3 +54,6 @@ internal inline fn span_of(prefix: [u8]) -> Span? {
 
   Span { start, end: start + size }
 }
+
+// Returns how many of a key's bits are left when the zeros at its end are dropped.
+internal fn significant_bits(key: Key) -> Depth { key_bits - (key | key_count).trailing_zeros() }
