@@ -1,0 +1,22 @@
+import ./layout { answer, child }
+
+test "three levels, worked by hand" {
+  // The answer changes at the key 10 01 11, and again at 11.
+  runs = [
+    Run { start: 0, line: none },
+    Run { start: 0b10_01_11 << 54, line: 7 },
+    Run { start: 0b11 << 58, line: 8 },
+  ]
+
+  tables = build(runs, Strides { root: 2, middle: [2], entries: 12 })
+  (nowhere, seven, eight) = (answer(none), answer(7), answer(8))
+  expect tables.root == child(8, 2)
+  expect tables.entries[8..] == [nowhere, nowhere, child(0, 2), eight]
+  expect tables.entries[..4] == [nowhere, child(4, 2), seven, seven]
+  expect tables.entries[4..8] == [nowhere, nowhere, nowhere, seven]
+}
+
+test "one answer for every key needs no table" {
+  tables = build([Run { start: 0, line: 3 }], Strides { root: 0, middle: [], entries: 0 })
+  expect tables == Tables { root: answer(3), entries: [] }
+}
