@@ -1,8 +1,90 @@
 // Routes telephone calls by their longest matching prefix, in at most three table reads.
+//
+//   router = callrouter.compile(routes, budget_bytes)
+//   line = router.route(number)
+//
+// The digits are packed into bits (number.stet), the prefixes are flattened into runs (runs.stet),
+// the smallest strides are chosen (strides.stet), and the tables are filled in (tables.stet).
 
 pub module
 
+import ./layout { entry_bytes }
 import ./number
+import ./router
+import ./runs
+import ./strides
+import ./tables
 
 // A number of up to 15 digits. Make one with `Number.parse`.
 pub type Number = number.Number
+
+// An outgoing line, from 0 to 2^31 - 2.
+pub type Line = runs.Line
+
+// `Route { prefix, line }`. The empty prefix matches every number.
+pub type Route = runs.Route
+
+// A prefix isn't a string of up to 15 digits, or is given two different lines.
+pub type BadRoutes = runs.BadRoutes
+
+// Compiled routes, from `compile` or `Plan.build`.
+pub type Router = router.Router
+
+// The most that an entry can address, which is 8 GiB.
+pub const max_table_bytes = layout.max_entries * entry_bytes
+
+// The tables don't fit the budget. They would fit one of `least_bytes`.
+pub data OverBudget { least_bytes: Int }
+
+// The tables would be larger than `max_table_bytes`, so no budget is enough.
+pub data TooLarge { least_bytes: Int }
+
+OverBudget is Shown {
+  fn text(self) -> Text { "the routes need a budget of at least {@least_bytes} bytes" }
+}
+
+TooLarge is Shown {
+  fn text(self) -> Text {
+    "the routes need {@least_bytes} bytes, and a router can only address {max_table_bytes}"
+  }
+}
+
+// Builds the smallest three-level trie for the routes, which may be in any order.
+pub fn compile(routes: [Route], budget_bytes: Int) -> Router
+    fails BadRoutes | OverBudget | TooLarge {
+  claim if succeeds { result.bytes() <= budget_bytes }
+
+  plan(routes).build(budget_bytes)
+}
+
+// The shape of a trie whose tables haven't been allocated yet.
+pub type Plan { runs: List<runs.Run>, strides: strides.Strides }
+
+// Works out the smallest three-level trie for the routes, without building it.
+pub fn plan(routes: [Route]) -> Plan fails BadRoutes {
+  flat = runs.flatten(routes)
+  chosen = strides.choose(flat[1..].map(run => run.start))
+  Plan { runs: flat, strides: chosen }
+}
+
+// Returns the size that the tables will have, which is the least budget that `build` accepts.
+pub fn Plan.bytes(self) -> Int { @strides.entries * entry_bytes }
+
+// Builds the tables. If they don't fit, it fails before it allocates them.
+pub fn Plan.build(self, budget_bytes: Int) -> Router fails OverBudget | TooLarge {
+  claim if succeeds {
+    result.bytes() == @bytes() and result.bytes() <= budget_bytes
+  }
+
+  claim if @bytes() > 8 << 30 {
+    fails TooLarge { least_bytes } and least_bytes == @bytes()
+  } else if @bytes() > budget_bytes {
+    fails OverBudget { least_bytes } and least_bytes == @bytes()
+  } else {
+    succeeds
+  }
+
+  if @bytes() > max_table_bytes { fail TooLarge { least_bytes: @bytes() } }
+  if @bytes() > budget_bytes { fail OverBudget { least_bytes: @bytes() } }
+  Router { tables: tables.build(@runs, @strides) }
+}

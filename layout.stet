@@ -31,6 +31,7 @@ internal fn child(start: Size, stride: Stride) -> Entry {
   require start % (1 << stride) == 0, start + (1 << stride) <= max_entries
 
   claim not is_answer(result) and start_of(result) == start and stride_of(result) == stride
+  claim slot_mask(result) == (1 << stride) - 1
 
   u32(start) | u32(1) << (stride - 1)
 }
@@ -46,6 +47,9 @@ internal fn line_of(entry: Entry) -> Line? {
 internal fn start_of(entry: Entry) -> u32 { entry & (entry -% 1) }
 
 internal fn stride_of(entry: Entry) -> Int { entry.trailing_zeros() + 1 }
+
+// Returns the size of a child's table, less one.
+internal fn slot_mask(entry: Entry) -> u32 { entry ^ (entry -% 1) }
 
 // Hands out aligned places for tables, in any order, and leaves no gaps.
 //

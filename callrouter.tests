@@ -1,0 +1,67 @@
+import ./model { Sketch, numbers_near, routes_of, sketched_routes, slow_scan }
+
+fn dial(router: Router, digits: Str) -> Line? {
+  router.route(Number.parse(digits) else panic("not a number"))
+}
+
+// Also expects the tables to fit, exactly, in the space that was planned.
+fn expect_same_as_slow_scan(routes: [Route], numbers: [Text]) {
+  planned = plan(routes).bytes()
+  router = compile(routes, planned)
+  expect router.bytes() == planned
+  for digits in numbers { expect dial(router, digits) == slow_scan(routes, digits) }
+}
+
+test "the longest matching prefix wins" {
+  router = compile(routes_of([("44", 1), ("4420", 2), ("44207946", 3), ("112", 0)]), 16 << 10)
+  expect dial(router, "441632960000") == 1
+  expect dial(router, "442080000000") == 2
+  expect dial(router, "442079460000") == 3
+  expect dial(router, "112") == 0
+  expect dial(router, "5550100") is none
+}
+
+test "a number doesn't match a prefix that's longer than it is" {
+  router = compile(routes_of([("1", 1), ("100", 2)]), 4096)
+  expect dial(router, "10") == 1 and dial(router, "100") == 2 and dial(router, "") is none
+}
+
+test "no routes, or a default route alone, need no tables" {
+  expect dial(compile([], 0), "123") is none
+  expect dial(compile(routes_of([("", 0x7fff_fffe)]), 0), each("", "123")) == 0x7fff_fffe
+}
+
+test "prefixes of 15 digits, at both ends of the keys and in the longest codes" {
+  prefix = each("000000000000000", "444444444444444", "999999999999999", "123456789012345")
+  expect_same_as_slow_scan(routes_of([(prefix, 1), (prefix[..14], 2)]), numbers_near(prefix))
+}
+
+test "every number gets the slow scan's line" (sketches: List<Sketch>) {
+  routes = sketched_routes(sketches.first_items(12), 8)
+  expect_same_as_slow_scan(routes, routes.flat_map(route => numbers_near(route.prefix)))
+}
+
+test "a budget that's too small is answered with the least that works" (sketches: List<Sketch>) {
+  routes = sketched_routes(sketches, 6)
+  least = plan(routes).bytes()
+  for budget in [least - 1, -1, Int.min_value()] {
+    expect compile(routes, budget) fails OverBudget { least_bytes } and least_bytes == least
+  }
+
+  for budget in [least, least + 1, Int.max_value()] {
+    expect compile(routes, budget).bytes() == least
+  }
+}
+
+test "routes that no budget could hold are refused, with their size" {
+  routes = List.filled_by(20_000, i => Route { prefix: "{i.to_radix(5, 7)}00000000", line: 1 })
+  least = plan(routes).bytes()
+  expect least > max_table_bytes
+  expect compile(routes, each(0, Int.max_value())) fails TooLarge { least_bytes }
+    and least_bytes == least
+}
+
+test "bad routes are refused whatever the budget" {
+  expect compile(routes_of([("+44", 1)]), each(0, 4096)) fails :not_a_prefix(0)
+  expect compile(routes_of([("44", 1), ("44", 2)]), each(0, 4096)) fails :conflict(0, 1)
+}
