@@ -1,4 +1,7 @@
-import ./model { Sketch, numbers_near, routes_of, sketched_routes, slow_scan }
+import random
+import ./model {
+  Sketch, least_bytes_by_search, numbers_near, routes_of, sketched_routes, slow_scan,
+}
 
 fn dial(router: Router, digits: Str) -> Line? {
   router.route(Number.parse(digits) else panic("not a number"))
@@ -64,4 +67,24 @@ test "routes that no budget could hold are refused, with their size" {
 test "bad routes are refused whatever the budget" {
   expect compile(routes_of([("+44", 1)]), each(0, 4096)) fails :not_a_prefix(0)
   expect compile(routes_of([("44", 1), ("44", 2)]), each(0, 4096)) fails :conflict(0, 1)
+}
+
+test "no trie of three levels that routes correctly is smaller" (sketches: List<Sketch>) {
+  routes = sketched_routes(sketches, 2)
+  expect plan(routes).bytes() == least_bytes_by_search(routes, 2)
+}
+
+// Generated lists are short, and seldom fill a table or cover a prefix with its extensions.
+test "sparse and dense plans of three digits are the smallest, and route every number" {
+  count = each(3, 30, 300)
+  var rng = random.new(count), lines = Map<Text, Line>()
+  for _ in 0..count {
+    lines[rng.below(1000).zero_pad(3).first_bytes(rng.between(1, 3))] = Line(rng.below(2))
+  }
+
+  routes = lines.map((prefix, line) => Route { prefix, line })
+  expect plan(routes).bytes() == least_bytes_by_search(routes, 3)
+
+  numbers = [1, 2, 3].flat_map(size => List.filled_by(10.pow(size), n => n.zero_pad(size)))
+  expect_same_as_slow_scan(routes, numbers)
 }

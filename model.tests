@@ -52,3 +52,42 @@ pub fn numbers_near(prefix: Str) -> List<Text> {
 
   numbers
 }
+
+// The code for each digit, as README.md gives it. Four zeros end a number.
+const codes: List<Text> = [
+  "0001", "0010", "0011", "0100", "0101", "011", "100", "101", "110", "111",
+]
+
+// Returns the digits that a string of bits starts with.
+fn decode(bits: Str) -> Text {
+  digit = codes.find_where(code => bits.starts_with(code)) else return ""
+  "{digit}{decode(bits[codes[digit].size..])}"
+}
+
+// Returns the size of the smallest trie of three levels that agrees with the slow scan, for routes
+// of at most `longest` digits. It lists the answer for every pattern of bits, and tries every trie.
+pub fn least_bytes_by_search(routes: [Route], longest: Size) -> Int {
+  bits = 4 * longest
+  answers =
+    List.filled_by(1 << bits, pattern => slow_scan(routes, decode(pattern.to_radix(2, bits))))
+  4 * fewest_entries(answers, 3)
+}
+
+fn fewest_entries(answers: [Line?], reads: Int) -> Int {
+  if answers.all(answer => answer == answers[0]) { return 0 }
+
+  // A table of `size` entries splits the answers into that many equal parts.
+  var fewest = answers.size, size = 2
+  while size < answers.size {
+    parts = answers.chunks(answers.size / size)
+    if reads > 1 {
+      fewest = min(fewest, size + parts.map(part => fewest_entries(part, reads - 1)).sum())
+    } else if parts.all(part => part.all(answer => answer == part[0])) {
+      fewest = min(fewest, size)
+    }
+
+    size *= 2
+  }
+
+  fewest
+}
