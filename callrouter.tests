@@ -3,8 +3,14 @@ import ./model {
   Sketch, least_bytes_by_search, numbers_near, routes_of, sketched_routes, slow_scan,
 }
 
-fn dial(router: Router, digits: Str) -> Line? {
-  router.route(Number.parse(digits) else panic("not a number"))
+fn number_of(digits: Str) -> Number { Number.parse(digits) else panic("not a number") }
+
+fn dial(router: Router, digits: Str) -> Line? { router.route(number_of(digits)) }
+
+fn dial_all(router: Router, numbers: [Text]) -> List<Line?> {
+  var lines = List<Line?>.filled(numbers.size, 12345)  // No test routes to this line.
+  router.route_all(numbers.map(digits => number_of(digits)), edit lines)
+  lines
 }
 
 // Also expects the tables to fit, exactly, in the space that was planned.
@@ -12,7 +18,10 @@ fn expect_same_as_slow_scan(routes: [Route], numbers: [Text]) {
   planned = plan(routes).bytes()
   router = compile(routes, planned)
   expect router.bytes() == planned
-  for digits in numbers { expect dial(router, digits) == slow_scan(routes, digits) }
+
+  expected = numbers.map(digits => slow_scan(routes, digits))
+  for i, digits in numbers { expect dial(router, digits) == expected[i] }
+  expect dial_all(router, numbers) == expected
 }
 
 test "the longest matching prefix wins" {
@@ -42,6 +51,12 @@ test "prefixes of 15 digits, at both ends of the keys and in the longest codes" 
 test "every number gets the slow scan's line" (sketches: List<Sketch>) {
   routes = sketched_routes(sketches.first_items(12), 8)
   expect_same_as_slow_scan(routes, routes.flat_map(route => numbers_near(route.prefix)))
+}
+
+test "a batch may end anywhere in a block, and needs no tables for a default route" {
+  routes = each(routes_of([("1", 1), ("12", 2), ("255", 3), ("513", 4)]), routes_of([("", 5)]), [])
+  size = each(0, 1, 255, 256, 257, 514)
+  expect_same_as_slow_scan(routes, List.filled_by(size, n => "{n}"))
 }
 
 test "a budget that's too small is answered with the least that works" (sketches: List<Sketch>) {

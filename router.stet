@@ -7,6 +7,9 @@ import ./tables { Tables }
 
 const max_reads = 3
 
+// `route_all` works on this many numbers at once, which is as many as a byte can tell apart.
+const block_size = 256
+
 // Compiled routes. They never change, so to change a route, compile a new Router.
 pub type Router { internal tables: Tables }
 
@@ -18,25 +21,71 @@ pub fn Router.route(self, number: Number) -> Line? {
   claim read_table.calls.size <= 3
   claim never allocates
 
-  var cursor = start(@tables, number)
+  var entry = @tables.root, bits = bits_of(number)
   for _ in 0..max_reads {
-    if is_answer(cursor.entry) { break }
-    cursor = read_table(@tables, cursor)
+    if is_answer(entry) { break }
+    entry = read_table(@tables, next_position(entry, edit bits))
   }
 
-  line_of(cursor.entry)
+  line_of(entry)
 }
 
-// A lookup in progress. The key's next bits are at the top of `bits`.
-data Cursor { entry: Entry, bits: u64 }
+// Routes each number as `route` would, and puts its answer at the same position in `lines`.
+// It's faster than a loop, since the reads for different numbers wait for memory together.
+pub fn Router.route_all(self, numbers: [Number], edit lines: [Line?]) {
+  require lines.size == numbers.size
 
-fn start(tables: Tables, number: Number) -> Cursor {
-  Cursor { entry: tables.root, bits: u64(number.key) << (64 - key_bits) }
+  tested claim every i, number in numbers { lines[i] == @route(number) }
+  claim never allocates
+
+  if is_answer(@tables.root) { return lines.fill(line_of(@tables.root)) }
+  for first in 0..numbers.size by block_size {
+    end = min(first + block_size, numbers.size)
+    route_block(@tables, numbers[first..end], edit lines[first..end])
+  }
 }
 
-// Follows a child entry. This is the only place where a lookup reads a table.
-fn read_table(tables: Tables, cursor: Cursor) -> Cursor {
-  bits = cursor.bits.rotate_left(layout.stride_of(cursor.entry))
-  slot = u32.wrap(bits) & layout.slot_mask(cursor.entry)
-  Cursor { entry: tables.entries[layout.start_of(cursor.entry) | slot], bits }
+// Takes all the numbers down one level at a time. No branch depends on an entry that was just read,
+// since a wrong guess there would throw away the reads that had been started after it.
+fn route_block(tables: Tables, numbers: [Number], edit lines: [Line?]) {
+  require numbers.size <= block_size, lines.size == numbers.size
+
+  var entries = [tables.root; block_size], bits = [u64(0); block_size]
+  var unanswered = [u8(0); block_size], count = numbers.size
+  for i, number in numbers {
+    bits[i] = bits_of(number)
+    unanswered[i] = u8(i)
+  }
+
+  var positions = [u32(0); block_size]
+  for _ in 0..max_reads {
+    for at, i in unanswered[..count] {
+      positions[at] = next_position(entries[i], edit bits[i])
+      tables.entries.prefetch(positions[at])
+    }
+
+    var kept = 0
+    for at in 0..count {
+      i = unanswered[at]
+      entries[i] = read_table(tables, positions[at])
+      unanswered[kept] = i
+      kept += Int(not is_answer(entries[i]))
+    }
+
+    count = kept
+  }
+
+  for i in 0..numbers.size { lines[i] = line_of(entries[i]) }
 }
+
+// Returns a key with its first bit at the top of the word.
+fn bits_of(number: Number) -> u64 { u64(number.key) << (64 - key_bits) }
+
+// Takes a child's stride from the top of `bits`, and returns the position of the entry they pick.
+fn next_position(child: Entry, edit bits: u64) -> u32 {
+  bits = bits.rotate_left(layout.stride_of(child))
+  layout.start_of(child) | (u32.wrap(bits) & layout.slot_mask(child))
+}
+
+// Every read that a lookup makes goes through here, so that they can be counted.
+fn read_table(tables: Tables, position: u32) -> Entry { tables.entries[position] }

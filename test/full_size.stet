@@ -9,7 +9,7 @@ const call_count = 20_000_000
 const number_size = 11
 const budget_bytes = 256 << 20
 
-// The calls are made up a batch at a time, so that no number is routed twice from a warm cache.
+// The calls are made up a batch at a time, and nearly all of them are different.
 const batch_size = 100_000
 
 // Most prefixes are blocks of six or seven digits, inside a few short area codes.
@@ -44,6 +44,12 @@ fn longest_match(lines: Map<Text, Line>, digits: Str) -> Line? {
   none
 }
 
+fn check_answers(lines: Map<Text, Line>, dialled: [Text], answers: [Line?]) {
+  for i, digits in dialled {
+    if answers[i] != longest_match(lines, digits) { panic("{digits} was misrouted") }
+  }
+}
+
 fn timed(edit total: Duration, work: fn()) {
   start = Clock.monotonic()
   work()
@@ -51,7 +57,7 @@ fn timed(edit total: Duration, work: fn()) {
 }
 
 fn route_calls(edit rng: Rng, router: Router, routes: [Route], lines: Map<Text, Line>) {
-  var parsing = 0s, routing = 0s, unrouted = 0
+  var parsing = 0s, routing = 0s, batch_routing = 0s, unrouted = 0
   var numbers = List<Number>(), answers = List<Line?>.filled(batch_size, none)
   for _ in 0..call_count / batch_size {
     dialled = List.filled_by(batch_size, _ => made_up_number(edit rng, routes))
@@ -66,15 +72,16 @@ fn route_calls(edit rng: Rng, router: Router, routes: [Route], lines: Map<Text, 
       for i, number in numbers { answers[i] = router.route(number) }
     })
 
-    for i, digits in dialled {
-      if answers[i] != longest_match(lines, digits) { panic("{digits} was misrouted") }
-    }
-
+    check_answers(lines, dialled, answers)
+    answers.fill(none)
+    timed(edit batch_routing, () => router.route_all(numbers, edit answers))
+    check_answers(lines, dialled, answers)
     unrouted += answers.count(answer => answer is none)
   }
 
   Console.print("parsed {call_count.with_commas()} numbers in {parsing}")
-  Console.print("routed them in {routing}, and {unrouted.with_commas()} had no route")
+  Console.print("routed them one at a time in {routing}, and in batches in {batch_routing}")
+  Console.print("{unrouted.with_commas()} had no route")
 }
 
 fn main() {
