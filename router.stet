@@ -36,6 +36,7 @@ pub fn Router.route_all(self, numbers: [Number], edit lines: [Line?]) {
   require lines.size == numbers.size
 
   tested claim every i, number in numbers { lines[i] == @route(number) }
+  claim read_table.calls.size <= 3 * numbers.size
   claim never allocates
 
   if is_answer(@tables.root) { return lines.fill(line_of(@tables.root)) }
@@ -49,6 +50,8 @@ pub fn Router.route_all(self, numbers: [Number], edit lines: [Line?]) {
 // since a wrong guess there would throw away the reads that had been started after it.
 fn route_block(tables: Tables, numbers: [Number], edit lines: [Line?]) {
   require numbers.size <= block_size, lines.size == numbers.size
+
+  claim read_table.calls.size <= 3 * numbers.size
 
   var entries = [tables.root; block_size], bits = [u64(0); block_size]
   var unanswered = [u8(0); block_size], count = numbers.size
