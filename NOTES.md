@@ -16,3 +16,10 @@
 5. The tables never exceed my budget.
 6. When my budget is too small I'm told the least that would do: that much works, and no trie of
    three levels routes my numbers in less.
+
+## Other rules
+- A route that's listed twice with the same line is accepted.
+- An empty string is a number, and only a default route matches it.
+- A route that changes no answer takes no space. If every number gets the same answer there are no
+  tables, and a budget of 0 is enough.
+- Routes that need over 8 GiB fail with `TooLarge` whatever the budget, and never with `OverBudget`.
