@@ -21,39 +21,128 @@ internal type Key = Int where 0 <= it < key_count
 // A count of a key's bits, from the top.
 internal type Depth = Int where 0 <= it <= key_bits
 
+// The bits of a word that are left over below a key.
+const spare_bits = 64 - key_bits
+const spare_mask: u64 = (1 << spare_bits) - 1
+
 // A telephone number, packed and ready to route.
-pub type Number { internal readonly key: Key }
+pub type Number {
+  // The key, at the top of the word. No lookup reaches the spare bits below it.
+  internal readonly bits: u64,
+}
 
 Number is Equal
 
 // The keys from `start` up to, but not including, `end`.
 internal data Span { start: Key, end: Int }
 
+// The code for one digit or two, at the top of the word, with its length in the spare bits.
+type Code = u64
+
+// Every bit is set, so no later step of `pack` can clear the lowest eight.
+const not_digits: Code = u64.max_value()
+
+// These are indexed by the characters as they are, which saves a test of each one. Digits only
+// reach some twenty cache lines of the second.
+const digit_codes = code_each_digit()
+const pair_codes = code_each_pair()
+
+fn code_each_digit() -> [Code; 1 << 8] {
+  var codes = [not_digits; 1 << 8]
+  for digit in 0..5 {
+    codes['0' + digit] = u64(digit + 1) << 60 | 4
+    codes['5' + digit] = u64(digit + 3) << 61 | 3
+  }
+
+  codes
+}
+
+fn code_each_pair() -> [Code; 1 << 16] {
+  var codes = [not_digits; 1 << 16]
+  for first in "0123456789".bytes {
+    for second in "0123456789".bytes {
+      (head, tail) = (digit_codes[first], digit_codes[second])
+      codes[Int(second) << 8 | first] = prepend(head, tail) + (tail & spare_mask)
+    }
+  }
+
+  codes
+}
+
 // Packs up to 15 ASCII digits. Returns none if there are more, or if there's anything else.
-pub fn Number.parse(digits: [u8]) -> Number? {
-  claim (result is not none) == (digits.size <= 15 and every c in digits { '0' <= c <= '9' })
+pub inline fn Number.parse(digits: [u8]) -> Number? {
+  tested claim (result is not none) == (digits.size <= 15 and every c in digits { '0' <= c <= '9' })
   claim never allocates
 
-  Number { key: (try span_of(digits)).start }
+  // Each size gets its own copy of `pack`, with no loop left in it. That takes few instructions, so
+  // the processor can look ahead to more calls while one of them waits for memory.
+  bits = match digits.size {
+    0 => pack(digits, 0).bits
+    1 => pack(digits, 1).bits
+    2 => pack(digits, 2).bits
+    3 => pack(digits, 3).bits
+    4 => pack(digits, 4).bits
+    5 => pack(digits, 5).bits
+    6 => pack(digits, 6).bits
+    7 => pack(digits, 7).bits
+    8 => pack(digits, 8).bits
+    9 => pack(digits, 9).bits
+    10 => pack(digits, 10).bits
+    11 => pack(digits, 11).bits
+    12 => pack(digits, 12).bits
+    13 => pack(digits, 13).bits
+    14 => pack(digits, 14).bits
+    15 => pack(digits, 15).bits
+    else => not_digits
+  }
+
+  if was_all_digits(bits) { Number { bits } } else { none }
 }
+
+internal fn Number.key(self) -> Key { Key(@bits >> spare_bits) }
 
 // Returns the keys of all the numbers that start with a prefix. The first is the prefix's own.
 internal inline fn span_of(prefix: [u8]) -> Span? {
   if prefix.size > max_digits { return none }
 
-  var start = 0, size = key_count
-  for character in prefix {
-    if not character.is_digit() { return none }
-    digit = Int(character - '0')
+  packed = pack(prefix, prefix.size)
+  if not was_all_digits(packed.bits) { return none }
+  start = Number { bits: packed.bits }.key()
+  Span { start, end: start + (key_count >> packed.length) }
+}
 
-    // Digits are unpredictable, so this picks a code without a branch.
-    is_short = Int(digit >= 5)
-    size >>= 4 - is_short
-    start += (digit + 1 - 3 * is_short) * size
+data Packed { bits: u64, length: Int }
+
+// Joins the codes of `size` digits, two at a time, from the last to the first.
+inline fn pack(digits: [u8], size: Size) -> Packed {
+  if size == 0 { return Packed { bits: 0, length: 0 } }
+
+  last = (size - 1) & ~1
+  var bits = if size % 2 == 1 {
+    digit_codes[digits[last]]
+  } else {
+    pair_codes[digits.load_le16(last)]
   }
 
-  Span { start, end: start + size }
+  var length = length_of(bits)
+  for pair in reverse 0..last / 2 {
+    code = pair_codes[digits.load_le16(2 * pair)]
+    bits = prepend(code, bits)
+    length += length_of(code)
+  }
+
+  Packed { bits, length }
 }
+
+// The shift drops the length that the previous code left in the spare bits.
+fn prepend(code: Code, bits: u64) -> u64 { code | bits >> length_of(code) }
+
+// A code has two zeros above its length, and reading six bits is free in a shift.
+fn length_of(code: Code) -> Int { Int(code & 63) }
+
+// Digits leave a length of at most 8 in the spare bits. Anything else leaves a word of ones, which
+// at most seven pairs have shifted by at most eight bits each.
+fn was_all_digits(bits: u64) -> Bool { u8.wrap(bits) != 0xff }
 
 // Returns how many of a key's bits are left when the zeros at its end are dropped.
 internal fn significant_bits(key: Key) -> Depth { key_bits - (key | key_count).trailing_zeros() }

@@ -1,10 +1,12 @@
+import ./plain
+
 type Digit = Int where 0 <= it <= 9
 
 fn text_of(digits: [Digit]) -> Text {
   digits.first_items(max_digits).map(digit => "{digit}").join("")
 }
 
-fn key_of(digits: Str) -> Key { (Number.parse(digits) else panic("not a number")).key }
+fn key_of(digits: Str) -> Key { (Number.parse(digits) else panic("not a number")).key() }
 
 test "the code, worked by hand" {
   expect key_of("") == 0
@@ -34,4 +36,30 @@ test "a number's key is in a prefix's span exactly when it starts with that pref
 test "keys sort as their digits do" (stem: List<Digit>, a: List<Digit>, b: List<Digit>) {
   (first, second) = (text_of(stem + a), text_of(stem + b))
   expect (key_of(first) < key_of(second)) == (first < second)
+}
+
+test "digits are packed as they would be one at a time" (digits: List<Digit>) {
+  text = text_of(digits)
+  expect span_of(text) == plain.span_of(text)
+  expect key_of(text) == plain.span_of(text)?.start
+}
+
+test "any byte, at any place in a number of any size, is judged as it would be by itself" {
+  size = each(1..=16)
+  others: u8 = each('0', '9')  // These shift a bad byte's mark the most, and the least.
+  for at in 0..size {
+    var text = List<u8>.filled(size, others)
+    for byte in 0..256 {
+      text[at] = u8(byte)
+      expect span_of(text) == plain.span_of(text)
+      expect Number.parse(text)?.key() == plain.span_of(text)?.start
+    }
+  }
+}
+
+test "every pair of bytes is packed as it would be one at a time" {
+  for pair in 0..1 << 16 {
+    text = u16(pair).le_bytes()
+    expect span_of(text) == plain.span_of(text)
+  }
 }

@@ -1,7 +1,7 @@
 // Looks numbers up in the finished tables.
 
 import ./layout { Entry, entry_bytes, is_answer, line_of }
-import ./number { Number, key_bits }
+import ./number { Number }
 import ./runs { Line }
 import ./tables { Tables }
 
@@ -21,7 +21,7 @@ pub fn Router.route(self, number: Number) -> Line? {
   claim read_table.calls.size <= 3
   claim never allocates
 
-  var entry = @tables.root, bits = bits_of(number)
+  var entry = @tables.root, bits = number.bits
   for _ in 0..max_reads {
     if is_answer(entry) { break }
     entry = read_table(@tables, next_position(entry, edit bits))
@@ -56,7 +56,7 @@ fn route_block(tables: Tables, numbers: [Number], edit lines: [Line?]) {
   var entries = [tables.root; block_size], bits = [u64(0); block_size]
   var unanswered = [u8(0); block_size], count = numbers.size
   for i, number in numbers {
-    bits[i] = bits_of(number)
+    bits[i] = number.bits
     unanswered[i] = u8(i)
   }
 
@@ -80,9 +80,6 @@ fn route_block(tables: Tables, numbers: [Number], edit lines: [Line?]) {
 
   for i in 0..numbers.size { lines[i] = line_of(entries[i]) }
 }
-
-// Returns a key with its first bit at the top of the word.
-fn bits_of(number: Number) -> u64 { u64(number.key) << (64 - key_bits) }
 
 // Takes a child's stride from the top of `bits`, and returns the position of the entry they pick.
 fn next_position(child: Entry, edit bits: u64) -> u32 {

@@ -29,7 +29,7 @@ test "a number's run has the slow scan's answer" (sketches: List<Sketch>) {
   runs = flatten(routes)
   for digits in routes.flat_map(route => numbers_near(route.prefix)) {
     number = Number.parse(digits) else panic("not a number")
-    run = runs.last_where(run => run.start <= number.key) else panic("no run")
+    run = runs.last_where(run => run.start <= number.key()) else panic("no run")
     expect run.line == slow_scan(routes, digits)
   }
 }
