@@ -1,4 +1,4 @@
-// How an entry is encoded, and where each table goes in the one array that holds them all.
+// How an entry is encoded, and where each table below the root goes in the array that holds them.
 //
 // An entry is 32 bits:
 //
@@ -31,7 +31,6 @@ internal fn child(start: Size, stride: Stride) -> Entry {
   require start % (1 << stride) == 0, start + (1 << stride) <= max_entries
 
   claim not is_answer(result) and start_of(result) == start and stride_of(result) == stride
-  claim slot_mask(result) == (1 << stride) - 1
 
   u32(start) | u32(1) << (stride - 1)
 }
@@ -41,15 +40,31 @@ internal fn is_answer(entry: Entry) -> Bool { entry >= answer_flag }
 internal fn line_of(entry: Entry) -> Line? {
   require is_answer(entry)
 
-  Line.of(entry ^ answer_flag)
+  line_if_any(entry)
 }
+
+// A child has no line.
+internal fn line_if_any(entry: Entry) -> Line? { Line.of(entry ^ answer_flag) }
 
 internal fn start_of(entry: Entry) -> u32 { entry & (entry -% 1) }
 
 internal fn stride_of(entry: Entry) -> Int { entry.trailing_zeros() + 1 }
 
-// Returns the size of a child's table, less one.
-internal fn slot_mask(entry: Entry) -> u32 { entry ^ (entry -% 1) }
+// Takes a child's stride from the top of `bits`, and returns the position of the entry they pick.
+internal inline fn next_position(child: Entry, edit bits: u64) -> u32 {
+  require not is_answer(child)
+
+  tested claim if child != 0 {
+    result == start_of(child) + (old bits >> (64 - stride_of(child)))
+      and bits == old bits <<% stride_of(child)
+  }
+
+  // The processor takes a shift's count modulo 64, so `~zeros` is 64 less the stride.
+  zeros = u64(child).trailing_zeros()
+  slot = bits >> (~zeros & 63)
+  bits = bits <<% 1 <<% (zeros & 63)
+  start_of(child) | u32.wrap(slot)
+}
 
 // Hands out aligned places for tables, in any order, and leaves no gaps.
 //

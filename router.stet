@@ -1,11 +1,10 @@
 // Looks numbers up in the finished tables.
 
-import ./layout { Entry, entry_bytes, is_answer, line_of }
+import hint
+import ./layout { Entry, entry_bytes, is_answer, line_of, next_position }
 import ./number { Number }
 import ./runs { Line }
 import ./tables { Tables }
-
-const max_reads = 3
 
 // `route_all` works on this many numbers at once, which is as many as a byte can tell apart.
 const block_size = 256
@@ -14,17 +13,24 @@ const block_size = 256
 pub type Router { internal tables: Tables }
 
 // Returns the size of the tables.
-pub fn Router.bytes(self) -> Int { @tables.entries.size * entry_bytes }
+pub fn Router.bytes(self) -> Int { (@tables.root.size + @tables.below.size) * entry_bytes }
 
 // Returns the line of the number's longest matching prefix, or none if no prefix matches.
-pub fn Router.route(self, number: Number) -> Line? {
+pub inline fn Router.route(self, number: Number) -> Line? {
   claim read_table.calls.size <= 3
   claim never allocates
 
-  var entry = @tables.root, bits = number.bits
-  for _ in 0..max_reads {
-    if is_answer(entry) { break }
-    entry = read_table(@tables, next_position(entry, edit bits))
+  // Every slot is inside the root unless there are no tables, so one test serves for both.
+  var entry = @tables.only_answer
+  slot = root_slot(@tables, number)
+  if slot < @tables.root.size { entry = read_table(@tables.root, slot) } else { hint.cold_path() }
+
+  if not is_answer(entry) {
+    var bits = after_root(@tables, number)
+    entry = read_table(@tables.below, next_position(entry, edit bits))
+    if not is_answer(entry) {
+      entry = read_table(@tables.below, next_position(entry, edit bits))
+    }
   }
 
   line_of(entry)
@@ -39,7 +45,7 @@ pub fn Router.route_all(self, numbers: [Number], edit lines: [Line?]) {
   claim read_table.calls.size <= 3 * numbers.size
   claim never allocates
 
-  if is_answer(@tables.root) { return lines.fill(line_of(@tables.root)) }
+  if @tables.root.is_empty() { return lines.fill(line_of(@tables.only_answer)) }
   for first in 0..numbers.size by block_size {
     end = min(first + block_size, numbers.size)
     route_block(@tables, numbers[first..end], edit lines[first..end])
@@ -53,39 +59,53 @@ fn route_block(tables: Tables, numbers: [Number], edit lines: [Line?]) {
 
   claim read_table.calls.size <= 3 * numbers.size
 
-  var entries = [tables.root; block_size], bits = [u64(0); block_size]
-  var unanswered = [u8(0); block_size], count = numbers.size
+  // This loop is kept short, so that many of its reads are in flight at once.
+  var entries = [Entry(0); block_size]
   for i, number in numbers {
-    bits[i] = number.bits
-    unanswered[i] = u8(i)
+    entries[i] = read_table(tables.root, root_slot(tables, number))
   }
 
-  var positions = [u32(0); block_size]
-  for _ in 0..max_reads {
-    for at, i in unanswered[..count] {
-      positions[at] = next_position(entries[i], edit bits[i])
-      tables.entries.prefetch(positions[at])
-    }
-
-    var kept = 0
-    for at in 0..count {
-      i = unanswered[at]
-      entries[i] = read_table(tables, positions[at])
-      unanswered[kept] = i
-      kept += Int(not is_answer(entries[i]))
-    }
-
-    count = kept
+  var unanswered = [u8(0); block_size], second_reads = 0
+  for i in 0..numbers.size {
+    unanswered[second_reads] = u8(i)
+    second_reads += Int(not is_answer(entries[i]))
   }
 
-  for i in 0..numbers.size { lines[i] = line_of(entries[i]) }
+  var positions = [u32(0); block_size], bits = [u64(0); block_size]
+  for at, i in unanswered[..second_reads] {
+    bits[i] = after_root(tables, numbers[i])
+    positions[at] = next_position(entries[i], edit bits[i])
+    tables.below.prefetch(positions[at])
+  }
+
+  var third_reads = 0
+  for at in 0..second_reads {
+    i = unanswered[at]
+    entries[i] = read_table(tables.below, positions[at])
+    unanswered[third_reads] = i
+    third_reads += Int(not is_answer(entries[i]))
+  }
+
+  for at, i in unanswered[..third_reads] {
+    positions[at] = next_position(entries[i], edit bits[i])
+    tables.below.prefetch(positions[at])
+  }
+
+  // The last reads arrive while the other answers are stored.
+  for i in 0..numbers.size { lines[i] = layout.line_if_any(entries[i]) }
+  for at, i in unanswered[..third_reads] {
+    lines[i] = line_of(read_table(tables.below, positions[at]))
+  }
 }
 
-// Takes a child's stride from the top of `bits`, and returns the position of the entry they pick.
-fn next_position(child: Entry, edit bits: u64) -> u32 {
-  bits = bits.rotate_left(layout.stride_of(child))
-  layout.start_of(child) | (u32.wrap(bits) & layout.slot_mask(child))
-}
+fn root_slot(tables: Tables, number: Number) -> Size { Size(number.bits >> tables.root_shift) }
+
+// Returns a number's bits without those that the root consumes. Multiplying by its size is a shift.
+fn after_root(tables: Tables, number: Number) -> u64 { number.bits *% u64(tables.root.size) }
 
 // Every read that a lookup makes goes through here, so that they can be counted.
-fn read_table(tables: Tables, position: u32) -> Entry { tables.entries[position] }
+fn read_table(table: [Entry], position: Size) -> Entry {
+  require position < table.size
+
+  table[position]
+}

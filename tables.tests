@@ -10,13 +10,13 @@ test "three levels, worked by hand" {
 
   tables = build(runs, Strides { root: 2, middle: [2], entries: 12 })
   (nowhere, seven, eight) = (answer(none), answer(7), answer(8))
-  expect tables.root == child(8, 2)
-  expect tables.entries[8..] == [nowhere, nowhere, child(0, 2), eight]
-  expect tables.entries[..4] == [nowhere, child(4, 2), seven, seven]
-  expect tables.entries[4..8] == [nowhere, nowhere, nowhere, seven]
+  expect tables.root_shift == 62
+  expect tables.root == [nowhere, nowhere, child(0, 2), eight]
+  expect tables.below[..4] == [nowhere, child(4, 2), seven, seven]
+  expect tables.below[4..] == [nowhere, nowhere, nowhere, seven]
 }
 
 test "one answer for every key needs no table" {
   tables = build([Run { start: 0, line: 3 }], Strides { root: 0, middle: [], entries: 0 })
-  expect tables == Tables { root: answer(3), entries: [] }
+  expect tables == Tables { root: [], root_shift: 63, below: [], only_answer: answer(3) }
 }
