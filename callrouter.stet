@@ -19,7 +19,7 @@ import ./tables
 pub type Number = number.Number
 
 // An outgoing line, from 0 to 2^31 - 2.
-pub type Line = runs.Line
+pub type Line = layout.Line
 
 // `Route { prefix, line }`. The empty prefix matches every number.
 pub type Route = runs.Route
@@ -59,12 +59,12 @@ pub fn compile(routes: [Route], budget_bytes: Int) -> Router
 }
 
 // The shape of a trie whose tables haven't been allocated yet.
-pub type Plan { runs: List<runs.Run>, strides: strides.Strides }
+pub type Plan { runs: runs.Runs, strides: strides.Strides }
 
 // Works out the smallest three-level trie for the routes, without building it.
 pub fn plan(routes: [Route]) -> Plan fails BadRoutes {
   flat = runs.flatten(routes)
-  chosen = strides.choose(flat[1..].map(run => run.start))
+  chosen = strides.choose(flat.starts[1..])
   Plan { runs: flat, strides: chosen }
 }
 

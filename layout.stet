@@ -9,14 +9,15 @@
 // child gives the stride, and the bits above it give the start. No bits go on a separate stride,
 // and a lookup needs no read to find one.
 
-import ./runs { Line }
-
 internal const entry_bytes = 4
 internal const max_stride = 31
 internal const max_entries = 1 << max_stride
 
 const answer_flag: u32 = 0x8000_0000
 const no_route: u32 = 0xffff_ffff
+
+// An outgoing line. An entry has 31 bits for an answer, and the last value means "no route".
+pub type Line = u32 where it < 0x7fff_ffff
 
 internal type Entry = u32
 internal type Stride = Int where 1 <= it <= max_stride

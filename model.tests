@@ -1,7 +1,8 @@
 // Slow, plain versions for the tests to compare with, and the inputs that they share. Nothing here
 // calls the package's code.
 
-import ./runs { Line, Route }
+import ./layout { Line }
+import ./runs { Route }
 
 // Returns the line of the longest prefix that a number starts with.
 pub fn slow_scan(routes: [Route], number: Str) -> Line? {

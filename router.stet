@@ -1,9 +1,8 @@
 // Looks numbers up in the finished tables.
 
 import hint
-import ./layout { Entry, entry_bytes, is_answer, line_of, next_position }
+import ./layout { Entry, Line, entry_bytes, is_answer, line_of, next_position }
 import ./number { Number }
-import ./runs { Line }
 import ./tables { Tables }
 
 // `route_all` works on this many numbers at once, which is as many as a byte can tell apart.

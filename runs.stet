@@ -4,10 +4,9 @@
 // for which it's the longest match. Neighbors with the same answer merge, so a route that changes
 // no answer costs no memory.
 
+import parallel
+import ./layout { Entry, Line }
 import ./number { Key, key_count, span_of }
-
-// An outgoing line. An entry has 31 bits for an answer, and the last value means "no route".
-pub type Line = u32 where it < 0x7fff_ffff
 
 // Sends the numbers that start with `prefix` to `line`. The empty prefix matches every number.
 pub data Route { prefix: Text, line: Line }
@@ -24,58 +23,103 @@ BadRoutes is Shown {
   }
 }
 
-// The keys from `start` until the next run's start all get this answer.
-internal data Run { start: Key, line: Line? }
+// The keys from `starts[i]` until the next start all get `answers[i]`.
+internal data Runs { starts: List<Key>, answers: List<Entry> }
 
-// A route whose prefix has been packed.
-data Packed { start: Key, end: Int, line: Line, position: Size }
+// A route whose prefix has been packed. It covers 2^size_bits keys.
+data Packed { start: Key, answer: Entry, size_bits: u8 }
 
-internal fn flatten(routes: [Route]) -> List<Run> fails BadRoutes {
+// A prefix that the sweep is inside.
+data Enclosing { end: Int, answer: Entry }
+
+// One core packs this many routes at a time, so a short list starts no threads.
+const routes_per_chunk = 1 << 14
+
+// How many routes ahead a prefix's text is fetched, since each one is somewhere else on the heap.
+const prefetch_distance = 16
+
+internal fn flatten(routes: [Route]) -> Runs fails BadRoutes {
   // The runs cover every key, in order, and each starts where the answer really changes.
   tested claim if succeeds {
-    result.size > 0 and result[0].start == 0 and every i in 1..result.size {
-      result[i - 1].start < result[i].start and result[i - 1].line != result[i].line
-    }
+    result.starts.size == result.answers.size > 0
+      and result.starts[0] == 0
+      and every i in 1..result.starts.size {
+        result.starts[i - 1] < result.starts[i] and result.answers[i - 1] != result.answers[i]
+      }
   }
 
-  var runs: List<Run> = [Run { start: 0, line: none }]
-  var enclosing = List<Packed>()  // The prefixes that the sweep is inside, shortest first.
-  for route in pack_and_sort(routes) {
-    close_until(route.start, edit enclosing, edit runs)
-    if enclosing.last() is some(twin) and twin.start == route.start {
-      if twin.line != route.line { fail :conflict(twin.position, route.position) }
+  sorted = pack_and_sort(routes)
+
+  // A route starts one run at most, and its end starts another.
+  no_route = layout.answer(none)
+  var sweep = Sweep {
+    starts: List.filled(2 * routes.size + 1, Key(0)),
+    answers: List.filled(2 * routes.size + 1, Entry(0)),
+    count: 1,
+  }
+
+  sweep.answers[0] = no_route
+  var enclosing = [Enclosing { end: key_count, answer: no_route }; number.max_digits + 2], top = 0
+  for at, route in sorted {
+    if at > 0 and sorted[at - 1].start == route.start {
+      if sorted[at - 1].answer != route.answer { fail conflict_at(routes, route.start) }
       continue
     }
 
-    start_run(edit runs, route.start, route.line)
-    enclosing.push(route)
+    while enclosing[top].end <= route.start {
+      sweep.start_run(enclosing[top].end, enclosing[top - 1].answer)
+      top -= 1
+    }
+
+    sweep.start_run(route.start, route.answer)
+    top += 1
+    enclosing[top] = Enclosing { end: route.start + (1 << route.size_bits), answer: route.answer }
   }
 
-  close_until(key_count - 1, edit enclosing, edit runs)
-  runs
+  while enclosing[top].end < key_count {
+    sweep.start_run(enclosing[top].end, enclosing[top - 1].answer)
+    top -= 1
+  }
+
+  sweep.starts.truncate(sweep.count)
+  sweep.answers.truncate(sweep.count)
+  Runs { starts: take sweep.starts, answers: take sweep.answers }
 }
 
 fn pack_and_sort(routes: [Route]) -> List<Packed> fails BadRoutes {
-  var packed = List<Packed>()
-  for position, route in routes {
-    span = span_of(route.prefix) else fail :not_a_prefix(position)
-    packed.push(Packed { start: span.start, end: span.end, line: route.line, position })
-  }
+  var packed = List.filled(routes.size, Packed { start: 0, answer: 0, size_bits: 0 })
+  packed.parallel_chunks(routes_per_chunk, (first, edit chunk) => {
+    for i in 0..chunk.size {
+      if routes.get(first + i + prefetch_distance) is some(later) { later.prefix.bytes.prefetch(0) }
+      route = routes[first + i]
+      span = span_of(route.prefix) else fail BadRoutes.not_a_prefix(first + i)
+      size_bits = u8((span.end - span.start).trailing_zeros())
+      chunk[i] = Packed { start: span.start, answer: layout.answer(route.line), size_bits }
+    }
+  })
 
-  packed.sort_by_int(route => route.start)
+  parallel.sort_by_int(edit packed, route => route.start)
   packed
 }
 
-// Leaves each prefix that ends before `key`, and hands the keys after it back to the one around it.
-fn close_until(key: Key, edit enclosing: List<Packed>, edit runs: List<Run>) {
-  while enclosing.last()?.end is some(end) and end <= key {
-    _ = enclosing.pop()
-    start_run(edit runs, end, enclosing.last()?.line)
-  }
+// Names the first route whose prefix has this key, and the first that gives it another line.
+fn conflict_at(routes: [Route], key: Key) -> BadRoutes {
+  first = routes.find_where(route => span_of(route.prefix)?.start == key) else panic("no route")
+  second = routes.find_where(route => {
+    route.prefix == routes[first].prefix and route.line != routes[first].line
+  }) else panic("no conflict")
+
+  :conflict(first, second)
 }
 
-fn start_run(edit runs: List<Run>, start: Key, line: Line?) {
-  if runs.last()?.start == start { _ = runs.pop() }
-  if runs.last() is some(previous) and previous.line == line { return }
-  runs.push(Run { start, line })
+// The runs so far are the first `count` of each list.
+type Sweep { starts: List<Key>, answers: List<Entry>, count: Size }
+
+// Replaces the last run if it has the same start, and merges with it if it has the same answer.
+// Neither can be predicted, so neither takes a branch.
+inline fn Sweep.start_run(edit self, start: Key, answer: Entry) {
+  at = @count - Int(@starts[@count - 1] == start)
+  @starts[at] = start
+  @answers[at] = answer
+  @count = at + Int(at == 0 or @answers[at - 1] != answer)
 }

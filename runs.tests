@@ -1,8 +1,17 @@
-import ./model { Sketch, numbers_near, routes_of, sketched_routes, slow_scan }
+import ./plain { Run }
+import ./model { FewLines, Sketch, numbers_near, routes_of, sketched_routes, slow_scan }
 import ./number { Number }
 
+fn runs_of(routes: [Route]) -> List<Run> {
+  runs = flatten(routes)
+  List.filled_by(runs.starts.size, i => Run {
+    start: runs.starts[i],
+    line: layout.line_of(runs.answers[i]),
+  })
+}
+
 test "a longer prefix interrupts the one around it" {
-  expect flatten(routes_of([("56", 2), ("5", 1)])) == [
+  expect runs_of(routes_of([("56", 2), ("5", 1)])) == [
     Run { start: 0, line: none },
     Run { start: 0b011_000 << 54, line: 1 },
     Run { start: 0b011_100 << 54, line: 2 },
@@ -12,9 +21,9 @@ test "a longer prefix interrupts the one around it" {
 }
 
 test "routes that change no answer leave no trace" {
-  expect flatten([]) == [Run { start: 0, line: none }]
-  expect flatten(routes_of([("", 4), ("12", 4), ("999", 4)])) == [Run { start: 0, line: 4 }]
-  expect flatten(routes_of([("7", 1), ("7", 1)])) == flatten(routes_of([("7", 1)]))
+  expect runs_of([]) == [Run { start: 0, line: none }]
+  expect runs_of(routes_of([("", 4), ("12", 4), ("999", 4)])) == [Run { start: 0, line: 4 }]
+  expect runs_of(routes_of([("7", 1), ("7", 1)])) == runs_of(routes_of([("7", 1)]))
 }
 
 test "a failure says which routes are at fault" {
@@ -26,10 +35,36 @@ test "a failure says which routes are at fault" {
 
 test "a number's run has the slow scan's answer" (sketches: List<Sketch>) {
   routes = sketched_routes(sketches.first_items(12), 15)
-  runs = flatten(routes)
+  runs = runs_of(routes)
   for digits in routes.flat_map(route => numbers_near(route.prefix)) {
     number = Number.parse(digits) else panic("not a number")
     run = runs.last_where(run => run.start <= number.key()) else panic("no run")
     expect run.line == slow_scan(routes, digits)
   }
+}
+
+test "every prefix of the longest number can be a route at once" {
+  digit = each("0", "9")
+  routes = List.filled_by(16, size => Route { prefix: digit.repeat(size), line: Line(size) })
+  expect runs_of(routes) == plain.flatten(routes)
+}
+
+// Sketched routes are all different, so these are drawn from few prefixes, and some are bad.
+test "the runs, or the routes at fault, are the plain version's" (drawn: List<(u8, FewLines)>) {
+  prefixes: List<Text> = ["", "0", "00", "09", "1", "4", "49", "5", "50", "9", "99", "999", "9x"]
+  routes = drawn.map(((at, line)) => Route { prefix: prefixes[at % prefixes.size], line })
+  expected = plain.flatten(routes) catch problem {
+    expect flatten(routes) fails found and found == problem
+    return
+  }
+
+  expect runs_of(routes) == expected
+}
+
+test "the first bad prefix is reported, whichever chunks have them" {
+  var routes = List.filled(2 * routes_per_chunk + 1, Route { prefix: "1", line: 1 })
+  first = each(routes_per_chunk - 1, routes_per_chunk)
+  routes[first].prefix = "x"
+  routes[routes.size - 1].prefix = "y"
+  expect flatten(routes) fails :not_a_prefix(at) and at == first
 }

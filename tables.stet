@@ -2,7 +2,7 @@
 
 import ./layout { Entry, Space, Stride }
 import ./number { Depth, Key, key_bits, significant_bits }
-import ./runs { Run }
+import ./runs { Runs }
 import ./strides { Strides }
 
 // The root has a list of its own, so that a number's first bits are a position in it as they are.
@@ -15,17 +15,20 @@ internal data Tables {
 
 internal type Shift = Int where 64 - layout.max_stride <= it < 64
 
+data RunSlice { starts: [Key], answers: [Entry] }
+
 type Level = middle | last
 
 type Builder { strides: read Strides, middles_built: Size, space: Space, entries: List<Entry> }
 
-internal fn build(runs: [Run], strides: Strides) -> Tables {
-  require not runs.is_empty(), 0 <= strides.entries <= layout.max_entries
+internal fn build(all: Runs, strides: Strides) -> Tables {
+  require all.starts.size == all.answers.size > 0, 0 <= strides.entries <= layout.max_entries
 
   tested claim result.root.size + result.below.size == strides.entries
 
-  only_answer = layout.answer(runs[0].line)
-  if runs.size == 1 {
+  runs = RunSlice { starts: all.starts, answers: all.answers }
+  only_answer = runs.answers[0]
+  if runs.starts.size == 1 {
     if strides.entries != 0 { panic("the tables need less space than was planned") }
     return Tables { root: [], root_shift: 63, below: [], only_answer }
   }
@@ -50,7 +53,7 @@ internal fn build(runs: [Run], strides: Strides) -> Tables {
 
 // Adds the table for the node at `first_key` and `depth`, and the tables below it. `runs` are those
 // that overlap the node, and there are at least two. Returns the entry that refers to the table.
-fn Builder.add(edit self, runs: [Run], first_key: Key, depth: Depth, level: Level) -> Entry {
+fn Builder.add(edit self, runs: RunSlice, first_key: Key, depth: Depth, level: Level) -> Entry {
   decreases key_bits - depth
 
   tested claim @entries.size == old @entries.size
@@ -70,18 +73,21 @@ fn Builder.add(edit self, runs: [Run], first_key: Key, depth: Depth, level: Leve
 
 // A slot with runs starting partway through it has no single answer, and needs a child. This visits
 // each one, with the runs that overlap it and its first key.
-inline fn each_mixed_slot(runs: [Run], slot_bits: Depth, visit: fn([Run], Key)) {
+inline fn each_mixed_slot(runs: RunSlice, slot_bits: Depth, visit: fn(RunSlice, Key)) {
   var at = 1
-  while at < runs.size {
-    slot_key = runs[at].start >> slot_bits << slot_bits
-    if slot_key == runs[at].start {
+  while at < runs.starts.size {
+    slot_key = runs.starts[at] >> slot_bits << slot_bits
+    if slot_key == runs.starts[at] {
       at += 1
       continue
     }
 
     var end = at + 1
-    while end < runs.size and runs[end].start < slot_key + (1 << slot_bits) { end += 1 }
-    visit(runs[at - 1..end], slot_key)
+    while end < runs.starts.size and runs.starts[end] < slot_key + (1 << slot_bits) { end += 1 }
+    visit(
+      RunSlice { starts: runs.starts[at - 1..end], answers: runs.answers[at - 1..end] },
+      slot_key,
+    )
     at = end
   }
 }
@@ -93,7 +99,7 @@ fn Level.below(self) -> Level {
   }
 }
 
-fn Builder.next_stride(edit self, runs: [Run], depth: Depth, level: Level) -> Stride {
+fn Builder.next_stride(edit self, runs: RunSlice, depth: Depth, level: Level) -> Stride {
   match level {
     :middle => {
       @middles_built += 1
@@ -101,20 +107,20 @@ fn Builder.next_stride(edit self, runs: [Run], depth: Depth, level: Level) -> St
     }
     :last => {
       var all_bits = 0
-      for run in runs[1..] { all_bits |= run.start }
+      for start in runs.starts[1..] { all_bits |= start }
       significant_bits(all_bits) - depth
     }
   }
 }
 
 // Gives each slot, of 2^slot_bits keys, the answer for its first key.
-fn expand(runs: [Run], first_key: Key, slot_bits: Depth, edit slots: [Entry]) {
+fn expand(runs: RunSlice, first_key: Key, slot_bits: Depth, edit slots: [Entry]) {
   var filled = 0
-  for at in 1..runs.size {
-    end = (runs[at].start - first_key + (1 << slot_bits) - 1) >> slot_bits
-    slots[filled..end].fill(layout.answer(runs[at - 1].line))
+  for at in 1..runs.starts.size {
+    end = (runs.starts[at] - first_key + (1 << slot_bits) - 1) >> slot_bits
+    slots[filled..end].fill(runs.answers[at - 1])
     filled = end
   }
 
-  slots[filled..].fill(layout.answer(runs[runs.size - 1].line))
+  slots[filled..].fill(runs.answers[runs.answers.size - 1])
 }
