@@ -1,9 +1,10 @@
 // The plain versions of code that has since been tuned, for the tests to compare it with. They
 // share its types, and none of its functions.
 
-import ./number { Key, Span }
+import ./number { Depth, Key, Span, key_bits }
 import ./layout { Line }
 import ./runs { BadRoutes, Route }
+import ./strides { Strides }
 
 // Packs one digit at a time.
 pub fn span_of(prefix: [u8]) -> Span? {
@@ -68,4 +69,77 @@ fn start_run(edit runs: List<Run>, start: Key, line: Line?) {
   if runs.last()?.start == start { _ = runs.pop() }
   if runs.last() is some(previous) and previous.line == line { return }
   runs.push(Run { start, line })
+}
+
+// For each depth, the sum of some mixed nodes' costs. None can be more than the number of keys.
+type CostByDepth = [Int; key_bits + 1]
+
+data Choice { stride: Depth, cost: Int }
+
+type Planner {
+  // Row d has cost(_, 1) for the subtree that's being visited at depth d. Its parent empties it.
+  one_read: List<CostByDepth>,
+
+  // These have cost(_, 2) for the nodes visited so far, and each one's best stride, by depth.
+  two_reads: CostByDepth,
+  two_read_strides: List<List<u8>>,
+}
+
+// Costs every mixed node at every depth, in one walk from the bottom up.
+pub fn choose(cuts: [Key]) -> Strides {
+  if cuts.is_empty() { return Strides { root: 0, middle: [], entries: 0 } }
+
+  var planner = Planner {
+    one_read: List.filled(key_bits + 1, [0; key_bits + 1]),
+    two_reads: [0; key_bits + 1],
+    two_read_strides: List.filled(key_bits + 1, List<u8>()),
+  }
+
+  bottom = planner.visit(cuts, 0)
+  root = cheapest(planner.two_reads[..=bottom])
+  Strides { root: root.stride, middle: planner.two_read_strides[root.stride], entries: root.cost }
+}
+
+// Costs the mixed node that has these cuts inside it, and all the mixed nodes below it. Returns the
+// depth of its deepest cut.
+fn Planner.visit(edit self, cuts: [Key], depth: Depth) -> Depth {
+  require not cuts.is_empty(), depth < key_bits
+  decreases key_bits - depth
+
+  // A cut that falls exactly between the halves is inside neither.
+  half = 1 << (key_bits - 1 - depth)
+  middle = (cuts[0] & ~(half - 1)) | half
+  left_end = cuts.partition_point(cut => cut < middle)
+  right_start = left_end + Int(cuts.get(left_end) == middle)
+
+  var bottom: Depth = depth + 1
+  for child in [cuts[..left_end], cuts[right_start..]] {
+    if child.is_empty() { continue }
+    child_bottom = @visit(child, depth + 1)
+    for below in depth + 1..child_bottom {
+      @one_read[depth][below] += replace(edit @one_read[depth + 1][below], 0)
+    }
+
+    bottom = max(bottom, child_bottom)
+  }
+
+  @one_read[depth][depth] = 1 << (bottom - depth)
+  best = cheapest(@one_read[depth][depth..=bottom])
+  @two_reads[depth] += best.cost
+  @two_read_strides[depth].push(u8(best.stride))
+  bottom
+}
+
+// Picks a node's stride, where `below[s]` is the cost of the tables that a stride of s would need
+// under it. A tie goes to the wider stride, which answers more calls in fewer reads.
+fn cheapest(below: [Int]) -> Choice {
+  require 2 <= below.size <= key_bits + 1
+
+  var best = Choice { stride: 1, cost: 2 + below[1] }
+  for stride in 2..below.size {
+    cost = (1 << stride) + below[stride]
+    if cost <= best.cost { best = Choice { stride, cost } }
+  }
+
+  best
 }

@@ -1,4 +1,6 @@
+import random
 import ./number { key_count }
+import ./plain
 
 test "with no cuts there are no tables" {
   expect choose([]) == Strides { root: 0, middle: [], entries: 0 }
@@ -48,5 +50,49 @@ test "no choice of strides needs fewer entries" (drawn: List<(u64, Depth, Depth)
   }
 
   cuts.sort()
+  expect choose(cuts) == plain.choose(cuts)
   expect choose(cuts).entries == fewest_entries(cuts.map(cut => cut), key_bits, 3)
+}
+
+// Makes clusters of cuts, each with its own place, width and depth, so that some nodes are dense.
+fn clustered_cuts(seed: Int, clusters: Size, most_in_each: Size) -> List<Key> {
+  var rng = random.new(seed), cuts = List<Key>()
+  deepest = rng.between(1, key_bits)
+  for _ in 0..clusters {
+    depth = rng.between(1, deepest)
+    width = 1 << rng.between(0, depth)
+    first = rng.below(1 << depth) / width * width
+    for _ in 0..rng.between(1, most_in_each) {
+      cut = (first + rng.below(width)) << (key_bits - depth)
+      if cut > 0 { cuts.push(cut) }
+    }
+  }
+
+  cuts.sort()
+  cuts.dedup()
+  cuts
+}
+
+test "the strides are those that costing every node would pick" (seed: Int, clusters: u8) {
+  cuts = clustered_cuts(seed, clusters % 8, 40)
+  expect choose(cuts) == plain.choose(cuts)
+}
+
+test "cuts that fill several parts get the same strides" {
+  var rng = random.new(1)
+  var cuts = List.filled_by(3 * cuts_per_part, _ => Key(rng.between(1, (1 << 20) - 1) << 40))
+  cuts.sort()
+  cuts.dedup()
+  expect choose(cuts) == plain.choose(cuts)
+}
+
+test "parts cover the cuts, and never divide a node" (seed: Int, depth: Depth, size: u8) {
+  cuts = clustered_cuts(seed, 4, 20)
+  bounds = part_bounds(cuts, depth, size % 16 + 1)
+  expect bounds.is_sorted() and bounds.first() == 0 and bounds.last() == cuts.size
+  for at in bounds {
+    if 0 < at < cuts.size {
+      expect cuts[at - 1] >> (key_bits - depth) != cuts[at] >> (key_bits - depth)
+    }
+  }
 }
