@@ -67,29 +67,19 @@ internal inline fn next_position(child: Entry, edit bits: u64) -> u32 {
   start_of(child) | u32.wrap(slot)
 }
 
-// Hands out aligned places for tables, in any order, and leaves no gaps.
-//
-// It's a buddy allocator that never frees. The free space is one block for each set bit of `free`,
-// so a table fits whenever there's that much space in total.
-internal type Space { internal readonly free: Size, block_starts: [Int; max_stride + 1] }
+// Where the tables of each stride start. Those of stride s end where those of s - 1 start, so the
+// first number is the size of them all.
+internal type Places = [Int; max_stride + 1]
 
-internal fn Space.new(entries: Size) -> Space {
-  require entries <= max_entries
+// Places `counts[s]` tables of each stride s. The largest go first, so each one is aligned, and
+// there are no gaps.
+internal fn places(counts: [Size]) -> Places {
+  require counts.size == max_stride + 1
 
-  var block_starts = [0; max_stride + 1]
-  for bit in 0..=max_stride { block_starts[bit] = entries >> (bit + 1) << (bit + 1) }
-  Space { free: entries, block_starts }
-}
+  var starts = [0; max_stride + 1]
+  for stride in reverse 1..=max_stride {
+    starts[stride - 1] = starts[stride] + (counts[stride] << stride)
+  }
 
-// Returns the start of 2^stride entries, taken from the smallest block that has room.
-internal fn Space.allocate(edit self, stride: Stride) -> Size {
-  require 1 << stride <= @free
-
-  claim @free == old @free - (1 << stride)
-
-  block = stride + (@free >> stride).trailing_zeros()
-  start = @block_starts[block]
-  for bit in stride..block { @block_starts[bit] = start + (1 << bit) }
-  @free -= 1 << stride
-  start
+  starts
 }

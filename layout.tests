@@ -7,9 +7,13 @@ test "entries, worked by hand" {
 
 fn expect_exact_fit(strides: [Stride]) {
   total = strides.sum(stride => 1 << stride)
-  var space = Space.new(total)
+  var next_starts =
+    places(List.filled_by(max_stride + 1, s => Size(strides.count(stride => stride == s))))
   var placed = List<(Int, Int)>()
-  for stride in strides { placed.push((space.allocate(stride), 1 << stride)) }
+  for stride in strides {
+    placed.push((next_starts[stride], 1 << stride))
+    next_starts[stride] += 1 << stride
+  }
 
   var next = 0
   for (start, size) in placed.sorted() {
@@ -17,7 +21,7 @@ fn expect_exact_fit(strides: [Stride]) {
     next += size
   }
 
-  expect next == total and space.free == 0
+  expect next == total and next_starts[0] == total
 }
 
 test "tables are aligned, and fill their space with no gap or overlap" (drawn: List<Stride>) {

@@ -1,126 +1,151 @@
 // Fills in the tables, once their strides have been chosen.
 
-import ./layout { Entry, Space, Stride }
-import ./number { Depth, Key, key_bits, significant_bits }
+import ./layout { Entry, Places, max_stride }
+import ./number { Depth, Key, key_bits, key_count }
 import ./runs { Runs }
 import ./strides { Strides }
+import ./survey { Table }
 
 // The root has a list of its own, so that a number's first bits are a position in it as they are.
 internal data Tables {
   root: List<Entry>,  // Empty if every number gets the same answer.
-  root_shift: Shift,  // 64, less the root's stride.
+  root_shift: Shift,  // 64, less the root's stride if it has one.
   below: List<Entry>,
   only_answer: Entry,  // Used only if the root is empty.
 }
 
-internal type Shift = Int where 64 - layout.max_stride <= it < 64
+internal type Shift = Int where 64 - max_stride <= it < 64
 
-data RunSlice { starts: [Key], answers: [Entry] }
+// One core fills this many entries at a time, so small tables start no threads.
+const entries_per_chunk = 1 << 17
 
-type Level = middle | last
+// A run is written this many entries at a time, however short it is.
+const burst = 16
 
-type Builder { strides: read Strides, middles_built: Size, space: Space, entries: List<Entry> }
-
-internal fn build(all: Runs, strides: Strides) -> Tables {
-  require all.starts.size == all.answers.size > 0, 0 <= strides.entries <= layout.max_entries
+internal fn build(runs: Runs, strides: Strides, chunk_size: Size = entries_per_chunk) -> Tables {
+  require runs.starts.size == runs.answers.size > 0, 0 <= strides.entries <= layout.max_entries
+  require chunk_size.is_power_of_two()
 
   tested claim result.root.size + result.below.size == strides.entries
 
-  runs = RunSlice { starts: all.starts, answers: all.answers }
-  only_answer = runs.answers[0]
-  if runs.starts.size == 1 {
-    if strides.entries != 0 { panic("the tables need less space than was planned") }
-    return Tables { root: [], root_shift: 63, below: [], only_answer }
+  tables = survey.tables_by_stride(runs.starts, strides)
+  places = layout.places(tables.map(list => list.size))
+  root_size = if runs.starts.size == 1 { 0 } else { 1 << strides.root }
+  if root_size + places[0] != strides.entries {
+    panic("the tables aren't the size that was planned")
   }
 
-  var root = List.filled(1 << strides.root, Entry(0))
-  var builder = Builder {
-    strides,
-    middles_built: 0,
-    space: Space.new(strides.entries - root.size),
-    entries: List.filled(strides.entries - root.size, Entry(0)),
-  }
-
-  slot_bits = key_bits - strides.root
-  expand(runs, 0, slot_bits, edit root)
-  each_mixed_slot(runs, slot_bits, (inside, slot_key) => {
-    root[slot_key >> slot_bits] = builder.add(inside, slot_key, strides.root, :middle)
+  var root = List.filled(root_size, Entry(0))
+  root.parallel_chunks(chunk_size, (first, edit chunk) => {
+    expand_part(runs, first << (key_bits - strides.root), key_bits - strides.root, edit chunk)
   })
 
-  if builder.space.free != 0 { panic("the tables need less space than was planned") }
-  Tables { root, root_shift: 64 - strides.root, below: take builder.entries, only_answer }
-}
-
-// Adds the table for the node at `first_key` and `depth`, and the tables below it. `runs` are those
-// that overlap the node, and there are at least two. Returns the entry that refers to the table.
-fn Builder.add(edit self, runs: RunSlice, first_key: Key, depth: Depth, level: Level) -> Entry {
-  decreases key_bits - depth
-
-  tested claim @entries.size == old @entries.size
-
-  stride = @next_stride(runs, depth, level)
-  start = @space.allocate(stride)
-  slot_bits = key_bits - depth - stride
-  expand(runs, first_key, slot_bits, edit @entries[start..start + (1 << stride)])
-
-  each_mixed_slot(runs, slot_bits, (inside, slot_key) => {
-    child = @add(inside, slot_key, depth + stride, level.below())
-    @entries[start + ((slot_key - first_key) >> slot_bits)] = child
+  var below = List.filled(places[0], Entry(0))
+  below.parallel_chunks(chunk_size, (first, edit chunk) => {
+    fill_below(runs, tables, places, first, edit chunk)
   })
 
-  layout.child(start, stride)
+  link(tables, places, edit root, edit below)
+  Tables { root, root_shift: 64 - max(strides.root, 1), below, only_answer: runs.answers[0] }
 }
 
-// A slot with runs starting partway through it has no single answer, and needs a child. This visits
-// each one, with the runs that overlap it and its first key.
-inline fn each_mixed_slot(runs: RunSlice, slot_bits: Depth, visit: fn(RunSlice, Key)) {
-  var at = 1
-  while at < runs.starts.size {
-    slot_key = runs.starts[at] >> slot_bits << slot_bits
-    if slot_key == runs.starts[at] {
-      at += 1
-      continue
+// Fills the entries from position `first`. Tables are aligned, and so are chunks, so a chunk is
+// either part of one table or a number of whole ones.
+simd fn fill_below(
+  runs: Runs,
+  tables: [List<Table>],
+  places: Places,
+  first: Size,
+  edit chunk: [Entry],
+) {
+  for stride in reverse 1..=max_stride {
+    start = max(first, places[stride])
+    end = min(first + chunk.size, places[stride - 1])
+    if start >= end { continue }
+
+    size = 1 << stride
+    offset = start - places[stride]
+    if size > chunk.size {
+      table = tables[stride][offset >> stride]
+      slot_bits = key_bits - table.depth - stride
+      return expand_part(
+        runs,
+        key_of(runs, table) + ((offset & (size - 1)) << slot_bits),
+        slot_bits,
+        edit chunk,
+      )
     }
 
-    var end = at + 1
-    while end < runs.starts.size and runs.starts[end] < slot_key + (1 << slot_bits) { end += 1 }
-    visit(
-      RunSlice { starts: runs.starts[at - 1..end], answers: runs.answers[at - 1..end] },
-      slot_key,
-    )
-    at = end
+    for i, table in tables[stride][offset >> stride..(end - places[stride]) >> stride] {
+      slot_bits = key_bits - table.depth - stride
+      expand(
+        runs,
+        table.first_run,
+        key_of(runs, table),
+        slot_bits,
+        size,
+        edit chunk[start - first + i * size..],
+      )
+    }
   }
 }
 
-fn Level.below(self) -> Level {
-  match self {
-    :middle => :last
-    :last => panic("a table on the last level has a child")
-  }
+// Returns a table's first key.
+fn key_of(runs: Runs, table: Table) -> Key {
+  runs.starts[table.first_run + 1] >> (key_bits - table.depth) << (key_bits - table.depth)
 }
 
-fn Builder.next_stride(edit self, runs: RunSlice, depth: Depth, level: Level) -> Stride {
-  match level {
-    :middle => {
-      @middles_built += 1
-      @strides.middle[@middles_built - 1]
-    }
-    :last => {
-      var all_bits = 0
-      for start in runs.starts[1..] { all_bits |= start }
-      significant_bits(all_bits) - depth
-    }
-  }
+// Fills a part of a large table, which has to search for its first run.
+simd fn expand_part(runs: Runs, first_key: Key, slot_bits: Depth, edit slots: [Entry]) {
+  first_run = runs.starts.partition_point(start => start <= first_key) - 1
+  expand(runs, first_run, first_key, slot_bits, slots.size, edit slots)
 }
 
-// Gives each slot, of 2^slot_bits keys, the answer for its first key.
-fn expand(runs: RunSlice, first_key: Key, slot_bits: Depth, edit slots: [Entry]) {
-  var filled = 0
-  for at in 1..runs.starts.size {
-    end = (runs.starts[at] - first_key + (1 << slot_bits) - 1) >> slot_bits
-    slots[filled..end].fill(runs.answers[at - 1])
+// Gives each of the first `count` slots, of 2^slot_bits keys, the answer for its first key.
+//
+// Most runs are short, and a loop of just their length would be mispredicted. So this writes past
+// the end of each, and of the last. The slots after `count` have to be filled later.
+inline fn expand(
+  runs: Runs,
+  first_run: Size,
+  first_key: Key,
+  slot_bits: Depth,
+  count: Size,
+  edit slots: [Entry],
+) {
+  require count <= slots.size
+
+  var filled = 0, run = first_run
+  while filled < count {
+    answer = runs.answers[run]
+    run += 1
+    run_end = runs.starts.get(run) else key_count
+    end = min(((run_end - first_key - 1) >> slot_bits) + 1, count)
+    if end + burst > slots.size {
+      slots[filled..end].fill(answer)
+    } else {
+      loop {
+        edit next = slots[filled..filled + burst]
+        for k in 0..burst { next[k] = answer }
+        filled += burst
+        if filled >= end { break }
+      }
+    }
+
     filled = end
   }
+}
 
-  slots[filled..].fill(runs.answers[runs.answers.size - 1])
+// Has each table's parent refer to it.
+fn link(tables: [List<Table>], places: Places, edit root: [Entry], edit below: [Entry]) {
+  for stride in 1..=max_stride {
+    for i, table in tables[stride] {
+      child = layout.child(places[stride] + (i << stride), stride)
+      if table.parent_stride == 0 {
+        root[table.parent_slot] = child
+      } else {
+        below[places[table.parent_stride] + table.parent_slot] = child
+      }
+    }
+  }
 }

@@ -1,4 +1,7 @@
 import ./layout { answer, child }
+import ./model { Sketch, sketched_routes }
+import ./runs { flatten }
+import ./strides { choose }
 
 test "three levels, worked by hand" {
   // The answer changes at the key 10 01 11, and again at 11.
@@ -15,4 +18,11 @@ test "one answer for every key needs no table" {
   tables =
     build(Runs { starts: [0], answers: [answer(3)] }, Strides { root: 0, middle: [], entries: 0 })
   expect tables == Tables { root: [], root_shift: 63, below: [], only_answer: answer(3) }
+}
+
+// Small chunks split the tables, and leave no room to write past a run.
+test "the tables are the same in chunks of any size" (sketches: List<Sketch>, chunk_bits: u8) {
+  runs = flatten(sketched_routes(sketches, 6))
+  strides = choose(runs.starts[1..])
+  expect build(runs, strides, 1 << (chunk_bits % 10)) == build(runs, strides)
 }
