@@ -12,24 +12,27 @@ const block_size = 256
 pub type Router { internal tables: Tables }
 
 // Returns the size of the tables.
-pub fn Router.bytes(self) -> Int { (@tables.root.size + @tables.below.size) * entry_bytes }
+pub fn Router.bytes(self) -> Int { @tables.entries.size * entry_bytes }
 
 // Returns the line of the number's longest matching prefix, or none if no prefix matches.
 pub inline fn Router.route(self, number: Number) -> Line? {
   claim read_table.calls.size <= 3
   claim never allocates
 
-  // Every slot is inside the root unless there are no tables, so one test serves for both.
+  // Every slot is in range unless there are no tables, so one test serves for both.
   var entry = @tables.only_answer
   slot = root_slot(@tables, number)
-  if slot < @tables.root.size { entry = read_table(@tables.root, slot) } else { hint.cold_path() }
+  if slot < @tables.entries.size {
+    entry = read_table(@tables.entries, slot)
+  } else {
+    hint.cold_path()
+  }
 
   if not is_answer(entry) {
+    below = @tables.entries[@tables.root_size..]
     var bits = after_root(@tables, number)
-    entry = read_table(@tables.below, next_position(entry, edit bits))
-    if not is_answer(entry) {
-      entry = read_table(@tables.below, next_position(entry, edit bits))
-    }
+    entry = read_table(below, next_position(entry, edit bits))
+    if not is_answer(entry) { entry = read_table(below, next_position(entry, edit bits)) }
   }
 
   line_of(entry)
@@ -44,7 +47,7 @@ pub fn Router.route_all(self, numbers: [Number], edit lines: [Line?]) {
   claim read_table.calls.size <= 3 * numbers.size
   claim never allocates
 
-  if @tables.root.is_empty() { return lines.fill(line_of(@tables.only_answer)) }
+  if @tables.entries.is_empty() { return lines.fill(line_of(@tables.only_answer)) }
   for first in 0..numbers.size by block_size {
     end = min(first + block_size, numbers.size)
     route_block(@tables, numbers[first..end], edit lines[first..end])
@@ -61,7 +64,7 @@ fn route_block(tables: Tables, numbers: [Number], edit lines: [Line?]) {
   // This loop is kept short, so that many of its reads are in flight at once.
   var entries = [Entry(0); block_size]
   for i, number in numbers {
-    entries[i] = read_table(tables.root, root_slot(tables, number))
+    entries[i] = read_table(tables.entries, root_slot(tables, number))
   }
 
   var unanswered = [u8(0); block_size], second_reads = 0
@@ -70,37 +73,36 @@ fn route_block(tables: Tables, numbers: [Number], edit lines: [Line?]) {
     second_reads += Int(not is_answer(entries[i]))
   }
 
+  below = tables.entries[tables.root_size..]
   var positions = [u32(0); block_size], bits = [u64(0); block_size]
   for at, i in unanswered[..second_reads] {
     bits[i] = after_root(tables, numbers[i])
     positions[at] = next_position(entries[i], edit bits[i])
-    tables.below.prefetch(positions[at])
+    below.prefetch(positions[at])
   }
 
   var third_reads = 0
   for at in 0..second_reads {
     i = unanswered[at]
-    entries[i] = read_table(tables.below, positions[at])
+    entries[i] = read_table(below, positions[at])
     unanswered[third_reads] = i
     third_reads += Int(not is_answer(entries[i]))
   }
 
   for at, i in unanswered[..third_reads] {
     positions[at] = next_position(entries[i], edit bits[i])
-    tables.below.prefetch(positions[at])
+    below.prefetch(positions[at])
   }
 
   // The last reads arrive while the other answers are stored.
   for i in 0..numbers.size { lines[i] = layout.line_if_any(entries[i]) }
-  for at, i in unanswered[..third_reads] {
-    lines[i] = line_of(read_table(tables.below, positions[at]))
-  }
+  for at, i in unanswered[..third_reads] { lines[i] = line_of(read_table(below, positions[at])) }
 }
 
 fn root_slot(tables: Tables, number: Number) -> Size { Size(number.bits >> tables.root_shift) }
 
 // Returns a number's bits without those that the root consumes. Multiplying by its size is a shift.
-fn after_root(tables: Tables, number: Number) -> u64 { number.bits *% u64(tables.root.size) }
+fn after_root(tables: Tables, number: Number) -> u64 { number.bits *% u64(tables.root_size) }
 
 // Every read that a lookup makes goes through here, so that they can be counted.
 fn read_table(table: [Entry], position: Size) -> Entry {

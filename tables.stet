@@ -6,13 +6,14 @@ import ./runs { Runs }
 import ./strides { Strides }
 import ./survey { Table }
 
-// The root has a list of its own, so that a number's first bits are a position in it as they are.
+// The root comes first, so that a number's first bits are a position as they are. A child's
+// position is counted from the root's end.
 internal data Tables {
-  root: List<Entry>,  // Empty if every number gets the same answer.
-  root_shift: Shift,  // 64, less the root's stride if it has one.
-  below: List<Entry>,
-  only_answer: Entry,  // Used only if the root is empty.
-}
+  entries: List<Entry>,  // Empty if every number gets the same answer.
+  root_size: Size,
+  root_shift: Shift,   // 64, less the root's stride if it has one.
+  only_answer: Entry,  // Used only if there are no entries.
+} where root_size <= entries.size
 
 internal type Shift = Int where 64 - max_stride <= it < 64
 
@@ -26,7 +27,7 @@ internal fn build(runs: Runs, strides: Strides, chunk_size: Size = entries_per_c
   require runs.starts.size == runs.answers.size > 0, 0 <= strides.entries <= layout.max_entries
   require chunk_size.is_power_of_two()
 
-  tested claim result.root.size + result.below.size == strides.entries
+  tested claim result.entries.size == strides.entries
 
   tables = survey.tables_by_stride(runs.starts, strides)
   places = layout.places(tables.map(list => list.size))
@@ -35,18 +36,17 @@ internal fn build(runs: Runs, strides: Strides, chunk_size: Size = entries_per_c
     panic("the tables aren't the size that was planned")
   }
 
-  var root = List.filled(root_size, Entry(0))
-  root.parallel_chunks(chunk_size, (first, edit chunk) => {
+  var entries = List.filled(strides.entries, Entry(0))
+  entries[..root_size].parallel_chunks(chunk_size, (first, edit chunk) => {
     expand_part(runs, first << (key_bits - strides.root), key_bits - strides.root, edit chunk)
   })
 
-  var below = List.filled(places[0], Entry(0))
-  below.parallel_chunks(chunk_size, (first, edit chunk) => {
+  entries[root_size..].parallel_chunks(chunk_size, (first, edit chunk) => {
     fill_below(runs, tables, places, first, edit chunk)
   })
 
-  link(tables, places, edit root, edit below)
-  Tables { root, root_shift: 64 - max(strides.root, 1), below, only_answer: runs.answers[0] }
+  link(tables, places, edit entries[..root_size], edit entries[root_size..])
+  Tables { entries, root_size, root_shift: 64 - max(strides.root, 1), only_answer: runs.answers[0] }
 }
 
 // Fills the entries from position `first`. Tables are aligned, and so are chunks, so a chunk is
