@@ -53,7 +53,6 @@ TooLarge is Shown {
 pub fn compile(routes: [Route], budget_bytes: Int) -> Router
     fails BadRoutes | OverBudget | TooLarge {
   claim if succeeds { result.bytes() <= budget_bytes }
-  claim terminates
 
   plan(routes).build(budget_bytes)
 }

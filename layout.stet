@@ -55,7 +55,7 @@ internal fn stride_of(entry: Entry) -> Int { entry.trailing_zeros() + 1 }
 internal inline fn next_position(child: Entry, edit bits: u64) -> u32 {
   require not is_answer(child)
 
-  tested claim if child != 0 {
+  claim if child != 0 {
     result == start_of(child) + (old bits >> (64 - stride_of(child)))
       and bits == old bits <<% stride_of(child)
   }

@@ -48,13 +48,18 @@ internal fn flatten(routes: [Route]) -> Runs fails BadRoutes {
       }
   }
 
-  sorted = pack_and_sort(routes)
+  flatten_sorted(pack_and_sort(routes), routes)
+}
+
+// `routes` are only needed to say which ones conflict.
+fn flatten_sorted(sorted: [Packed], routes: [Route]) -> Runs fails BadRoutes {
+  claim terminates
 
   // A route starts one run at most, and its end starts another.
   no_route = layout.answer(none)
   var sweep = Sweep {
-    starts: List.filled(2 * routes.size + 1, Key(0)),
-    answers: List.filled(2 * routes.size + 1, Entry(0)),
+    starts: List.filled(2 * sorted.size + 1, Key(0)),
+    answers: List.filled(2 * sorted.size + 1, Entry(0)),
     count: 1,
   }
 

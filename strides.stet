@@ -107,6 +107,8 @@ fn part_bounds(cuts: [Key], depth: Depth, part_size: Size) -> List<Size> {
 
 // Works out cost(node, 2) for each mixed node at this depth.
 simd fn subtries(cuts: [Key], depth: Depth) -> Subtries {
+  claim terminates
+
   inside_node = (1 << (key_bits - depth)) - 1
 
   var found = Subtries { middle: [], entries: 0 }, at = 0
@@ -162,9 +164,9 @@ inline fn leaf_costs(cuts: [Key], last_key: Int, depth: Int, edit count: Int) ->
 inline fn cheapest(narrowest: Int, below: Row) -> Choice {
   require 1 <= narrowest <= key_bits - lanes + 1
 
-  tested claim narrowest <= result.stride < narrowest + lanes
-  tested claim result.cost == (u64(1) << result.stride) + below[result.stride - narrowest]
-  tested claim every k in 0..lanes { result.cost <= (u64(1) << (narrowest + k)) + below[k] }
+  claim narrowest <= result.stride < narrowest + lanes
+  claim result.cost == (u64(1) << result.stride) + below[result.stride - narrowest]
+  claim every k in 0..lanes { result.cost <= (u64(1) << (narrowest + k)) + below[k] }
 
   var costs = [u64(0); lanes], least = u64.max_value(), ties: u32 = 0
   for k in 0..lanes { costs[k] = (u64(1) << (narrowest + k)) + below[k] }

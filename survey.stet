@@ -17,6 +17,8 @@ internal data Table {
 
 // Returns the tables of each stride, in the order of their keys.
 internal fn tables_by_stride(starts: [Key], strides: Strides) -> List<List<Table>> {
+  claim terminates
+
   var tables = List.filled(max_stride + 1, List<Table>())
   slot_bits = key_bits - strides.root
   inside_slot = (1 << slot_bits) - 1

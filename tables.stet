@@ -27,7 +27,7 @@ internal fn build(runs: Runs, strides: Strides, chunk_size: Size = entries_per_c
   require runs.starts.size == runs.answers.size > 0, 0 <= strides.entries <= layout.max_entries
   require chunk_size.is_power_of_two()
 
-  tested claim result.entries.size == strides.entries
+  claim result.entries.size == strides.entries
 
   tables = survey.tables_by_stride(runs.starts, strides)
   places = layout.places(tables.map(list => list.size))
@@ -58,6 +58,8 @@ simd fn fill_below(
   first: Size,
   edit chunk: [Entry],
 ) {
+  claim terminates
+
   for stride in reverse 1..=max_stride {
     start = max(first, places[stride])
     end = min(first + chunk.size, places[stride - 1])
@@ -97,6 +99,8 @@ fn key_of(runs: Runs, table: Table) -> Key {
 
 // Fills a part of a large table, which has to search for its first run.
 simd fn expand_part(runs: Runs, first_key: Key, slot_bits: Depth, edit slots: [Entry]) {
+  claim terminates
+
   first_run = runs.starts.partition_point(start => start <= first_key) - 1
   expand(runs, first_run, first_key, slot_bits, slots.size, edit slots)
 }
