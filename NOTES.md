@@ -6,6 +6,9 @@
   dialling has finished.
 - **Does the budget cover compiling?** It's taken to cover the finished tables alone, and not the
   working memory that planning needs.
+- **Do the three reads cover packing the digits?** They're taken to be reads of the trie, which is
+  what depends on the routes. `Number.parse` also reads up to eight digit codes from a constant,
+  which stays in the processor's nearest cache.
 
 ## Rules that must always hold
 1. A call goes out on the line of its number's longest matching prefix, and has no route if no
@@ -18,6 +21,8 @@
    three levels routes my numbers in less.
 
 ## Other rules
+- If several routes are bad, the first that isn't a prefix is reported. If all are prefixes, it's the
+  conflict whose prefix sorts first.
 - A route that's listed twice with the same line is accepted.
 - An empty string is a number, and only a default route matches it.
 - A route that changes no answer takes no space. If every number gets the same answer there are no

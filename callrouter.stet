@@ -4,7 +4,8 @@
 //   line = router.route(number)
 //
 // The digits are packed into bits (number.stet), the prefixes are flattened into runs (runs.stet),
-// the smallest strides are chosen (strides.stet), and the tables are filled in (tables.stet).
+// the smallest strides are chosen (strides.stet), and the tables are listed (survey.stet) and
+// filled in (tables.stet).
 
 pub module
 

@@ -1,4 +1,4 @@
-// How an entry is encoded, and where each table below the root goes in the array that holds them.
+// How an entry is encoded, and where each table goes in the array, counting from the root's end.
 //
 // An entry is 32 bits:
 //

@@ -1,4 +1,4 @@
-// Lists the tables below the root. Once they all have their places, they can be filled in any
+// Lists the tables below the root. Once they all have their places, they can be filled in, in any
 // order.
 
 import ./layout { Stride, max_stride }
