@@ -21,8 +21,8 @@
    three levels routes my numbers in less.
 
 ## Other rules
-- If several routes are bad, the first that isn't a prefix is reported. If all are prefixes, it's the
-  conflict whose prefix sorts first.
+- If several routes are bad, the first that isn't a prefix is reported. If all are prefixes, it's
+  the conflict whose prefix sorts first.
 - A route that's listed twice with the same line is accepted.
 - An empty string is a number, and only a default route matches it.
 - A route that changes no answer takes no space. If every number gets the same answer there are no

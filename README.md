@@ -50,8 +50,8 @@ digits can take 12 MiB, since three reads have to cover up to 60 bits.
 2. **runs.stet** flattens the prefixes into runs of keys that share an answer.
 3. **strides.stet** chooses how many bits each table consumes, by dynamic programming.
 4. **survey.stet** lists those tables, and **tables.stet** expands the runs into 32-bit entries that
-   hold an answer or a child. **layout.stet** encodes those, and packs the tables into one array with
-   no gaps.
+   hold an answer or a child. **layout.stet** encodes those, and packs the tables into one array
+   with no gaps.
 5. **router.stet** follows at most three of them.
 
 Compiling many routes uses every core, and gives the same tables on any number of them. Set
@@ -69,8 +69,8 @@ on four cores of a shared Xeon server, where a busy neighbor can double them:
 | `Number.parse` and `route`, a number at a time | 22 ns | 2.2 s |
 | `Number.parse`, and `route_all` on 4,000 at a time | 10 ns | 1.0 s |
 
-Routing mostly waits for memory, so use `route_all` where you can. Compiling these routes needs about
-15 MB beyond the tables.
+Routing mostly waits for memory, so use `route_all` where you can. Compiling these routes needs
+about 15 MB beyond the tables.
 
 ## What's proved, and what isn't
 Proved, for calls that don't panic:

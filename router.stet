@@ -1,6 +1,5 @@
 // Looks numbers up in the finished tables.
 
-import hint
 import ./layout { Entry, Line, entry_bytes, is_answer, line_of, next_position }
 import ./number { Number }
 import ./tables { Tables }
@@ -24,15 +23,12 @@ pub inline fn Router.route(self, number: Number) -> Line? {
   slot = root_slot(@tables, number)
   if slot < @tables.entries.size {
     entry = read_table(@tables.entries, slot)
-  } else {
-    hint.cold_path()
-  }
-
-  if not is_answer(entry) {
-    below = @tables.entries[@tables.root_size..]
-    var bits = after_root(@tables, number)
-    entry = read_table(below, next_position(entry, edit bits))
-    if not is_answer(entry) { entry = read_table(below, next_position(entry, edit bits)) }
+    if not is_answer(entry) {
+      below = @tables.entries[@tables.root_size..]
+      var bits = after_root(@tables, number)
+      entry = read_table(below, next_position(entry, edit bits))
+      if not is_answer(entry) { entry = read_table(below, next_position(entry, edit bits)) }
+    }
   }
 
   line_of(entry)

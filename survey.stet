@@ -1,5 +1,4 @@
-// Lists the tables below the root. Once they all have their places, they can be filled in, in any
-// order.
+// Lists the tables below the root. Once they all have places, any core can fill any of them.
 
 import ./layout { Stride, max_stride }
 import ./number { Key, key_bits, significant_bits }
