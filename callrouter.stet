@@ -15,6 +15,7 @@ import ./router
 import ./runs
 import ./strides
 import ./tables
+import ./trie { Trie }
 
 // A number of up to 15 digits. Make one with `Number.parse`.
 pub type Number = number.Number
@@ -87,5 +88,5 @@ pub fn Plan.build(self, budget_bytes: Int) -> Router fails OverBudget | TooLarge
 
   if @bytes() > max_table_bytes { fail TooLarge { least_bytes: @bytes() } }
   if @bytes() > budget_bytes { fail OverBudget { least_bytes: @bytes() } }
-  Router { tables: tables.build(@runs, @strides) }
+  Router { trie: Trie.of(tables.build(@runs, @strides)) }
 }

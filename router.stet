@@ -2,32 +2,32 @@
 
 import ./layout { Entry, Line, entry_bytes, is_answer, line_of, next_position }
 import ./number { Number }
-import ./tables { Tables }
+import ./trie { Slots, Trie }
 
 // `route_all` works on this many numbers at once, which is as many as a byte can tell apart.
 const block_size = 256
 
 // Compiled routes. They never change, so to change a route, compile a new Router.
-pub type Router { internal tables: Tables }
+pub type Router { internal trie: Trie }
 
 // Returns the size of the tables.
-pub fn Router.bytes(self) -> Int { @tables.entries.size * entry_bytes }
+pub fn Router.bytes(self) -> Int { @trie.all().size() * entry_bytes }
 
 // Returns the line of the number's longest matching prefix, or none if no prefix matches.
 pub inline fn Router.route(self, number: Number) -> Line? {
-  claim read_table.calls.size <= 3
+  claim Slots.read.calls.size <= 3
   claim never allocates
 
   // Every slot is in range unless there are no tables, so one test serves for both.
-  var entry = @tables.only_answer
-  slot = root_slot(@tables, number)
-  if slot < @tables.entries.size {
-    entry = read_table(@tables.entries, slot)
+  var entry = @trie.only_answer
+  slot = root_slot(@trie, number)
+  if slot < @trie.all().size() {
+    entry = @trie.all().read(slot)
     if not is_answer(entry) {
-      below = @tables.entries[@tables.root_size..]
-      var bits = after_root(@tables, number)
-      entry = read_table(below, next_position(entry, edit bits))
-      if not is_answer(entry) { entry = read_table(below, next_position(entry, edit bits)) }
+      below = @trie.below_root()
+      var bits = after_root(@trie, number)
+      entry = below.read(next_position(entry, edit bits))
+      if not is_answer(entry) { entry = below.read(next_position(entry, edit bits)) }
     }
   }
 
@@ -40,28 +40,26 @@ pub fn Router.route_all(self, numbers: [Number], edit lines: [Line?]) {
   require lines.size == numbers.size
 
   tested claim every i, number in numbers { lines[i] == @route(number) }
-  claim read_table.calls.size <= 3 * numbers.size
+  claim Slots.read.calls.size <= 3 * numbers.size
   claim never allocates
 
-  if @tables.entries.is_empty() { return lines.fill(line_of(@tables.only_answer)) }
+  if @trie.all().size() == 0 { return lines.fill(line_of(@trie.only_answer)) }
   for first in 0..numbers.size by block_size {
     end = min(first + block_size, numbers.size)
-    route_block(@tables, numbers[first..end], edit lines[first..end])
+    route_block(@trie, numbers[first..end], edit lines[first..end])
   }
 }
 
 // Takes all the numbers down one level at a time. No branch depends on an entry that was just read,
 // since a wrong guess there would throw away the reads that had been started after it.
-fn route_block(tables: Tables, numbers: [Number], edit lines: [Line?]) {
+fn route_block(trie: Trie, numbers: [Number], edit lines: [Line?]) {
   require numbers.size <= block_size, lines.size == numbers.size
 
-  claim read_table.calls.size <= 3 * numbers.size
+  claim Slots.read.calls.size <= 3 * numbers.size
 
   // This loop is kept short, so that many of its reads are in flight at once.
   var entries = [Entry(0); block_size]
-  for i, number in numbers {
-    entries[i] = read_table(tables.entries, root_slot(tables, number))
-  }
+  for i, number in numbers { entries[i] = trie.all().read(root_slot(trie, number)) }
 
   var unanswered = [u8(0); block_size], second_reads = 0
   for i in 0..numbers.size {
@@ -69,10 +67,10 @@ fn route_block(tables: Tables, numbers: [Number], edit lines: [Line?]) {
     second_reads += Int(not is_answer(entries[i]))
   }
 
-  below = tables.entries[tables.root_size..]
+  below = trie.below_root()
   var positions = [u32(0); block_size], bits = [u64(0); block_size]
   for at, i in unanswered[..second_reads] {
-    bits[i] = after_root(tables, numbers[i])
+    bits[i] = after_root(trie, numbers[i])
     positions[at] = next_position(entries[i], edit bits[i])
     below.prefetch(positions[at])
   }
@@ -80,7 +78,7 @@ fn route_block(tables: Tables, numbers: [Number], edit lines: [Line?]) {
   var third_reads = 0
   for at in 0..second_reads {
     i = unanswered[at]
-    entries[i] = read_table(below, positions[at])
+    entries[i] = below.read(positions[at])
     unanswered[third_reads] = i
     third_reads += Int(not is_answer(entries[i]))
   }
@@ -92,17 +90,10 @@ fn route_block(tables: Tables, numbers: [Number], edit lines: [Line?]) {
 
   // The last reads arrive while the other answers are stored.
   for i in 0..numbers.size { lines[i] = layout.line_if_any(entries[i]) }
-  for at, i in unanswered[..third_reads] { lines[i] = line_of(read_table(below, positions[at])) }
+  for at, i in unanswered[..third_reads] { lines[i] = line_of(below.read(positions[at])) }
 }
 
-fn root_slot(tables: Tables, number: Number) -> Size { Size(number.bits >> tables.root_shift) }
+fn root_slot(trie: Trie, number: Number) -> Size { Size(number.bits >> trie.root_shift) }
 
 // Returns a number's bits without those that the root consumes. Multiplying by its size is a shift.
-fn after_root(tables: Tables, number: Number) -> u64 { number.bits *% u64(tables.root_size) }
-
-// Every read that a lookup makes goes through here, so that they can be counted.
-fn read_table(table: [Entry], position: Size) -> Entry {
-  require position < table.size
-
-  table[position]
-}
+fn after_root(trie: Trie, number: Number) -> u64 { number.bits *% u64(trie.root_size) }
