@@ -10,6 +10,8 @@
 // another, so the numbers that start with a prefix are those whose keys start with its bits. The
 // padding reads as "end", which keeps 12 apart from 120, and sorts a prefix before its extensions.
 
+part proofs/number
+
 // The longest number that E.164 allows.
 internal const max_digits = 15
 
@@ -35,6 +37,30 @@ Number is Equal
 
 // The keys from `start` up to, but not including, `end`.
 internal data Span { start: Key, end: Int }
+
+internal spec fn is_number(digits: [u8]) -> Bool {
+  digits.size <= 15 and every c in digits { '0' <= c <= '9' }
+}
+
+// The code above, as claims see it.
+spec fn code_length(digit: u8) -> Int {
+  if digit < '5' { 4 } else { 3 }
+}
+
+spec fn code_key(digit: u8) -> Int {
+  if digit < '5' { (digit - '0' + 1) << 56 } else { (digit - '5' + 3) << 57 }
+}
+
+internal spec fn key_for(digits: [u8]) -> Int {
+  if digits.size == 0 { return 0 }
+  code_key(digits[0]) + (key_for(digits[1..]) >> code_length(digits[0]))
+}
+
+internal spec fn length_for(digits: [u8]) -> Int {
+  claim 3 * digits.size <= result <= 4 * digits.size
+
+  if digits.size == 0 { 0 } else { code_length(digits[0]) + length_for(digits[1..]) }
+}
 
 // The code for one digit or two, at the top of the word, with its length in the spare bits.
 type Code = u64
@@ -71,7 +97,9 @@ fn code_each_pair() -> [Code; 1 << 16] {
 
 // Packs up to 15 ASCII digits. Returns none if there are more, or if there's anything else.
 pub inline fn Number.parse(digits: [u8]) -> Number? {
-  tested claim (result is not none) == (digits.size <= 15 and every c in digits { '0' <= c <= '9' })
+  claim (result is not none) == (digits.size <= 15 and every c in digits { '0' <= c <= '9' })
+  claim if result is some(number) { number.key() == key_for(digits) }
+  claim never panics
   claim never allocates
 
   // Each size gets its own copy of `pack`, with no loop left in it. That takes few instructions, so
@@ -103,6 +131,14 @@ internal fn Number.key(self) -> Key { Key(@bits >> spare_bits) }
 
 // Returns the keys of all the numbers that start with a prefix. The first is the prefix's own.
 internal inline fn span_of(prefix: [u8]) -> Span? {
+  claim (result is not none) == is_number(prefix)
+  claim if result is some(span) {
+    span.start == key_for(prefix)
+      and span.end == span.start + (1 << (key_bits - length_for(prefix)))
+  }
+
+  claim never panics
+
   if prefix.size > max_digits { return none }
 
   packed = pack(prefix, prefix.size)
@@ -115,6 +151,12 @@ data Packed { bits: u64, length: Int }
 
 // Joins the codes of `size` digits, two at a time, from the last to the first.
 inline fn pack(digits: [u8], size: Size) -> Packed {
+  proved require size == digits.size <= max_digits
+  claim was_all_digits(result.bits) == is_number(digits)
+  claim if is_number(digits) {
+    result.bits >> spare_bits == key_for(digits) and result.length == length_for(digits)
+  }
+
   if size == 0 { return Packed { bits: 0, length: 0 } }
 
   last = (size - 1) & ~1
@@ -125,8 +167,18 @@ inline fn pack(digits: [u8], size: Size) -> Packed {
   }
 
   var length = length_of(bits)
+  proof if size % 2 == 1 {
+    packs_one(digits[last..])
+  } else {
+    packs_two(digits[last..], digits.load_le16(last))
+  }
+
   for pair in reverse 0..last / 2 {
+    invariant is_packed(digits[2 * pair..], bits, length)
+
     code = pair_codes[digits.load_le16(2 * pair)]
+    proof packs_two_more(digits[2 * pair..], digits.load_le16(2 * pair), bits, length)
+    prove digits[2 * pair..][2..] == digits[2 * pair + 2..]
     bits = prepend(code, bits)
     length += length_of(code)
   }

@@ -1,0 +1,124 @@
+// Why packing by the tables of codes gives each number its key.
+
+part of number
+
+// The build tries every entry of both tables, which is more than a proof could.
+const digits_are_coded: Bool = every c in 0..1 << 8 { digit_codes[c] == digit_code(u8(c)) }
+const pairs_are_coded: Bool = every pair in 0..1 << 16 { pair_codes[pair] == pair_code(u16(pair)) }
+
+fn digit_code(c: u8) -> Code {
+  match c {
+    '0'..='4' => u64(c - '0' + 1) << 60 | 4
+    '5'..='9' => u64(c - '5' + 3) << 61 | 3
+    else => not_digits
+  }
+}
+
+fn pair_code(pair: u16) -> Code {
+  (head, tail) = (digit_code(u8.wrap(pair)), digit_code(u8.wrap(pair >> 8)))
+  if head == not_digits or tail == not_digits { return not_digits }
+  (head | tail >> (head & 15)) +% (tail & 15)
+}
+
+proof fn pair_is_coded(pair: u16) {
+  claim pair_codes[pair] == pair_code(pair)
+  prove pairs_are_coded
+}
+
+proof fn digit_is_coded(c: u8) {
+  claim digit_codes[c] == digit_code(c)
+  prove digits_are_coded
+}
+
+internal proof fn key_fits(digits: [u8]) {
+  require is_number(digits)
+  claim 0 <= key_for(digits) < key_count
+  claim key_for(digits) % (1 << (key_bits - length_for(digits))) == 0
+  claim key_for(digits) + keys_under(digits) <= key_count
+
+  if digits.size > 0 { key_fits(digits[1..]) }
+}
+
+// What `pack` holds once it has joined these digits.
+spec fn is_packed(digits: [u8], bits: u64, length: Int) -> Bool {
+  opaque
+  if not 1 <= digits.size <= max_digits or not 0 <= length <= 63 * digits.size { return false }
+  if is_number(digits) {
+    return bits >> 4 == key_for(digits) and bits & 15 <= 8 and length == length_for(digits)
+  }
+
+  ones = u64.max_value() >> (8 * ((digits.size - 1) / 2))
+  bits & ones == ones
+}
+
+proof fn packs_one(digits: [u8]) {
+  require digits.size == 1
+
+  code = digit_codes[digits[0]]
+  claim is_packed(digits, code, length_of(code))
+  digit_is_coded(digits[0])
+}
+
+proof fn packs_two(digits: [u8], pair: u16) {
+  require digits.size == 2, pair == digits[0] + 256 * digits[1]
+
+  code = pair_codes[pair]
+  claim is_packed(digits, code, length_of(code))
+  pair_is_coded(pair)
+}
+
+proof fn packs_two_more(digits: [u8], pair: u16, bits: u64, length: Int) {
+  require 2 < digits.size <= max_digits, pair == digits[0] + 256 * digits[1]
+  require is_packed(digits[2..], bits, length)
+
+  code = pair_codes[pair]
+  claim is_packed(digits, prepend(code, bits), length + length_of(code))
+  pair_is_coded(pair)
+  if is_number(digits) {
+    key_fits(digits[2..])
+    prove bits >> 4 == key_for(digits[2..]) and bits & 0xff0 == 0
+    prove digits[1..][1..] == digits[2..]
+    (first, second) = (digits[0], digits[1])
+    prove key_for(digits[1..]) == code_key(second) + (bits >> 4 >> code_length(second))
+    joins_codes(first, second, pair, bits)
+    prove length_for(digits[1..]) == code_length(second) + length
+    prove length_for(digits) == length + length_of(code)
+  }
+}
+
+proof fn joins_codes(first: u8, second: u8, pair: u16, bits: u64) {
+  require '0' <= first <= '9', '0' <= second <= '9', pair == first + 256 * second
+
+  rest = code_key(second) + (bits >> 4 >> code_length(second))
+  claim prepend(pair_code(pair), bits) >> 4 == code_key(first) + (rest >> code_length(first)) by {
+    cases first < '5', second < '5'
+  }
+
+  claim length_of(pair_code(pair)) == code_length(first) + code_length(second)
+  claim if bits & 0xff0 == 0 { prepend(pair_code(pair), bits) & 15 <= 8 }
+}
+
+// Returns how many keys belong to the numbers that start with a prefix.
+internal spec fn keys_under(prefix: [u8]) -> Int { 1 << max(key_bits - length_for(prefix), 0) }
+
+// A number starts with a prefix exactly when its key is in the prefix's span.
+internal proof fn span_has_its_numbers(prefix: [u8], digits: [u8]) {
+  require is_number(prefix), is_number(digits)
+  decreases prefix.size
+  claim prefix.is_prefix_of(digits)
+    == (key_for(prefix) <= key_for(digits) < key_for(prefix) + keys_under(prefix))
+
+  key_fits(prefix)
+  key_fits(digits)
+  if prefix.size > 0 { key_fits(prefix[1..]) }
+  if digits.size > 0 { key_fits(digits[1..]) }
+  if prefix.size > 0 and digits.size > 0 {
+    span_has_its_numbers(prefix[1..], digits[1..])
+    prove key_for(prefix[1..]) % 16 == 0 and key_for(digits[1..]) % 16 == 0
+    prove keys_under(prefix[1..]) == keys_under(prefix) * if prefix[0] < '5' { 16 } else { 8 }
+    prove key_for(prefix[1..]) + keys_under(prefix[1..]) <= key_count
+    prove prefix.is_prefix_of(digits)
+      == (prefix[0] == digits[0] and prefix[1..].is_prefix_of(digits[1..]))
+    cases prefix[0] < '5', digits[0] < '5'
+  }
+}
