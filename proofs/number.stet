@@ -122,3 +122,11 @@ internal proof fn span_has_its_numbers(prefix: [u8], digits: [u8]) {
     cases prefix[0] < '5', digits[0] < '5'
   }
 }
+
+internal proof fn keys_differ(a: [u8], b: [u8]) {
+  require is_number(a), is_number(b)
+  claim if key_for(a) == key_for(b) { a == b }
+
+  span_has_its_numbers(a, b)
+  span_has_its_numbers(b, a)
+}

@@ -1,0 +1,104 @@
+// Words for claims about keys. Nothing here is compiled.
+//
+// A *node* of b bits is 2^b keys that differ only in their last b bits, and is named by its first
+// key. The lemmas deal with the shifts and masks, so that other proofs only add and compare.
+
+import ./number { Depth, Key, key_bits, key_count }
+
+// Returns how many keys a node has. None has fewer than one, or more than all of them.
+internal spec fn keys_in(bits: Int) -> Int {
+  opaque
+
+  claim 1 <= result <= key_count
+
+  1 << min(max(bits, 0), key_bits)
+}
+
+// Whether a node of this size starts at the key.
+internal spec fn is_edge(key: Int, bits: Int) -> Bool {
+  opaque
+
+  key % keys_in(bits) == 0
+}
+
+// Returns the node that a key is in.
+internal spec fn node_of(key: Int, bits: Int) -> Int {
+  opaque
+
+  key / keys_in(bits) * keys_in(bits)
+}
+
+internal proof fn size_is_shift(bits: Int) {
+  require 0 <= bits <= key_bits
+  claim keys_in(bits) == 1 << bits
+}
+
+internal proof fn ends_are_edges(bits: Int) { claim is_edge(0, bits) and is_edge(key_count, bits) }
+
+internal proof fn every_key_is_a_node(key: Int, bits: Int) {
+  require bits <= 0
+  claim is_edge(key, bits) and keys_in(bits) == 1
+}
+
+internal proof fn nodes_are_apart(node: Int, later: Int, bits: Int) {
+  require is_edge(node, bits), is_edge(later, bits)
+  claim if node < later { node + keys_in(bits) <= later }
+}
+
+internal proof fn neighbors_are_nodes(node: Int, bits: Int) {
+  require is_edge(node, bits)
+  claim is_edge(node + keys_in(bits), bits) and is_edge(node - keys_in(bits), bits)
+}
+
+internal proof fn edge_of_smaller(key: Int, bits: Int, fewer: Int) {
+  claim if is_edge(key, bits) and fewer <= bits { is_edge(key, fewer) }
+
+  if fewer <= bits {
+    (large, small) = (min(max(bits, 0), key_bits), min(max(fewer, 0), key_bits))
+    prove if key % (1 << large) == 0 { key % (1 << small) == 0 }
+  }
+}
+
+internal proof fn key_is_in_its_node(key: Int, bits: Int) {
+  require key >= 0
+
+  node = node_of(key, bits)
+  claim is_edge(node, bits) and 0 <= node <= key < node + keys_in(bits)
+  claim is_edge(key, bits) == (node == key)
+}
+
+internal proof fn key_is_in_one_node(key: Int, node: Int, bits: Int) {
+  require key >= 0, is_edge(node, bits)
+  claim (node_of(key, bits) == node) == (node <= key < node + keys_in(bits))
+
+  key_is_in_its_node(key, bits)
+  nodes_are_apart(node, node_of(key, bits), bits)
+  nodes_are_apart(node_of(key, bits), node, bits)
+}
+
+// A node that starts inside another is smaller, and ends inside it too.
+internal proof fn nodes_nest(outer: Int, outer_bits: Int, inner: Int, inner_bits: Int) {
+  require is_edge(outer, outer_bits), is_edge(inner, inner_bits)
+  claim if outer < inner < outer + keys_in(outer_bits) {
+    inner_bits < outer_bits and inner + keys_in(inner_bits) <= outer + keys_in(outer_bits)
+  }
+
+  edge_of_smaller(inner, inner_bits, outer_bits)
+  if inner_bits >= outer_bits {
+    nodes_are_apart(outer, inner, outer_bits)
+  } else {
+    neighbors_are_nodes(outer, outer_bits)
+    edge_of_smaller(outer + keys_in(outer_bits), outer_bits, inner_bits)
+    nodes_are_apart(inner, outer + keys_in(outer_bits), inner_bits)
+  }
+}
+
+// How the code finds a key's node, and its last key.
+internal proof fn node_by_masks(key: Key, bits: Depth) {
+  inside = (1 << bits) - 1
+  claim keys_in(bits) == 1 << bits
+  claim node_of(key, bits) == key >> bits << bits
+  claim is_edge(key, bits) == (key & inside == 0)
+  claim key | inside == node_of(key, bits) + inside
+  claim key & inside == key - node_of(key, bits)
+}
