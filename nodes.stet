@@ -102,3 +102,60 @@ internal proof fn node_by_masks(key: Key, bits: Depth) {
   claim key | inside == node_of(key, bits) + inside
   claim key & inside == key - node_of(key, bits)
 }
+
+// Returns the bits of the largest node that starts at a key.
+internal spec fn edge_bits(key: Int) -> Int {
+  opaque
+
+  claim 0 <= result <= key_bits
+
+  if 0 <= key < key_count { key_bits - number.significant_bits(key) } else { key_bits }
+}
+
+internal proof fn edges_by_bits(key: Int, bits: Int) {
+  require 0 <= key < key_count, bits <= key_bits
+  claim is_edge(key, bits) == (bits <= edge_bits(key))
+
+  if bits <= 0 {
+    every_key_is_a_node(key, bits)
+  } else {
+    zeros_by_mask(key, bits)
+    node_by_masks(key, bits)
+  }
+}
+
+proof fn zeros_by_mask(key: Key, bits: Depth) {
+  claim (key & ((1 << bits) - 1) == 0) == (bits <= (key | key_count).trailing_zeros()) by bits
+}
+
+internal proof fn sizes_grow(fewer: Int, bits: Int) {
+  claim if fewer <= bits { keys_in(fewer) <= keys_in(bits) }
+  claim if 0 <= fewer < bits <= key_bits { 2 * keys_in(fewer) <= keys_in(bits) }
+  claim if fewer == bits - 1 and 0 <= fewer < key_bits { 2 * keys_in(fewer) == keys_in(bits) }
+}
+
+// A node starts and ends on the edges of smaller ones.
+internal proof fn node_divides(node: Int, bits: Int, fewer: Int) {
+  require is_edge(node, bits), fewer <= bits
+  claim is_edge(node, fewer)
+    and is_edge(node + keys_in(bits), fewer)
+    and is_edge(node + keys_in(bits), bits)
+
+  neighbors_are_nodes(node, bits)
+  edge_of_smaller(node, bits, fewer)
+  edge_of_smaller(node + keys_in(bits), bits, fewer)
+}
+
+// A key's node is between any two edges that the key is between.
+internal proof fn node_is_between(key: Int, bits: Int, from: Int, to: Int) {
+  require is_edge(from, bits), is_edge(to, bits), 0 <= from <= key < to
+
+  node = node_of(key, bits)
+  claim from <= node <= key < node + keys_in(bits) <= to
+  claim is_edge(node, bits) and is_edge(node + keys_in(bits), bits)
+
+  key_is_in_its_node(key, bits)
+  neighbors_are_nodes(node, bits)
+  nodes_are_apart(node, from, bits)
+  nodes_are_apart(node, to, bits)
+}

@@ -1,0 +1,270 @@
+// Facts about the costs, and about walking the cuts a node at a time.
+
+part of costs
+
+// Whether the only cuts between two keys are on the edges of nodes.
+internal spec fn is_clear(cuts: [Int], from: Int, to: Int, bits: Int) -> Bool {
+  every cut in cuts {
+    if from <= cut < to { is_edge(cut, bits) }
+  }
+}
+
+internal proof fn mixed_has_height(cuts: [Int], node: Int, bits: Int) {
+  require is_rising(cuts), is_edge(node, bits), bits <= key_bits
+  claim is_mixed(cuts, node, bits) == (height(cuts, node, bits) > 0)
+  claim is_mixed(cuts, node, bits) == not is_clear(cuts, node, node + keys_in(bits), bits)
+
+  prove every cut in cuts {
+    if node <= cut < node + keys_in(bits) {
+      (node < cut) == (edge_bits(cut) < bits) and (node == cut) == is_edge(cut, bits)
+    }
+  } by {
+    nodes.edges_by_bits(cut, bits)
+    nodes.nodes_are_apart(node, cut, bits)
+  }
+}
+
+internal proof fn adds_node(cuts: [Int], node: Int, bits: Int) {
+  require node >= 0
+
+  end = node + keys_in(bits)
+  claim leaves(cuts, end, bits) == leaves(cuts, node, bits) + table_size(height(cuts, node, bits))
+  claim middles(cuts, end, bits) == middles(cuts, node, bits) + middle_cost(cuts, node, bits)
+  claim middle_strides(cuts, end, bits)
+    == middle_strides(cuts, node, bits)
+      + if is_mixed(cuts, node, bits) { [u8(best_stride(cuts, node, bits, key_bits))] } else { [] }
+}
+
+// Returns the node before an edge.
+internal spec fn last_node(from: Int, to: Int, bits: Int) -> Int {
+  require is_edge(from, bits), is_edge(to, bits), from < to
+  claim from <= result and is_edge(result, bits) by {
+    nodes.nodes_are_apart(from, to, bits)
+    nodes.neighbors_are_nodes(to, bits)
+  }
+
+  to - keys_in(bits)
+}
+
+internal proof fn clear_is_free(cuts: [Int], from: Int, to: Int, bits: Int) {
+  require is_rising(cuts), is_edge(from, bits), is_edge(to, bits), 0 <= from <= to, bits <= key_bits
+  require is_clear(cuts, from, to, bits)
+  decreases to
+  claim leaves(cuts, to, bits) == leaves(cuts, from, bits)
+  claim middles(cuts, to, bits) == middles(cuts, from, bits)
+  claim middle_strides(cuts, to, bits) == middle_strides(cuts, from, bits)
+
+  if from < to {
+    node = last_node(from, to, bits)
+    clear_is_free(cuts, from, node, bits)
+    mixed_has_height(cuts, node, bits)
+    adds_node(cuts, node, bits)
+  }
+}
+
+internal proof fn leaves_grow(cuts: [Int], from: Int, to: Int, bits: Int) {
+  require is_edge(from, bits), is_edge(to, bits), 0 <= from <= to
+  decreases to
+  claim 0 <= leaves(cuts, to, bits) - leaves(cuts, from, bits) <= to - from
+
+  if from < to {
+    node = last_node(from, to, bits)
+    leaves_grow(cuts, from, node, bits)
+    adds_node(cuts, node, bits)
+    nodes.sizes_grow(height(cuts, node, bits), bits)
+  }
+}
+
+internal proof fn split_has_its_table(cuts: [Int], node: Int, bits: Int, stride: Int) {
+  require is_edge(node, bits), node >= 0, stride >= 0
+  claim keys_in(stride) <= split_cost(cuts, node, bits, stride) <= keys_in(stride) + keys_in(bits)
+
+  nodes.node_divides(node, bits, bits - stride)
+  leaves_grow(cuts, node, node + keys_in(bits), bits - stride)
+}
+
+internal proof fn middle_is_least(cuts: [Int], node: Int, bits: Int, stride: Int) {
+  require is_edge(node, bits), node >= 0, 1 <= stride <= key_bits
+  claim 0 <= middle_cost(cuts, node, bits) <= split_cost(cuts, node, bits, stride)
+
+  split_has_its_table(cuts, node, bits, stride)
+  split_has_its_table(cuts, node, bits, best_stride(cuts, node, bits, key_bits))
+}
+
+// A second read never makes a node cost more, since one table could still reach every cut.
+internal proof fn second_read_is_no_worse(cuts: [Int], node: Int, bits: Int) {
+  require is_rising(cuts), is_edge(node, bits), node >= 0, bits <= key_bits
+  claim 0 <= middle_cost(cuts, node, bits) <= table_size(height(cuts, node, bits)) <= keys_in(bits)
+  claim if is_mixed(cuts, node, bits) { best_stride(cuts, node, bits, key_bits) <= bits }
+
+  stride = height(cuts, node, bits)
+  mixed_has_height(cuts, node, bits)
+  nodes.sizes_grow(stride, bits)
+  if stride > 0 {
+    prove is_clear(cuts, node, node + keys_in(bits), bits - stride) by {
+      height_is_enough(cuts, node, bits)
+    }
+
+    nodes.node_divides(node, bits, bits - stride)
+    clear_is_free(cuts, node, node + keys_in(bits), bits - stride)
+    middle_is_least(cuts, node, bits, stride)
+    best = best_stride(cuts, node, bits, key_bits)
+    split_has_its_table(cuts, node, bits, best)
+    nodes.sizes_grow(stride, best)
+  }
+}
+
+internal proof fn height_is_enough(cuts: [Int], node: Int, bits: Int) {
+  require is_rising(cuts), bits <= key_bits
+
+  rest = bits - height(cuts, node, bits)
+  claim is_clear(cuts, node, node + keys_in(bits), rest)
+
+  prove every cut in cuts {
+    if node <= cut < node + keys_in(bits) { is_edge(cut, rest) }
+  } by {
+    nodes.edges_by_bits(cut, rest)
+  }
+}
+
+internal proof fn middles_grow(cuts: [Int], from: Int, to: Int, bits: Int) {
+  require is_rising(cuts), is_edge(from, bits), is_edge(to, bits), 0 <= from <= to, bits <= key_bits
+  decreases to
+  claim 0 <= middles(cuts, to, bits) - middles(cuts, from, bits) <= to - from
+  claim middle_strides(cuts, from, bits).is_prefix_of(middle_strides(cuts, to, bits))
+
+  if from < to {
+    node = last_node(from, to, bits)
+    middles_grow(cuts, from, node, bits)
+    adds_node(cuts, node, bits)
+    second_read_is_no_worse(cuts, node, bits)
+  }
+}
+
+proof fn halves_cost_no_more(cuts: [Int], node: Int, bits: Int) {
+  require is_rising(cuts), is_edge(node, bits), node >= 0, 1 <= bits <= key_bits
+
+  right = node + keys_in(bits - 1)
+  claim middle_cost(cuts, node, bits - 1) + middle_cost(cuts, right, bits - 1)
+    <= middle_cost(cuts, node, bits)
+
+  nodes.sizes_grow(bits - 1, bits)
+  nodes.node_divides(node, bits, bits - 1)
+  nodes.neighbors_are_nodes(node, bits - 1)
+  stride = best_stride(cuts, node, bits, key_bits)
+  if not is_mixed(cuts, node, bits) {
+    prove not is_mixed(cuts, node, bits - 1) and not is_mixed(cuts, right, bits - 1)
+  } else if stride == 1 {
+    second_read_is_no_worse(cuts, node, bits - 1)
+    second_read_is_no_worse(cuts, right, bits - 1)
+    adds_node(cuts, node, bits - 1)
+    adds_node(cuts, right, bits - 1)
+  } else {
+    nodes.sizes_grow(stride - 1, stride)
+    middle_is_least(cuts, node, bits - 1, stride - 1)
+    middle_is_least(cuts, right, bits - 1, stride - 1)
+  }
+}
+
+proof fn smaller_nodes_cost_no_more(cuts: [Int], end: Int, bits: Int) {
+  require is_rising(cuts), is_edge(end, bits), end >= 0, 1 <= bits <= key_bits
+  decreases end
+  claim middles(cuts, end, bits - 1) <= middles(cuts, end, bits)
+
+  if end > 0 {
+    nodes.ends_are_edges(bits)
+    node = last_node(0, end, bits)
+    smaller_nodes_cost_no_more(cuts, node, bits)
+    halves_cost_no_more(cuts, node, bits)
+    nodes.sizes_grow(bits - 1, bits)
+    adds_node(cuts, node, bits)
+    adds_node(cuts, node, bits - 1)
+    adds_node(cuts, node + keys_in(bits - 1), bits - 1)
+  }
+}
+
+// This is what lets the planner rule out a root without costing it.
+internal proof fn wider_root_has_less_below(cuts: [Int], root: Int, wider: Int) {
+  require is_rising(cuts), 0 <= root <= wider <= key_bits
+  decreases wider
+  claim 0
+    <= middles(cuts, key_count, key_bits - wider)
+    <= middles(cuts, key_count, key_bits - root)
+    <= key_count
+
+  nodes.ends_are_edges(key_bits - wider)
+  middles_grow(cuts, 0, key_count, key_bits - wider)
+  if root < wider {
+    wider_root_has_less_below(cuts, root, wider - 1)
+    nodes.ends_are_edges(key_bits - wider + 1)
+    smaller_nodes_cost_no_more(cuts, key_count, key_bits - wider + 1)
+  }
+}
+
+// Returns the node of the cut that a walk has got to.
+internal spec fn node_at(cuts: [Int], at: Int, bits: Int) -> Int {
+  if 0 <= at < cuts.size { node_of(cuts[at], bits) } else { key_count }
+}
+
+// Whether a walk isn't partway through the cuts inside a node.
+internal spec fn is_between_nodes(cuts: [Int], at: Int, bits: Int) -> Bool {
+  0 <= at <= cuts.size and (at == 0 or cuts[at - 1] <= node_at(cuts, at, bits))
+}
+
+internal proof fn node_at_is_edge(cuts: [Int], at: Int, bits: Int) {
+  require is_rising(cuts)
+
+  node = node_at(cuts, at, bits)
+  claim is_edge(node, bits) and 0 <= node <= key_count
+  claim if 0 <= at < cuts.size { node <= cuts[at] < node + keys_in(bits) <= key_count }
+
+  nodes.ends_are_edges(bits)
+  if 0 <= at < cuts.size { nodes.node_is_between(cuts[at], bits, 0, key_count) }
+}
+
+// The costs are the same at the next cut's node as at any edge since the last cut.
+internal proof fn skips_to_cut(cuts: [Int], edge: Int, at: Int, bits: Int) {
+  require is_rising(cuts), is_edge(edge, bits), 0 <= edge <= key_count, bits <= key_bits
+  require 0 <= at <= cuts.size, at == 0 or cuts[at - 1] <= edge, at == cuts.size or edge <= cuts[at]
+
+  node = node_at(cuts, at, bits)
+  claim edge <= node and is_between_nodes(cuts, at, bits)
+  claim leaves(cuts, node, bits) == leaves(cuts, edge, bits)
+  claim middles(cuts, node, bits) == middles(cuts, edge, bits)
+  claim middle_strides(cuts, node, bits) == middle_strides(cuts, edge, bits)
+
+  node_at_is_edge(cuts, at, bits)
+  nodes.nodes_are_apart(node, edge, bits)
+  prove every i, cut in cuts {
+    if i < at { cut <= edge } else { node <= cut }
+  }
+
+  clear_is_free(cuts, edge, node, bits)
+}
+
+// Whether the cuts from `at` until `end` are all those inside a node.
+internal spec fn are_inside(cuts: [Int], at: Int, end: Int, node: Int, bits: Int) -> Bool {
+  0 <= at < end <= cuts.size
+    and is_edge(node, bits)
+    and 0 <= node < cuts[at]
+    and cuts[end - 1] < node + keys_in(bits) <= key_count
+    and (at == 0 or cuts[at - 1] <= node)
+    and (end == cuts.size or node + keys_in(bits) <= cuts[end])
+}
+
+internal proof fn passes_node(cuts: [Int], at: Int, end: Int, node: Int, bits: Int) {
+  require is_rising(cuts), are_inside(cuts, at, end, node, bits), bits <= key_bits
+
+  next = node_at(cuts, end, bits)
+  stride = best_stride(cuts, node, bits, key_bits)
+  claim is_between_nodes(cuts, end, bits) and is_mixed(cuts, node, bits)
+  claim leaves(cuts, next, bits) == leaves(cuts, node, bits) + table_size(height(cuts, node, bits))
+  claim middles(cuts, next, bits)
+    == middles(cuts, node, bits) + split_cost(cuts, node, bits, stride)
+  claim middle_strides(cuts, next, bits) == middle_strides(cuts, node, bits) + [u8(stride)]
+
+  prove node < cuts[at] < node + keys_in(bits)
+  nodes.neighbors_are_nodes(node, bits)
+  adds_node(cuts, node, bits)
+  skips_to_cut(cuts, node + keys_in(bits), end, bits)
+}
