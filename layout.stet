@@ -9,6 +9,8 @@
 // child gives the stride, and the bits above it give the start. No bits go on a separate stride,
 // and a lookup needs no read to find one.
 
+part proofs/layout
+
 internal const entry_bytes = 4
 internal const max_stride = 31
 internal const max_entries = 1 << max_stride
@@ -32,6 +34,7 @@ internal fn child(start: Size, stride: Stride) -> Entry {
   require start % (1 << stride) == 0, start + (1 << stride) <= max_entries
 
   claim not is_answer(result) and start_of(result) == start and stride_of(result) == stride
+  claim result != 0
 
   u32(start) | u32(1) << (stride - 1)
 }
@@ -71,14 +74,58 @@ internal inline fn next_position(child: Entry, edit bits: u64) -> u32 {
 // first number is the size of them all.
 internal type Places = [Int; max_stride + 1]
 
+// Returns the entries in `counts[s]` tables of each stride s, from `stride` up.
+internal spec fn space_from(counts: [Int], stride: Int) -> Int {
+  decreases counts.size - stride
+  claim result >= 0
+
+  if not 0 <= stride < counts.size { return 0 }
+  (max(counts[stride], 0) << stride) + space_from(counts, stride + 1)
+}
+
+// Whether the tables of a stride are aligned, and have just the room that they need.
+internal spec fn has_room(places: Places, counts: [Int], stride: Int) -> Bool {
+  1 <= stride <= max_stride < counts.size
+    and places[stride] % (1 << stride) == 0
+    and places[stride - 1] % (1 << stride) == 0
+    and places[stride - 1] == places[stride] + (counts[stride] << stride)
+}
+
+// Whether the tables fill their space from position 0, with no gap or overlap.
+internal spec fn are_placed(places: Places, counts: [Int]) -> Bool {
+  places[max_stride] == 0
+    and places[0] == space_from(counts, 1)
+    and (every stride in 1..max_stride + 1 { has_room(places, counts, stride) })
+    and every wide in 0..max_stride + 1 {
+      every narrow in 0..wide { 0 <= places[wide] <= places[narrow] }
+    }
+}
+
 // Places `counts[s]` tables of each stride s. The largest go first, so each one is aligned, and
 // there are no gaps.
 internal fn places(counts: [Size]) -> Places {
   require counts.size == max_stride + 1
+  claim are_placed(result, counts)
 
   var starts = [0; max_stride + 1]
-  for stride in reverse 1..=max_stride {
+  for stride in reverse 1..max_stride + 1 {
+    invariant every done in stride - 1..max_stride + 1 {
+      starts[done] == space_from(counts, done + 1)
+    }
+
+    proof space_shrinks(counts, 1, stride)
     starts[stride - 1] = starts[stride] + (counts[stride] << stride)
+  }
+
+  prove every stride in 1..max_stride + 1 { has_room(starts, counts, stride) } by {
+    space_is_aligned(counts, stride, stride)
+    space_is_aligned(counts, stride + 1, stride)
+  }
+
+  prove every wide in 0..max_stride + 1 {
+    every narrow in 0..wide { 0 <= starts[wide] <= starts[narrow] }
+  } by {
+    space_shrinks(counts, narrow + 1, wide + 1)
   }
 
   starts
