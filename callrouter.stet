@@ -61,6 +61,8 @@ pub fn compile(routes: [Route], budget_bytes: Int) -> Router
 
 // The shape of a trie whose tables haven't been allocated yet.
 pub type Plan { runs: runs.Runs, strides: strides.Strides }
+  claim runs.are_runs(@runs.starts, @runs.answers)
+  claim @strides.are_best(@runs.starts[1..]) and 0 <= @strides.entries <= number.key_count
 
 // Works out the smallest three-level trie for the routes, without building it.
 pub fn plan(routes: [Route]) -> Plan fails BadRoutes {

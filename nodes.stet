@@ -159,3 +159,42 @@ internal proof fn node_is_between(key: Int, bits: Int, from: Int, to: Int) {
   nodes_are_apart(node, from, bits)
   nodes_are_apart(node, to, bits)
 }
+
+// Returns the first key of a table's slot, where each slot is a node of `bits`.
+internal spec fn slot_key(first_key: Int, slot: Int, bits: Int) -> Int {
+  opaque
+
+  first_key + (slot << min(max(bits, 0), key_bits))
+}
+
+// Returns the slot that a key is in.
+internal spec fn slot_of(first_key: Int, key: Int, bits: Int) -> Int {
+  opaque
+
+  (key - first_key) >> min(max(bits, 0), key_bits)
+}
+
+internal proof fn key_has_slot(node: Int, stride: Int, bits: Int, key: Int) {
+  require 0 <= stride, 0 <= bits, stride + bits <= key_bits, is_edge(node, stride + bits)
+  require 0 <= node <= key < node + keys_in(stride + bits), key < key_count
+
+  slot = slot_of(node, key, bits)
+  claim slot == (key - node) >> bits and 0 <= slot < 1 << stride
+  claim slot_key(node, slot, bits) == node_of(key, bits)
+  claim slot == slot_of(node, node_of(key, bits), bits)
+
+  edge_of_smaller(node, stride + bits, bits)
+  node_by_masks(node, bits)
+  node_by_masks(key, bits)
+  size_is_shift(stride + bits)
+  slot_by_shifts(node, stride, bits, key)
+}
+
+proof fn slot_by_shifts(node: Key, stride: Depth, bits: Depth, key: Key) {
+  require stride + bits <= key_bits,
+    node & ((1 << bits) - 1) == 0,
+    node <= key < node + (1 << (stride + bits))
+  claim (key - node) >> bits < 1 << stride
+  claim node + ((key - node) >> bits << bits) == key >> bits << bits
+  claim (key - node) >> bits == ((key >> bits << bits) - node) >> bits
+}

@@ -16,7 +16,8 @@
 
 import parallel
 import ./costs {
-  best_stride, is_between_nodes, leaves, middle_strides, middles, node_at, split_cost, trie_cost,
+  best_stride, is_between_nodes, leaves, middle_strides, middles, node_at, split_cost,
+  starts_inside, trie_cost,
 }
 import ./nodes { is_edge, keys_in, node_of }
 import ./number { Depth, Key, key_bits, key_count, significant_bits }

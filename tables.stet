@@ -2,7 +2,7 @@
 
 import ./layout { Entry, Places, max_stride }
 import ./number { Depth, Key, key_bits, key_count }
-import ./runs { Runs }
+import ./runs { Runs, are_runs }
 import ./strides { Strides }
 import ./survey { Table }
 
@@ -26,12 +26,17 @@ const burst = 16
 internal fn build(runs: Runs, strides: Strides, chunk_size: Size = entries_per_chunk) -> Tables {
   require runs.starts.size == runs.answers.size > 0, 0 <= strides.entries <= layout.max_entries
   require chunk_size.is_power_of_two()
+  proved require are_runs(runs.starts, runs.answers), strides.are_best(runs.starts[1..])
 
   claim result.entries.size == strides.entries
 
-  tables = survey.tables_by_stride(runs.starts, strides)
+  if runs.starts.size == 1 {
+    return Tables { entries: [], root_size: 0, root_shift: 63, only_answer: runs.answers[0] }
+  }
+
+  tables = survey.tables_by_stride(runs.starts[1..], strides)
   places = layout.places(tables.map(list => list.size))
-  root_size = if runs.starts.size == 1 { 0 } else { 1 << strides.root }
+  root_size = 1 << strides.root
   if root_size + places[0] != strides.entries {
     panic("the tables aren't the size that was planned")
   }
@@ -46,7 +51,7 @@ internal fn build(runs: Runs, strides: Strides, chunk_size: Size = entries_per_c
   })
 
   link(tables, places, edit entries[..root_size], edit entries[root_size..])
-  Tables { entries, root_size, root_shift: 64 - max(strides.root, 1), only_answer: runs.answers[0] }
+  Tables { entries, root_size, root_shift: 64 - strides.root, only_answer: runs.answers[0] }
 }
 
 // Fills the entries from position `first`. Tables are aligned, and so are chunks, so a chunk is

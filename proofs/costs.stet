@@ -242,6 +242,14 @@ internal proof fn skips_to_cut(cuts: [Int], edge: Int, at: Int, bits: Int) {
   clear_is_free(cuts, edge, node, bits)
 }
 
+// Whether this is the first cut inside a node.
+internal spec fn starts_inside(cuts: [Int], first: Int, node: Int, bits: Int) -> Bool {
+  0 <= first < cuts.size
+    and is_edge(node, bits)
+    and 0 <= node < cuts[first] < node + keys_in(bits) <= key_count
+    and (first == 0 or cuts[first - 1] <= node)
+}
+
 // Whether the cuts from `at` until `end` are all those inside a node.
 internal spec fn are_inside(cuts: [Int], at: Int, end: Int, node: Int, bits: Int) -> Bool {
   0 <= at < end <= cuts.size
@@ -267,4 +275,107 @@ internal proof fn passes_node(cuts: [Int], at: Int, end: Int, node: Int, bits: I
   nodes.neighbors_are_nodes(node, bits)
   adds_node(cuts, node, bits)
   skips_to_cut(cuts, node + keys_in(bits), end, bits)
+}
+
+// Whether a walk is at an edge, with the cuts before `at` behind it and the others ahead.
+internal spec fn is_at(cuts: [Int], at: Int, edge: Int, bits: Int) -> Bool {
+  0 <= at <= cuts.size
+    and is_edge(edge, bits)
+    and 0 <= edge <= key_count
+    and (at == 0 or cuts[at - 1] <= edge)
+    and (at == cuts.size or edge <= cuts[at])
+}
+
+// If no strides are left, then no nodes are mixed.
+internal proof fn rest_is_clear(cuts: [Int], edge: Int, bits: Int) {
+  require is_rising(cuts), is_edge(edge, bits), edge >= 0, bits <= key_bits
+  require middle_strides(cuts, edge, bits).size == middle_strides(cuts, key_count, bits).size
+  claim every cut in cuts {
+    if edge <= cut { is_edge(cut, bits) }
+  } by {
+    node = node_of(cut, bits)
+    nodes.ends_are_edges(bits)
+    nodes.node_is_between(cut, bits, edge, key_count)
+    middles_grow(cuts, edge, node, bits)
+    adds_node(cuts, node, bits)
+    middles_grow(cuts, node + keys_in(bits), key_count, bits)
+    prove not is_mixed(cuts, node, bits)
+  }
+}
+
+spec fn cuts_in(cuts: [Int], node: Int, bits: Int) -> Int {
+  opaque
+
+  cuts.count(cut => node <= cut < node + keys_in(bits))
+}
+
+proof fn cuts_in_halves(cuts: [Int], node: Int, bits: Int) {
+  require 1 <= bits <= key_bits
+  decreases cuts.size
+  claim cuts_in(cuts, node, bits)
+    == cuts_in(cuts, node, bits - 1) + cuts_in(cuts, node + keys_in(bits - 1), bits - 1)
+
+  nodes.sizes_grow(bits - 1, bits)
+  if cuts.size > 0 { cuts_in_halves(cuts[..cuts.size - 1], node, bits) }
+}
+
+proof fn plain_node_has_one_cut(cuts: [Int], node: Int, bits: Int) {
+  require is_rising(cuts), not is_mixed(cuts, node, bits)
+  decreases cuts.size
+  claim cuts_in(cuts, node, bits) <= Int(cuts.size > 0 and cuts[cuts.size - 1] >= node)
+
+  if cuts.size > 0 { plain_node_has_one_cut(cuts[..cuts.size - 1], node, bits) }
+}
+
+// A table has no more cuts than entries, counting those of the `levels` of tables below it.
+proof fn cuts_have_entries(cuts: [Int], node: Int, bits: Int, stride: Int, levels: Int) {
+  require is_rising(cuts),
+    is_edge(node, bits),
+    node >= 0,
+    0 <= stride <= bits <= key_bits,
+    0 <= levels <= 2
+
+  (end, rest) = (node + keys_in(bits), bits - stride)
+
+  require levels > 0 or is_clear(cuts, node, end, rest)
+  decreases (levels, stride)
+
+  claim cuts_in(cuts, node, bits)
+    <= keys_in(stride) + match levels {
+      0 => 0
+      1 => leaves(cuts, end, rest) - leaves(cuts, node, rest)
+      else => middles(cuts, end, rest) - middles(cuts, node, rest)
+    }
+
+  if stride > 0 {
+    nodes.sizes_grow(bits - 1, bits)
+    nodes.sizes_grow(stride - 1, stride)
+    nodes.node_divides(node, bits, bits - 1)
+    nodes.neighbors_are_nodes(node, bits - 1)
+    cuts_in_halves(cuts, node, bits)
+    cuts_have_entries(cuts, node, bits - 1, stride - 1, levels)
+    cuts_have_entries(cuts, node + keys_in(bits - 1), bits - 1, stride - 1, levels)
+    return
+  }
+
+  mixed_has_height(cuts, node, bits)
+  adds_node(cuts, node, bits)
+  second_read_is_no_worse(cuts, node, bits)
+  if not is_mixed(cuts, node, bits) {
+    plain_node_has_one_cut(cuts, node, bits)
+  } else if levels == 1 {
+    height_is_enough(cuts, node, bits)
+    cuts_have_entries(cuts, node, bits, height(cuts, node, bits), 0)
+  } else {
+    cuts_have_entries(cuts, node, bits, best_stride(cuts, node, bits, key_bits), 1)
+  }
+}
+
+internal proof fn trie_has_an_entry_for_each_cut(cuts: [Int], root: Int) {
+  require is_rising(cuts), 0 <= root <= key_bits
+  claim cuts.size <= trie_cost(cuts, root)
+
+  nodes.ends_are_edges(key_bits)
+  cuts_have_entries(cuts, 0, key_bits, root, 2)
+  prove cuts_in(cuts, 0, key_bits) == cuts.size
 }

@@ -80,14 +80,6 @@ proof fn node_is_in_part(cuts: [Int], at: Int, next: Int, end: Int, bits: Int) {
   }
 }
 
-// Whether this is the first cut inside a node.
-spec fn starts_inside(cuts: [Int], first: Int, node: Int, bits: Int) -> Bool {
-  0 <= first < cuts.size
-    and is_edge(node, bits)
-    and 0 <= node < cuts[first] < node + keys_in(bits) <= key_count
-    and (first == 0 or cuts[first - 1] <= node)
-}
-
 // Whether this is the best of the strides below `untried`.
 spec fn is_best_so_far(cuts: [Int], node: Int, bits: Int, untried: Int, best: Choice) -> Bool {
   opaque
