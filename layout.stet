@@ -94,7 +94,7 @@ internal spec fn has_room(places: Places, counts: [Int], stride: Int) -> Bool {
 // Whether the tables fill their space from position 0, with no gap or overlap.
 internal spec fn are_placed(places: Places, counts: [Int]) -> Bool {
   places[max_stride] == 0
-    and places[0] == space_from(counts, 1)
+    and places[0] == space_from(counts, 1) <= max_entries
     and (every stride in 1..max_stride + 1 { has_room(places, counts, stride) })
     and every wide in 0..max_stride + 1 {
       every narrow in 0..wide { 0 <= places[wide] <= places[narrow] }
@@ -105,7 +105,9 @@ internal spec fn are_placed(places: Places, counts: [Int]) -> Bool {
 // there are no gaps.
 internal fn places(counts: [Size]) -> Places {
   require counts.size == max_stride + 1
+  proved require space_from(counts, 1) <= max_entries
   claim are_placed(result, counts)
+  claim never panics
 
   var starts = [0; max_stride + 1]
   for stride in reverse 1..max_stride + 1 {

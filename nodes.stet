@@ -198,3 +198,21 @@ proof fn slot_by_shifts(node: Key, stride: Depth, bits: Depth, key: Key) {
   claim node + ((key - node) >> bits << bits) == key >> bits << bits
   claim (key - node) >> bits == ((key >> bits << bits) - node) >> bits
 }
+
+internal proof fn slots_add(node: Int, first: Int, more: Int, bits: Int) {
+  require first >= 0, more >= 0, 0 <= bits <= key_bits
+  claim node <= slot_key(node, first, bits) == node + (first << bits)
+  claim slot_key(node, first, bits) <= slot_key(node, first + more, bits)
+  claim slot_key(slot_key(node, first, bits), more, bits) == slot_key(node, first + more, bits)
+}
+
+internal proof fn slots_are_in_node(node: Int, stride: Int, bits: Int, count: Int) {
+  require 0 <= stride, 0 <= bits, stride + bits <= key_bits, count <= 1 << stride
+  claim slot_key(node, count - 1, bits) < node + keys_in(stride + bits)
+}
+
+// How the code counts the slots that start before a key.
+internal proof fn slots_before(first_key: Int, key: Int, slot: Int, bits: Int) {
+  require 0 <= bits <= key_bits, 0 <= first_key < key <= key_count
+  claim (slot_key(first_key, slot, bits) < key) == (slot <= (key - first_key - 1) >> bits)
+}

@@ -1,10 +1,14 @@
 // Fills in the tables, once their strides have been chosen.
 
-import ./layout { Entry, Places, max_stride }
+import ./costs
+import ./layout { Entry, Places, Stride, max_stride }
+import ./nodes { is_edge, keys_in, slot_key }
 import ./number { Depth, Key, key_bits, key_count }
-import ./runs { Runs, are_runs }
+import ./runs { Runs, answer_of_run, are_runs, is_rising }
 import ./strides { Strides }
-import ./survey { Table }
+import ./survey { Table, key_at }
+
+part proofs/filling
 
 // The root comes first, so that a number's first bits are a position as they are. A child's
 // position is counted from the root's end.
@@ -34,80 +38,231 @@ internal fn build(runs: Runs, strides: Strides, chunk_size: Size = entries_per_c
     return Tables { entries: [], root_size: 0, root_shift: 63, only_answer: runs.answers[0] }
   }
 
+  proof cuts_rise(runs)
   tables = survey.tables_by_stride(runs.starts[1..], strides)
-  places = layout.places(tables.map(list => list.size))
+  counts: List<Size> = tables.map(list => list.size)
+  prove layout.space_from(counts, 1) == survey.space_of(tables)
+  places = layout.places(counts)
+  proof can_fill(runs, tables, places, counts, strides.root)
+  proof nodes.size_is_shift(strides.root)
   root_size = 1 << strides.root
-  if root_size + places[0] != strides.entries {
-    panic("the tables aren't the size that was planned")
-  }
 
   var entries = List.filled(strides.entries, Entry(0))
-  entries[..root_size].parallel_chunks(chunk_size, (first, edit chunk) => {
-    expand_part(runs, first << (key_bits - strides.root), key_bits - strides.root, edit chunk)
-  })
-
-  entries[root_size..].parallel_chunks(chunk_size, (first, edit chunk) => {
-    fill_below(runs, tables, places, first, edit chunk)
-  })
-
+  fill_root(runs, key_bits - strides.root, chunk_size, edit entries[..root_size])
+  fill_below(runs, tables, places, chunk_size, edit entries[root_size..])
   link(tables, places, edit entries[..root_size], edit entries[root_size..])
   Tables { entries, root_size, root_shift: 64 - strides.root, only_answer: runs.answers[0] }
 }
 
+fn fill_root(runs: Runs, slot_bits: Depth, chunk_size: Size, edit root: [Entry]) {
+  require chunk_size > 0
+  proved require are_runs(runs.starts, runs.answers), root.size == 1 << (key_bits - slot_bits)
+  claim every slot, entry in root { entry == runs.answer_at(slot_key(0, slot, slot_bits)) }
+  claim never panics
+  claim terminates
+
+  root.parallel_chunks(chunk_size, (first, edit chunk) => {
+    invariant every slot in 0..min(first, root.size) {
+      root[slot] == runs.answer_at(slot_key(0, slot, slot_bits))
+    }
+
+    proof nodes.slots_are_in_node(0, key_bits - slot_bits, slot_bits, first + chunk.size)
+    expand_part(runs, 0, first, slot_bits, edit chunk)
+  })
+}
+
+fn fill_below(
+  runs: Runs,
+  tables: [List<Table>],
+  places: Places,
+  chunk_size: Size,
+  edit below: [Entry],
+) {
+  require chunk_size.is_power_of_two()
+  proved require is_laid_out(runs, tables, places), below.size == places[0]
+  claim every position, entry in below { is_filled(runs, tables, places, position, entry) }
+  claim never panics
+  claim terminates
+
+  chunk_bits: ProofOnly<Int> = proof_only(chunk_size.trailing_zeros())
+  below.parallel_chunks(chunk_size, (first, edit chunk) => {
+    invariant every position in 0..min(first, below.size) {
+      is_filled(runs, tables, places, position, below[position])
+    }
+
+    proof chunk_is_aligned(first, chunk_size)
+    fill_chunk(runs, tables, places, first, edit chunk, chunk_bits)
+  })
+}
+
 // Fills the entries from position `first`. Tables are aligned, and so are chunks, so a chunk is
 // either part of one table or a number of whole ones.
-simd fn fill_below(
+simd fn fill_chunk(
   runs: Runs,
   tables: [List<Table>],
   places: Places,
   first: Size,
   edit chunk: [Entry],
+  chunk_bits: ProofOnly<Int>,
 ) {
+  proved require is_laid_out(runs, tables, places), is_chunk(places, first, chunk.size, chunk_bits)
+  claim every position in first..first + chunk.size {
+    is_filled(runs, tables, places, position, chunk[position - first])
+  }
+
+  claim never panics
   claim terminates
 
-  for stride in reverse 1..=max_stride {
+  for stride in reverse 1..max_stride + 1 {
+    invariant every position in first..min(first + chunk.size, places[stride - 1]) {
+      is_filled(runs, tables, places, position, chunk[position - first])
+    }
+
+    proof stride_has_room(runs, tables, places, stride)
     start = max(first, places[stride])
     end = min(first + chunk.size, places[stride - 1])
     if start >= end { continue }
 
     size = 1 << stride
     offset = start - places[stride]
+    proof chunk_fits_tables(places, first, chunk.size, chunk_bits, stride)
     if size > chunk.size {
-      table = tables[stride][offset >> stride]
-      slot_bits = key_bits - table.depth - stride
-      return expand_part(
-        runs,
-        key_of(runs, table) + ((offset & (size - 1)) << slot_bits),
-        slot_bits,
-        edit chunk,
-      )
+      expand_in_table(runs, tables[stride], stride, offset, edit chunk)
+    } else {
+      expand_tables(runs, tables[stride], stride, offset, end - start, edit chunk[start - first..])
     }
 
-    for i, table in tables[stride][offset >> stride..(end - places[stride]) >> stride] {
-      slot_bits = key_bits - table.depth - stride
-      expand(
-        runs,
-        table.first_run,
-        key_of(runs, table),
-        slot_bits,
-        size,
-        edit chunk[start - first + i * size..],
-      )
+    prove every position in start..end {
+      is_filled(runs, tables, places, position, chunk[position - first])
+    } by {
+      prove chunk[position - first]
+        == answer_for(runs, tables[stride], stride, position - places[stride])
+      fills_position(runs, tables, places, stride, position)
     }
+  }
+}
+
+// Fills a part of one table. `offset` counts slots from the first table of this stride.
+inline fn expand_in_table(
+  runs: Runs,
+  list: [Table],
+  stride: Stride,
+  offset: Size,
+  edit slots: [Entry],
+) {
+  proved require are_fillable(runs, list, stride), offset < list.size << stride
+  proved require slots.size > 0, offset % (1 << stride) + slots.size <= 1 << stride
+  claim every slot in offset..offset + slots.size {
+    slots[slot - offset] == answer_for(runs, list, stride, slot)
+  }
+
+  claim never panics
+  claim terminates
+
+  proof splits_offset(offset, stride, list.size)
+  table = list[offset >> stride]
+  slot_bits = key_bits - table.depth - stride
+  first_slot = offset & ((1 << stride) - 1)
+  node = key_of(runs, table)
+  proof nodes.slots_are_in_node(node, stride, slot_bits, first_slot + slots.size)
+  expand_part(runs, node, first_slot, slot_bits, edit slots)
+  prove every slot in offset..offset + slots.size {
+    slots[slot - offset] == answer_for(runs, list, stride, slot)
+  } by {
+    survey.key_in_table(
+      runs.starts[1..],
+      list,
+      stride,
+      offset >> stride,
+      slot - offset + first_slot,
+    )
+  }
+}
+
+// Fills the first `count` slots with whole tables, and may write past them as `expand` does.
+inline fn expand_tables(
+  runs: Runs,
+  list: [Table],
+  stride: Stride,
+  offset: Size,
+  count: Size,
+  edit slots: [Entry],
+) {
+  proved require are_fillable(runs, list, stride), offset + count <= list.size << stride
+  proved require count <= slots.size, offset % (1 << stride) == 0, count % (1 << stride) == 0
+  claim every slot in offset..offset + count {
+    slots[slot - offset] == answer_for(runs, list, stride, slot)
+  }
+
+  claim never panics
+  claim terminates
+
+  size = 1 << stride
+  var filled = 0
+  while filled < count {
+    invariant 0 <= filled <= count and filled % (1 << stride) == 0
+    invariant every slot in offset..offset + filled {
+      slots[slot - offset] == answer_for(runs, list, stride, slot)
+    }
+
+    decreases count - filled
+
+    proof steps_by_table(offset, filled, count, stride)
+    proof splits_offset(offset + filled, stride, list.size)
+    spec i = (offset + filled) >> stride
+    table = list[(offset + filled) >> stride]
+    slot_bits = key_bits - table.depth - stride
+    node = key_of(runs, table)
+    proof nodes.slots_are_in_node(node, stride, slot_bits, size)
+    expand(runs, table.first_run, node, slot_bits, size, edit slots[filled..])
+    prove every slot in offset + filled..offset + filled + size {
+      slots[slot - offset] == answer_for(runs, list, stride, slot)
+    } by {
+      survey.key_in_table(runs.starts[1..], list, stride, i, slot - offset - filled)
+    }
+
+    filled += size
   }
 }
 
 // Returns a table's first key.
 fn key_of(runs: Runs, table: Table) -> Key {
-  runs.starts[table.first_run + 1] >> (key_bits - table.depth) << (key_bits - table.depth)
+  proved require table.first_run + 1 < runs.starts.size, table.depth <= key_bits
+  claim result == table.node(runs.starts[1..])
+  claim never panics
+
+  cut = runs.starts[Int(table.first_run) + 1]
+  bits = key_bits - Int(table.depth)
+  proof nodes.node_by_masks(cut, bits)
+  cut >> bits << bits
 }
 
 // Fills a part of a large table, which has to search for its first run.
-simd fn expand_part(runs: Runs, first_key: Key, slot_bits: Depth, edit slots: [Entry]) {
+simd fn expand_part(
+  runs: Runs,
+  node: Key,
+  first_slot: Size,
+  slot_bits: Depth,
+  edit slots: [Entry],
+) {
+  proved require are_runs(runs.starts, runs.answers), slots.size > 0
+  proved require slot_key(node, first_slot + slots.size - 1, slot_bits) < key_count
+  claim every slot in first_slot..first_slot + slots.size {
+    slots[slot - first_slot] == runs.answer_at(slot_key(node, slot, slot_bits))
+  }
+
+  claim never panics
   claim terminates
 
+  proof nodes.slots_add(node, first_slot, slots.size - 1, slot_bits)
+  first_key = node + (first_slot << slot_bits)
   first_run = runs.starts.partition_point(start => start <= first_key) - 1
   expand(runs, first_run, first_key, slot_bits, slots.size, edit slots)
+  prove every slot in first_slot..first_slot + slots.size {
+    slots[slot - first_slot] == runs.answer_at(slot_key(node, slot, slot_bits))
+  } by {
+    nodes.slots_add(node, first_slot, slot - first_slot, slot_bits)
+  }
 }
 
 // Gives each of the first `count` slots, of 2^slot_bits keys, the answer for its first key.
@@ -123,25 +278,61 @@ inline fn expand(
   edit slots: [Entry],
 ) {
   require count <= slots.size
+  proved require are_runs(runs.starts, runs.answers), first_run < runs.starts.size
+  proved require runs.starts[first_run] <= first_key < end_of(runs, first_run)
+  proved require slot_key(first_key, count - 1, slot_bits) < key_count
+  claim every slot in 0..count {
+    slots[slot] == runs.answer_at(slot_key(first_key, slot, slot_bits))
+  }
+
+  claim never panics
+  claim terminates
 
   var filled = 0, run = first_run
   while filled < count {
+    invariant 0 <= filled <= count and first_run <= run <= runs.starts.size
+    invariant filled == count or is_next_run(runs, run, first_key, slot_bits, filled)
+    invariant every slot in 0..filled {
+      slots[slot] == runs.answer_at(slot_key(first_key, slot, slot_bits))
+    }
+
+    decreases runs.starts.size - run
+
     answer = runs.answers[run]
     run += 1
     run_end = runs.starts.get(run) else key_count
     end = min(((run_end - first_key - 1) >> slot_bits) + 1, count)
-    if end + burst > slots.size {
-      slots[filled..end].fill(answer)
-    } else {
-      loop {
-        edit next = slots[filled..filled + burst]
-        for k in 0..burst { next[k] = answer }
-        filled += burst
-        if filled >= end { break }
-      }
+    proof expands_run(runs, run - 1, first_key, slot_bits, count, filled, end)
+    write_run(answer, filled, end, edit slots)
+    filled = end
+  }
+}
+
+// Gives the slots from `start` until `end` an answer, and perhaps some of the later ones too.
+inline fn write_run(answer: Entry, start: Int, end: Int, edit slots: [Entry]) {
+  proved require 0 <= start <= end <= slots.size
+  claim every slot in 0..end {
+    slots[slot] == if slot < start { (old slots)[slot] } else { answer }
+  }
+
+  claim never panics
+  claim terminates
+
+  if end + burst > slots.size { return slots[start..end].fill(answer) }
+
+  var filled = start
+  loop {
+    invariant start <= filled <= end
+    invariant every slot in 0..filled {
+      slots[slot] == if slot < start { (old slots)[slot] } else { answer }
     }
 
-    filled = end
+    decreases end - filled
+
+    edit next = slots[filled..filled + burst]
+    for k in 0..burst { next[k] = answer }
+    filled += burst
+    if filled >= end { break }
   }
 }
 
