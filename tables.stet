@@ -4,11 +4,11 @@ import ./costs
 import ./layout { Entry, Places, Stride, max_stride }
 import ./nodes { is_edge, keys_in, slot_key }
 import ./number { Depth, Key, key_bits, key_count }
-import ./runs { Runs, answer_of_run, are_runs, is_rising }
+import ./runs { Runs, answer_in, answer_of_run, answers_are_answers, are_runs, is_rising }
 import ./strides { Strides }
 import ./survey { Table, key_at }
 
-part proofs/filling
+part proofs/filling, proofs/linking
 
 // The root comes first, so that a number's first bits are a position as they are. A child's
 // position is counted from the root's end.
@@ -20,6 +20,24 @@ internal data Tables {
 } where root_size <= entries.size
 
 internal type Shift = Int where 64 - max_stride <= it < 64
+
+// Returns the answer that a number's bits lead to. It's none if they lead out of the tables, or
+// if the third read isn't an answer.
+internal spec fn Tables.look_up(self, bits: u64) -> Entry? {
+  if @entries.size == 0 { return descend([], @only_answer, bits, 0) }
+  entry = try @entries.get(bits >> @root_shift)
+  descend(@entries[@root_size..], entry, bits *% u64(@root_size), 2)
+}
+
+internal spec fn descend(below: [Entry], entry: Entry, bits: u64, reads: Int) -> Entry? {
+  decreases max(reads, 0)
+
+  if layout.is_answer(entry) { return entry }
+  if reads <= 0 or entry == 0 { return none }
+  stride = layout.stride_of(entry)
+  next = try below.get(layout.start_of(entry) + (bits >> (64 - stride)))
+  descend(below, next, bits <<% stride, reads - 1)
+}
 
 // One core fills this many entries at a time, so small tables start no threads.
 const entries_per_chunk = 1 << 17
@@ -33,6 +51,9 @@ internal fn build(runs: Runs, strides: Strides, chunk_size: Size = entries_per_c
   proved require are_runs(runs.starts, runs.answers), strides.are_best(runs.starts[1..])
 
   claim result.entries.size == strides.entries
+  claim every bits: u64 { result.look_up(bits) == runs.answer_at(bits >> 4) }
+  claim never panics
+  claim terminates
 
   if runs.starts.size == 1 {
     return Tables { entries: [], root_size: 0, root_shift: 63, only_answer: runs.answers[0] }
@@ -50,8 +71,18 @@ internal fn build(runs: Runs, strides: Strides, chunk_size: Size = entries_per_c
   var entries = List.filled(strides.entries, Entry(0))
   fill_root(runs, key_bits - strides.root, chunk_size, edit entries[..root_size])
   fill_below(runs, tables, places, chunk_size, edit entries[root_size..])
-  link(tables, places, edit entries[..root_size], edit entries[root_size..])
-  Tables { entries, root_size, root_shift: 64 - strides.root, only_answer: runs.answers[0] }
+  spec filled = entries
+  proof parents_are_inside(runs, tables, places, strides.root)
+  link(tables, places, root_size, edit entries)
+
+  built = Tables { entries, root_size, root_shift: 64 - strides.root, only_answer: runs.answers[0] }
+  spec work = Work { runs, tables, places, root: strides.root, filled, built }
+  prove work.is_done()
+  prove every bits: u64 { built.look_up(bits) == runs.answer_at(bits >> 4) } by {
+    finds_answer(work, bits)
+  }
+
+  built
 }
 
 fn fill_root(runs: Runs, slot_bits: Depth, chunk_size: Size, edit root: [Entry]) {
@@ -337,15 +368,31 @@ inline fn write_run(answer: Entry, start: Int, end: Int, edit slots: [Entry]) {
 }
 
 // Has each table's parent refer to it.
-fn link(tables: [List<Table>], places: Places, edit root: [Entry], edit below: [Entry]) {
-  for stride in 1..=max_stride {
+fn link(tables: [List<Table>], places: Places, root_size: Size, edit entries: [Entry]) {
+  proved require can_link(tables, places, root_size, entries.size)
+  claim only_links_differ(tables, places, root_size, old entries, entries)
+  claim are_linked(tables, places, root_size, entries, max_stride + 1)
+  claim never panics
+
+  for stride in 1..max_stride + 1 {
+    invariant only_links_differ(tables, places, root_size, old entries, entries)
+    invariant are_linked(tables, places, root_size, entries, stride)
+
     for i, table in tables[stride] {
+      invariant only_links_differ(tables, places, root_size, old entries, entries)
+      invariant are_linked(tables, places, root_size, entries, stride)
+      invariant every done in 0..i { is_linked(places, root_size, entries, tables[stride][done]) }
+
+      proof table_has_place(tables, places, stride, i)
       child = layout.child(places[stride] + (i << stride), stride)
-      if table.parent_stride == 0 {
-        root[table.parent_slot] = child
+      first_slot = if table.parent_stride == 0 {
+        0
       } else {
-        below[places[table.parent_stride] + table.parent_slot] = child
+        root_size + places[table.parent_stride]
       }
+
+      prove is_link(tables, places, root_size, first_slot + table.parent_slot, child)
+      entries[first_slot + table.parent_slot] = child
     }
   }
 }

@@ -12,6 +12,11 @@ internal proof fn answer_of_run(starts: [Int], answers: [Entry], run: Int, key: 
   if run < last { answer_of_run(starts[..last], answers[..last], run, key) }
 }
 
+internal proof fn answers_are_answers(starts: [Int], answers: [Entry], key: Int) {
+  require every answer in answers { layout.is_answer(answer) }
+  claim layout.is_answer(answer_in(starts, answers, key))
+}
+
 spec fn Packed.end(self) -> Int { @start + keys_in(@size_bits) }
 
 spec fn Packed.covers(self, key: Int) -> Bool { @start <= key < @end() }

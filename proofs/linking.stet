@@ -1,0 +1,434 @@
+// Why a lookup in the linked tables ends at the answer of its key's run.
+
+part of tables
+
+// Returns the position of the entry that refers to a table.
+spec fn parent_position(places: Places, root_size: Int, table: Table) -> Int {
+  if table.parent_stride == 0 { return table.parent_slot }
+  root_size + (places.get(table.parent_stride) else 0) + table.parent_slot
+}
+
+spec fn can_link(tables: [List<Table>], places: Places, root_size: Int, size: Int) -> Bool {
+  tables.size == max_stride + 1
+    and layout.are_placed(places, tables.map(list => list.size))
+    and every list in tables {
+      every table in list {
+        table.parent_stride <= max_stride and 0 <= parent_position(places, root_size, table) < size
+      }
+    }
+}
+
+// Whether an entry refers to a table whose parent's slot is at this position.
+spec fn is_link(
+  tables: [List<Table>],
+  places: Places,
+  root_size: Int,
+  position: Int,
+  entry: Entry,
+) -> Bool {
+  opaque
+
+  stride = layout.stride_of(entry)
+  entry != 0
+    and not layout.is_answer(entry)
+    and stride <= max_stride < tables.size
+    and any i, table in tables[stride] {
+      layout.start_of(entry) == places[stride] + (i << stride)
+        and parent_position(places, root_size, table) == position
+    }
+}
+
+spec fn only_links_differ(
+  tables: [List<Table>],
+  places: Places,
+  root_size: Int,
+  before: [Entry],
+  after: [Entry],
+) -> Bool {
+  before.size == after.size and every position, entry in after {
+    entry == before[position] or is_link(tables, places, root_size, position, entry)
+  }
+}
+
+spec fn is_linked(places: Places, root_size: Int, entries: [Entry], table: Table) -> Bool {
+  position = parent_position(places, root_size, table)
+  0 <= position < entries.size and not layout.is_answer(entries[position])
+}
+
+// Whether the tables of every stride below `end` have been linked.
+spec fn are_linked(
+  tables: [List<Table>],
+  places: Places,
+  root_size: Int,
+  entries: [Entry],
+  end: Int,
+) -> Bool {
+  every stride, list in tables {
+    every table in list {
+      not 1 <= stride < end or is_linked(places, root_size, entries, table)
+    }
+  }
+}
+
+proof fn table_has_place(tables: [List<Table>], places: Places, stride: Stride, i: Int) {
+  require tables.size == max_stride + 1, layout.are_placed(places, tables.map(list => list.size))
+  require 0 <= i < tables[stride].size
+
+  start = places[stride] + (i << stride)
+  claim start >= 0 and start % (1 << stride) == 0 and start + (1 << stride) <= layout.max_entries
+
+  prove layout.has_room(places, tables.map(list => list.size), stride)
+  prove 0 <= places[stride] <= places[stride - 1] <= places[0]
+  stays_in_list(places[stride], i, tables[stride].size, stride)
+}
+
+proof fn stays_in_list(base: Int, i: Int, count: Int, stride: Stride) {
+  require 0 <= i < count, base >= 0, base % (1 << stride) == 0
+  claim (base + (i << stride)) % (1 << stride) == 0
+    and 0 <= i << stride <= (count << stride) - (1 << stride)
+}
+
+// A parent's slot is in the root, or among the tables of the stride that it names.
+proof fn parent_is_inside(
+  runs: Runs,
+  tables: [List<Table>],
+  places: Places,
+  root: Depth,
+  stride: Int,
+  table: Table,
+) {
+  require is_laid_out(runs, tables, places), runs.starts.size > 0
+  require survey.is_sound(runs.starts[1..], tables, root, stride, table)
+  claim stride >= 1 and table.parent_stride <= max_stride
+  claim if table.parent_stride == 0 {
+    table.parent_slot < 1 << root
+  } else {
+    0 <= places[table.parent_stride]
+      and places[table.parent_stride] + table.parent_slot
+        < places[table.parent_stride - 1]
+        <= places[0]
+  }
+
+  if table.parent_stride == 0 {
+    nodes.ends_are_edges(key_bits)
+    nodes.key_has_slot(0, root, key_bits - root, table.node(runs.starts[1..]))
+  } else {
+    stride_has_room(runs, tables, places, Stride(table.parent_stride))
+    prove table.parent_slot < tables[table.parent_stride].size << table.parent_stride
+  }
+}
+
+proof fn parents_are_inside(runs: Runs, tables: [List<Table>], places: Places, root: Depth) {
+  require is_laid_out(runs, tables, places), runs.starts.size > 0
+  require survey.are_sound(runs.starts[1..], tables, root)
+  claim can_link(tables, places, 1 << root, (1 << root) + places[0])
+
+  stride_has_room(runs, tables, places, 1)
+  prove every stride, list in tables {
+    every table in list {
+      table.parent_stride <= max_stride
+        and 0 <= parent_position(places, 1 << root, table) < (1 << root) + places[0]
+    }
+  } by {
+    parent_is_inside(runs, tables, places, root, stride, table)
+  }
+}
+
+// Each stage of a build. `filled` has the entries as they were before linking.
+spec data Work {
+  runs: Runs,
+  tables: List<List<Table>>,
+  places: Places,
+  root: Depth,
+  filled: List<Entry>,
+  built: Tables,
+}
+
+spec fn Work.cuts(self) -> [Int] { @runs.starts[min(@runs.starts.size, 1)..] }
+
+spec fn Work.is_done(self) -> Bool {
+  root_size = @built.root_size
+  are_runs(@runs.starts, @runs.answers)
+    and survey.are_surveyed(@cuts(), @tables, @root)
+    and is_laid_out(@runs, @tables, @places)
+    and @root > 0
+    and root_size == 1 << @root
+    and @built.root_shift == 64 - @root
+    and root_size <= @filled.size == root_size + @places[0]
+    and (every slot in 0..root_size {
+      @filled[slot] == @runs.answer_at(slot_key(0, slot, key_bits - @root))
+    })
+    and (every position in root_size..@filled.size {
+      is_filled(@runs, @tables, @places, position - root_size, @filled[position])
+    })
+    and only_links_differ(@tables, @places, root_size, @filled, @built.entries)
+    and are_linked(@tables, @places, root_size, @built.entries, max_stride + 1)
+}
+
+// Keys have the same answer if there's no cut between them.
+proof fn same_answer(starts: [Int], answers: [Entry], node: Int, key: Int) {
+  require starts.size == answers.size > 0, starts[0] <= node <= key
+  require every start in starts { not node < start <= key }
+  decreases starts.size
+  claim answer_in(starts, answers, key) == answer_in(starts, answers, node)
+
+  last = starts.size - 1
+  if key < starts[last] { same_answer(starts[..last], answers[..last], node, key) }
+}
+
+proof fn slot_has_one_answer(runs: Runs, key: Key, bits: Int) {
+  require are_runs(runs.starts, runs.answers)
+
+  node = nodes.node_of(key, bits)
+
+  require not costs.is_mixed(runs.starts[1..], node, bits)
+
+  claim runs.answer_at(node) == runs.answer_at(key)
+
+  nodes.key_is_in_its_node(key, bits)
+  prove every i in 1..runs.starts.size { not node < runs.starts[1..][i - 1] <= key }
+  same_answer(runs.starts, runs.answers, node, key)
+}
+
+// If a key's slot is mixed, it has a child.
+proof fn mixed_slot_has_child(
+  cuts: [Int],
+  tables: [List<Table>],
+  stride: Int,
+  first_slot: Int,
+  node: Int,
+  bits: Int,
+  slot_bits: Int,
+  key: Key,
+) {
+  require is_rising(cuts),
+    0 <= slot_bits <= bits <= key_bits,
+    is_edge(node, bits),
+    0 <= node <= key < node + keys_in(bits)
+  require survey.has_children(cuts, cuts.size, tables, stride, first_slot, node, bits, slot_bits)
+
+  slot = nodes.node_of(key, slot_bits)
+  claim if costs.is_mixed(cuts, slot, slot_bits) {
+    survey.has_child(tables, stride, first_slot + nodes.slot_of(node, key, slot_bits))
+  }
+
+  if cuts.find_where(cut => slot < cut < slot + keys_in(slot_bits)) is some(at) {
+    nodes.node_divides(node, bits, slot_bits)
+    nodes.node_is_between(key, slot_bits, node, node + keys_in(bits))
+    nodes.key_is_in_one_node(cuts[at], slot, slot_bits)
+    nodes.key_is_in_its_node(cuts[at], slot_bits)
+    nodes.key_has_slot(node, bits - slot_bits, slot_bits, cuts[at])
+    nodes.key_has_slot(node, bits - slot_bits, slot_bits, key)
+    prove survey.has_child(tables, stride, first_slot + nodes.slot_of(node, cuts[at], slot_bits))
+  }
+}
+
+proof fn child_is_linked(work: Work, stride: Int, slot: Int) {
+  require work.is_done(), 0 <= stride <= max_stride
+
+  position = if stride == 0 { slot } else { work.built.root_size + work.places[stride] + slot }
+  claim if survey.has_child(work.tables, stride, slot) {
+    0 <= position < work.built.entries.size and not layout.is_answer(work.built.entries[position])
+  }
+
+  prove every other, list in work.tables {
+    every table in list {
+      is_linked(work.places, work.built.root_size, work.built.entries, table)
+    }
+  } by {
+    parent_is_inside(work.runs, work.tables, work.places, work.root, other, table)
+  }
+}
+
+// Returns where the table that a link refers to is, in the list for its stride.
+spec fn Work.index_of(self, position: Int, entry: Entry) -> Int {
+  opaque
+
+  require is_link(@tables, @places, @built.root_size, position, entry)
+
+  spec stride = layout.stride_of(entry)
+  claim entry != 0 and not layout.is_answer(entry) and 1 <= stride <= max_stride < @tables.size
+  claim 0 <= result < @tables[stride].size
+    and layout.start_of(entry) == @places[stride] + (result << stride)
+  claim parent_position(@places, @built.root_size, @tables[stride][result]) == position
+
+  (layout.start_of(entry) - @places[layout.stride_of(entry)]) >> layout.stride_of(entry)
+}
+
+// The top bits that are left of a number pick its key's slot.
+proof fn bits_pick_slot(bits: u64, depth: Depth, stride: Stride) {
+  require depth + stride <= key_bits
+
+  (key, rest) = (Key(bits >> 4), key_bits - depth)
+  claim (bits <<% depth) >> (64 - stride) == (key - nodes.node_of(key, rest)) >> (rest - stride)
+  claim bits <<% depth <<% stride == bits <<% (depth + stride)
+
+  nodes.node_by_masks(key, rest)
+  prove (bits <<% depth) >> (64 - stride) == (key & ((1 << rest) - 1)) >> (rest - stride) by bits
+}
+
+// Whether a table is the one for the node that a key is in.
+spec fn Work.is_on_path(self, key: Int, stride: Int, i: Int) -> Bool {
+  1 <= stride <= max_stride < @tables.size
+    and 0 <= i < @tables[stride].size
+    and @tables[stride][i].node(@cuts()) == nodes.node_of(key, @tables[stride][i].bits())
+}
+
+// The slot that a key picks in a table has its answer, or refers to the next table on its path.
+proof fn reads_table(work: Work, key: Key, stride: Stride, i: Int) {
+  require work.is_done(), work.is_on_path(key, stride, i)
+
+  (cuts, table) = (work.cuts(), work.tables[stride][i])
+  (node, slot_bits) = (table.node(cuts), table.bits() - stride)
+  slot = nodes.slot_of(node, key, slot_bits)
+  offset = work.places[stride] + (i << stride) + slot
+  position = work.built.root_size + offset
+  claim slot_bits >= 0
+    and slot == (key - node) >> slot_bits
+    and offset >= 0
+    and position < work.built.entries.size
+  claim work.built.entries[position] == work.runs.answer_at(key)
+    or (table.depth == work.root and work.leads_on(key, position, work.root + stride))
+
+  cuts_rise(work.runs)
+  prove survey.is_sound(cuts, work.tables, work.root, stride, table)
+  stride_has_room(work.runs, work.tables, work.places, stride)
+  nodes.key_is_in_its_node(key, table.bits())
+  nodes.key_has_slot(node, stride, slot_bits, key)
+  survey.key_in_table(cuts, work.tables[stride], stride, i, slot)
+  stays_in_list(0, i, work.tables[stride].size, stride)
+  prove work.places[stride] <= offset < work.places[stride - 1]
+
+  inner = nodes.node_of(key, slot_bits)
+  entry = work.built.entries[position]
+  prove is_filled(work.runs, work.tables, work.places, offset, work.filled[position])
+  prove work.filled[position] == work.runs.answer_at(inner)
+  if entry != work.filled[position] {
+    follows_link(work, key, stride, i, slot)
+    return
+  }
+
+  answers_are_answers(work.runs.starts, work.runs.answers, inner)
+  if table.depth == work.root {
+    prove survey.is_complete(cuts, work.tables, stride, i, table)
+    mixed_slot_has_child(cuts, work.tables, stride, i << stride, node, table.bits(), slot_bits, key)
+    child_is_linked(work, stride, (i << stride) + slot)
+  } else {
+    nodes.node_divides(node, table.bits(), slot_bits)
+    nodes.node_is_between(key, slot_bits, node, node + keys_in(table.bits()))
+    costs.mixed_has_height(cuts, inner, slot_bits)
+    prove costs.is_clear(cuts, node, node + keys_in(table.bits()), slot_bits)
+  }
+
+  slot_has_one_answer(work.runs, key, slot_bits)
+}
+
+// Whether the entry at a position refers to a table at this depth on a key's path.
+spec fn Work.leads_on(self, key: Int, position: Int, depth: Int) -> Bool {
+  entry = @built.entries.get(position) else return false
+  if not is_link(@tables, @places, @built.root_size, position, entry) { return false }
+  (stride, i) = (layout.stride_of(entry), @index_of(position, entry))
+  @is_on_path(key, stride, i) and @tables[stride][i].depth == depth
+}
+
+proof fn follows_link(work: Work, key: Key, stride: Stride, i: Int, slot: Int) {
+  require work.is_done(), work.is_on_path(key, stride, i), 0 <= slot < 1 << stride
+
+  (cuts, table) = (work.cuts(), work.tables[stride][i])
+  slot_bits = table.bits() - stride
+
+  require slot_key(table.node(cuts), slot, slot_bits) == nodes.node_of(key, slot_bits)
+
+  offset = work.places[stride] + (i << stride) + slot
+  position = work.built.root_size + offset
+
+  require 0 <= work.places[stride] <= offset < work.places[stride - 1],
+    position < work.built.entries.size
+
+  entry = work.built.entries[position]
+
+  require is_link(work.tables, work.places, work.built.root_size, position, entry)
+
+  claim table.depth == work.root and work.leads_on(key, position, work.root + stride)
+
+  child = work.tables[layout.stride_of(entry)][work.index_of(position, entry)]
+  prove survey.is_sound(cuts, work.tables, work.root, layout.stride_of(entry), child)
+  parent_is_inside(work.runs, work.tables, work.places, work.root, layout.stride_of(entry), child)
+  has_one_stride(work.runs, work.tables, work.places, stride, offset)
+  prove child.parent_stride == stride and child.parent_slot == (i << stride) + slot
+  survey.key_in_table(cuts, work.tables[stride], stride, i, slot)
+  prove table.depth == work.root and child.depth == work.root + stride
+  prove child.node(cuts) == nodes.node_of(key, slot_bits)
+}
+
+proof fn reads_root(work: Work, key: Key) {
+  require work.is_done()
+
+  bits = key_bits - work.root
+  slot = key >> bits
+  claim slot < work.built.root_size
+  claim work.built.entries[slot] == work.runs.answer_at(key) or work.leads_on(key, slot, work.root)
+
+  cuts_rise(work.runs)
+  nodes.ends_are_edges(key_bits)
+  nodes.key_has_slot(0, work.root, bits, key)
+  entry = work.built.entries[slot]
+  prove work.filled[slot] == work.runs.answer_at(nodes.node_of(key, bits))
+  if entry == work.filled[slot] {
+    answers_are_answers(work.runs.starts, work.runs.answers, nodes.node_of(key, bits))
+    mixed_slot_has_child(work.cuts(), work.tables, 0, 0, 0, key_bits, bits, key)
+    child_is_linked(work, 0, slot)
+    slot_has_one_answer(work.runs, key, bits)
+  } else {
+    prove is_link(work.tables, work.places, work.built.root_size, slot, entry)
+    child = work.tables[layout.stride_of(entry)][work.index_of(slot, entry)]
+    prove survey.is_sound(work.cuts(), work.tables, work.root, layout.stride_of(entry), child)
+    parent_is_inside(work.runs, work.tables, work.places, work.root, layout.stride_of(entry), child)
+    prove child.parent_stride == 0 and child.parent_slot == slot and child.depth == work.root
+    node = child.node(work.cuts())
+    nodes.key_has_slot(0, work.root, bits, node)
+    nodes.key_is_in_its_node(node, bits)
+    prove node == nodes.node_of(key, bits)
+  }
+}
+
+proof fn descends_to_answer(work: Work, bits: u64, position: Int, depth: Depth, reads: Int) {
+  key = Key(bits >> 4)
+
+  require work.is_done(), 0 <= position < work.built.entries.size, reads >= 0
+
+  (below, entry) = (work.built.entries[work.built.root_size..], work.built.entries[position])
+
+  require entry == work.runs.answer_at(key)
+    or (work.leads_on(key, position, depth) and reads >= if depth == work.root { 2 } else { 1 })
+  decreases reads
+
+  claim descend(below, entry, bits <<% depth, reads) == work.runs.answer_at(key)
+
+  answers_are_answers(work.runs.starts, work.runs.answers, key)
+  if entry != work.runs.answer_at(key) {
+    i = work.index_of(position, entry)
+    stride = Stride(layout.stride_of(entry))
+    reads_table(work, key, stride, i)
+    bits_pick_slot(bits, depth, stride)
+    offset = layout.start_of(entry) + ((bits <<% depth) >> (64 - stride))
+    descends_to_answer(work, bits, work.built.root_size + offset, depth + stride, reads - 1)
+    prove below.get(offset) == work.built.entries[work.built.root_size + offset]
+  }
+}
+
+proof fn finds_answer(work: Work, bits: u64) {
+  require work.is_done()
+  claim work.built.look_up(bits) == work.runs.answer_at(bits >> 4)
+
+  key = Key(bits >> 4)
+  reads_root(work, key)
+  root_by_shifts(bits, work.root)
+  descends_to_answer(work, bits, key >> (key_bits - work.root), work.root, 2)
+}
+
+proof fn root_by_shifts(bits: u64, root: Depth) {
+  require root > 0
+  claim bits >> (64 - root) == bits >> 4 >> (key_bits - root)
+  claim bits *% (u64(1) << root) == bits <<% root
+}
