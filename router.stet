@@ -4,19 +4,30 @@ import ./layout { Entry, Line, entry_bytes, is_answer, line_of, next_position }
 import ./number { Number }
 import ./trie { Slots, Trie }
 
+part proofs/router
+
 // `route_all` works on this many numbers at once, which is as many as a byte can tell apart.
 const block_size = 256
 
 // Compiled routes. They never change, so to change a route, compile a new Router.
 pub type Router { internal trie: Trie }
 
+// Returns the line that the tables have for a number.
+internal spec fn line_in(trie: Trie, number: Number) -> Line? {
+  layout.line_if_any(try trie.look_up(number.bits))
+}
+
 // Returns the size of the tables.
 pub fn Router.bytes(self) -> Int { @trie.all().size() * entry_bytes }
 
 // Returns the line of the number's longest matching prefix, or none if no prefix matches.
 pub inline fn Router.route(self, number: Number) -> Line? {
+  claim result == line_in(@trie, number)
   claim Slots.read.calls.size <= 3
   claim never allocates
+  claim never panics
+
+  proof follows_path(@trie, number)
 
   // Every slot is in range unless there are no tables, so one test serves for both.
   var entry = @trie.only_answer
@@ -39,12 +50,19 @@ pub inline fn Router.route(self, number: Number) -> Line? {
 pub fn Router.route_all(self, numbers: [Number], edit lines: [Line?]) {
   require lines.size == numbers.size
 
-  tested claim every i, number in numbers { lines[i] == @route(number) }
+  claim every i, number in numbers { lines[i] == @route(number) }
   claim Slots.read.calls.size <= 3 * numbers.size
   claim never allocates
+  claim never panics
+
+  prove is_answer(@trie.only_answer) or @trie.all().size() > 0 by {
+    prove @trie.look_up(0) is not none
+  }
 
   if @trie.all().size() == 0 { return lines.fill(line_of(@trie.only_answer)) }
   for first in 0..numbers.size by block_size {
+    invariant every i in 0..min(first, numbers.size) { lines[i] == line_in(@trie, numbers[i]) }
+
     end = min(first + block_size, numbers.size)
     route_block(@trie, numbers[first..end], edit lines[first..end])
   }
@@ -54,43 +72,98 @@ pub fn Router.route_all(self, numbers: [Number], edit lines: [Line?]) {
 // since a wrong guess there would throw away the reads that had been started after it.
 fn route_block(trie: Trie, numbers: [Number], edit lines: [Line?]) {
   require numbers.size <= block_size, lines.size == numbers.size
+  proved require trie.all().size() > 0
 
+  claim every i, number in numbers { lines[i] == line_in(trie, number) }
   claim Slots.read.calls.size <= 3 * numbers.size
+  claim never panics
+
+  spec paths = numbers.map(number => path_of(trie, number))
+  prove every i, number in numbers { is_path(trie, number, paths[i]) } by {
+    follows_path(trie, number)
+  }
 
   // This loop is kept short, so that many of its reads are in flight at once.
   var entries = [Entry(0); block_size]
-  for i, number in numbers { entries[i] = trie.all().read(root_slot(trie, number)) }
+  for i, number in numbers {
+    invariant every j in 0..i { entries[j] == paths[j].first }
+
+    entries[i] = trie.all().read(root_slot(trie, number))
+  }
 
   var unanswered = [u8(0); block_size], second_reads = 0
   for i in 0..numbers.size {
+    invariant 0 <= second_reads <= i
+    invariant every at in 0..second_reads { needs_second(paths, unanswered[at]) }
+    invariant every j in 0..i {
+      is_answer(paths[j].first) or is_listed(unanswered, second_reads, j)
+    }
+
+    spec before = unanswered
     unanswered[second_reads] = u8(i)
+    proof lists_one_more(before, unanswered, second_reads)
     second_reads += Int(not is_answer(entries[i]))
   }
 
   below = trie.below_root()
   var positions = [u32(0); block_size], bits = [u64(0); block_size]
   for at, i in unanswered[..second_reads] {
+    invariant every done in 0..at {
+      path = paths[unanswered[done]]
+      positions[done] == path.second_position and bits[unanswered[done]] == path.last_bits
+    }
+
     bits[i] = after_root(trie, numbers[i])
     positions[at] = next_position(entries[i], edit bits[i])
     below.prefetch(positions[at])
   }
 
+  spec waiting = unanswered
   var third_reads = 0
   for at in 0..second_reads {
+    invariant 0 <= third_reads <= at
+    invariant every later in at..second_reads { unanswered[later] == waiting[later] }
+    invariant every j, path in paths { not is_answer(path.first) or entries[j] == path.first }
+    invariant every done in 0..at { entries[waiting[done]] == paths[waiting[done]].second }
+    invariant every kept in 0..third_reads {
+      j = unanswered[kept]
+      needs_third(paths, j) and entries[j] == paths[j].second and bits[j] == paths[j].last_bits
+    }
+
+    invariant every done in 0..at {
+      is_answer(paths[waiting[done]].second) or is_listed(unanswered, third_reads, waiting[done])
+    }
+
     i = unanswered[at]
     entries[i] = below.read(positions[at])
+    spec before = unanswered
     unanswered[third_reads] = i
+    proof lists_one_more(before, unanswered, third_reads)
     third_reads += Int(not is_answer(entries[i]))
   }
 
   for at, i in unanswered[..third_reads] {
-    positions[at] = next_position(entries[i], edit bits[i])
+    invariant every done in 0..at { positions[done] == paths[unanswered[done]].third_position }
+
+    var last_bits = bits[i]
+    positions[at] = next_position(entries[i], edit last_bits)
     below.prefetch(positions[at])
+  }
+
+  prove every j, path in paths {
+    layout.line_if_any(entries[j]) == path.line or is_listed(unanswered, third_reads, j)
   }
 
   // The last reads arrive while the other answers are stored.
   for i in 0..numbers.size { lines[i] = layout.line_if_any(entries[i]) }
-  for at, i in unanswered[..third_reads] { lines[i] = line_of(below.read(positions[at])) }
+  for at, i in unanswered[..third_reads] {
+    invariant every done in 0..at { lines[unanswered[done]] == paths[unanswered[done]].line }
+    invariant every j, path in paths {
+      lines[j] == path.line or is_listed(unanswered, third_reads, j)
+    }
+
+    lines[i] = line_of(below.read(positions[at]))
+  }
 }
 
 fn root_slot(trie: Trie, number: Number) -> Size { Size(number.bits >> trie.root_shift) }
