@@ -12,6 +12,7 @@ pub module
 import ./layout { entry_bytes }
 import ./number
 import ./router
+import ./rules { are_good, is_at_fault }
 import ./runs
 import ./strides
 import ./tables
@@ -54,9 +55,29 @@ TooLarge is Shown {
 // Builds the smallest three-level trie for the routes, which may be in any order.
 pub fn compile(routes: [Route], budget_bytes: Int) -> Router
     fails BadRoutes | OverBudget | TooLarge {
-  claim if succeeds { result.bytes() <= budget_bytes }
+  claim if succeeds { result.follows(routes) }
+  claim if succeeds { result.bytes() == planned_bytes(routes) <= budget_bytes }
+
+  claim if not are_good(routes) {
+    fails BadRoutes(problem) and is_at_fault(routes, problem)
+  } else if planned_bytes(routes) > 8 << 30 {
+    fails TooLarge { least_bytes } and least_bytes == planned_bytes(routes)
+  } else if planned_bytes(routes) > budget_bytes {
+    fails OverBudget { least_bytes } and least_bytes == planned_bytes(routes)
+  } else {
+    succeeds
+  }
+
+  claim never panics
+  claim terminates
 
   plan(routes).build(budget_bytes)
+}
+
+// Returns the size that `plan` gives for good routes.
+pub spec fn planned_bytes(routes: [Route]) -> Int {
+  planned = plan(routes) catch _ { return 0 }
+  planned.bytes()
 }
 
 // The shape of a trie whose tables haven't been allocated yet.
@@ -66,16 +87,31 @@ pub type Plan { runs: runs.Runs, strides: strides.Strides }
 
 // Works out the smallest three-level trie for the routes, without building it.
 pub fn plan(routes: [Route]) -> Plan fails BadRoutes {
+  claim succeeds == are_good(routes)
+  claim if fails problem { is_at_fault(routes, problem) }
+  claim if succeeds { result.follows(routes) }
+  claim never panics
+  claim terminates
+
   flat = runs.flatten(routes)
   chosen = strides.choose(flat.starts[1..])
   Plan { runs: flat, strides: chosen }
 }
+
+// Whether this is a plan for these routes.
+pub spec fn Plan.follows(self, routes: [Route]) -> Bool { @runs.follow(routes) }
 
 // Returns the size that the tables will have, which is the least budget that `build` accepts.
 pub fn Plan.bytes(self) -> Int { @strides.entries * entry_bytes }
 
 // Builds the tables. If they don't fit, it fails before it allocates them.
 pub fn Plan.build(self, budget_bytes: Int) -> Router fails OverBudget | TooLarge {
+  claim if succeeds {
+    every routes: List<Route> {
+      if @follows(routes) { result.follows(routes) }
+    }
+  }
+
   claim if succeeds {
     result.bytes() == @bytes() and result.bytes() <= budget_bytes
   }
@@ -87,6 +123,9 @@ pub fn Plan.build(self, budget_bytes: Int) -> Router fails OverBudget | TooLarge
   } else {
     succeeds
   }
+
+  claim never panics
+  claim terminates
 
   if @bytes() > max_table_bytes { fail TooLarge { least_bytes: @bytes() } }
   if @bytes() > budget_bytes { fail OverBudget { least_bytes: @bytes() } }

@@ -2,6 +2,8 @@
 
 import ./layout { Entry, Line, entry_bytes, is_answer, line_of, next_position }
 import ./number { Number }
+import ./rules { is_longest_match }
+import ./runs { Route }
 import ./trie { Slots, Trie }
 
 part proofs/router
@@ -15,6 +17,13 @@ pub type Router { internal trie: Trie }
 // Returns the line that the tables have for a number.
 internal spec fn line_in(trie: Trie, number: Number) -> Line? {
   layout.line_if_any(try trie.look_up(number.bits))
+}
+
+// Whether every number gets the line of its longest matching prefix among these routes.
+pub spec fn Router.follows(self, routes: [Route]) -> Bool {
+  every digits: List<u8> {
+    if Number.parse(digits) is some(number) { is_longest_match(routes, digits, @route(number)) }
+  }
 }
 
 // Returns the size of the tables.
