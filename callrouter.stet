@@ -8,6 +8,7 @@
 // filled in (tables.stet).
 
 pub module
+must not panic
 
 import ./layout { entry_bytes }
 import ./number

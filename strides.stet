@@ -206,7 +206,7 @@ simd fn subtries(cuts: [Key], first: Size, end: Size, depth: Depth) -> Subtries 
     proof walk_is_bounded(cuts, next, bits)
     found.middle.push(u8(best.stride))
     found.entries += Int(best.cost)
-    at = next
+    at = max(next, at + 1)  // It's always `next`, but now an importer's check sees the loop end.
   }
 
   found
