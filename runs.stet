@@ -69,6 +69,11 @@ internal spec fn Runs.follow(self, routes: [Route]) -> Bool {
   }
 }
 
+// Whether each run starts at some number's key, so that no trie could do without it.
+internal spec fn Runs.are_needed(self) -> Bool {
+  every start in @starts { number.can_be_dialled(start, number.max_digits) }
+}
+
 // A route whose prefix has been packed. It covers 2^size_bits keys.
 data Packed { start: Key, answer: Entry, size_bits: SizeBits }
 
@@ -90,7 +95,7 @@ internal fn flatten(routes: [Route]) -> Runs fails BadRoutes {
   claim succeeds == are_good(routes)
   claim if fails problem { is_at_fault(routes, problem) }
   claim if succeeds { are_runs(result.starts, result.answers) }
-  claim if succeeds { result.follow(routes) }
+  claim if succeeds { result.follow(routes) and result.are_needed() }
   claim never panics
   claim terminates
 
@@ -107,6 +112,7 @@ internal fn flatten(routes: [Route]) -> Runs fails BadRoutes {
     innermost_is_longest(sorted, routes, digits)
   }
 
+  proof runs_are_needed(sorted, routes, runs)
   runs
 }
 

@@ -130,3 +130,74 @@ internal proof fn keys_differ(a: [u8], b: [u8]) {
   span_has_its_numbers(a, b)
   span_has_its_numbers(b, a)
 }
+
+// Whether a key is that of a number of at most this many digits. Not every key is, since only zeros
+// follow a number's end.
+internal spec fn can_be_dialled(key: Int, most: Int) -> Bool {
+  opaque
+
+  decreases max(most, 0)
+
+  key == 0
+    or (most > 0 and 1 << 56 <= key < key_count and can_be_dialled(after_digit(key), most - 1))
+}
+
+spec fn first_digit(key: Int) -> u8 {
+  if key < 3 << 57 { u8.wrap('0' - 1 + (key >> 56)) } else { u8.wrap('5' - 3 + (key >> 57)) }
+}
+
+spec fn after_digit(key: Int) -> Int {
+  if key < 3 << 57 { key % (1 << 56) * 16 } else { key % (1 << 57) * 8 }
+}
+
+// Returns the number that has a key.
+internal spec fn digits_for(key: Int, most: Int) -> [u8] {
+  opaque
+
+  require can_be_dialled(key, most), most <= max_digits
+  decreases max(most, 0)
+  claim is_number(result) and result.size <= max(most, 0) and key_for(result) == key
+
+  if key == 0 { return [] }
+  rest = digits_for(after_digit(key), most - 1)
+  digits = [first_digit(key)] + rest
+  prove digits[1..] == rest
+  digits
+}
+
+// Both a prefix's first key and the one after its last belong to numbers.
+internal proof fn span_can_be_dialled(prefix: [u8], most: Int) {
+  require is_number(prefix), prefix.size <= most
+  decreases prefix.size
+
+  end = key_for(prefix) + keys_under(prefix)
+  claim can_be_dialled(key_for(prefix), most)
+  claim end == key_count or can_be_dialled(end, most)
+
+  if prefix.size > 0 {
+    rest = prefix[1..]
+    key_fits(rest)
+    span_can_be_dialled(rest, most - 1)
+    prove key_for(rest) % 16 == 0 and keys_under(rest) % 16 == 0
+    prove keys_under(rest) == keys_under(prefix) * if prefix[0] < '5' { 16 } else { 8 }
+    prove after_digit(key_for(prefix)) == key_for(rest)
+    prove after_digit(end) == (key_for(rest) + keys_under(rest)) % key_count
+    prove can_be_dialled(0, most - 1)
+  }
+}
+
+// A code that's cut short and padded with zeros is another code, or the end.
+internal proof fn cut_short_can_be_dialled(key: Key, bits: Depth, most: Int) {
+  require can_be_dialled(key, most)
+  decreases max(most, 0)
+
+  short = key >> bits << bits
+  claim can_be_dialled(short, most)
+
+  if key > 0 {
+    more = min(bits + code_length(first_digit(key)), key_bits)
+    cut_short_can_be_dialled(after_digit(key), more, most - 1)
+    prove short == 0 or 1 << 56 <= short < key_count
+    prove after_digit(short) == after_digit(key) >> more << more
+  }
+}

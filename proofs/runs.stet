@@ -383,3 +383,37 @@ proof fn innermost_is_longest(sorted: [Packed], routes: [Route], digits: [u8]) {
     prove is_longest_match(routes, digits, best.line)
   }
 }
+
+proof fn changes_at_a_prefix(sorted: [Packed], key: Int) {
+  decreases sorted.size
+  claim last_to_cover(sorted, key - 1) == last_to_cover(sorted, key)
+    or any packed in sorted { packed.start == key or packed.end() == key }
+
+  if sorted.size > 0 { changes_at_a_prefix(sorted[..sorted.size - 1], key) }
+}
+
+proof fn runs_are_needed(sorted: [Packed], routes: [Route], runs: Runs) {
+  require are_packed(sorted, routes), are_runs(runs.starts, runs.answers)
+  require every key: Key { runs.answer_at(key) == last_to_cover(sorted, key) }
+  claim runs.are_needed()
+
+  prove every at, packed in sorted {
+    number.can_be_dialled(packed.start, number.max_digits)
+      and (packed.end() == key_count or number.can_be_dialled(packed.end(), number.max_digits))
+  } by {
+    number.span_can_be_dialled(
+      routes[source_of(sorted, routes, at)].prefix.bytes,
+      number.max_digits,
+    )
+    nodes.size_is_shift(packed.size_bits)
+  }
+
+  prove every run, start in runs.starts { number.can_be_dialled(start, number.max_digits) } by {
+    if run > 0 {
+      answer_of_run(runs.starts, runs.answers, run - 1, start - 1)
+      answer_of_run(runs.starts, runs.answers, run, start)
+      prove last_to_cover(sorted, start - 1) != last_to_cover(sorted, start)
+      changes_at_a_prefix(sorted, start)
+    }
+  }
+}
