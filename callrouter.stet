@@ -11,9 +11,10 @@ pub module
 must not panic
 
 import ./layout { entry_bytes }
+import ./least
 import ./number
 import ./router
-import ./rules { are_good, is_at_fault }
+import ./rules { are_good, is_at_fault, none_is_smaller }
 import ./runs
 import ./strides
 import ./tables
@@ -58,6 +59,9 @@ pub fn compile(routes: [Route], budget_bytes: Int) -> Router
     fails BadRoutes | OverBudget | TooLarge {
   claim if succeeds { result.follows(routes) }
   claim if succeeds { result.bytes() == planned_bytes(routes) <= budget_bytes }
+  claim if succeeds { none_is_smaller(routes, result.bytes()) }
+  claim if fails OverBudget { least_bytes } { none_is_smaller(routes, least_bytes) }
+  claim if fails TooLarge { least_bytes } { none_is_smaller(routes, least_bytes) }
 
   claim if not are_good(routes) {
     fails BadRoutes(problem) and is_at_fault(routes, problem)
@@ -91,11 +95,13 @@ pub fn plan(routes: [Route]) -> Plan fails BadRoutes {
   claim succeeds == are_good(routes)
   claim if fails problem { is_at_fault(routes, problem) }
   claim if succeeds { result.follows(routes) }
+  claim if succeeds { none_is_smaller(routes, result.bytes()) }
   claim never panics
   claim terminates
 
   flat = runs.flatten(routes)
   chosen = strides.choose(flat.starts[1..])
+  proof least.plan_is_least(routes, flat, chosen)
   Plan { runs: flat, strides: chosen }
 }
 

@@ -216,3 +216,29 @@ internal proof fn slots_before(first_key: Int, key: Int, slot: Int, bits: Int) {
   require 0 <= bits <= key_bits, 0 <= first_key < key <= key_count
   claim (slot_key(first_key, slot, bits) < key) == (slot <= (key - first_key - 1) >> bits)
 }
+
+// A slot is a node, which ends where the next starts. The last ends with the table's own node.
+internal proof fn slots_in_order(node: Key, stride: Depth, bits: Depth, slot: Int) {
+  require stride + bits <= key_bits, is_edge(node, stride + bits), 0 <= slot < 1 << stride
+
+  (first, end) = (slot_key(node, slot, bits), slot_key(node, slot + 1, bits))
+  claim is_edge(first, bits) and node <= first and first + keys_in(bits) == end
+  claim end <= node + keys_in(stride + bits) <= key_count
+  claim slot_key(node, 1 << stride, bits) == node + keys_in(stride + bits)
+
+  ends_are_edges(stride + bits)
+  nodes_are_apart(node, key_count, stride + bits)
+  edge_of_smaller(node, stride + bits, bits)
+}
+
+// The top bits that are left of a number pick its key's slot.
+internal proof fn bits_pick_slot(bits: u64, depth: Depth, stride: Depth) {
+  require stride > 0, depth + stride <= key_bits
+
+  (key, rest) = (Key(bits >> 4), key_bits - depth)
+  claim (bits <<% depth) >> (64 - stride) == (key - node_of(key, rest)) >> (rest - stride)
+  claim bits <<% depth <<% stride == bits <<% (depth + stride)
+
+  node_by_masks(key, rest)
+  prove (bits <<% depth) >> (64 - stride) == (key & ((1 << rest) - 1)) >> (rest - stride) by bits
+}

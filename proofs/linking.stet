@@ -255,18 +255,6 @@ spec fn Work.index_of(self, position: Int, entry: Entry) -> Int {
   (layout.start_of(entry) - @places[layout.stride_of(entry)]) >> layout.stride_of(entry)
 }
 
-// The top bits that are left of a number pick its key's slot.
-proof fn bits_pick_slot(bits: u64, depth: Depth, stride: Stride) {
-  require depth + stride <= key_bits
-
-  (key, rest) = (Key(bits >> 4), key_bits - depth)
-  claim (bits <<% depth) >> (64 - stride) == (key - nodes.node_of(key, rest)) >> (rest - stride)
-  claim bits <<% depth <<% stride == bits <<% (depth + stride)
-
-  nodes.node_by_masks(key, rest)
-  prove (bits <<% depth) >> (64 - stride) == (key & ((1 << rest) - 1)) >> (rest - stride) by bits
-}
-
 // Whether a table is the one for the node that a key is in.
 spec fn Work.is_on_path(self, key: Int, stride: Int, i: Int) -> Bool {
   1 <= stride <= max_stride < @tables.size
@@ -410,7 +398,7 @@ proof fn descends_to_answer(work: Work, bits: u64, position: Int, depth: Depth, 
     i = work.index_of(position, entry)
     stride = Stride(layout.stride_of(entry))
     reads_table(work, key, stride, i)
-    bits_pick_slot(bits, depth, stride)
+    nodes.bits_pick_slot(bits, depth, stride)
     offset = layout.start_of(entry) + ((bits <<% depth) >> (64 - stride))
     descends_to_answer(work, bits, work.built.root_size + offset, depth + stride, reads - 1)
     prove below.get(offset) == work.built.entries[work.built.root_size + offset]

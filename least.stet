@@ -1,0 +1,280 @@
+// Why no trie is smaller than the recurrence in costs.stet says. Nothing here is compiled.
+//
+// Take any trie that routes correctly. Where it holds an answer, the node can't be mixed, since two
+// numbers in it would need different lines. Where it holds a table, the recurrence has tried that
+// table's stride.
+
+import ./costs { height, is_clear, is_mixed, leaves, middle_cost, middles, table_size, trie_cost }
+import ./layout { Line, line_if_any }
+import ./nodes { is_edge, keys_in, slot_key }
+import ./number { Depth, Key, can_be_dialled, key_bits, key_count, max_digits }
+import ./rules { AnyTrie, are_good, is_longest_match, none_is_smaller }
+import ./runs { Route, Runs, answer_of_run, are_runs, gives_longest_match, is_rising }
+import ./strides { Strides }
+
+internal proof fn plan_is_least(routes: [Route], runs: Runs, strides: Strides) {
+  require are_good(routes), runs.follow(routes), are_sound(runs), strides.are_best(runs.starts[1..])
+  claim none_is_smaller(routes, 4 * strides.entries)
+
+  prove every trie: AnyTrie {
+    if trie.has_levels(3) and trie.follows(routes) { strides.entries <= trie.entries() }
+  } by {
+    agrees_with_runs(routes, runs, trie)
+    root_costs_enough(trie, runs, strides)
+  }
+}
+
+spec fn are_sound(runs: Runs) -> Bool { are_runs(runs.starts, runs.answers) and runs.are_needed() }
+
+// Whether a part of a trie gives the numbers in its node the lines that the runs do.
+spec fn serves(trie: AnyTrie, runs: Runs, node: Int, depth: Depth) -> Bool {
+  opaque
+
+  every key: Key {
+    if node <= key < node + keys_in(key_bits - depth) and can_be_dialled(key, max_digits) {
+      trie.line_for(u64(key) << 4 <<% depth) == line_if_any(runs.answer_at(key))
+    }
+  }
+}
+
+proof fn one_match_is_longest(routes: [Route], digits: [u8], a: Line?, b: Line?) {
+  require are_good(routes), is_longest_match(routes, digits, a), is_longest_match(routes, digits, b)
+  claim a == b
+}
+
+proof fn agrees_with_runs(routes: [Route], runs: Runs, trie: AnyTrie) {
+  require are_good(routes), runs.follow(routes), trie.follows(routes)
+  claim serves(trie, runs, 0, 0)
+
+  prove every key: Key {
+    if can_be_dialled(key, max_digits) {
+      trie.line_for(u64(key) << 4) == line_if_any(runs.answer_at(key))
+    }
+  } by {
+    digits = number.digits_for(key, max_digits)
+    prove gives_longest_match(routes, digits, runs.answer_at(key))
+    one_match_is_longest(
+      routes,
+      digits,
+      trie.line_for(u64(key) << 4),
+      line_if_any(runs.answer_at(key)),
+    )
+  }
+}
+
+// A mixed node's first key and its first cut both belong to numbers, and have different answers.
+proof fn answer_is_not_mixed(line: Line?, runs: Runs, node: Key, depth: Depth) {
+  require are_sound(runs), is_edge(node, key_bits - depth), serves(:answer(line), runs, node, depth)
+  claim not is_mixed(runs.starts[1..], node, key_bits - depth)
+
+  bits = key_bits - depth
+  if runs.starts.find_where(start => start > node) is some(run) {
+    cut = runs.starts[run]
+    if cut < node + keys_in(bits) {
+      nodes.key_is_in_one_node(cut, node, bits)
+      nodes.node_by_masks(cut, bits)
+      number.cut_short_can_be_dialled(cut, bits, max_digits)
+      answer_of_run(runs.starts, runs.answers, run - 1, node)
+      answer_of_run(runs.starts, runs.answers, run, cut)
+      prove line_if_any(runs.answer_at(node)) == line == line_if_any(runs.answer_at(cut))
+    }
+  }
+}
+
+proof fn slot_serves(
+  stride: Int,
+  slots: [AnyTrie],
+  runs: Runs,
+  node: Key,
+  depth: Depth,
+  slot: Int,
+) {
+  require 1 <= stride <= key_bits - depth, 0 <= slot < slots.size == 1 << stride
+  require is_edge(node, key_bits - depth), serves(:table(stride, slots), runs, node, depth)
+
+  rest = key_bits - depth - stride
+  first = slot_key(node, slot, rest)
+  claim serves(slots[slot], runs, first, depth + stride)
+
+  prove every key: Key {
+    if first <= key < first + keys_in(rest) and can_be_dialled(key, max_digits) {
+      slots[slot].line_for(u64(key) << 4 <<% (depth + stride)) == line_if_any(runs.answer_at(key))
+    }
+  } by {
+    key_picks_slot(node, depth, stride, slot, key)
+  }
+}
+
+proof fn key_picks_slot(node: Key, depth: Depth, stride: Int, slot: Int, key: Key) {
+  rest = key_bits - depth - stride
+
+  require stride >= 1, rest >= 0, 0 <= slot < 1 << stride, is_edge(node, key_bits - depth)
+  require slot_key(node, slot, rest) <= key < slot_key(node, slot, rest) + keys_in(rest)
+
+  bits = u64(key) << 4
+  claim node <= key < node + keys_in(key_bits - depth)
+  claim (bits <<% depth) >> (64 - stride) == slot
+  claim bits <<% depth <<% stride == bits <<% (depth + stride)
+
+  nodes.slots_in_order(node, stride, rest, slot)
+  nodes.slots_add(node, slot, 0, rest)
+  nodes.size_is_shift(rest)
+  nodes.key_is_in_one_node(key, node, key_bits - depth)
+  nodes.bits_pick_slot(bits, depth, stride)
+}
+
+spec fn entries_in(slots: [AnyTrie]) -> Int { slots.map(slot => slot.entries()).sum() }
+
+proof fn has_its_table(trie: AnyTrie) {
+  claim trie.entries() >= if trie is :table(_, slots) { slots.size } else { 0 }
+
+  if trie is :table(_, slots) {
+    prove every slot in slots { slot.entries() >= 0 } by { has_its_table(slot) }
+  }
+}
+
+// Whether so many entries and reads could resolve the nodes between two edges, by the recurrence.
+spec fn could_resolve(
+  cuts: [Int],
+  from: Int,
+  to: Int,
+  bits: Int,
+  reads: Int,
+  entries: Int,
+) -> Bool {
+  match reads {
+    0 => is_clear(cuts, from, to, bits)
+    1 => leaves(cuts, to, bits) - leaves(cuts, from, bits) <= entries
+    else => middles(cuts, to, bits) - middles(cuts, from, bits) <= entries
+  }
+}
+
+proof fn node_costs_enough(trie: AnyTrie, runs: Runs, node: Key, depth: Depth, reads: Int) {
+  require are_sound(runs)
+
+  (cuts, bits) = (runs.starts[1..], key_bits - depth)
+
+  require is_edge(node, bits), 0 <= reads <= 2
+  require trie.has_levels(reads), serves(trie, runs, node, depth)
+  decreases (reads, 0)
+
+  claim could_resolve(cuts, node, node + keys_in(bits), bits, reads, trie.entries())
+
+  has_its_table(trie)
+  costs.adds_node(cuts, node, bits)
+  costs.mixed_has_height(cuts, node, bits)
+  costs.second_read_is_no_worse(cuts, node, bits)
+  if trie is :answer(line) { answer_is_not_mixed(line, runs, node, depth) }
+  if trie is :table(stride, slots) {
+    nodes.size_is_shift(stride)
+    nodes.sizes_grow(bits, stride)
+    if stride <= bits {
+      slots_cost_enough(stride, slots, runs, node, depth, reads - 1, slots.size)
+      nodes.slots_in_order(node, stride, bits - stride, slots.size - 1)
+      costs.middle_is_least(cuts, node, bits, stride)
+      if reads == 1 { reaches_every_cut(cuts, node, bits, stride) }
+    }
+  }
+}
+
+proof fn reaches_every_cut(cuts: [Int], node: Int, bits: Int, stride: Int) {
+  require is_rising(cuts), 0 <= stride <= bits <= key_bits
+  require is_clear(cuts, node, node + keys_in(bits), bits - stride)
+  claim table_size(height(cuts, node, bits)) <= keys_in(stride)
+
+  prove every cut in cuts {
+    if node <= cut < node + keys_in(bits) { bits - stride <= nodes.edge_bits(cut) }
+  } by {
+    nodes.edges_by_bits(cut, bits - stride)
+  }
+
+  nodes.sizes_grow(height(cuts, node, bits), stride)
+}
+
+// The same for a table's first `count` slots together.
+proof fn slots_cost_enough(
+  stride: Int,
+  slots: [AnyTrie],
+  runs: Runs,
+  node: Key,
+  depth: Depth,
+  reads: Int,
+  count: Int,
+) {
+  require are_sound(runs)
+
+  (cuts, rest) = (runs.starts[1..], key_bits - depth - stride)
+
+  require is_edge(node, key_bits - depth), stride >= 1, rest >= 0, 0 <= reads <= 2
+  require 0 <= count <= slots.size == 1 << stride, every slot in slots { slot.has_levels(reads) }
+  require serves(:table(stride, slots), runs, node, depth)
+  decreases (reads, count + 1)
+
+  claim could_resolve(
+    cuts,
+    node,
+    slot_key(node, count, rest),
+    rest,
+    reads,
+    entries_in(slots[..count]),
+  )
+
+  nodes.slots_add(node, 0, 0, rest)
+  if count > 0 {
+    last = count - 1
+    slots_cost_enough(stride, slots, runs, node, depth, reads, last)
+    nodes.slots_in_order(node, stride, rest, last)
+    slot_serves(stride, slots, runs, node, depth, last)
+    node_costs_enough(slots[last], runs, slot_key(node, last, rest), depth + stride, reads)
+    prove slots[..count] == slots[..last] + [slots[last]]
+    prove entries_in(slots[..count]) == entries_in(slots[..last]) + slots[last].entries()
+  }
+}
+
+proof fn root_costs_enough(trie: AnyTrie, runs: Runs, strides: Strides) {
+  require are_sound(runs), strides.are_best(runs.starts[1..])
+  require trie.has_levels(3), serves(trie, runs, 0, 0)
+  claim strides.entries <= trie.entries()
+
+  has_its_table(trie)
+  nodes.ends_are_edges(key_bits)
+  nodes.size_is_shift(key_bits)
+  if trie is :answer(line) {
+    answer_is_not_mixed(line, runs, 0, 0)
+    prove runs.starts.size == 1 or 0 < runs.starts[1..][0] < key_count
+  }
+
+  if trie is :table(stride, slots) {
+    nodes.size_is_shift(stride)
+    slots_cost_enough(stride, slots, runs, 0, 0, 2, slots.size)
+    nodes.slots_in_order(0, stride, key_bits - stride, slots.size - 1)
+    prove trie_cost(runs.starts[1..], stride) <= trie.entries()
+  }
+}
+
+// If no trie met the rule's conditions, every size would pass for the least. Here's one that does.
+pub proof fn some_trie_is_smaller(routes: [Route]) {
+  require routes.size == 1, routes[0].prefix.bytes == ['5'], routes[0].line == 7
+  claim not none_is_smaller(routes, 25)
+
+  // The code for 5 is 011.
+  third = AnyTrie.table(1, [:answer(none), :answer(7)])
+  second = AnyTrie.table(1, [:answer(none), third])
+  root = AnyTrie.table(1, [second, :answer(none)])
+  prove third.entries() == 2 and second.entries() == 4 and root.entries() == 6
+  prove third.has_levels(1) and second.has_levels(2) and root.has_levels(3)
+  prove every bits: u64 {
+    root.line_for(bits) == if bits >> 61 == 3 { 7 } else { none }
+  }
+
+  prove every digits: List<u8> {
+    if number.is_number(digits) {
+      is_longest_match(routes, digits, root.line_for(u64.wrap(number.key_for(digits) << 4)))
+    }
+  } by {
+    number.key_fits(digits)
+    number.span_has_its_numbers(routes[0].prefix.bytes, digits)
+  }
+
+  prove root.follows(routes)
+}
