@@ -1,4 +1,5 @@
 import random
+import sim
 import ./model {
   Sketch, least_bytes_by_search, numbers_near, routes_of, sketched_routes, slow_scan,
 }
@@ -69,6 +70,20 @@ test "a budget that's too small is answered with the least that works" (sketches
   for budget in [least, least + 1, Int.max_value()] {
     expect compile(routes, budget).bytes() == least
   }
+}
+
+// The claims count entries. This checks that those are the bytes that the heap is asked for.
+test "building allocates the planned bytes and little more, and a refusal allocates none" {
+  planned = plan(routes_of([("012340123401234", 1)]))
+  size = planned.bytes()
+  allocated = sim.bytes_allocated(() => { _ = planned.build(size) })
+  expect 12 << 20 == size <= allocated <= size + 4096
+
+  refusal = sim.bytes_allocated(() => {
+    _ = planned.build(size - 1) catch OverBudget { return }
+  })
+
+  expect refusal == 0
 }
 
 test "routes that no budget could hold are refused, with their size" {

@@ -27,7 +27,11 @@ pub spec fn Router.follows(self, routes: [Route]) -> Bool {
 }
 
 // Returns the size of the tables.
-pub fn Router.bytes(self) -> Int { @trie.all().size() * entry_bytes }
+pub fn Router.bytes(self) -> Int {
+  claim result == 4 * @trie.all().size()
+
+  @trie.all().size() * entry_bytes
+}
 
 // Returns the line of the number's longest matching prefix, or none if no prefix matches.
 pub inline fn Router.route(self, number: Number) -> Line? {
