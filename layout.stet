@@ -119,10 +119,7 @@ internal fn places(counts: [Size]) -> Places {
     starts[stride - 1] = starts[stride] + (counts[stride] << stride)
   }
 
-  prove every stride in 1..max_stride + 1 { has_room(starts, counts, stride) } by {
-    space_is_aligned(counts, stride, stride)
-    space_is_aligned(counts, stride + 1, stride)
-  }
+  prove every stride in 1..max_stride + 1 { has_room(starts, counts, stride) }
 
   prove every wide in 0..max_stride + 1 {
     every narrow in 0..wide { 0 <= starts[wide] <= starts[narrow] }

@@ -52,7 +52,6 @@ proof fn agrees_with_runs(routes: [Route], runs: Runs, trie: AnyTrie) {
     }
   } by {
     digits = number.digits_for(key, max_digits)
-    prove gives_longest_match(routes, digits, runs.answer_at(key))
     one_match_is_longest(
       routes,
       digits,
@@ -161,16 +160,16 @@ proof fn node_costs_enough(trie: AnyTrie, runs: Runs, node: Key, depth: Depth, r
   claim could_resolve(cuts, node, node + keys_in(bits), bits, reads, trie.entries())
 
   has_its_table(trie)
-  costs.adds_node(cuts, node, bits)
   costs.mixed_has_height(cuts, node, bits)
   costs.second_read_is_no_worse(cuts, node, bits)
   if trie is :answer(line) { answer_is_not_mixed(line, runs, node, depth) }
   if trie is :table(stride, slots) {
     nodes.size_is_shift(stride)
-    nodes.sizes_grow(bits, stride)
     if stride <= bits {
       slots_cost_enough(stride, slots, runs, node, depth, reads - 1, slots.size)
       nodes.slots_in_order(node, stride, bits - stride, slots.size - 1)
+
+      // The recurrence tried this stride too.
       costs.middle_is_least(cuts, node, bits, stride)
       if reads == 1 { reaches_every_cut(cuts, node, bits, stride) }
     }
@@ -187,8 +186,6 @@ proof fn reaches_every_cut(cuts: [Int], node: Int, bits: Int, stride: Int) {
   } by {
     nodes.edges_by_bits(cut, bits - stride)
   }
-
-  nodes.sizes_grow(height(cuts, node, bits), stride)
 }
 
 // The same for a table's first `count` slots together.
@@ -219,15 +216,12 @@ proof fn slots_cost_enough(
     entries_in(slots[..count]),
   )
 
-  nodes.slots_add(node, 0, 0, rest)
   if count > 0 {
     last = count - 1
     slots_cost_enough(stride, slots, runs, node, depth, reads, last)
     nodes.slots_in_order(node, stride, rest, last)
     slot_serves(stride, slots, runs, node, depth, last)
     node_costs_enough(slots[last], runs, slot_key(node, last, rest), depth + stride, reads)
-    prove slots[..count] == slots[..last] + [slots[last]]
-    prove entries_in(slots[..count]) == entries_in(slots[..last]) + slots[last].entries()
   }
 }
 
@@ -237,18 +231,11 @@ proof fn root_costs_enough(trie: AnyTrie, runs: Runs, strides: Strides) {
   claim strides.entries <= trie.entries()
 
   has_its_table(trie)
-  nodes.ends_are_edges(key_bits)
-  nodes.size_is_shift(key_bits)
-  if trie is :answer(line) {
-    answer_is_not_mixed(line, runs, 0, 0)
-    prove runs.starts.size == 1 or 0 < runs.starts[1..][0] < key_count
-  }
+  if trie is :answer(line) { answer_is_not_mixed(line, runs, 0, 0) }
 
   if trie is :table(stride, slots) {
-    nodes.size_is_shift(stride)
     slots_cost_enough(stride, slots, runs, 0, 0, 2, slots.size)
     nodes.slots_in_order(0, stride, key_bits - stride, slots.size - 1)
-    prove trie_cost(runs.starts[1..], stride) <= trie.entries()
   }
 }
 

@@ -70,10 +70,6 @@ internal proof fn key_is_in_its_node(key: Int, bits: Int) {
 internal proof fn key_is_in_one_node(key: Int, node: Int, bits: Int) {
   require key >= 0, is_edge(node, bits)
   claim (node_of(key, bits) == node) == (node <= key < node + keys_in(bits))
-
-  key_is_in_its_node(key, bits)
-  nodes_are_apart(node, node_of(key, bits), bits)
-  nodes_are_apart(node_of(key, bits), node, bits)
 }
 
 // A node that starts inside another is smaller, and ends inside it too.
@@ -84,12 +80,8 @@ internal proof fn nodes_nest(outer: Int, outer_bits: Int, inner: Int, inner_bits
   }
 
   edge_of_smaller(inner, inner_bits, outer_bits)
-  if inner_bits >= outer_bits {
-    nodes_are_apart(outer, inner, outer_bits)
-  } else {
-    neighbors_are_nodes(outer, outer_bits)
+  if inner_bits < outer_bits {
     edge_of_smaller(outer + keys_in(outer_bits), outer_bits, inner_bits)
-    nodes_are_apart(inner, outer + keys_in(outer_bits), inner_bits)
   }
 }
 
@@ -116,9 +108,7 @@ internal proof fn edges_by_bits(key: Int, bits: Int) {
   require 0 <= key < key_count, bits <= key_bits
   claim is_edge(key, bits) == (bits <= edge_bits(key))
 
-  if bits <= 0 {
-    every_key_is_a_node(key, bits)
-  } else {
+  if bits > 0 {
     zeros_by_mask(key, bits)
     node_by_masks(key, bits)
   }
@@ -143,7 +133,6 @@ internal proof fn node_divides(node: Int, bits: Int, fewer: Int) {
 
   neighbors_are_nodes(node, bits)
   edge_of_smaller(node, bits, fewer)
-  edge_of_smaller(node + keys_in(bits), bits, fewer)
 }
 
 // A key's node is between any two edges that the key is between.
@@ -153,11 +142,6 @@ internal proof fn node_is_between(key: Int, bits: Int, from: Int, to: Int) {
   node = node_of(key, bits)
   claim from <= node <= key < node + keys_in(bits) <= to
   claim is_edge(node, bits) and is_edge(node + keys_in(bits), bits)
-
-  key_is_in_its_node(key, bits)
-  neighbors_are_nodes(node, bits)
-  nodes_are_apart(node, from, bits)
-  nodes_are_apart(node, to, bits)
 }
 
 // Returns the first key of a table's slot, where each slot is a node of `bits`.
@@ -186,7 +170,6 @@ internal proof fn key_has_slot(node: Int, stride: Int, bits: Int, key: Int) {
   edge_of_smaller(node, stride + bits, bits)
   node_by_masks(node, bits)
   node_by_masks(key, bits)
-  size_is_shift(stride + bits)
   slot_by_shifts(node, stride, bits, key)
 }
 
@@ -226,7 +209,6 @@ internal proof fn slots_in_order(node: Key, stride: Depth, bits: Depth, slot: In
   claim end <= node + keys_in(stride + bits) <= key_count
   claim slot_key(node, 1 << stride, bits) == node + keys_in(stride + bits)
 
-  ends_are_edges(stride + bits)
   nodes_are_apart(node, key_count, stride + bits)
   edge_of_smaller(node, stride + bits, bits)
 }

@@ -174,11 +174,11 @@ inline fn pack(digits: [u8], size: Size) -> Packed {
   }
 
   for pair in reverse 0..last / 2 {
+    // The digits after this pair are packed.
     invariant is_packed(digits[2 * pair..], bits, length)
 
     code = pair_codes[digits.load_le16(2 * pair)]
     proof packs_two_more(digits[2 * pair..], digits.load_le16(2 * pair), bits, length)
-    prove digits[2 * pair..][2..] == digits[2 * pair + 2..]
     bits = prepend(code, bits)
     length += length_of(code)
   }

@@ -68,14 +68,8 @@ pub fn Router.route_all(self, numbers: [Number], edit lines: [Line?]) {
   claim never allocates
   claim never panics
 
-  prove is_answer(@trie.only_answer) or @trie.all().size() > 0 by {
-    prove @trie.look_up(0) is not none
-  }
-
   if @trie.all().size() == 0 { return lines.fill(line_of(@trie.only_answer)) }
   for first in 0..numbers.size by block_size {
-    invariant every i in 0..min(first, numbers.size) { lines[i] == line_in(@trie, numbers[i]) }
-
     end = min(first + block_size, numbers.size)
     route_block(@trie, numbers[first..end], edit lines[first..end])
   }
@@ -98,23 +92,16 @@ fn route_block(trie: Trie, numbers: [Number], edit lines: [Line?]) {
 
   // This loop is kept short, so that many of its reads are in flight at once.
   var entries = [Entry(0); block_size]
-  for i, number in numbers {
-    invariant every j in 0..i { entries[j] == paths[j].first }
-
-    entries[i] = trie.all().read(root_slot(trie, number))
-  }
+  for i, number in numbers { entries[i] = trie.all().read(root_slot(trie, number)) }
 
   var unanswered = [u8(0); block_size], second_reads = 0
   for i in 0..numbers.size {
-    invariant 0 <= second_reads <= i
     invariant every at in 0..second_reads { needs_second(paths, unanswered[at]) }
     invariant every j in 0..i {
       is_answer(paths[j].first) or is_listed(unanswered, second_reads, j)
     }
 
-    spec before = unanswered
     unanswered[second_reads] = u8(i)
-    proof lists_one_more(before, unanswered, second_reads)
     second_reads += Int(not is_answer(entries[i]))
   }
 
@@ -134,7 +121,6 @@ fn route_block(trie: Trie, numbers: [Number], edit lines: [Line?]) {
   spec waiting = unanswered
   var third_reads = 0
   for at in 0..second_reads {
-    invariant 0 <= third_reads <= at
     invariant every later in at..second_reads { unanswered[later] == waiting[later] }
     invariant every j, path in paths { not is_answer(path.first) or entries[j] == path.first }
     invariant every done in 0..at { entries[waiting[done]] == paths[waiting[done]].second }
@@ -149,9 +135,7 @@ fn route_block(trie: Trie, numbers: [Number], edit lines: [Line?]) {
 
     i = unanswered[at]
     entries[i] = below.read(positions[at])
-    spec before = unanswered
     unanswered[third_reads] = i
-    proof lists_one_more(before, unanswered, third_reads)
     third_reads += Int(not is_answer(entries[i]))
   }
 
@@ -163,6 +147,7 @@ fn route_block(trie: Trie, numbers: [Number], edit lines: [Line?]) {
     below.prefetch(positions[at])
   }
 
+  // Two reads have answered every number that isn't listed for a third.
   prove every j, path in paths {
     layout.line_if_any(entries[j]) == path.line or is_listed(unanswered, third_reads, j)
   }

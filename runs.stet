@@ -102,7 +102,6 @@ internal fn flatten(routes: [Route]) -> Runs fails BadRoutes {
   sorted = pack_and_sort(routes)
   proof packed_in_order(sorted, routes)
   runs = flatten_sorted(sorted, routes)
-  proof routes_are_good(sorted, routes)
   prove every digits: List<u8> {
     if is_number(digits) {
       gives_longest_match(routes, digits, runs.answer_at(key_for(digits)))
@@ -144,13 +143,11 @@ fn flatten_sorted(sorted: [Packed], routes: [Route]) -> Runs fails BadRoutes {
   proof sweep_starts(sorted, sweep, enclosing[..1])
   for at, route in sorted {
     invariant 0 <= top <= key_bits + 1 and sweep.count + top <= 2 * at + 1
-    invariant sweep.starts.size == sweep.answers.size == 2 * sorted.size + 1
     invariant twins_agree(sorted[..at])
     invariant reached == if at == 0 { 0 } else { sorted[at - 1].start }
     invariant has_swept(sorted, at, sweep, enclosing[..top + 1], reached)
 
     if at > 0 and sorted[at - 1].start == route.start {
-      proof twins_conflict(sorted, routes, at)
       if sorted[at - 1].answer != route.answer { fail conflict_at(routes, route.start) }
       proof skips_twin(sorted, at, sweep, enclosing[..top + 1])
       continue
@@ -158,7 +155,6 @@ fn flatten_sorted(sorted: [Packed], routes: [Route]) -> Runs fails BadRoutes {
 
     while enclosing[top].end <= route.start {
       invariant 0 <= top <= key_bits + 1 and sweep.count + top <= 2 * at + 1
-      invariant sweep.starts.size == sweep.answers.size == 2 * sorted.size + 1
       invariant reached <= route.start
       invariant has_swept(sorted, at, sweep, enclosing[..top + 1], reached)
 
@@ -171,7 +167,6 @@ fn flatten_sorted(sorted: [Packed], routes: [Route]) -> Runs fails BadRoutes {
     }
 
     spec (before, around) = (sweep, enclosing[..top + 1])
-    proof can_enter(sorted, at, sweep, around, reached)
     sweep.start_run(route.start, route.answer)
     top += 1
     enclosing[top] = Enclosing { end: route.start + (1 << route.size_bits), answer: route.answer }
@@ -181,8 +176,7 @@ fn flatten_sorted(sorted: [Packed], routes: [Route]) -> Runs fails BadRoutes {
   }
 
   while enclosing[top].end < key_count {
-    invariant 0 <= top <= key_bits + 1 and sweep.count + top <= 2 * sorted.size + 1
-    invariant sweep.starts.size == sweep.answers.size == 2 * sorted.size + 1
+    // The prefixes that are still open end just as those above did.
     invariant has_swept(sorted, sorted.size, sweep, enclosing[..top + 1], reached)
 
     spec before = sweep
@@ -223,7 +217,6 @@ fn pack_and_sort(routes: [Route]) -> List<Packed> fails BadRoutes {
     fail BadRoutes.not_a_prefix(at)
   }
 
-  prove every i, route in routes { is_packing_of(packed[i], route) }
   parallel.sort_by_int(edit packed, route => route.start)
   packed
 }
@@ -234,8 +227,6 @@ inline fn pack_chunk(routes: [Route], first: Size, edit chunk: [Packed]) {
   claim never panics
 
   for i in 0..chunk.size {
-    invariant every at in first..first + i { is_outcome_of(chunk[at - first], routes[at]) }
-
     if routes.get(first + i + prefetch_distance) is some(later) { later.prefix.bytes.prefetch(0) }
     chunk[i] = pack_route(routes[first + i])
   }
@@ -282,10 +273,8 @@ inline fn Sweep.start_run(edit self, start: Key, answer: Entry) {
   claim @count <= old @count + 1
   claim starts_run(old self, self, start, answer)
 
-  spec before = self
   at = @count - Int(@starts[@count - 1] == start)
   @starts[at] = start
   @answers[at] = answer
   @count = at + Int(at == 0 or @answers[at - 1] != answer)
-  proof writes_run(before, self, at, start, answer)
 }

@@ -82,9 +82,9 @@ internal fn choose(cuts: [Key]) -> Strides {
   // Any first guess leads to the same answer. A tie goes to the wider root.
   guess = cuts.size.bit_width()
   var best = with_root(cuts, guess)
-  proof nodes.size_is_shift(guess)
   var least_below = best.entries - (1 << guess)
   for root in guess + 1..key_bits + 1 {
+    // `best` is a real trie's cost, and no root that's been tried beats it.
     invariant best.are_costed(cuts) and 0 <= best.entries <= 2 * key_count
     invariant every tried in guess..root { best.entries <= trie_cost(cuts, tried) }
 
@@ -130,10 +130,8 @@ fn with_root(cuts: [Key], root: Depth) -> Strides {
   proof nodes.size_is_shift(root)
   var strides = Strides { root, middle: [], entries: 1 << root }
   for i, part in parts {
-    invariant strides.root == root
     invariant strides.entries == keys_in(root) + middles(cuts, node_at(cuts, bounds[i], bits), bits)
     invariant strides.middle == middle_strides(cuts, node_at(cuts, bounds[i], bits), bits)
-    invariant strides.middle.size <= bounds[i]
 
     prove part.are_between(cuts, bounds[i], bounds[i + 1], bits)
     proof walk_is_bounded(cuts, bounds[i + 1], bits)
@@ -141,7 +139,6 @@ fn with_root(cuts: [Key], root: Depth) -> Strides {
     strides.entries += part.entries
   }
 
-  proof walk_is_bounded(cuts, cuts.size, bits)
   strides
 }
 
@@ -156,10 +153,7 @@ fn part_bounds(cuts: [Key], depth: Depth, part_size: Size) -> List<Size> {
   spec bits = key_bits - depth
   var bounds = List<Size>()
   for at in 0..cuts.size by part_size {
-    invariant if at == 0 { bounds.size == 0 } else { bounds.size > 0 and bounds[0] == 0 }
-    invariant bounds.size <= at
     invariant every i in 1..bounds.size { bounds[i - 1] <= bounds[i] }
-    invariant every bound in bounds { bound <= at and starts_node(cuts, bound, bits) }
 
     node_key = cuts[at] >> (key_bits - depth) << (key_bits - depth)
     bound = cuts[..at].partition_point(cut => cut < node_key)
@@ -242,8 +236,6 @@ inline fn best_split(cuts: [Key], first: Size, node: Key, depth: Depth, edit end
 
     below = leaf_costs(cuts, first, node, last_key, depth + narrowest, edit end, proof_only(bits))
     choice = cheapest(narrowest, below)
-    proof compares_strides(cuts, node, bits, narrowest, below, best, choice)
-    prove narrowest < 49 or choice.cost <= (1 << 56) + below[7] < 1 << 57
     if choice.cost <= best.cost { best = choice }
     narrowest += lanes
   }
@@ -284,7 +276,6 @@ inline fn leaf_costs(
   }
 
   while end < cuts.size and cuts[end] <= last_key {
-    invariant first <= end <= cuts.size and node <= previous <= last_key
     invariant previous == if end == first { node } else { cuts[end - 1] }
     invariant every k in 0..lanes {
       is_summed(cuts, node, end, previous, widest - k, open[k], sums[k]) and sums[k] <= key_count

@@ -222,6 +222,7 @@ inline fn add_last_level(
   spec var edge = parent.node
   proof nodes.node_by_masks(cuts[at], key_bits - parent_depth)
   while at < cuts.size and cuts[at] <= parent_last_key {
+    // The parent's slots before `edge` have the children that they need.
     invariant parent.has_reached(cuts, tables, at, edge) and 0 <= at <= cuts.size
     invariant tables.size == max_stride + 1
     decreases cuts.size - at
@@ -274,6 +275,7 @@ inline fn stride_to_reach(cuts: [Key], first: Size, depth: Depth, edit at: Int) 
   proof nodes.node_by_masks(cuts[first], bits)
   var all_bits: Key = cuts[first]
   while at < cuts.size and cuts[at] <= last_key {
+    // `all_bits` ends in as few zeros as the deepest cut so far.
     invariant first < at <= cuts.size and cuts[at - 1] <= last_key
     invariant every i in first..at { nodes.edge_bits(all_bits) <= nodes.edge_bits(cuts[i]) }
     invariant any i in first..at { nodes.edge_bits(all_bits) == nodes.edge_bits(cuts[i]) }

@@ -59,13 +59,10 @@ internal fn build(runs: Runs, strides: Strides, chunk_size: Size = entries_per_c
     return Tables { entries: [], root_size: 0, root_shift: 63, only_answer: runs.answers[0] }
   }
 
-  proof cuts_rise(runs)
   tables = survey.tables_by_stride(runs.starts[1..], strides)
   counts: List<Size> = tables.map(list => list.size)
-  prove layout.space_from(counts, 1) == survey.space_of(tables)
   places = layout.places(counts)
   proof can_fill(runs, tables, places, counts, strides.root)
-  proof nodes.size_is_shift(strides.root)
   root_size = 1 << strides.root
 
   var entries = List.filled(strides.entries, Entry(0))
@@ -77,7 +74,6 @@ internal fn build(runs: Runs, strides: Strides, chunk_size: Size = entries_per_c
 
   built = Tables { entries, root_size, root_shift: 64 - strides.root, only_answer: runs.answers[0] }
   spec work = Work { runs, tables, places, root: strides.root, filled, built }
-  prove work.is_done()
   prove every bits: u64 { built.look_up(bits) == runs.answer_at(bits >> 4) } by {
     finds_answer(work, bits)
   }
@@ -149,7 +145,6 @@ simd fn fill_chunk(
       is_filled(runs, tables, places, position, chunk[position - first])
     }
 
-    proof stride_has_room(runs, tables, places, stride)
     start = max(first, places[stride])
     end = min(first + chunk.size, places[stride - 1])
     if start >= end { continue }
@@ -161,14 +156,6 @@ simd fn fill_chunk(
       expand_in_table(runs, tables[stride], stride, offset, edit chunk)
     } else {
       expand_tables(runs, tables[stride], stride, offset, end - start, edit chunk[start - first..])
-    }
-
-    prove every position in start..end {
-      is_filled(runs, tables, places, position, chunk[position - first])
-    } by {
-      prove chunk[position - first]
-        == answer_for(runs, tables[stride], stride, position - places[stride])
-      fills_position(runs, tables, places, stride, position)
     }
   }
 }
@@ -190,7 +177,6 @@ inline fn expand_in_table(
   claim never panics
   claim terminates
 
-  proof splits_offset(offset, stride, list.size)
   table = list[offset >> stride]
   slot_bits = key_bits - table.depth - stride
   first_slot = offset & ((1 << stride) - 1)
@@ -231,15 +217,9 @@ inline fn expand_tables(
   size = 1 << stride
   var filled = 0
   while filled < count {
-    invariant 0 <= filled <= count and filled % (1 << stride) == 0
-    invariant every slot in offset..offset + filled {
-      slots[slot - offset] == answer_for(runs, list, stride, slot)
-    }
-
     decreases count - filled
 
     proof steps_by_table(offset, filled, count, stride)
-    proof splits_offset(offset + filled, stride, list.size)
     spec i = (offset + filled) >> stride
     table = list[(offset + filled) >> stride]
     slot_bits = key_bits - table.depth - stride
@@ -264,7 +244,6 @@ fn key_of(runs: Runs, table: Table) -> Key {
 
   cut = runs.starts[Int(table.first_run) + 1]
   bits = key_bits - Int(table.depth)
-  proof nodes.node_by_masks(cut, bits)
   cut >> bits << bits
 }
 
@@ -285,15 +264,9 @@ simd fn expand_part(
   claim never panics
   claim terminates
 
-  proof nodes.slots_add(node, first_slot, slots.size - 1, slot_bits)
   first_key = node + (first_slot << slot_bits)
   first_run = runs.starts.partition_point(start => start <= first_key) - 1
   expand(runs, first_run, first_key, slot_bits, slots.size, edit slots)
-  prove every slot in first_slot..first_slot + slots.size {
-    slots[slot - first_slot] == runs.answer_at(slot_key(node, slot, slot_bits))
-  } by {
-    nodes.slots_add(node, first_slot, slot - first_slot, slot_bits)
-  }
 }
 
 // Gives each of the first `count` slots, of 2^slot_bits keys, the answer for its first key.
@@ -321,6 +294,7 @@ inline fn expand(
 
   var filled = 0, run = first_run
   while filled < count {
+    // A burst may spill past `filled`, but the slots before it are final.
     invariant 0 <= filled <= count and first_run <= run <= runs.starts.size
     invariant filled == count or is_next_run(runs, run, first_key, slot_bits, filled)
     invariant every slot in 0..filled {
@@ -353,7 +327,6 @@ inline fn write_run(answer: Entry, start: Int, end: Int, edit slots: [Entry]) {
 
   var filled = start
   loop {
-    invariant start <= filled <= end
     invariant every slot in 0..filled {
       slots[slot] == if slot < start { (old slots)[slot] } else { answer }
     }
@@ -375,12 +348,11 @@ fn link(tables: [List<Table>], places: Places, root_size: Size, edit entries: [E
   claim never panics
 
   for stride in 1..max_stride + 1 {
+    // Only the parents' slots change, and each has one child, so no link is overwritten.
     invariant only_links_differ(tables, places, root_size, old entries, entries)
     invariant are_linked(tables, places, root_size, entries, stride)
 
     for i, table in tables[stride] {
-      invariant only_links_differ(tables, places, root_size, old entries, entries)
-      invariant are_linked(tables, places, root_size, entries, stride)
       invariant every done in 0..i { is_linked(places, root_size, entries, tables[stride][done]) }
 
       proof table_has_place(tables, places, stride, i)

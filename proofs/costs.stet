@@ -20,7 +20,6 @@ internal proof fn mixed_has_height(cuts: [Int], node: Int, bits: Int) {
     }
   } by {
     nodes.edges_by_bits(cut, bits)
-    nodes.nodes_are_apart(node, cut, bits)
   }
 }
 
@@ -58,7 +57,6 @@ internal proof fn clear_is_free(cuts: [Int], from: Int, to: Int, bits: Int) {
     node = last_node(from, to, bits)
     clear_is_free(cuts, from, node, bits)
     mixed_has_height(cuts, node, bits)
-    adds_node(cuts, node, bits)
   }
 }
 
@@ -70,8 +68,6 @@ internal proof fn leaves_grow(cuts: [Int], from: Int, to: Int, bits: Int) {
   if from < to {
     node = last_node(from, to, bits)
     leaves_grow(cuts, from, node, bits)
-    adds_node(cuts, node, bits)
-    nodes.sizes_grow(height(cuts, node, bits), bits)
   }
 }
 
@@ -88,7 +84,6 @@ internal proof fn middle_is_least(cuts: [Int], node: Int, bits: Int, stride: Int
   claim 0 <= middle_cost(cuts, node, bits) <= split_cost(cuts, node, bits, stride)
 
   split_has_its_table(cuts, node, bits, stride)
-  split_has_its_table(cuts, node, bits, best_stride(cuts, node, bits, key_bits))
 }
 
 // A second read never makes a node cost more, since one table could still reach every cut.
@@ -99,18 +94,12 @@ internal proof fn second_read_is_no_worse(cuts: [Int], node: Int, bits: Int) {
 
   stride = height(cuts, node, bits)
   mixed_has_height(cuts, node, bits)
-  nodes.sizes_grow(stride, bits)
   if stride > 0 {
-    prove is_clear(cuts, node, node + keys_in(bits), bits - stride) by {
-      height_is_enough(cuts, node, bits)
-    }
-
     nodes.node_divides(node, bits, bits - stride)
     clear_is_free(cuts, node, node + keys_in(bits), bits - stride)
     middle_is_least(cuts, node, bits, stride)
     best = best_stride(cuts, node, bits, key_bits)
     split_has_its_table(cuts, node, bits, best)
-    nodes.sizes_grow(stride, best)
   }
 }
 
@@ -136,7 +125,6 @@ internal proof fn middles_grow(cuts: [Int], from: Int, to: Int, bits: Int) {
   if from < to {
     node = last_node(from, to, bits)
     middles_grow(cuts, from, node, bits)
-    adds_node(cuts, node, bits)
     second_read_is_no_worse(cuts, node, bits)
   }
 }
@@ -149,20 +137,16 @@ proof fn halves_cost_no_more(cuts: [Int], node: Int, bits: Int) {
     <= middle_cost(cuts, node, bits)
 
   nodes.sizes_grow(bits - 1, bits)
-  nodes.node_divides(node, bits, bits - 1)
   nodes.neighbors_are_nodes(node, bits - 1)
   stride = best_stride(cuts, node, bits, key_bits)
-  if not is_mixed(cuts, node, bits) {
-    prove not is_mixed(cuts, node, bits - 1) and not is_mixed(cuts, right, bits - 1)
-  } else if stride == 1 {
+  if not is_mixed(cuts, node, bits) { return }
+  if stride == 1 {
     second_read_is_no_worse(cuts, node, bits - 1)
     second_read_is_no_worse(cuts, right, bits - 1)
     adds_node(cuts, node, bits - 1)
-    adds_node(cuts, right, bits - 1)
   } else {
     nodes.sizes_grow(stride - 1, stride)
     middle_is_least(cuts, node, bits - 1, stride - 1)
-    middle_is_least(cuts, right, bits - 1, stride - 1)
   }
 }
 
@@ -172,14 +156,9 @@ proof fn smaller_nodes_cost_no_more(cuts: [Int], end: Int, bits: Int) {
   claim middles(cuts, end, bits - 1) <= middles(cuts, end, bits)
 
   if end > 0 {
-    nodes.ends_are_edges(bits)
     node = last_node(0, end, bits)
     smaller_nodes_cost_no_more(cuts, node, bits)
     halves_cost_no_more(cuts, node, bits)
-    nodes.sizes_grow(bits - 1, bits)
-    adds_node(cuts, node, bits)
-    adds_node(cuts, node, bits - 1)
-    adds_node(cuts, node + keys_in(bits - 1), bits - 1)
   }
 }
 
@@ -192,11 +171,9 @@ internal proof fn wider_root_has_less_below(cuts: [Int], root: Int, wider: Int) 
     <= middles(cuts, key_count, key_bits - root)
     <= key_count
 
-  nodes.ends_are_edges(key_bits - wider)
   middles_grow(cuts, 0, key_count, key_bits - wider)
   if root < wider {
     wider_root_has_less_below(cuts, root, wider - 1)
-    nodes.ends_are_edges(key_bits - wider + 1)
     smaller_nodes_cost_no_more(cuts, key_count, key_bits - wider + 1)
   }
 }
@@ -219,7 +196,6 @@ internal proof fn node_at_is_edge(cuts: [Int], at: Int, bits: Int) {
   claim if 0 <= at < cuts.size { node <= cuts[at] < node + keys_in(bits) <= key_count }
 
   nodes.ends_are_edges(bits)
-  if 0 <= at < cuts.size { nodes.node_is_between(cuts[at], bits, 0, key_count) }
 }
 
 // The costs are the same at the next cut's node as at any edge since the last cut.
@@ -234,10 +210,6 @@ internal proof fn skips_to_cut(cuts: [Int], edge: Int, at: Int, bits: Int) {
   claim middle_strides(cuts, node, bits) == middle_strides(cuts, edge, bits)
 
   node_at_is_edge(cuts, at, bits)
-  nodes.nodes_are_apart(node, edge, bits)
-  prove every i, cut in cuts {
-    if i < at { cut <= edge } else { node <= cut }
-  }
 
   clear_is_free(cuts, edge, node, bits)
 }
@@ -273,7 +245,6 @@ internal proof fn passes_node(cuts: [Int], at: Int, end: Int, node: Int, bits: I
 
   prove node < cuts[at] < node + keys_in(bits)
   nodes.neighbors_are_nodes(node, bits)
-  adds_node(cuts, node, bits)
   skips_to_cut(cuts, node + keys_in(bits), end, bits)
 }
 
@@ -295,11 +266,8 @@ internal proof fn rest_is_clear(cuts: [Int], edge: Int, bits: Int) {
   } by {
     node = node_of(cut, bits)
     nodes.ends_are_edges(bits)
-    nodes.node_is_between(cut, bits, edge, key_count)
     middles_grow(cuts, edge, node, bits)
-    adds_node(cuts, node, bits)
     middles_grow(cuts, node + keys_in(bits), key_count, bits)
-    prove not is_mixed(cuts, node, bits)
   }
 }
 
@@ -315,7 +283,6 @@ proof fn cuts_in_halves(cuts: [Int], node: Int, bits: Int) {
   claim cuts_in(cuts, node, bits)
     == cuts_in(cuts, node, bits - 1) + cuts_in(cuts, node + keys_in(bits - 1), bits - 1)
 
-  nodes.sizes_grow(bits - 1, bits)
   if cuts.size > 0 { cuts_in_halves(cuts[..cuts.size - 1], node, bits) }
 }
 
@@ -348,10 +315,6 @@ proof fn cuts_have_entries(cuts: [Int], node: Int, bits: Int, stride: Int, level
     }
 
   if stride > 0 {
-    nodes.sizes_grow(bits - 1, bits)
-    nodes.sizes_grow(stride - 1, stride)
-    nodes.node_divides(node, bits, bits - 1)
-    nodes.neighbors_are_nodes(node, bits - 1)
     cuts_in_halves(cuts, node, bits)
     cuts_have_entries(cuts, node, bits - 1, stride - 1, levels)
     cuts_have_entries(cuts, node + keys_in(bits - 1), bits - 1, stride - 1, levels)
@@ -359,12 +322,10 @@ proof fn cuts_have_entries(cuts: [Int], node: Int, bits: Int, stride: Int, level
   }
 
   mixed_has_height(cuts, node, bits)
-  adds_node(cuts, node, bits)
   second_read_is_no_worse(cuts, node, bits)
   if not is_mixed(cuts, node, bits) {
     plain_node_has_one_cut(cuts, node, bits)
   } else if levels == 1 {
-    height_is_enough(cuts, node, bits)
     cuts_have_entries(cuts, node, bits, height(cuts, node, bits), 0)
   } else {
     cuts_have_entries(cuts, node, bits, best_stride(cuts, node, bits, key_bits), 1)
@@ -375,7 +336,5 @@ internal proof fn trie_has_an_entry_for_each_cut(cuts: [Int], root: Int) {
   require is_rising(cuts), 0 <= root <= key_bits
   claim cuts.size <= trie_cost(cuts, root)
 
-  nodes.ends_are_edges(key_bits)
   cuts_have_entries(cuts, 0, key_bits, root, 2)
-  prove cuts_in(cuts, 0, key_bits) == cuts.size
 }

@@ -28,8 +28,6 @@ proof fn can_fill(runs: Runs, tables: [List<Table>], places: Places, counts: [In
   require are_runs(runs.starts, runs.answers), survey.are_sound(runs.starts[1..], tables, root)
   require counts == tables.map(list => list.size), layout.are_placed(places, counts)
   claim is_laid_out(runs, tables, places)
-
-  prove every stride, list in tables { are_fillable(runs, list, stride) }
 }
 
 proof fn stride_has_room(runs: Runs, tables: [List<Table>], places: Places, stride: Stride) {
@@ -43,8 +41,6 @@ proof fn stride_has_room(runs: Runs, tables: [List<Table>], places: Places, stri
     <= places[0]
     <= layout.max_entries
   claim places[stride] % (1 << stride) == 0 and places[stride - 1] % (1 << stride) == 0
-
-  prove layout.has_room(places, tables.map(list => list.size), stride)
 }
 
 // Returns the answer for a slot, which is counted through all the tables of one stride.
@@ -68,45 +64,6 @@ spec fn is_filled(
   }
 }
 
-proof fn has_one_stride(
-  runs: Runs,
-  tables: [List<Table>],
-  places: Places,
-  stride: Stride,
-  position: Int,
-) {
-  require is_laid_out(runs, tables, places), places[stride] <= position < places[stride - 1]
-  claim every other in 1..max_stride + 1 {
-    if places[other] <= position < places[other - 1] { other == stride }
-  } by {
-    prove if other < stride {
-      places[stride - 1] <= places[other]
-    } else {
-      other == stride or places[other - 1] <= places[stride]
-    }
-  }
-}
-
-proof fn fills_position(
-  runs: Runs,
-  tables: [List<Table>],
-  places: Places,
-  stride: Stride,
-  position: Int,
-) {
-  require is_laid_out(runs, tables, places), places[stride] <= position < places[stride - 1]
-  require tables.size == max_stride + 1
-  claim is_filled(
-    runs,
-    tables,
-    places,
-    position,
-    answer_for(runs, tables[stride], stride, position - places[stride]),
-  )
-
-  has_one_stride(runs, tables, places, stride, position)
-}
-
 // Positions are aligned as keys are, so the same lemmas serve for both.
 spec fn is_chunk(places: Places, first: Int, size: Int, bits: Int) -> Bool {
   0 <= bits <= key_bits
@@ -119,19 +76,11 @@ proof fn chunk_is_aligned(first: Size, size: Size) {
 
   bits = size.trailing_zeros()
   claim bits <= key_bits and keys_in(bits) == size and is_edge(first, bits)
-
-  prove bits <= key_bits and size == 1 << bits
 }
 
 proof fn aligned_is_edge(position: Int, stride: Stride) {
   claim keys_in(stride) == 1 << stride
     and is_edge(position, stride) == (position % (1 << stride) == 0)
-}
-
-proof fn offset_in_table(base: Int, table: Int, within: Int, stride: Stride) {
-  require 0 <= base <= table, 0 <= within < 1 << stride
-  require base % (1 << stride) == 0, table % (1 << stride) == 0
-  claim (table + within - base) % (1 << stride) == within
 }
 
 proof fn chunk_fits_tables(places: Places, first: Size, size: Size, bits: Int, stride: Stride) {
@@ -147,34 +96,18 @@ proof fn chunk_fits_tables(places: Places, first: Size, size: Size, bits: Int, s
     (start - from) % (1 << stride) == 0 and (end - start) % (1 << stride) == 0
   }
 
-  aligned_is_edge(from, stride)
-  aligned_is_edge(to, stride)
   if stride <= bits {
     nodes.node_divides(first, bits, stride)
     aligned_is_edge(start, stride)
     aligned_is_edge(end, stride)
     nodes.nodes_are_apart(start, end, stride)
-    offset_in_table(from, start, 0, stride)
-    offset_in_table(start, end, 0, stride)
   } else {
-    nodes.sizes_grow(bits, stride)
     nodes.edge_of_smaller(from, stride, bits)
-    nodes.nodes_are_apart(first, from, bits)
     table = nodes.node_of(first, stride)
     nodes.node_is_between(first, stride, from, to)
-    nodes.node_divides(table, stride, bits)
     nodes.nodes_are_apart(first, table + keys_in(stride), bits)
     aligned_is_edge(table, stride)
-    offset_in_table(from, table, first - table, stride)
   }
-}
-
-proof fn splits_offset(offset: Int, stride: Stride, tables: Int) {
-  require 0 <= offset < tables << stride
-  claim 0 <= offset >> stride < tables
-  claim offset & ((1 << stride) - 1)
-    == offset % (1 << stride)
-    == offset - (offset >> stride << stride)
 }
 
 proof fn steps_by_table(offset: Int, filled: Int, count: Int, stride: Stride) {
@@ -224,14 +157,6 @@ proof fn expands_run(
   claim every slot in filled..end {
     runs.answer_at(slot_key(first_key, slot, bits)) == runs.answers[run]
   } by {
-    nodes.slots_add(first_key, filled, slot - filled, bits)
     nodes.slots_before(first_key, run_end, slot, bits)
-    answer_of_run(runs.starts, runs.answers, run, slot_key(first_key, slot, bits))
   }
-
-  prove runs.starts[run] < run_end <= key_count
-  nodes.slots_before(first_key, run_end, filled - 1, bits)
-  nodes.slots_before(first_key, run_end, end - 1, bits)
-  nodes.slots_before(first_key, run_end, end, bits)
-  nodes.slots_before(first_key, run_end, count - 1, bits)
 }

@@ -76,16 +76,6 @@ proof fn table_has_place(tables: [List<Table>], places: Places, stride: Stride, 
 
   start = places[stride] + (i << stride)
   claim start >= 0 and start % (1 << stride) == 0 and start + (1 << stride) <= layout.max_entries
-
-  prove layout.has_room(places, tables.map(list => list.size), stride)
-  prove 0 <= places[stride] <= places[stride - 1] <= places[0]
-  stays_in_list(places[stride], i, tables[stride].size, stride)
-}
-
-proof fn stays_in_list(base: Int, i: Int, count: Int, stride: Stride) {
-  require 0 <= i < count, base >= 0, base % (1 << stride) == 0
-  claim (base + (i << stride)) % (1 << stride) == 0
-    and 0 <= i << stride <= (count << stride) - (1 << stride)
 }
 
 // A parent's slot is in the root, or among the tables of the stride that it names.
@@ -108,14 +98,6 @@ proof fn parent_is_inside(
         < places[table.parent_stride - 1]
         <= places[0]
   }
-
-  if table.parent_stride == 0 {
-    nodes.ends_are_edges(key_bits)
-    nodes.key_has_slot(0, root, key_bits - root, table.node(runs.starts[1..]))
-  } else {
-    stride_has_room(runs, tables, places, Stride(table.parent_stride))
-    prove table.parent_slot < tables[table.parent_stride].size << table.parent_stride
-  }
 }
 
 proof fn parents_are_inside(runs: Runs, tables: [List<Table>], places: Places, root: Depth) {
@@ -123,7 +105,6 @@ proof fn parents_are_inside(runs: Runs, tables: [List<Table>], places: Places, r
   require survey.are_sound(runs.starts[1..], tables, root)
   claim can_link(tables, places, 1 << root, (1 << root) + places[0])
 
-  stride_has_room(runs, tables, places, 1)
   prove every stride, list in tables {
     every table in list {
       table.parent_stride <= max_stride
@@ -185,8 +166,6 @@ proof fn slot_has_one_answer(runs: Runs, key: Key, bits: Int) {
 
   claim runs.answer_at(node) == runs.answer_at(key)
 
-  nodes.key_is_in_its_node(key, bits)
-  prove every i in 1..runs.starts.size { not node < runs.starts[1..][i - 1] <= key }
   same_answer(runs.starts, runs.answers, node, key)
 }
 
@@ -214,12 +193,9 @@ proof fn mixed_slot_has_child(
 
   if cuts.find_where(cut => slot < cut < slot + keys_in(slot_bits)) is some(at) {
     nodes.node_divides(node, bits, slot_bits)
-    nodes.node_is_between(key, slot_bits, node, node + keys_in(bits))
     nodes.key_is_in_one_node(cuts[at], slot, slot_bits)
     nodes.key_is_in_its_node(cuts[at], slot_bits)
     nodes.key_has_slot(node, bits - slot_bits, slot_bits, cuts[at])
-    nodes.key_has_slot(node, bits - slot_bits, slot_bits, key)
-    prove survey.has_child(tables, stride, first_slot + nodes.slot_of(node, cuts[at], slot_bits))
   }
 }
 
@@ -229,14 +205,6 @@ proof fn child_is_linked(work: Work, stride: Int, slot: Int) {
   position = if stride == 0 { slot } else { work.built.root_size + work.places[stride] + slot }
   claim if survey.has_child(work.tables, stride, slot) {
     0 <= position < work.built.entries.size and not layout.is_answer(work.built.entries[position])
-  }
-
-  prove every other, list in work.tables {
-    every table in list {
-      is_linked(work.places, work.built.root_size, work.built.entries, table)
-    }
-  } by {
-    parent_is_inside(work.runs, work.tables, work.places, work.root, other, table)
   }
 }
 
@@ -284,8 +252,6 @@ proof fn reads_table(work: Work, key: Key, stride: Stride, i: Int) {
   nodes.key_is_in_its_node(key, table.bits())
   nodes.key_has_slot(node, stride, slot_bits, key)
   survey.key_in_table(cuts, work.tables[stride], stride, i, slot)
-  stays_in_list(0, i, work.tables[stride].size, stride)
-  prove work.places[stride] <= offset < work.places[stride - 1]
 
   inner = nodes.node_of(key, slot_bits)
   entry = work.built.entries[position]
@@ -298,14 +264,12 @@ proof fn reads_table(work: Work, key: Key, stride: Stride, i: Int) {
 
   answers_are_answers(work.runs.starts, work.runs.answers, inner)
   if table.depth == work.root {
-    prove survey.is_complete(cuts, work.tables, stride, i, table)
     mixed_slot_has_child(cuts, work.tables, stride, i << stride, node, table.bits(), slot_bits, key)
     child_is_linked(work, stride, (i << stride) + slot)
   } else {
     nodes.node_divides(node, table.bits(), slot_bits)
     nodes.node_is_between(key, slot_bits, node, node + keys_in(table.bits()))
     costs.mixed_has_height(cuts, inner, slot_bits)
-    prove costs.is_clear(cuts, node, node + keys_in(table.bits()), slot_bits)
   }
 
   slot_has_one_answer(work.runs, key, slot_bits)
@@ -342,11 +306,7 @@ proof fn follows_link(work: Work, key: Key, stride: Stride, i: Int, slot: Int) {
   child = work.tables[layout.stride_of(entry)][work.index_of(position, entry)]
   prove survey.is_sound(cuts, work.tables, work.root, layout.stride_of(entry), child)
   parent_is_inside(work.runs, work.tables, work.places, work.root, layout.stride_of(entry), child)
-  has_one_stride(work.runs, work.tables, work.places, stride, offset)
-  prove child.parent_stride == stride and child.parent_slot == (i << stride) + slot
   survey.key_in_table(cuts, work.tables[stride], stride, i, slot)
-  prove table.depth == work.root and child.depth == work.root + stride
-  prove child.node(cuts) == nodes.node_of(key, slot_bits)
 }
 
 proof fn reads_root(work: Work, key: Key) {
@@ -358,25 +318,19 @@ proof fn reads_root(work: Work, key: Key) {
   claim work.built.entries[slot] == work.runs.answer_at(key) or work.leads_on(key, slot, work.root)
 
   cuts_rise(work.runs)
-  nodes.ends_are_edges(key_bits)
   nodes.key_has_slot(0, work.root, bits, key)
   entry = work.built.entries[slot]
-  prove work.filled[slot] == work.runs.answer_at(nodes.node_of(key, bits))
   if entry == work.filled[slot] {
     answers_are_answers(work.runs.starts, work.runs.answers, nodes.node_of(key, bits))
     mixed_slot_has_child(work.cuts(), work.tables, 0, 0, 0, key_bits, bits, key)
-    child_is_linked(work, 0, slot)
     slot_has_one_answer(work.runs, key, bits)
   } else {
-    prove is_link(work.tables, work.places, work.built.root_size, slot, entry)
     child = work.tables[layout.stride_of(entry)][work.index_of(slot, entry)]
     prove survey.is_sound(work.cuts(), work.tables, work.root, layout.stride_of(entry), child)
     parent_is_inside(work.runs, work.tables, work.places, work.root, layout.stride_of(entry), child)
-    prove child.parent_stride == 0 and child.parent_slot == slot and child.depth == work.root
     node = child.node(work.cuts())
     nodes.key_has_slot(0, work.root, bits, node)
     nodes.key_is_in_its_node(node, bits)
-    prove node == nodes.node_of(key, bits)
   }
 }
 
@@ -401,7 +355,6 @@ proof fn descends_to_answer(work: Work, bits: u64, position: Int, depth: Depth, 
     nodes.bits_pick_slot(bits, depth, stride)
     offset = layout.start_of(entry) + ((bits <<% depth) >> (64 - stride))
     descends_to_answer(work, bits, work.built.root_size + offset, depth + stride, reads - 1)
-    prove below.get(offset) == work.built.entries[work.built.root_size + offset]
   }
 }
 

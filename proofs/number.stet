@@ -77,12 +77,8 @@ proof fn packs_two_more(digits: [u8], pair: u16, bits: u64, length: Int) {
   if is_number(digits) {
     key_fits(digits[2..])
     prove bits >> 4 == key_for(digits[2..]) and bits & 0xff0 == 0
-    prove digits[1..][1..] == digits[2..]
     (first, second) = (digits[0], digits[1])
-    prove key_for(digits[1..]) == code_key(second) + (bits >> 4 >> code_length(second))
     joins_codes(first, second, pair, bits)
-    prove length_for(digits[1..]) == code_length(second) + length
-    prove length_for(digits) == length + length_of(code)
   }
 }
 
@@ -90,9 +86,7 @@ proof fn joins_codes(first: u8, second: u8, pair: u16, bits: u64) {
   require '0' <= first <= '9', '0' <= second <= '9', pair == first + 256 * second
 
   rest = code_key(second) + (bits >> 4 >> code_length(second))
-  claim prepend(pair_code(pair), bits) >> 4 == code_key(first) + (rest >> code_length(first)) by {
-    cases first < '5', second < '5'
-  }
+  claim prepend(pair_code(pair), bits) >> 4 == code_key(first) + (rest >> code_length(first))
 
   claim length_of(pair_code(pair)) == code_length(first) + code_length(second)
   claim if bits & 0xff0 == 0 { prepend(pair_code(pair), bits) & 15 <= 8 }
@@ -108,8 +102,6 @@ internal proof fn span_has_its_numbers(prefix: [u8], digits: [u8]) {
   claim prefix.is_prefix_of(digits)
     == (key_for(prefix) <= key_for(digits) < key_for(prefix) + keys_under(prefix))
 
-  key_fits(prefix)
-  key_fits(digits)
   if prefix.size > 0 { key_fits(prefix[1..]) }
   if digits.size > 0 { key_fits(digits[1..]) }
   if prefix.size > 0 and digits.size > 0 {
@@ -119,7 +111,6 @@ internal proof fn span_has_its_numbers(prefix: [u8], digits: [u8]) {
     prove key_for(prefix[1..]) + keys_under(prefix[1..]) <= key_count
     prove prefix.is_prefix_of(digits)
       == (prefix[0] == digits[0] and prefix[1..].is_prefix_of(digits[1..]))
-    cases prefix[0] < '5', digits[0] < '5'
   }
 }
 
@@ -197,7 +188,6 @@ internal proof fn cut_short_can_be_dialled(key: Key, bits: Depth, most: Int) {
   if key > 0 {
     more = min(bits + code_length(first_digit(key)), key_bits)
     cut_short_can_be_dialled(after_digit(key), more, most - 1)
-    prove short == 0 or 1 << 56 <= short < key_count
     prove after_digit(short) == after_digit(key) >> more << more
   }
 }

@@ -80,13 +80,3 @@ spec fn needs_third(paths: [Path], i: Int) -> Bool {
 spec fn is_listed(list: [u8], count: Int, i: Int) -> Bool {
   any at, item in list { at < count and item == i }
 }
-
-proof fn lists_one_more(before: [u8], after: [u8], count: Int) {
-  require 0 <= count < before.size == after.size, every at in 0..count { after[at] == before[at] }
-  claim is_listed(after, count + 1, after[count])
-  claim every i in 0..block_size {
-    if is_listed(before, count, i) {
-      is_listed(after, count, i) and is_listed(after, count + 1, i)
-    }
-  }
-}

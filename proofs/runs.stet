@@ -60,25 +60,6 @@ spec fn starts_run(before: Sweep, after: Sweep, start: Int, answer: Entry) -> Bo
   }
 }
 
-proof fn writes_run(before: Sweep, after: Sweep, at: Int, start: Key, answer: Entry) {
-  require has_runs_up_to(before, start), layout.is_answer(answer), 0 <= at < before.starts.size
-  require at == before.count - Int(before.starts[before.count - 1] == start)
-  require after.starts == before.starts.with_item_at(at, start)
-  require after.answers == before.answers.with_item_at(at, answer)
-  require after.count == at + Int(at == 0 or before.answers[at - 1] != answer)
-  claim starts_run(before, after, start, answer)
-
-  (starts, answers) = (before.starts[..at], before.answers[..at])
-  prove after.starts[..at] == starts and after.answers[..at] == answers
-  prove has_runs_up_to(after, start)
-  prove every key in 0..start {
-    answer_so_far(before, key) == answer_in(starts, answers, key)
-  }
-
-  prove every key in 0..start { answer_so_far(after, key) == answer_in(starts, answers, key) }
-  prove every key in start..key_count { answer_so_far(after, key) == answer }
-}
-
 // The sweep has taken `done` routes, and has the final answers for the keys before `reached`.
 spec fn has_swept(
   sorted: [Packed],
@@ -119,11 +100,6 @@ proof fn sweep_starts(sorted: [Packed], sweep: Sweep, stack: [Enclosing]) {
   require sweep.count == 1, sweep.starts.size == sweep.answers.size > 0, sweep.starts[0] == 0
   require sweep.answers[0] == stack[0].answer == layout.answer(none)
   claim has_swept(sorted, 0, sweep, stack, 0)
-
-  prove every route in sorted { route.end() <= key_count } by {
-    nodes.ends_are_edges(route.size_bits)
-    nodes.nodes_are_apart(route.start, key_count, route.size_bits)
-  }
 }
 
 proof fn skips_twin(sorted: [Packed], at: Int, sweep: Sweep, stack: [Enclosing]) {
@@ -131,10 +107,6 @@ proof fn skips_twin(sorted: [Packed], at: Int, sweep: Sweep, stack: [Enclosing])
   require sorted[at - 1].answer == sorted[at].answer
   require has_swept(sorted, at, sweep, stack, sorted[at].start)
   claim has_swept(sorted, at + 1, sweep, stack, sorted[at].start)
-
-  prove every key: Key {
-    last_to_cover(sorted[..at + 1], key) == last_to_cover(sorted[..at], key)
-  }
 }
 
 proof fn can_leave(sorted: [Packed], at: Int, sweep: Sweep, stack: [Enclosing], reached: Int) {
@@ -165,13 +137,6 @@ proof fn leaves_prefix(
   claim has_swept(sorted, at, after, stack[..top], stack[top].end)
 }
 
-proof fn can_enter(sorted: [Packed], at: Int, sweep: Sweep, stack: [Enclosing], reached: Int) {
-  require has_swept(sorted, at, sweep, stack, reached), stack.size > 0, 0 <= at < sorted.size
-  require reached <= sorted[at].start < stack[stack.size - 1].end
-  require at == 0 or sorted[at - 1].start < sorted[at].start
-  claim has_runs_up_to(sweep, sorted[at].start) and stack.size <= key_bits + 1
-}
-
 proof fn enters_prefix(
   sorted: [Packed],
   at: Int,
@@ -194,21 +159,12 @@ proof fn enters_prefix(
 
   claim has_swept(sorted, at + 1, after, stack, route.start)
 
-  prove route.end() <= around[top - 1].end and route.size_bits + top - 1 <= key_bits
   prove every later in sorted {
     if route.start < later.start < route.end() {
       later.end() <= route.end() and later.size_bits < route.size_bits
     }
   } by {
     nodes.nodes_nest(route.start, route.size_bits, later.start, later.size_bits)
-  }
-
-  prove every key in 0..route.start {
-    answer_so_far(after, key) == last_to_cover(sorted[..at + 1], key)
-  }
-
-  prove every key in route.start..key_count {
-    last_to_cover(sorted[..at + 1], key) == innermost(stack, key)
   }
 }
 
@@ -220,8 +176,6 @@ proof fn sweep_ends(sorted: [Packed], sweep: Sweep, stack: [Enclosing], reached:
     answer_in(sweep.starts[..sweep.count], sweep.answers[..sweep.count], key)
       == last_to_cover(sorted, key)
   }
-
-  prove every key: Key { answer_so_far(sweep, key) == last_to_cover(sorted, key) }
 }
 
 spec fn is_packing_of(packed: Packed, route: Route) -> Bool {
@@ -286,7 +240,6 @@ proof fn covers_its_numbers(packed: Packed, route: Route, digits: [u8]) {
 
   number.key_fits(route.prefix.bytes)
   number.span_has_its_numbers(route.prefix.bytes, digits)
-  nodes.size_is_shift(packed.size_bits)
 }
 
 proof fn packed_in_order(sorted: [Packed], routes: [Route]) {
@@ -312,29 +265,6 @@ proof fn packed_in_order(sorted: [Packed], routes: [Route]) {
       routes[source_of(sorted, routes, i)].prefix.bytes,
       routes[source_of(sorted, routes, j)].prefix.bytes,
     )
-  }
-}
-
-proof fn twins_conflict(sorted: [Packed], routes: [Route], at: Int) {
-  require are_packed(sorted, routes), 0 < at < sorted.size, sorted[at - 1].start == sorted[at].start
-  claim every route in routes { is_number(route.prefix.bytes) }
-  claim if sorted[at - 1].answer != sorted[at].answer { has_conflict(routes, sorted[at].start) }
-
-  (a, b) = (routes[source_of(sorted, routes, at - 1)], routes[source_of(sorted, routes, at)])
-  prove if sorted[at - 1].answer != sorted[at].answer { a.line != b.line }
-}
-
-proof fn routes_are_good(sorted: [Packed], routes: [Route]) {
-  require are_packed(sorted, routes), twins_agree(sorted)
-  claim are_good(routes)
-
-  prove every i in 0..routes.size {
-    every j in 0..routes.size {
-      if routes[i].prefix == routes[j].prefix { routes[i].line == routes[j].line }
-    }
-  } by {
-    prove sorted[position_of(sorted, routes, i)].answer
-      == sorted[position_of(sorted, routes, j)].answer
   }
 }
 
@@ -376,11 +306,8 @@ proof fn innermost_is_longest(sorted: [Packed], routes: [Route], digits: [u8]) {
     prove every i, other in routes {
       if other.prefix.bytes.is_prefix_of(digits) { other.prefix.size <= best.prefix.size }
     } by {
-      prove sorted[position_of(sorted, routes, i)].start <= sorted[found].start
       longer_starts_later(best.prefix.bytes, other.prefix.bytes, digits)
     }
-
-    prove is_longest_match(routes, digits, best.line)
   }
 }
 
@@ -405,14 +332,12 @@ proof fn runs_are_needed(sorted: [Packed], routes: [Route], runs: Runs) {
       routes[source_of(sorted, routes, at)].prefix.bytes,
       number.max_digits,
     )
-    nodes.size_is_shift(packed.size_bits)
   }
 
   prove every run, start in runs.starts { number.can_be_dialled(start, number.max_digits) } by {
     if run > 0 {
       answer_of_run(runs.starts, runs.answers, run - 1, start - 1)
       answer_of_run(runs.starts, runs.answers, run, start)
-      prove last_to_cover(sorted, start - 1) != last_to_cover(sorted, start)
       changes_at_a_prefix(sorted, start)
     }
   }

@@ -6,8 +6,6 @@ proof fn wide_roots_lose(cuts: [Int], root: Int) {
   require is_rising(cuts), 0 <= root <= key_bits
   claim every wider in root..key_bits + 1 { 1 << root <= trie_cost(cuts, wider) } by {
     costs.wider_root_has_less_below(cuts, wider, wider)
-    nodes.sizes_grow(root, wider)
-    nodes.size_is_shift(root)
   }
 }
 
@@ -15,8 +13,6 @@ proof fn widest_root_is_alone(cuts: [Int]) {
   require is_rising(cuts)
   claim trie_cost(cuts, key_bits) == key_count
 
-  nodes.ends_are_edges(0)
-  prove every cut in cuts { is_edge(cut, 0) } by { nodes.every_key_is_a_node(cut, 0) }
   costs.clear_is_free(cuts, 0, key_count, 0)
 }
 
@@ -34,7 +30,6 @@ proof fn walk_starts(cuts: [Int], bits: Int) {
   node = node_at(cuts, 0, bits)
   claim middles(cuts, node, bits) == 0 and middle_strides(cuts, node, bits).size == 0
 
-  nodes.ends_are_edges(bits)
   costs.skips_to_cut(cuts, 0, 0, bits)
 }
 
@@ -43,7 +38,6 @@ proof fn walk_is_bounded(cuts: [Int], at: Int, bits: Int) {
   claim 0 <= middles(cuts, node_at(cuts, at, bits), bits) <= key_count
 
   nodes.ends_are_edges(bits)
-  costs.node_at_is_edge(cuts, at, bits)
   costs.middles_grow(cuts, 0, node_at(cuts, at, bits), bits)
 }
 
@@ -60,24 +54,13 @@ proof fn finds_bound(cuts: [Int], bounds: [Int], at: Int, bound: Int, bits: Int)
   require bound == 0 or cuts[bound - 1] < node, bound == at or node <= cuts[bound]
 
   claim starts_node(cuts, bound, bits)
-  claim every earlier in bounds { earlier <= bound } by {
-    nodes.key_is_in_its_node(cuts[at], bits)
-    nodes.key_is_in_its_node(cuts[earlier], bits)
-    nodes.nodes_are_apart(node, node_of(cuts[earlier], bits), bits)
-  }
-
-  nodes.key_is_in_its_node(cuts[at], bits)
-  nodes.key_is_in_one_node(cuts[bound], node, bits)
+  claim every earlier in bounds { earlier <= bound }
 }
 
 proof fn node_is_in_part(cuts: [Int], at: Int, next: Int, end: Int, bits: Int) {
   require is_rising(cuts), is_between_nodes(cuts, end, bits), at < end
   require costs.are_inside(cuts, at, next, node_at(cuts, at, bits), bits)
   claim next <= end
-
-  if end < next {
-    nodes.key_is_in_one_node(cuts[end], node_at(cuts, at, bits), bits)
-  }
 }
 
 // Whether this is the best of the strides below `untried`.
@@ -91,54 +74,6 @@ spec fn is_best_so_far(cuts: [Int], node: Int, bits: Int, untried: Int, best: Ch
     }
 }
 
-proof fn compares_strides(
-  cuts: [Int],
-  node: Int,
-  bits: Int,
-  narrowest: Int,
-  below: Row,
-  best: Choice,
-  choice: Choice,
-) {
-  require 1 <= narrowest <= key_bits - lanes + 1, narrowest <= choice.stride < narrowest + lanes
-  require if narrowest == 1 {
-    best.cost == u64.max_value()
-  } else {
-    is_best_so_far(cuts, node, bits, narrowest, best)
-  }
-
-  require every k in 0..lanes {
-    below[k]
-      == leaves(cuts, node + keys_in(bits), bits - narrowest - k)
-        - leaves(cuts, node, bits - narrowest - k)
-  }
-
-  require choice.cost == (u64(1) << choice.stride) + below[choice.stride - narrowest]
-  require every k in 0..lanes {
-    choice.cost + Int(narrowest + k > choice.stride) <= (u64(1) << (narrowest + k)) + below[k]
-  }
-
-  claim is_best_so_far(
-    cuts,
-    node,
-    bits,
-    narrowest + lanes,
-    if choice.cost <= best.cost { choice } else { best },
-  )
-
-  prove every stride in narrowest..narrowest + lanes {
-    split_cost(cuts, node, bits, stride) == (u64(1) << stride) + below[stride - narrowest]
-  } by {
-    nodes.size_is_shift(stride)
-  }
-
-  prove every stride in narrowest..narrowest + lanes {
-    choice.cost + Int(stride > choice.stride) <= split_cost(cuts, node, bits, stride)
-  }
-
-  prove choice.cost == split_cost(cuts, node, bits, choice.stride)
-}
-
 proof fn wide_strides_lose(cuts: [Int], node: Int, bits: Int, untried: Int, best: Choice) {
   require is_edge(node, bits), node >= 0, 1 <= untried <= key_bits
   require is_best_so_far(cuts, node, bits, untried, best), best.cost < 1 << untried
@@ -147,9 +82,6 @@ proof fn wide_strides_lose(cuts: [Int], node: Int, bits: Int, untried: Int, best
 
   stride = best_stride(cuts, node, bits, key_bits)
   costs.split_has_its_table(cuts, node, bits, stride)
-  nodes.sizes_grow(untried, stride)
-  nodes.size_is_shift(untried)
-  prove split_cost(cuts, node, bits, stride) + Int(best.stride > stride) <= best.cost
 }
 
 // Returns the size of the table that reaches a cut from its node.
@@ -161,7 +93,6 @@ proof fn row_has_sizes(cut: Key, depth: Int) {
   row = table_sizes[max(significant_bits(cut) - depth, 0)]
   claim every k in 0..lanes { row[k] == reach(cut, key_bits - depth - k) } by {
     sizes_are_listed(max(significant_bits(cut) - depth, 0), k)
-    prove nodes.edge_bits(cut) == key_bits - significant_bits(cut)
   }
 
   claim if depth >= 50 { row[7] <= 8 }
@@ -169,7 +100,7 @@ proof fn row_has_sizes(cut: Key, depth: Int) {
 
 proof fn sizes_are_listed(bits: Depth, k: Int) {
   require 0 <= k < lanes
-  claim table_sizes[bits][k] == costs.table_size(bits - k) by { cases k }
+  claim table_sizes[bits][k] == costs.table_size(bits - k)
 }
 
 // What one lane holds after the cuts from the node `from` until position `done`.
@@ -198,10 +129,7 @@ proof fn sum_starts(cuts: [Int], first: Int, node: Int, bits: Int, fewer: Int) {
   claim is_summed(cuts, node, first, node, fewer, 0, 0)
 
   nodes.node_divides(node, bits, fewer)
-  nodes.key_is_in_its_node(node, fewer)
   nodes.edges_by_bits(node, fewer)
-  prove every cut in cuts[..first] { cut <= node }
-  prove costs.height(cuts[..first], node, fewer) == 0
 }
 
 // Once the cuts have left a node, its cost is final.
@@ -218,28 +146,11 @@ proof fn closes_node(cuts: [Int], done: Int, node: Int, next: Int, bits: Int) {
 
   nodes.nodes_are_apart(node, next, bits)
   nodes.neighbors_are_nodes(node, bits)
-  prove every i, cut in cuts {
-    if i < done { cut < node + keys_in(bits) } else { next <= cut }
-  }
-
-  ignores_later_cuts(cuts, done, node, bits)
-  costs.adds_node(cuts, node, bits)
-  costs.clear_is_free(cuts, node + keys_in(bits), next, bits)
-}
-
-proof fn ignores_later_cuts(cuts: [Int], done: Int, node: Int, bits: Int) {
-  require 0 <= done <= cuts.size, every i in done..cuts.size { node + keys_in(bits) <= cuts[i] }
-  decreases cuts.size
-  claim costs.height(cuts, node, bits) == costs.height(cuts[..done], node, bits)
-
-  if done < cuts.size { ignores_later_cuts(cuts[..cuts.size - 1], done, node, bits) }
 }
 
 proof fn shares_node(cut: Key, previous: Key, bits: Depth) {
   claim ((cut ^ previous).bit_width() <= bits) == (node_of(cut, bits) == node_of(previous, bits))
 
-  nodes.node_by_masks(cut, bits)
-  nodes.node_by_masks(previous, bits)
   prove ((cut ^ previous).bit_width() <= bits)
     == (cut >> bits << bits == previous >> bits << bits) by bits
 }
@@ -271,19 +182,11 @@ proof fn sums_cut(
   nodes.node_is_between(cut, bits, from, key_count)
   if bits >= 0 { shares_node(cut, previous, bits) } else { nodes.every_key_is_a_node(cut, bits) }
   so_high = costs.height(cuts[..at], node, bits)
-  if earlier != node {
-    nodes.nodes_are_apart(node, earlier, bits)
-    nodes.nodes_are_apart(earlier, node, bits)
-    closes_node(cuts, at, earlier, node, bits)
-    prove every other in cuts[..at] { other < node }
-    prove so_high == 0
-  }
+  if earlier != node { closes_node(cuts, at, earlier, node, bits) }
 
-  prove so_far == costs.table_size(so_high)
   needs = bits - nodes.edge_bits(cut)
   prove costs.height(cuts[..at + 1], node, bits) == max(so_high, needs)
   nodes.sizes_grow(so_high, needs)
-  nodes.sizes_grow(needs, so_high)
   nodes.sizes_grow(max(so_high, needs), bits)
   costs.leaves_grow(cuts, from, node, bits)
 }
@@ -294,6 +197,5 @@ proof fn sum_ends(cuts: [Int], from: Int, done: Int, to: Int, bits: Int, open: I
   require cuts[done - 1] < to, done == cuts.size or to <= cuts[done]
   claim sum == leaves(cuts, to, bits) - leaves(cuts, from, bits)
 
-  nodes.key_is_in_its_node(cuts[done - 1], bits)
   closes_node(cuts, done, node_of(cuts[done - 1], bits), to, bits)
 }

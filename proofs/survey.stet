@@ -27,12 +27,6 @@ proof fn stays_sound(
 ) {
   require extends(before, after), is_sound(cuts, before, root, stride, table)
   claim is_sound(cuts, after, root, stride, table)
-
-  if table.parent_stride > 0 {
-    parent_stride = Stride(table.parent_stride)
-    prove key_at(cuts, after[parent_stride], parent_stride, table.parent_slot)
-      == key_at(cuts, before[parent_stride], parent_stride, table.parent_slot)
-  }
 }
 
 proof fn keeps_children(
@@ -49,13 +43,6 @@ proof fn keeps_children(
   require extends(before, after),
     has_children(cuts, done, before, stride, first_slot, node, bits, slot_bits)
   claim has_children(cuts, done, after, stride, first_slot, node, bits, slot_bits)
-
-  prove every cut in cuts {
-    slot = first_slot + slot_of(node, cut, slot_bits)
-    not has_child(before, stride, slot) or has_child(after, stride, slot)
-  } by {
-    keeps_child(before, after, stride, first_slot + slot_of(node, cut, slot_bits))
-  }
 }
 
 proof fn keeps_child(before: [List<Table>], after: [List<Table>], stride: Int, slot: Int) {
@@ -88,7 +75,6 @@ proof fn adds_table(
   claim space_of(after) == space_of(before) + keys_in(stride)
   claim has_child(after, table.parent_stride, table.parent_slot)
 
-  prove extends(before, after)
   prove every other, list in after {
     every listed in list { is_sound(cuts, after, root, other, listed) }
   } by {
@@ -96,18 +82,11 @@ proof fn adds_table(
   }
 
   counts_one_more(before.map(list => list.size), after.map(list => list.size), stride, 1)
-  nodes.size_is_shift(stride)
-  prove after[stride][before[stride].size] == table
 }
 
 proof fn list_fits(tables: [List<Table>], stride: Stride) {
   require tables.size == max_stride + 1
   claim tables[stride].size << stride <= space_of(tables)
-
-  counts = tables.map(list => list.size)
-  layout.space_shrinks(counts, 1, stride)
-  prove space_from(counts, stride)
-    == (tables[stride].size << stride) + space_from(counts, stride + 1)
 }
 
 // The survey has listed `done` of the root's children, which are all those before `edge`.
@@ -146,10 +125,7 @@ proof fn survey_starts(cuts: [Int], strides: Strides, tables: [List<Table>]) {
   require tables.size == max_stride + 1, every list in tables { list.size == 0 }
   claim has_surveyed(cuts, strides, tables, 0, 0, 0)
 
-  nodes.ends_are_edges(key_bits - strides.root)
   no_tables_take_no_space(tables.map(list => list.size), 1)
-  prove space_of(tables) == 0
-  prove has_children(cuts, 0, tables, 0, 0, 0, key_bits, key_bits - strides.root)
 }
 
 proof fn has_another_cut(
@@ -183,9 +159,7 @@ proof fn passes_root_edge(
   claim has_surveyed(cuts, strides, tables, done, at + 1, cuts[at])
 
   nodes.node_by_masks(cuts[at], bits)
-  nodes.key_is_in_its_node(cuts[at], bits)
   costs.skips_to_cut(cuts, edge, at, bits)
-  prove has_children(cuts, at + 1, tables, 0, 0, 0, key_bits, bits)
 }
 
 // The table on the second level for the cut at `at`.
@@ -229,8 +203,6 @@ proof fn finds_middle(
 
   end = node + keys_in(bits)
   nodes.node_by_masks(cuts[at], bits)
-  nodes.ends_are_edges(bits)
-  nodes.ends_are_edges(key_bits)
   nodes.node_is_between(cuts[at], bits, edge, key_count)
   costs.skips_to_cut(cuts, edge, at, bits)
   prove costs.starts_inside(cuts, at, node, bits) and costs.is_mixed(cuts, node, bits)
@@ -238,12 +210,10 @@ proof fn finds_middle(
   best = costs.best_stride(cuts, node, bits, key_bits)
   costs.adds_node(cuts, node, bits)
   costs.middles_grow(cuts, end, key_count, bits)
-  prove middle_strides(cuts, end, bits)[done] == best
   prove stride == best
     and costs.middle_cost(cuts, node, bits) == costs.split_cost(cuts, node, bits, best)
   costs.second_read_is_no_worse(cuts, node, bits)
   costs.split_has_its_table(cuts, node, bits, stride)
-  fits_a_stride(stride)
 
   costs.trie_has_an_entry_for_each_cut(cuts, strides.root)
   nodes.size_is_shift(strides.root)
@@ -315,17 +285,6 @@ proof fn last_level_starts(cuts: [Int], parent: Parent) {
   nodes.node_divides(parent.node, parent.bits(), parent.slot_bits())
   costs.leaves_grow(cuts, parent.node, parent.end(), parent.slot_bits())
   list_fits(parent.tables, parent.stride)
-  prove every at in 0..parent.first_cut { cuts[at] <= parent.node }
-  prove has_children(
-    cuts,
-    parent.first_cut,
-    parent.tables,
-    parent.stride,
-    parent.index() << parent.stride,
-    parent.node,
-    parent.bits(),
-    parent.slot_bits(),
-  )
 }
 
 proof fn passes_middle_edge(
@@ -339,7 +298,6 @@ proof fn passes_middle_edge(
   require cuts[at] < parent.end(), is_edge(cuts[at], parent.slot_bits())
   claim parent.has_reached(cuts, tables, at + 1, cuts[at])
 
-  nodes.key_is_in_its_node(cuts[at], parent.slot_bits())
   costs.skips_to_cut(cuts, edge, at, parent.slot_bits())
   prove has_children(
     cuts,
@@ -438,7 +396,6 @@ proof fn adds_leaf(
   finds_leaf(cuts, parent, before, first, end, edge)
   prove parent.was_added(cuts) and parent.has_gained(cuts, before, first)
   prove is_sound(cuts, before, parent.root, stride, table) by {
-    prove before[parent.stride][parent.index()] == parent.tables[parent.stride][parent.index()]
     key_in_table(cuts, before[parent.stride], parent.stride, parent.index(), slot)
     costs.height_is_enough(cuts, node, bits)
   }
@@ -488,8 +445,6 @@ proof fn gains_child(
     }
   } by {
     prove cuts[first] <= cuts[at] <= cuts[end - 1]
-    nodes.key_is_in_one_node(cuts[at], node_of(cuts[first], slot_bits), slot_bits)
-    nodes.key_has_slot(node, bits - slot_bits, slot_bits, cuts[at])
   }
 }
 
@@ -499,21 +454,8 @@ proof fn last_level_ends(cuts: [Int], parent: Parent, tables: [List<Table>], at:
   claim parent.is_finished(cuts, tables, at)
 
   nodes.node_divides(parent.node, parent.bits(), parent.slot_bits())
-  prove every i, cut in cuts {
-    if i < at { cut <= edge } else { parent.end() <= cut }
-  }
 
   costs.clear_is_free(cuts, edge, parent.end(), parent.slot_bits())
-  prove has_children(
-    cuts,
-    cuts.size,
-    tables,
-    parent.stride,
-    parent.index() << parent.stride,
-    parent.node,
-    parent.bits(),
-    parent.slot_bits(),
-  )
 }
 
 proof fn finishes_middle(
@@ -543,19 +485,14 @@ proof fn finishes_middle(
   finds_middle(cuts, strides, before, done, first, edge)
   adds_table(cuts, before, with_middle, root, stride, table)
   prove extends(before, after)
-  nodes.ends_are_edges(key_bits)
-  nodes.neighbors_are_nodes(node, bits)
   keeps_child(with_middle, after, 0, table.parent_slot)
-  keeps_children(cuts, first, before, after, 0, 0, 0, key_bits, bits)
   gains_child(cuts, first, end, after, 0, 0, 0, key_bits, bits)
-  prove middles_are_complete(cuts, before, root)
   prove every other in 1..max_stride + 1 {
     every i, listed in after[other] {
       if listed.depth == root { is_complete(cuts, after, other, i, listed) }
     }
   } by {
     if i < before[other].size {
-      prove listed == before[other][i]
       keeps_children(
         cuts,
         cuts.size,
@@ -567,8 +504,6 @@ proof fn finishes_middle(
         bits,
         bits - other,
       )
-    } else {
-      prove other == stride and i == parent.index() and listed == table
     }
   }
 }
@@ -580,10 +515,7 @@ proof fn survey_ends(cuts: [Int], strides: Strides, tables: [List<Table>], at: I
 
   bits = key_bits - strides.root
   costs.rest_is_clear(cuts, edge, bits)
-  nodes.ends_are_edges(bits)
   costs.clear_is_free(cuts, edge, key_count, bits)
-  prove every i in at..cuts.size { is_edge(cuts[i], bits) }
-  prove has_children(cuts, cuts.size, tables, 0, 0, 0, key_bits, bits)
 }
 
 proof fn or_has_fewest_zeros(a: Key, b: Key) {
@@ -606,10 +538,6 @@ proof fn deepest_gives_height(
   require any i in first..end { nodes.edge_bits(all_bits) == nodes.edge_bits(cuts[i]) }
   claim costs.height(cuts, node, bits) == significant_bits(all_bits) - (key_bits - bits)
 
-  prove costs.is_mixed(cuts, node, bits)
-
   costs.mixed_has_height(cuts, node, bits)
   nodes.edges_by_bits(node, bits)
-  prove every i, cut in cuts { (node < cut < node + keys_in(bits)) == (first <= i < end) }
-  prove costs.height(cuts, node, bits) == bits - nodes.edge_bits(all_bits)
 }
