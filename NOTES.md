@@ -8,7 +8,11 @@
   working memory that planning needs.
 - **Do the three reads cover packing the digits?** They're taken to be reads of the trie, which is
   what depends on the routes. `Number.parse` also reads up to eight digit codes from a constant,
-  which stays in the processor's nearest cache.
+  which stays in the processor's nearest cache. `route_all` prefetches an entry before it reads it,
+  and the two are taken as one read.
+- **The least of what?** SPEC.md leaves the digit encoding and the entry layout open. The least
+  budget is taken to be that of the smallest three-level trie on this package's code for digits, at
+  four bytes an entry, with no table shared between slots.
 
 ## Rules that must always hold
 1. A call goes out on the line of its number's longest matching prefix, and has no route if no

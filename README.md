@@ -52,7 +52,7 @@ digits can take 12 MiB, since three reads have to cover up to 60 bits.
 4. **survey.stet** lists those tables, and **tables.stet** expands the runs into 32-bit entries that
    hold an answer or a child. **layout.stet** encodes those, and packs the tables into one array
    with no gaps.
-5. **router.stet** follows at most three of them.
+5. **trie.stet** holds the finished entries, and **router.stet** reads at most three of them.
 
 Compiling many routes uses every core, and gives the same tables on any number of them. Set
 `STET_CORES` to limit that. Parsing and routing stay on the caller's thread.
@@ -73,28 +73,55 @@ Routing mostly waits for memory, so use `route_all` where you can. Compiling the
 about 15 MB beyond the tables.
 
 ## What's proved, and what isn't
-Proved, for calls that don't panic:
-- `route` makes at most three table reads, and `route_all` at most three times as many as it has
-  numbers. What's counted is calls of `read_table`, the one function that reads an entry for them.
-  The digit codes that `Number.parse` looks up aren't counted.
-- `route`, `route_all` and `Number.parse` never allocate.
-- A router's tables are exactly the size that its plan gave, and never larger than the budget.
-- `build` fails exactly when the plan's size is over the budget or 8 GiB, and reports that size.
-- The sweep over sorted routes, the costing of a part of the trie, and the listing and filling of
-  tables each end.
-- An entry gives back the answer, or the child's place and stride, that was put in it, and the next
-  bits of a number pick that entry of the child.
+`stet prove` shows these for every list of routes, every budget and every number. The claims are on
+the public functions, in callrouter.stet, router.stet and number.stet. rules.stet defines their
+words, and is the file to read to see that they mean what they should.
 
-Checked at run time, with a panic if not: the tables use up all of the planned space and need no
-more, and a lookup has an answer by its third read.
+- **The right line.** `route` gives a number the line of its longest matching prefix, or none if no
+  prefix matches. `route_all` gives each number what `route` would.
+- **Three reads.** `route` makes at most three table reads, and has its answer by then. `route_all`
+  makes at most three times as many as it has numbers.
+- **No allocation** in `route`, `route_all` or `Number.parse`.
+- **The planned size.** A router's tables are exactly the size that `plan` gives for its routes, and
+  never larger than the budget.
+- **The least size.** No trie of three levels routes every number correctly in less. That goes for
+  the size of a plan, the size of a router, and the `least_bytes` of a refusal.
+- **When it refuses.** `compile` fails with `BadRoutes` if a prefix isn't a number or has two lines,
+  and names routes that are really at fault. Otherwise it fails with `TooLarge` if the plan is over
+  8 GiB, or else with `OverBudget` if it's over the budget, and reports the plan's size. In every
+  other case it succeeds, so a budget of `OverBudget`'s `least_bytes` works. `plan` and `build`
+  divide those refusals between them.
+- **What a number is.** `Number.parse` accepts exactly the strings of up to 15 ASCII digits.
+- **No panics, and no hangs.** `compile`, `plan` and `build` end. Nothing in the package panics,
+  unless memory runs out or `route_all` is given lists of different sizes. The package says
+  `must not panic`, so `stet add` checks that again for a program that imports it.
+
+On the way, `layout.places` is proved to align the tables, and to fill their space with no gap or
+overlap. The longer arguments are in proofs/ and least.stet.
+
+Where the proofs stop:
+- A read is a call of `Slots.read`. Only trie.stet can see a router's entries, so code elsewhere
+  that indexes them doesn't compile. That trie.stet hands them out in no other way is for a reader
+  to check. Prefetches aren't counted, and nor are the digit codes that `Number.parse` looks up.
+- The least size is among tries on this digit code, with four bytes to an entry and no table
+  shared between slots. Another code, or another structure, might be smaller.
+- Sizes count the entries of the finished tables, and not the memory that compiling works in.
+- The claims that compare `compile` with `plan` suppose that `plan` returns, which it does unless
+  memory runs out.
+- The proofs take the standard library's claims on trust, and that parallel work gives the result of
+  a plain loop.
+
+Checked in other ways:
+- The two tables of digit codes are compared with the code's definition, entry by entry, when the
+  package is built. The proofs rely on that result.
+- That `route_all`'s two lists are the same size is checked on every call, with a panic if not.
 
 Only tested:
-- Every number gets the line that a slow scan gives. This is tried on generated routes, and the
-  twenty million numbers of test/full_size.stet are compared with a plain hash table.
-- `Number.parse` accepts exactly the strings of up to 15 digits. Every pair of bytes is tried, and
-  every byte at every place.
-- `compile` as a whole ends.
-- Packing, flattening and planning give exactly what the plain versions in plain.tests do.
-- No trie of three levels on this digit code is smaller. The plan is compared with a search of
-  every trie for prefixes of up to three digits, and with a plain recursion for a few long ones.
-- Bad routes are refused, and good ones never cause a panic. slow/largest.stet tries nearly 8 GiB.
+- Which conflict is reported, when there are several.
+- That building asks the heap for the planned bytes and little more, and a refusal for none.
+- That the compiled program does what was proved, on several cores and at full size. The twenty
+  million numbers of test/full_size.stet are compared with a plain hash table, and
+  slow/largest.stet, which is run by hand, builds nearly 8 GiB.
+
+The tests also compare the package with a slow scan, a search of every small trie, and the plain
+versions in plain.tests. Those share no definitions with the claims, so they'd show a slip in one.
