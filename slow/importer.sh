@@ -18,3 +18,36 @@ stet add "$package" exchange/callrouter
 
 stet release
 test "$(out/main)" = "line 7"
+
+# A program only proves the claims that it needs, so this one relies on the rest of the interface.
+cat > src/main.stet <<'STET'
+must not panic
+
+import exchange/callrouter { Line, Number, Route, Router }
+
+fn smallest_router(routes: [Route]) -> Router {
+  claim if succeeds { result.follows(routes) }
+  claim terminates
+
+  plan = callrouter.plan(routes)
+  plan.build(plan.bytes())
+}
+
+fn route_alone(router: Router, number: Number) -> Line? {
+  claim result == router.route(number)
+
+  var lines: [Line?; 1] = [none]
+  router.route_all([number], edit lines)
+  lines[0]
+}
+
+fn main() {
+  router = smallest_router([Route { prefix: "5", line: 7 }])
+  number = Number.parse("555") else return Console.print("not a number")
+  line = route_alone(router, number) else return Console.print("no route")
+  Console.print("line {line} from {router.bytes()} bytes")
+}
+STET
+
+stet release
+test "$(out/main)" = "line 7 from 24 bytes"
