@@ -70,14 +70,21 @@ proof fn answer_is_not_mixed(line: Line?, runs: Runs, node: Key, depth: Depth) {
   if runs.starts.find_where(start => start > node) is some(run) {
     cut = runs.starts[run]
     if cut < node + keys_in(bits) {
-      nodes.key_is_in_one_node(cut, node, bits)
-      nodes.node_by_masks(cut, bits)
-      number.cut_short_can_be_dialled(cut, bits, max_digits)
+      node_can_be_dialled(node, bits, cut)
       answer_of_run(runs.starts, runs.answers, run - 1, node)
       answer_of_run(runs.starts, runs.answers, run, cut)
       prove line_if_any(runs.answer_at(node)) == line == line_if_any(runs.answer_at(cut))
     }
   }
+}
+
+proof fn node_can_be_dialled(node: Key, bits: Depth, key: Key) {
+  require is_edge(node, bits), node <= key < node + keys_in(bits), can_be_dialled(key, max_digits)
+  claim can_be_dialled(node, max_digits)
+
+  nodes.key_is_in_one_node(key, node, bits)
+  nodes.node_by_masks(key, bits)
+  number.cut_short_can_be_dialled(key, bits, max_digits)
 }
 
 proof fn slot_serves(

@@ -33,7 +33,14 @@ internal proof fn size_is_shift(bits: Int) {
   claim keys_in(bits) == 1 << bits
 }
 
-internal proof fn ends_are_edges(bits: Int) { claim is_edge(0, bits) and is_edge(key_count, bits) }
+internal proof fn ends_are_edges(bits: Int) {
+  claim is_edge(0, bits) and is_edge(key_count, bits)
+
+  // The whole range of keys is itself a node.
+  size_is_shift(key_bits)
+  edge_of_smaller(0, key_bits, min(bits, key_bits))
+  edge_of_smaller(key_count, key_bits, min(bits, key_bits))
+}
 
 internal proof fn every_key_is_a_node(key: Int, bits: Int) {
   require bits <= 0
@@ -222,5 +229,28 @@ internal proof fn bits_pick_slot(bits: u64, depth: Depth, stride: Depth) {
   claim bits <<% depth <<% stride == bits <<% (depth + stride)
 
   node_by_masks(key, rest)
-  prove (bits <<% depth) >> (64 - stride) == (key & ((1 << rest) - 1)) >> (rest - stride) by bits
+  shifts_are_mask(bits, depth, stride)
+  shifts_add(bits, depth, stride)
+}
+
+proof fn shifts_are_mask(bits: u64, depth: Depth, stride: Depth) {
+  require stride > 0, depth + stride <= key_bits
+
+  (key, rest) = (Key(bits >> 4), key_bits - depth)
+  claim (bits <<% depth) >> (64 - stride) == (key & ((1 << rest) - 1)) >> (rest - stride)
+
+  // Taking one shift at a time keeps the search short.
+  kept = (bits <<% depth) >> (depth + 4)
+  prove kept == key & ((1 << rest) - 1) by bits
+  shifts_right_add(bits <<% depth, depth + 4, rest - stride)
+}
+
+proof fn shifts_right_add(bits: u64, first: Int, second: Int) {
+  require first >= 0, second >= 0, first + second < 64
+  claim bits >> first >> second == bits >> (first + second)
+}
+
+proof fn shifts_add(bits: u64, first: Depth, second: Depth) {
+  require first + second <= key_bits
+  claim bits <<% first <<% second == bits <<% (first + second)
 }

@@ -343,10 +343,23 @@ inline fn cheapest(narrowest: Int, below: Row) -> Choice {
 
   var costs = [u64(0); lanes], least = u64.max_value(), ties: u32 = 0
   for k in 0..lanes { costs[k] = (u64(1) << (narrowest + k)) + below[k] }
-  for k in 0..lanes { least = min(least, costs[k]) }
+  for k in 0..lanes {
+    // The least is some lane's cost, so there's at least one tie.
+    invariant if k == 0 {
+      least == u64.max_value()
+    } else {
+      any j in 0..k { costs[j] == least }
+    }
+
+    invariant every j in 0..k { least <= costs[j] }
+
+    least = min(least, costs[k])
+  }
+
   for k in 0..lanes {
     ties |= if costs[k] == least { u32(1) << k } else { 0 }
   }
 
+  proof finds_last_tie(costs, least, ties)
   Choice { stride: narrowest + ties.bit_width() - 1, cost: least }
 }

@@ -47,7 +47,14 @@ spec fn is_packed(digits: [u8], bits: u64, length: Int) -> Bool {
     return bits >> 4 == key_for(digits) and bits & 15 <= 8 and length == length_for(digits)
   }
 
-  ones = u64.max_value() >> (8 * ((digits.size - 1) / 2))
+  has_ones(bits, (digits.size - 1) / 2)
+}
+
+// Whether the bits have what's left of `not_digits` once this many pairs have shifted it.
+spec fn has_ones(bits: u64, pairs: Int) -> Bool {
+  require 0 <= pairs <= 7
+
+  ones = u64.max_value() >> (8 * pairs)
   bits & ones == ones
 }
 
@@ -75,11 +82,33 @@ proof fn packs_two_more(digits: [u8], pair: u16, bits: u64, length: Int) {
   claim is_packed(digits, prepend(code, bits), length + length_of(code))
   pair_is_coded(pair)
   if is_number(digits) {
-    key_fits(digits[2..])
-    prove bits >> 4 == key_for(digits[2..]) and bits & 0xff0 == 0
+    has_room_for_pair(digits[2..], bits)
     (first, second) = (digits[0], digits[1])
     joins_codes(first, second, pair, bits)
+  } else if is_number(digits[2..]) {
+    prove pair_code(pair) == not_digits
+    keeps_ones(pair, bits, 0, (digits.size - 1) / 2)
+  } else {
+    keeps_ones(pair, bits, (digits.size - 3) / 2, (digits.size - 1) / 2)
   }
+}
+
+// Shifting by a pair's length loses none of the key.
+proof fn has_room_for_pair(digits: [u8], bits: u64) {
+  require is_number(digits), digits.size <= max_digits - 2, bits >> 4 == key_for(digits)
+  claim bits & 0xff0 == 0
+
+  key_fits(digits)
+  prove key_for(digits) % 256 == 0
+}
+
+// A bad pair leaves a word of ones, and each pair before it shifts out at most eight of them.
+proof fn keeps_ones(pair: u16, bits: u64, pairs_before: Int, pairs: Int) {
+  require 0 <= pairs_before < pairs <= 7
+  require pair_code(pair) == not_digits or has_ones(bits, pairs_before)
+  claim has_ones(prepend(pair_code(pair), bits), pairs)
+
+  prove pair_code(pair) == not_digits or length_of(pair_code(pair)) <= 8
 }
 
 proof fn joins_codes(first: u8, second: u8, pair: u16, bits: u64) {

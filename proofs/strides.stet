@@ -199,3 +199,13 @@ proof fn sum_ends(cuts: [Int], from: Int, done: Int, to: Int, bits: Int, open: I
 
   closes_node(cuts, done, node_of(cuts[done - 1], bits), to, bits)
 }
+
+// With a bit for each lane that ties, the highest bit is for the last of them.
+proof fn finds_last_tie(costs: Row, least: u64, ties: u32) {
+  require ties < 1 << lanes, any k in 0..lanes { costs[k] == least }
+  require every k in 0..lanes { (ties >> k & 1 == 1) == (costs[k] == least) }
+
+  last = ties.bit_width() - 1
+  claim 0 <= last < lanes and costs[last] == least
+  claim every k in last + 1..lanes { costs[k] != least }
+}
