@@ -24,8 +24,22 @@ pub type Line = u32 where it < 0x7fff_ffff
 internal type Entry = u32
 internal type Stride = Int where 1 <= it <= max_stride
 
-internal fn answer(line: Line?) -> Entry {
-  claim is_answer(result) and line_of(result) == line
+// The encoding, as claims see it. A `proved require` or a type's claim mustn't call a function that
+// the code also runs, or an importer's `must not panic` can't rely on it (see slow/importer.sh).
+internal spec fn answer(line: Line?) -> Entry {
+  claim is_answer(result) and line_if_any(result) == line
+
+  if line is some(found) { (1 << 31) + found } else { (1 << 32) - 1 }
+}
+
+internal spec fn is_answer(entry: Entry) -> Bool { entry >= 1 << 31 }
+
+internal spec fn start_of(entry: Entry) -> u32 { entry & (entry -% 1) }
+
+internal spec fn stride_of(entry: Entry) -> Int { entry.trailing_zeros() + 1 }
+
+internal fn leaf(line: Line?) -> Entry {
+  claim result == answer(line)
 
   if line is some(found) { answer_flag | found } else { no_route }
 }
@@ -39,10 +53,10 @@ internal fn child(start: Size, stride: Stride) -> Entry {
   u32(start) | u32(1) << (stride - 1)
 }
 
-internal fn is_answer(entry: Entry) -> Bool { entry >= answer_flag }
+internal fn is_child(entry: Entry) -> Bool { entry < answer_flag }
 
 internal fn line_of(entry: Entry) -> Line? {
-  require is_answer(entry)
+  require not is_child(entry)
 
   line_if_any(entry)
 }
@@ -50,13 +64,9 @@ internal fn line_of(entry: Entry) -> Line? {
 // A child has no line.
 internal fn line_if_any(entry: Entry) -> Line? { Line.of(entry ^ answer_flag) }
 
-internal fn start_of(entry: Entry) -> u32 { entry & (entry -% 1) }
-
-internal fn stride_of(entry: Entry) -> Int { entry.trailing_zeros() + 1 }
-
 // Takes a child's stride from the top of `bits`, and returns the position of the entry they pick.
 internal inline fn next_position(child: Entry, edit bits: u64) -> u32 {
-  require not is_answer(child)
+  require is_child(child)
 
   claim if child != 0 {
     result == start_of(child) + (old bits >> (64 - stride_of(child)))
@@ -67,7 +77,8 @@ internal inline fn next_position(child: Entry, edit bits: u64) -> u32 {
   zeros = u64(child).trailing_zeros()
   slot = bits >> (~zeros & 63)
   bits = bits <<% 1 <<% (zeros & 63)
-  start_of(child) | u32.wrap(slot)
+  start = child & (child -% 1)
+  start | u32.wrap(slot)
 }
 
 // Where the tables of each stride start. Those of stride s end where those of s - 1 start, so the

@@ -1,6 +1,6 @@
 test "entries, worked by hand" {
-  expect answer(0) == 0x8000_0000 and answer(0x7fff_fffe) == 0xffff_fffe
-  expect answer(none) == 0xffff_ffff
+  expect leaf(0) == 0x8000_0000 and leaf(0x7fff_fffe) == 0xffff_fffe
+  expect leaf(none) == 0xffff_ffff
   expect child(0, 1) == 0b1 and child(0b101_000, 3) == 0b101_100
   expect child(0, max_stride) == 0x4000_0000 and child(max_entries - 2, 1) == 0x7fff_ffff
 }

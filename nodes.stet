@@ -108,7 +108,7 @@ internal spec fn edge_bits(key: Int) -> Int {
 
   claim 0 <= result <= key_bits
 
-  if 0 <= key < key_count { key_bits - number.significant_bits(key) } else { key_bits }
+  if 0 <= key < key_count { (key | key_count).trailing_zeros() } else { key_bits }
 }
 
 internal proof fn edges_by_bits(key: Int, bits: Int) {

@@ -1,6 +1,6 @@
 // Looks numbers up in the finished tables.
 
-import ./layout { Entry, Line, entry_bytes, is_answer, line_of, next_position }
+import ./layout { Entry, Line, entry_bytes, is_answer, is_child, line_of, next_position }
 import ./number { Number }
 import ./rules { is_longest_match }
 import ./runs { Route }
@@ -47,11 +47,11 @@ pub inline fn Router.route(self, number: Number) -> Line? {
   slot = root_slot(@trie, number)
   if slot < @trie.all().size() {
     entry = @trie.all().read(slot)
-    if not is_answer(entry) {
+    if is_child(entry) {
       below = @trie.below_root()
       var bits = after_root(@trie, number)
       entry = below.read(next_position(entry, edit bits))
-      if not is_answer(entry) { entry = below.read(next_position(entry, edit bits)) }
+      if is_child(entry) { entry = below.read(next_position(entry, edit bits)) }
     }
   }
 
@@ -78,8 +78,7 @@ pub fn Router.route_all(self, numbers: [Number], edit lines: [Line?]) {
 // Takes all the numbers down one level at a time. No branch depends on an entry that was just read,
 // since a wrong guess there would throw away the reads that had been started after it.
 fn route_block(trie: Trie, numbers: [Number], edit lines: [Line?]) {
-  require numbers.size <= block_size, lines.size == numbers.size
-  proved require trie.all().size() > 0
+  require numbers.size <= block_size, lines.size == numbers.size, trie.all().size() > 0
 
   claim every i, number in numbers { lines[i] == line_in(trie, number) }
   claim Slots.read.calls.size <= 3 * numbers.size
@@ -102,7 +101,7 @@ fn route_block(trie: Trie, numbers: [Number], edit lines: [Line?]) {
     }
 
     unanswered[second_reads] = u8(i)
-    second_reads += Int(not is_answer(entries[i]))
+    second_reads += Int(is_child(entries[i]))
   }
 
   below = trie.below_root()
@@ -136,7 +135,7 @@ fn route_block(trie: Trie, numbers: [Number], edit lines: [Line?]) {
     i = unanswered[at]
     entries[i] = below.read(positions[at])
     unanswered[third_reads] = i
-    third_reads += Int(not is_answer(entries[i]))
+    third_reads += Int(is_child(entries[i]))
   }
 
   for at, i in unanswered[..third_reads] {

@@ -128,7 +128,7 @@ fn flatten_sorted(sorted: [Packed], routes: [Route]) -> Runs fails BadRoutes {
   }
 
   // A route starts one run at most, and its end starts another.
-  no_route = layout.answer(none)
+  no_route = layout.leaf(none)
   var sweep = Sweep {
     starts: List.filled(2 * sorted.size + 1, Key(0)),
     answers: List.filled(2 * sorted.size + 1, Entry(0)),
@@ -239,7 +239,7 @@ inline fn pack_route(route: Route) -> Packed {
   span = span_of(route.prefix) else return not_packed
   size_bits = SizeBits((span.end - span.start).trailing_zeros())
   prove size_bits == key_bits - number.length_for(route.prefix.bytes)
-  Packed { start: span.start, answer: layout.answer(route.line), size_bits }
+  Packed { start: span.start, answer: layout.leaf(route.line), size_bits }
 }
 
 // Names the first route whose prefix has this key, and the first that gives it another line.
