@@ -79,8 +79,9 @@ words, and is the file to read to see that they mean what they should.
 
 - **The right line.** `route` gives a number the line of its longest matching prefix, or none if no
   prefix matches. `route_all` gives each number what `route` would.
-- **Three reads.** `route` makes at most three table reads, and has its answer by then. `route_all`
-  makes at most three times as many as it has numbers.
+- **Three reads.** `route` makes at most three table reads, and has its answer by then. It
+  prefetches nothing. `route_all` makes at most three times as many reads as it has numbers, and
+  twice as many prefetches.
 - **No allocation** in `route`, `route_all` or `Number.parse`.
 - **The planned size.** A router's tables are exactly the size that `plan` gives for its routes, and
   never larger than the budget.
@@ -102,7 +103,8 @@ overlap. The longer arguments are in proofs/ and least.stet.
 Where the proofs stop:
 - A read is a call of `Slots.read`. Only trie.stet can see a router's entries, so code elsewhere
   that indexes them doesn't compile. That trie.stet hands them out in no other way is for a reader
-  to check. Prefetches aren't counted, and nor are the digit codes that `Number.parse` looks up.
+  to check, and so is that `route_all` only prefetches entries that it goes on to read.
+- The digit codes that `Number.parse` looks up aren't counted as reads.
 - The least size is among tries on this digit code, with four bytes to an entry and no table
   shared between slots. Another code, or another structure, might be smaller.
 - Sizes count the entries of the finished tables, and not the memory that compiling works in.

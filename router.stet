@@ -37,6 +37,7 @@ pub fn Router.bytes(self) -> Int {
 pub inline fn Router.route(self, number: Number) -> Line? {
   claim result == line_in(@trie, number)
   claim Slots.read.calls.size <= 3
+  claim Slots.prefetch never called
   claim never allocates
   claim never panics
 
@@ -65,6 +66,7 @@ pub fn Router.route_all(self, numbers: [Number], edit lines: [Line?]) {
 
   claim every i, number in numbers { lines[i] == @route(number) }
   claim Slots.read.calls.size <= 3 * numbers.size
+  claim Slots.prefetch.calls.size <= 2 * numbers.size
   claim never allocates
   claim never panics
 
@@ -82,6 +84,7 @@ fn route_block(trie: Trie, numbers: [Number], edit lines: [Line?]) {
 
   claim every i, number in numbers { lines[i] == line_in(trie, number) }
   claim Slots.read.calls.size <= 3 * numbers.size
+  claim Slots.prefetch.calls.size <= 2 * numbers.size
   claim never panics
 
   spec paths = numbers.map(number => path_of(trie, number))
