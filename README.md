@@ -107,7 +107,9 @@ Where the proofs stop:
 - The digit codes that `Number.parse` looks up aren't counted as reads.
 - The least size is among tries on this digit code, with four bytes to an entry and no table
   shared between slots. Another code, or another structure, might be smaller.
-- Sizes count the entries of the finished tables, and not the memory that compiling works in.
+- Sizes and the budget count the entries of the finished tables. They leave out the 512 KiB of digit
+  codes, and the memory that compiling works in, which can be several times the tables. Even a
+  refusal by `compile` takes about 50 bytes for each route.
 - The claims that compare `compile` with `plan` suppose that `plan` returns, which it does unless
   memory runs out.
 - The proofs take the standard library's claims on trust, and that parallel work gives the result of
@@ -120,7 +122,8 @@ Checked in other ways:
 
 Only tested:
 - Which conflict is reported, when there are several.
-- That building asks the heap for the planned bytes and little more, and a refusal for none.
+- That `build` asks the heap for the planned bytes and some tens of bytes for each route, and for
+  none when it refuses.
 - That the compiled program does what was proved, on several cores and at full size. The twenty
   million numbers of test/full_size.stet are compared with a plain hash table, and
   slow/largest.stet, which is run by hand, builds nearly 8 GiB.

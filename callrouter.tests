@@ -73,7 +73,7 @@ test "a budget that's too small is answered with the least that works" (sketches
 }
 
 // The claims count entries. This checks that those are the bytes that the heap is asked for.
-test "building allocates the planned bytes and little more, and a refusal allocates none" {
+test "building one route allocates the planned bytes, and a refusal allocates none" {
   planned = plan(routes_of([("012340123401234", 1)]))
   size = planned.bytes()
   allocated = sim.bytes_allocated(() => { _ = planned.build(size) })
@@ -84,6 +84,28 @@ test "building allocates the planned bytes and little more, and a refusal alloca
   })
 
   expect refusal == 0
+}
+
+// Building lists the tables before it fills them, and small tables take less room than that list.
+test "beyond the tables, building allocates by the number of routes" {
+  (count, digits) = each((10_000, 4), (1000, 6), (1000, 10))
+  step = 10.pow(digits) / count
+  planned = plan(List.filled_by(count, i => Route {
+    prefix: (i * step + i % step).zero_pad(digits),
+    line: Line(i),
+  }))
+
+  size = planned.bytes()
+  allocated = sim.bytes_allocated(() => { _ = planned.build(size) })
+  expect size <= allocated <= size + 64 * count
+}
+
+test "each failure says what's wrong" {
+  expect "{BadRoutes.not_a_prefix(3)}" == "the prefix of route 3 isn't a string of up to 15 digits"
+  expect "{BadRoutes.conflict(1, 4)}" == "routes 1 and 4 give one prefix different lines"
+  expect "{OverBudget { least_bytes: 720 }}" == "the routes need a budget of at least 720 bytes"
+  expect "{TooLarge { least_bytes: 9_000_000_000 }}"
+    == "the routes need 9000000000 bytes, and a router can only address 8589934592"
 }
 
 test "routes that no budget could hold are refused, with their size" {
