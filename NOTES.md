@@ -4,15 +4,20 @@
 - **What is a "complete number"?** SPEC.md leaves the numbering plan open. Here any string of up to
   15 digits counts as complete, so 112 and 112345 can both be routed. The caller decides when
   dialling has finished.
-- **Does the budget cover compiling?** It's taken to cover the finished tables alone, and not the
-  working memory that planning needs.
+- **Does the budget cover compiling?** It's taken to cover the finished tables alone. It leaves out
+  the 512 KiB of digit codes, and the working memory, which for 300,000 routes is 14 to 20 MB
+  however small the budget is. Covering that would need a second limit, and a second refusal.
 - **Do the three reads cover packing the digits?** They're taken to be reads of the trie, which is
   what depends on the routes. `Number.parse` also reads up to eight digit codes from a constant,
-  which stays in the processor's nearest cache. `route_all` prefetches an entry before it reads it,
-  and the two are taken as one read.
+  which stays in the processor's nearest cache. Packing by arithmetic alone would avoid those, and
+  took about twice as long for each call. `route_all` prefetches an entry before it reads it, and
+  the two are taken as one read.
 - **The least of what?** SPEC.md leaves the digit encoding and the entry layout open. The least
   budget is taken to be that of the smallest three-level trie on this package's code for digits, at
-  four bytes an entry, with no table shared between slots.
+  four bytes an entry, with no table shared between slots. The code matters: a lone prefix of
+  fifteen 0s takes 12 MiB, and one of fifteen 9s takes 384 KiB.
+- **Is 8 GiB enough?** It's all that a four-byte entry can address. 300,000 random prefixes of 15
+  digits would take 12 GB, so no budget fits them. Eight-byte entries would, at twice the size.
 
 ## Rules that must always hold
 1. A call goes out on the line of its number's longest matching prefix, and has no route if no

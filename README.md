@@ -40,7 +40,8 @@ a default route. A line is from 0 to 2^31 - 2.
 | `TooLarge { least_bytes }` | The tables would be over 8 GiB, which is all that an entry can address. |
 
 Size depends much more on how long the prefixes are than on how many there are. A lone prefix of 15
-digits can take 12 MiB, since three reads have to cover up to 60 bits.
+digits can take 12 MiB, since three reads have to cover up to 60 bits. 300,000 random prefixes take
+14 MB if they have 7 digits and 1 GB if they have 12, and with 15 they're `TooLarge`.
 
 ## How it works
 1. **number.stet** packs each digit into three or four bits, with a code that has no unused
@@ -95,7 +96,7 @@ words, and is the file to read to see that they mean what they should.
 - **What a number is.** `Number.parse` accepts exactly the strings of up to 15 ASCII digits.
 - **No panics, and no hangs.** `compile`, `plan` and `build` end. Nothing in the package panics,
   unless memory runs out or `route_all` is given lists of different sizes. The package says
-  `must not panic`, so `stet add` checks that again for a program that imports it.
+  `must not panic`, so `stet add` checks that again, and a program that imports it can say so too.
 
 On the way, `layout.places` is proved to align the tables, and to fill their space with no gap or
 overlap. The longer arguments are in proofs/ and least.stet.
@@ -116,8 +117,8 @@ Where the proofs stop:
   a plain loop.
 
 Checked in other ways:
-- The two tables of digit codes are compared with the code's definition, entry by entry, when the
-  package is built. The proofs rely on that result.
+- `stet prove` compares the two tables of digit codes with the code's definition, entry by entry,
+  and the proofs rely on that result. A plain build doesn't stop if they differ.
 - That `route_all`'s two lists are the same size is checked on every call, with a panic if not.
 
 Only tested:
@@ -127,6 +128,8 @@ Only tested:
 - That the compiled program does what was proved, on several cores and at full size. The twenty
   million numbers of test/full_size.stet are compared with a plain hash table, and
   slow/largest.stet, which is run by hand, builds nearly 8 GiB.
+- That the proofs also go through in a program that imports the package. slow/importer.sh releases
+  two such programs, so run it by hand after changing a claim or a proof.
 
 The tests also compare the package with a slow scan, a search of every small trie, and the plain
 versions in plain.tests. Those share no definitions with the claims, so they'd show a slip in one.

@@ -2,7 +2,8 @@
 
 part of number
 
-// The build tries every entry of both tables, which is more than a proof could.
+// These try every entry of both tables, which is more than a proof could. The two lemmas below
+// aren't proved unless they're true.
 const digits_are_coded: Bool = every c in 0..1 << 8 { digit_codes[c] == digit_code(u8(c)) }
 const pairs_are_coded: Bool = every pair in 0..1 << 16 { pair_codes[pair] == pair_code(u16(pair)) }
 
