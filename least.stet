@@ -82,7 +82,6 @@ proof fn node_can_be_dialled(node: Key, bits: Depth, key: Key) {
   require is_edge(node, bits), node <= key < node + keys_in(bits), can_be_dialled(key, max_digits)
   claim can_be_dialled(node, max_digits)
 
-  nodes.key_is_in_one_node(key, node, bits)
   nodes.node_by_masks(key, bits)
   number.cut_short_can_be_dialled(key, bits, max_digits)
 }

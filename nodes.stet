@@ -38,7 +38,8 @@ internal proof fn ends_are_edges(bits: Int) {
 
   // The whole range of keys is itself a node.
   size_is_shift(key_bits)
-  edge_of_smaller(0, key_bits, min(bits, key_bits))
+
+  // So its end is the edge of any smaller node.
   edge_of_smaller(key_count, key_bits, min(bits, key_bits))
 }
 
@@ -230,7 +231,6 @@ internal proof fn bits_pick_slot(bits: u64, depth: Depth, stride: Depth) {
 
   node_by_masks(key, rest)
   shifts_are_mask(bits, depth, stride)
-  shifts_add(bits, depth, stride)
 }
 
 proof fn shifts_are_mask(bits: u64, depth: Depth, stride: Depth) {
@@ -248,9 +248,4 @@ proof fn shifts_are_mask(bits: u64, depth: Depth, stride: Depth) {
 proof fn shifts_right_add(bits: u64, first: Int, second: Int) {
   require first >= 0, second >= 0, first + second < 64
   claim bits >> first >> second == bits >> (first + second)
-}
-
-proof fn shifts_add(bits: u64, first: Depth, second: Depth) {
-  require first + second <= key_bits
-  claim bits <<% first <<% second == bits <<% (first + second)
 }

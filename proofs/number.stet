@@ -86,10 +86,7 @@ proof fn packs_two_more(digits: [u8], pair: u16, bits: u64, length: Int) {
     has_room_for_pair(digits[2..], bits)
     (first, second) = (digits[0], digits[1])
     joins_codes(first, second, pair, bits)
-  } else if is_number(digits[2..]) {
-    prove pair_code(pair) == not_digits
-    keeps_ones(pair, bits, 0, (digits.size - 1) / 2)
-  } else {
+  } else if not is_number(digits[2..]) {
     keeps_ones(pair, bits, (digits.size - 3) / 2, (digits.size - 1) / 2)
   }
 }
@@ -108,8 +105,6 @@ proof fn keeps_ones(pair: u16, bits: u64, pairs_before: Int, pairs: Int) {
   require 0 <= pairs_before < pairs <= 7
   require pair_code(pair) == not_digits or has_ones(bits, pairs_before)
   claim has_ones(prepend(pair_code(pair), bits), pairs)
-
-  prove pair_code(pair) == not_digits or length_of(pair_code(pair)) <= 8
 }
 
 proof fn joins_codes(first: u8, second: u8, pair: u16, bits: u64) {
