@@ -23,13 +23,15 @@ import ./trie { Trie }
 // A number of up to 15 digits. Make one with `Number.parse`.
 pub type Number = number.Number
 
-// An outgoing line, from 0 to 2^31 - 2.
+// An outgoing line, from 0 to 524,286.
 pub type Line = layout.Line
 
-// `Route { prefix, line }`. The empty prefix matches every number.
+// `Route { prefix, line }`, or `Route { prefix, line, shortest, longest }` to give the lengths of
+// its numbers. The empty prefix matches every number.
 pub type Route = runs.Route
 
-// A prefix isn't a string of up to 15 digits, or is given two different lines.
+// A prefix isn't a string of up to 15 digits, a route's lengths are impossible, or a prefix is
+// given different lines or lengths.
 pub type BadRoutes = runs.BadRoutes
 
 // Compiled routes, from `compile` or `Plan.build`.

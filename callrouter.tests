@@ -1,7 +1,8 @@
 import random
 import sim
 import ./model {
-  Sketch, least_bytes_by_search, numbers_near, routes_of, sketched_routes, slow_scan,
+  Sketch, least_bytes_by_search, numbers_near, routes_of, routes_with_lengths, sketched_routes,
+  slow_scan, with_drawn_lengths, with_lines_for_lengths,
 }
 
 fn number_of(digits: Str) -> Number { Number.parse(digits) else panic("not a number") }
@@ -41,7 +42,7 @@ test "a number doesn't match a prefix that's longer than it is" {
 
 test "no routes, or a default route alone, need no tables" {
   expect dial(compile([], 0), "123") is none
-  expect dial(compile(routes_of([("", 0x7fff_fffe)]), 0), each("", "123")) == 0x7fff_fffe
+  expect dial(compile(routes_of([("", 524_286)]), 0), each("", "123")) == 524_286
 }
 
 test "prefixes of 15 digits, at both ends of the keys and in the longest codes" {
@@ -102,7 +103,9 @@ test "beyond the tables, building allocates by the number of routes" {
 
 test "each failure says what's wrong" {
   expect "{BadRoutes.not_a_prefix(3)}" == "the prefix of route 3 isn't a string of up to 15 digits"
-  expect "{BadRoutes.conflict(1, 4)}" == "routes 1 and 4 give one prefix different lines"
+  expect "{BadRoutes.bad_lengths(2)}"
+    == "the lengths of route 2 aren't a range within 0 to 15 that's long enough for its prefix"
+  expect "{BadRoutes.conflict(1, 4)}" == "routes 1 and 4 give one prefix different lines or lengths"
   expect "{OverBudget { least_bytes: 720 }}" == "the routes need a budget of at least 720 bytes"
   expect "{TooLarge { least_bytes: 9_000_000_000 }}"
     == "the routes need 9000000000 bytes, and a router can only address 8589934592"
@@ -139,4 +142,91 @@ test "sparse and dense plans of three digits are the smallest, and route every n
 
   numbers = [1, 2, 3].flat_map(size => List.filled_by(10.pow(size), n => n.zero_pad(size)))
   expect_same_as_slow_scan(routes, numbers)
+}
+
+fn bytes_for(routes: [Route]) -> Int { compile(routes, 1 << 20).bytes() }
+
+test "impossible lengths are refused, and the route is named" {
+  (shortest, longest) = each(
+    (5, 4),
+    (0, 2),
+    (3, 16),
+    (-1, 3),
+    (16, 16),
+    (0, -1),
+    (3, 256 + 3),
+    (Int.min_value(), 7),
+    (0, Int.max_value()),
+  )
+
+  routes = routes_with_lengths([("2", 1, 7, 7), ("271", 7, shortest, longest)])
+  expect compile(routes, each(0, 4096)) fails :bad_lengths(1)
+}
+
+test "the longest length may be the prefix's own" {
+  expect bytes_for(routes_with_lengths([("271", 7, each(0, 3), 3)])) > 0
+  expect bytes_for(routes_with_lengths([("", 7, 0, 0)])) == 0
+}
+
+test "the first bad route is reported, for its prefix before its lengths, and before any conflict" {
+  conflict = routes_of([("2", 1), ("2", 2)])
+  (lengths, prefix) = (routes_with_lengths([("271", 7, 0, 2)]), routes_of([("4x", 1)]))
+  expect plan(conflict + lengths + prefix) fails :bad_lengths(2)
+  expect plan(conflict + prefix + lengths) fails :not_a_prefix(2)
+  expect plan(routes_with_lengths([("4x", 1, 5, 4)])) fails :not_a_prefix(0)
+}
+
+test "a prefix that's listed twice conflicts if its line or either length differs" {
+  route = Route { prefix: "27", line: 1, shortest: 7, longest: 7 }
+  other =
+    each(Route { ..route, longest: 8 }, Route { ..route, shortest: 6 }, Route { ..route, line: 2 })
+  expect plan([route, other]) fails :conflict(0, 1)
+  expect plan([route, route, other]) fails :conflict(0, 2)
+  expect plan(routes_with_lengths([("271", 1, 0, 3), ("271", 1, 3, 3)])) fails :conflict(0, 1)
+}
+
+test "no lengths are the same as 0 to 15" {
+  plain = routes_of([("27", 1)])
+  expect bytes_for(plain + routes_with_lengths([("27", 1, 0, 15)])) == bytes_for(plain)
+}
+
+test "lengths cost space only where they differ" {
+  expect bytes_for(routes_of([("2", 1)])) == 32
+  expect bytes_for(routes_of([("2", 1), ("271", 7)])) == 160
+  expect bytes_for(routes_of([("999999999999999", 65_535)])) == 393_216
+  expect bytes_for(routes_with_lengths([("2", 1, 7, 7), ("271", 1, 7, 7)])) == 32
+  expect bytes_for(routes_with_lengths([("2", 1, 7, 7), ("271", 1, 4, 4)])) == 160
+}
+
+fn town_routes() -> List<Route> {
+  routes_with_lengths([("112", 9, 3, 3), ("2", 1, 7, 7), ("271", 7, 4, 4), ("00", 5, 8, 15)])
+}
+
+test "a budget that's too small for the lengths is answered with the least that works" {
+  expect compile(town_routes(), 304).bytes() == 304
+  expect compile(town_routes(), 303) fails OverBudget { least_bytes: 304 }
+}
+
+test "routing ignores lengths" {
+  router = compile(town_routes(), 304)
+  numbers: List<Text> = ["2", "2718281", "11"]
+  expect numbers.map(digits => dial(router, digits)) == [1, 7, none]
+  expect dial_all(router, numbers) == [1, 7, none]
+}
+
+test "each combination of line and lengths costs what a line of its own would" (
+  sketches: List<Sketch>,
+  drawn: List<(u8, u8)>,
+) {
+  routes = with_drawn_lengths(sketched_routes(sketches, 15), drawn)
+  expect plan(routes).bytes() == plan(with_lines_for_lengths(routes)).bytes()
+
+  short = with_drawn_lengths(sketched_routes(sketches, 2), drawn)
+  expect bytes_for(short) == least_bytes_by_search(with_lines_for_lengths(short), 2)
+}
+
+test "the same lengths throughout cost nothing" (sketches: List<Sketch>) {
+  routes = sketched_routes(sketches, 8)
+  fixed = routes.map(route => Route { ..route, shortest: 8, longest: 9 })
+  expect plan(fixed).bytes() == plan(routes).bytes()
 }

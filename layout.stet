@@ -2,12 +2,15 @@
 //
 // An entry is 32 bits:
 //
-//   1LLL…LLLL   an answer: the line L, or no route if every bit is set
-//   0AAA…A100   a child: a table's start, plus half its size
+//   1LLL…LLLL SSSS GGGG 0000   an answer: the line L, for numbers of S to G digits
+//   1111…1111 0000 0000 0000   an answer: no route
+//   0AAA…AAAA AAAA AAAA A100   a child: a table's start, plus half its size
 //
 // A table's size is a power of two and its start is a multiple of that, so the lowest set bit of a
 // child gives the stride, and the bits above it give the start. No bits go on a separate stride,
 // and a lookup needs no read to find one.
+
+import ./number { Length }
 
 part proofs/layout
 
@@ -16,20 +19,24 @@ internal const max_stride = 31
 internal const max_entries = 1 << max_stride
 
 const answer_flag: u32 = 0x8000_0000
-const no_route: u32 = 0xffff_ffff
+const no_route: u32 = 0xffff_f000
 
-// An outgoing line. An entry has 31 bits for an answer, and the last value means "no route".
-pub type Line = u32 where it < 0x7fff_ffff
+// An outgoing line. An entry has 19 bits for one, and the last value means "no route".
+pub type Line = u32 where it < 0x7_ffff
+
+// What a route says about the numbers for which it's the longest match.
+internal data Destination { line: Line, shortest: Length, longest: Length }
 
 internal type Entry = u32
 internal type Stride = Int where 1 <= it <= max_stride
 
 // The encoding, as claims see it. A `proved require` or a type's claim mustn't call a function that
 // the code also runs, or an importer's `must not panic` can't rely on it (see slow/importer.sh).
-internal spec fn answer(line: Line?) -> Entry {
-  claim is_answer(result) and line_if_any(result) == line
+internal spec fn answer(destination: Destination?) -> Entry {
+  claim is_answer(result) and destination_of(result) == destination
 
-  if line is some(found) { (1 << 31) + found } else { (1 << 32) - 1 }
+  to = destination else return (1 << 32) - (1 << 12)
+  (1 << 31) + (to.line << 12) + u32((to.shortest << 8) + (to.longest << 4))
 }
 
 internal spec fn is_answer(entry: Entry) -> Bool { entry >= 1 << 31 }
@@ -38,10 +45,11 @@ internal spec fn start_of(entry: Entry) -> u32 { entry & (entry -% 1) }
 
 internal spec fn stride_of(entry: Entry) -> Int { entry.trailing_zeros() + 1 }
 
-internal fn leaf(line: Line?) -> Entry {
-  claim result == answer(line)
+internal fn leaf(destination: Destination?) -> Entry {
+  claim result == answer(destination)
 
-  if line is some(found) { answer_flag | found } else { no_route }
+  to = destination else return no_route
+  answer_flag | to.line << 12 | u32(to.shortest) << 8 | u32(to.longest) << 4
 }
 
 internal fn child(start: Size, stride: Stride) -> Entry {
@@ -62,7 +70,12 @@ internal fn line_of(entry: Entry) -> Line? {
 }
 
 // A child has no line.
-internal fn line_if_any(entry: Entry) -> Line? { Line.of(entry ^ answer_flag) }
+internal fn line_if_any(entry: Entry) -> Line? { Line.of((entry ^ answer_flag) >> 12) }
+
+internal fn destination_of(entry: Entry) -> Destination? {
+  line = try line_if_any(entry)
+  Destination { line, shortest: Length(entry >> 8 & 15), longest: Length(entry >> 4 & 15) }
+}
 
 // Takes a child's stride from the top of `bits`, and returns the position of the entry they pick.
 internal inline fn next_position(child: Entry, edit bits: u64) -> u32 {

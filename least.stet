@@ -1,14 +1,14 @@
 // Why no trie is smaller than the recurrence in costs.stet says. Nothing here is compiled.
 //
 // Take any trie that routes correctly. Where it holds an answer, the node can't be mixed, since two
-// numbers in it would need different lines. Where it holds a table, the recurrence has tried that
+// numbers in it would need different answers. Where it holds a table, the recurrence has tried that
 // table's stride.
 
 import ./costs { height, is_clear, is_mixed, leaves, middle_cost, middles, table_size, trie_cost }
-import ./layout { Line, line_if_any }
+import ./layout { Destination }
 import ./nodes { is_edge, keys_in, slot_key }
 import ./number { Depth, Key, can_be_dialled, key_bits, key_count, max_digits }
-import ./rules { AnyTrie, are_good, is_longest_match, none_is_smaller }
+import ./rules { AnyTrie, are_good, is_destination, none_is_smaller }
 import ./runs { Route, Runs, answer_of_run, are_runs, gives_longest_match, is_rising }
 import ./strides { Strides }
 
@@ -26,19 +26,19 @@ internal proof fn plan_is_least(routes: [Route], runs: Runs, strides: Strides) {
 
 spec fn are_sound(runs: Runs) -> Bool { are_runs(runs.starts, runs.answers) and runs.are_needed() }
 
-// Whether a part of a trie gives the numbers in its node the lines that the runs do.
+// Whether a part of a trie gives the numbers in its node the answers that the runs do.
 spec fn serves(trie: AnyTrie, runs: Runs, node: Int, depth: Depth) -> Bool {
   opaque
 
   every key: Key {
     if node <= key < node + keys_in(key_bits - depth) and can_be_dialled(key, max_digits) {
-      trie.line_for(u64(key) << 4 <<% depth) == line_if_any(runs.answer_at(key))
+      layout.answer(trie.look_up(u64(key) << 4 <<% depth)) == runs.answer_at(key)
     }
   }
 }
 
-proof fn one_match_is_longest(routes: [Route], digits: [u8], a: Line?, b: Line?) {
-  require are_good(routes), is_longest_match(routes, digits, a), is_longest_match(routes, digits, b)
+proof fn one_match_is_longest(routes: [Route], digits: [u8], a: Destination?, b: Destination?) {
+  require are_good(routes), is_destination(routes, digits, a), is_destination(routes, digits, b)
   claim a == b
 }
 
@@ -48,22 +48,22 @@ proof fn agrees_with_runs(routes: [Route], runs: Runs, trie: AnyTrie) {
 
   prove every key: Key {
     if can_be_dialled(key, max_digits) {
-      trie.line_for(u64(key) << 4) == line_if_any(runs.answer_at(key))
+      layout.answer(trie.look_up(u64(key) << 4)) == runs.answer_at(key)
     }
   } by {
     digits = number.digits_for(key, max_digits)
     one_match_is_longest(
       routes,
       digits,
-      trie.line_for(u64(key) << 4),
-      line_if_any(runs.answer_at(key)),
+      trie.look_up(u64(key) << 4),
+      layout.destination_of(runs.answer_at(key)),
     )
   }
 }
 
 // A mixed node's first key and its first cut both belong to numbers, and have different answers.
-proof fn answer_is_not_mixed(line: Line?, runs: Runs, node: Key, depth: Depth) {
-  require are_sound(runs), is_edge(node, key_bits - depth), serves(:answer(line), runs, node, depth)
+proof fn answer_is_not_mixed(to: Destination?, runs: Runs, node: Key, depth: Depth) {
+  require are_sound(runs), is_edge(node, key_bits - depth), serves(:answer(to), runs, node, depth)
   claim not is_mixed(runs.starts[1..], node, key_bits - depth)
 
   bits = key_bits - depth
@@ -73,7 +73,7 @@ proof fn answer_is_not_mixed(line: Line?, runs: Runs, node: Key, depth: Depth) {
       node_can_be_dialled(node, bits, cut)
       answer_of_run(runs.starts, runs.answers, run - 1, node)
       answer_of_run(runs.starts, runs.answers, run, cut)
-      prove line_if_any(runs.answer_at(node)) == line == line_if_any(runs.answer_at(cut))
+      prove runs.answer_at(node) == layout.answer(to) == runs.answer_at(cut)
     }
   }
 }
@@ -103,7 +103,7 @@ proof fn slot_serves(
 
   prove every key: Key {
     if first <= key < first + keys_in(rest) and can_be_dialled(key, max_digits) {
-      slots[slot].line_for(u64(key) << 4 <<% (depth + stride)) == line_if_any(runs.answer_at(key))
+      layout.answer(slots[slot].look_up(u64(key) << 4 <<% (depth + stride))) == runs.answer_at(key)
     }
   } by {
     key_picks_slot(node, depth, stride, slot, key)
@@ -168,7 +168,7 @@ proof fn node_costs_enough(trie: AnyTrie, runs: Runs, node: Key, depth: Depth, r
   has_its_table(trie)
   costs.mixed_has_height(cuts, node, bits)
   costs.second_read_is_no_worse(cuts, node, bits)
-  if trie is :answer(line) { answer_is_not_mixed(line, runs, node, depth) }
+  if trie is :answer(to) { answer_is_not_mixed(to, runs, node, depth) }
   if trie is :table(stride, slots) {
     nodes.size_is_shift(stride)
     if stride <= bits {
@@ -237,7 +237,7 @@ proof fn root_costs_enough(trie: AnyTrie, runs: Runs, strides: Strides) {
   claim strides.entries <= trie.entries()
 
   has_its_table(trie)
-  if trie is :answer(line) { answer_is_not_mixed(line, runs, 0, 0) }
+  if trie is :answer(to) { answer_is_not_mixed(to, runs, 0, 0) }
 
   if trie is :table(stride, slots) {
     slots_cost_enough(stride, slots, runs, 0, 0, 2, slots.size)
@@ -248,21 +248,23 @@ proof fn root_costs_enough(trie: AnyTrie, runs: Runs, strides: Strides) {
 // If no trie met the rule's conditions, every size would pass for the least. Here's one that does.
 pub proof fn some_trie_is_smaller(routes: [Route]) {
   require routes.size == 1, routes[0].prefix.bytes == ['5'], routes[0].line == 7
+  require routes[0].shortest == 0, routes[0].longest == 15
   claim not none_is_smaller(routes, 25)
 
   // The code for 5 is 011.
-  third = AnyTrie.table(1, [:answer(none), :answer(7)])
+  seven = Destination { line: 7, shortest: 0, longest: 15 }
+  third = AnyTrie.table(1, [:answer(none), :answer(seven)])
   second = AnyTrie.table(1, [:answer(none), third])
   root = AnyTrie.table(1, [second, :answer(none)])
   prove third.entries() == 2 and second.entries() == 4 and root.entries() == 6
   prove third.has_levels(1) and second.has_levels(2) and root.has_levels(3)
   prove every bits: u64 {
-    root.line_for(bits) == if bits >> 61 == 3 { 7 } else { none }
+    root.look_up(bits) == if bits >> 61 == 3 { seven } else { none }
   }
 
   prove every digits: List<u8> {
     if number.is_number(digits) {
-      is_longest_match(routes, digits, root.line_for(u64.wrap(number.key_for(digits) << 4)))
+      is_destination(routes, digits, root.look_up(u64.wrap(number.key_for(digits) << 4)))
     }
   } by {
     number.key_fits(digits)

@@ -14,6 +14,19 @@ pub fn routes_of(pairs: [(Str, Line)]) -> List<Route> {
   pairs.map(((prefix, line)) => Route { prefix, line })
 }
 
+// Makes routes from their prefixes, lines, and shortest and longest lengths.
+pub fn routes_with_lengths(rows: [(Str, Line, Int, Int)]) -> List<Route> {
+  rows.map(((prefix, line, shortest, longest)) => Route { prefix, line, shortest, longest })
+}
+
+// Gives each combination of line and lengths a line of its own, and drops the lengths.
+pub fn with_lines_for_lengths(routes: [Route]) -> List<Route> {
+  routes.map(route => Route {
+    prefix: route.prefix,
+    line: Line(route.line * 256 + route.shortest * 16 + route.longest),
+  })
+}
+
 pub type Digit = Int where 0 <= it <= 9
 
 // With only three lines, neighbors often share one.
@@ -36,6 +49,15 @@ pub fn sketched_routes(sketches: [Sketch], longest: Size) -> List<Route> {
   }
 
   routes
+}
+
+// Gives the routes lengths that are close to their prefixes', so that neighbors often share them.
+pub fn with_drawn_lengths(routes: [Route], drawn: [(u8, u8)]) -> List<Route> {
+  List.filled_by(routes.size, i => {
+    (extra, spread) = drawn.get(i) else return routes[i]
+    longest = min(routes[i].prefix.size + extra % 3, 15)
+    Route { ..routes[i], shortest: max(longest - spread % 3, 0), longest }
+  })
 }
 
 // Returns numbers at and around the places where a prefix can change the answer.

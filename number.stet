@@ -15,6 +15,9 @@ part proofs/number
 // The longest number that E.164 allows.
 internal const max_digits = 15
 
+// A count of a number's digits.
+internal type Length = Int where 0 <= it <= max_digits
+
 internal const key_bits = 4 * max_digits
 internal const key_count = 1 << key_bits
 

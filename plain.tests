@@ -2,7 +2,7 @@
 // share its types, and none of its functions.
 
 import ./number { Depth, Key, Span, key_bits }
-import ./layout { Line }
+import ./layout { Destination }
 import ./runs { BadRoutes, Route }
 import ./strides { Strides }
 
@@ -23,22 +23,22 @@ pub fn span_of(prefix: [u8]) -> Span? {
 }
 
 // The keys from `start` until the next run's start all get this answer.
-pub data Run { start: Key, line: Line? }
+pub data Run { start: Key, to: Destination? }
 
 // A route whose prefix has been packed.
-data Packed { start: Key, end: Int, line: Line, position: Size }
+data Packed { start: Key, end: Int, to: Destination, position: Size }
 
 pub fn flatten(routes: [Route]) -> List<Run> fails BadRoutes {
-  var runs: List<Run> = [Run { start: 0, line: none }]
+  var runs: List<Run> = [Run { start: 0, to: none }]
   var enclosing = List<Packed>()  // The prefixes that the sweep is inside, shortest first.
   for route in pack_and_sort(routes) {
     close_until(route.start, edit enclosing, edit runs)
     if enclosing.last() is some(twin) and twin.start == route.start {
-      if twin.line != route.line { fail :conflict(twin.position, route.position) }
+      if twin.to != route.to { fail :conflict(twin.position, route.position) }
       continue
     }
 
-    start_run(edit runs, route.start, route.line)
+    start_run(edit runs, route.start, route.to)
     enclosing.push(route)
   }
 
@@ -50,7 +50,12 @@ fn pack_and_sort(routes: [Route]) -> List<Packed> fails BadRoutes {
   var packed = List<Packed>()
   for position, route in routes {
     span = span_of(route.prefix) else fail :not_a_prefix(position)
-    packed.push(Packed { start: span.start, end: span.end, line: route.line, position })
+    Route { prefix, line, shortest, longest } = route
+    if shortest > longest or longest < prefix.size { fail :bad_lengths(position) }
+    if shortest is not 0..=15 or longest is not 0..=15 { fail :bad_lengths(position) }
+
+    to = Destination { line, shortest, longest }
+    packed.push(Packed { start: span.start, end: span.end, to, position })
   }
 
   packed.sort_by_int(route => route.start)
@@ -61,14 +66,14 @@ fn pack_and_sort(routes: [Route]) -> List<Packed> fails BadRoutes {
 fn close_until(key: Key, edit enclosing: List<Packed>, edit runs: List<Run>) {
   while enclosing.last()?.end is some(end) and end <= key {
     _ = enclosing.pop()
-    start_run(edit runs, end, enclosing.last()?.line)
+    start_run(edit runs, end, enclosing.last()?.to)
   }
 }
 
-fn start_run(edit runs: List<Run>, start: Key, line: Line?) {
+fn start_run(edit runs: List<Run>, start: Key, to: Destination?) {
   if runs.last()?.start == start { _ = runs.pop() }
-  if runs.last() is some(previous) and previous.line == line { return }
-  runs.push(Run { start, line })
+  if runs.last() is some(previous) and previous.to == to { return }
+  runs.push(Run { start, to })
 }
 
 // For each depth, the sum of some mixed nodes' costs. None can be more than the number of keys.

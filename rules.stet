@@ -1,8 +1,15 @@
 // What the package promises, in words that claims can use. Nothing here is compiled.
 
-import ./layout { Line }
+import ./layout { Destination, Line }
 import ./number { is_number, key_bits, key_for }
 import ./runs { BadRoutes, Route }
+
+// Whether the digits start with this route's prefix, and with no longer one.
+pub spec fn is_best(routes: [Route], digits: [u8], best: Route) -> Bool {
+  best.prefix.bytes.is_prefix_of(digits) and every other in routes {
+    if other.prefix.bytes.is_prefix_of(digits) { other.prefix.size <= best.prefix.size }
+  }
+}
 
 // Whether this is the line of the longest prefix that the digits start with, or none if they start
 // with no prefix.
@@ -11,18 +18,36 @@ pub spec fn is_longest_match(routes: [Route], digits: [u8], line: Line?) -> Bool
     return every route in routes { not route.prefix.bytes.is_prefix_of(digits) }
   }
 
+  any best in routes { best.line == line and is_best(routes, digits, best) }
+}
+
+// The same for the line and the lengths together.
+internal spec fn is_destination(routes: [Route], digits: [u8], destination: Destination?) -> Bool {
+  to = destination else return is_longest_match(routes, digits, none)
   any best in routes {
-    best.line == line and best.prefix.bytes.is_prefix_of(digits) and every other in routes {
-      if other.prefix.bytes.is_prefix_of(digits) { other.prefix.size <= best.prefix.size }
-    }
+    best.line == to.line
+      and best.shortest == to.shortest
+      and best.longest == to.longest
+      and is_best(routes, digits, best)
   }
 }
 
-// Every prefix is a number, and none has two lines.
+// The prefix is a number, and some number that starts with it could have these lengths.
+pub spec fn is_valid(route: Route) -> Bool {
+  is_number(route.prefix.bytes)
+    and 0 <= route.shortest <= route.longest <= 15
+    and route.prefix.size <= route.longest
+}
+
+pub spec fn are_alike(a: Route, b: Route) -> Bool {
+  a.line == b.line and a.shortest == b.shortest and a.longest == b.longest
+}
+
+// Every route is valid, and no prefix has different lines or lengths.
 pub spec fn are_good(routes: [Route]) -> Bool {
   every route in routes {
-    is_number(route.prefix.bytes) and every other in routes {
-      if other.prefix == route.prefix { other.line == route.line }
+    is_valid(route) and every other in routes {
+      if other.prefix == route.prefix { are_alike(other, route) }
     }
   }
 }
@@ -32,19 +57,23 @@ pub spec fn is_at_fault(routes: [Route], problem: BadRoutes) -> Bool {
   match problem {
     :not_a_prefix(at) => at < routes.size
       and not is_number(routes[at].prefix.bytes)
-      and every i in 0..at { is_number(routes[i].prefix.bytes) }
+      and every i in 0..at { is_valid(routes[i]) }
+    :bad_lengths(at) => at < routes.size
+      and is_number(routes[at].prefix.bytes)
+      and not is_valid(routes[at])
+      and every i in 0..at { is_valid(routes[i]) }
     :conflict(first, second) => first < second < routes.size
       and routes[first].prefix == routes[second].prefix
-      and routes[first].line != routes[second].line
-      and every route in routes { is_number(route.prefix.bytes) }
+      and not are_alike(routes[first], routes[second])
+      and every route in routes { is_valid(route) }
   }
 }
 
 // Any trie on the keys of number.stet. A table takes `stride` bits, which pick one of its slots.
-pub spec type AnyTrie = answer(Line?) | table(Int, List<AnyTrie>)
+internal spec type AnyTrie = answer(Destination?) | table(Int, List<AnyTrie>)
 
 // Whether each table has a slot for each pattern of its bits, and no path has too many tables.
-pub spec fn AnyTrie.has_levels(self, levels: Int) -> Bool {
+internal spec fn AnyTrie.has_levels(self, levels: Int) -> Bool {
   match self {
     :answer(_) => true
     :table(stride, slots) => levels > 0
@@ -55,34 +84,34 @@ pub spec fn AnyTrie.has_levels(self, levels: Int) -> Bool {
 }
 
 // Follows the bits from the top down.
-pub spec fn AnyTrie.line_for(self, bits: u64) -> Line? {
+internal spec fn AnyTrie.look_up(self, bits: u64) -> Destination? {
   match self {
-    :answer(line) => line
+    :answer(destination) => destination
     :table(stride, slots) => {
       if not 1 <= stride <= key_bits { return none }
       slot = try slots.get(bits >> (64 - stride))
-      slot.line_for(bits <<% stride)
+      slot.look_up(bits <<% stride)
     }
   }
 }
 
-pub spec fn AnyTrie.entries(self) -> Int {
+internal spec fn AnyTrie.entries(self) -> Int {
   match self {
     :answer(_) => 0
     :table(_, slots) => slots.size + slots.map(slot => slot.entries()).sum()
   }
 }
 
-// Whether every number gets the line of its longest matching prefix.
-pub spec fn AnyTrie.follows(self, routes: [Route]) -> Bool {
+// Whether every number gets the line and the lengths of its longest matching prefix.
+internal spec fn AnyTrie.follows(self, routes: [Route]) -> Bool {
   every digits: List<u8> {
     if is_number(digits) {
-      is_longest_match(routes, digits, @line_for(u64.wrap(key_for(digits) << 4)))
+      is_destination(routes, digits, @look_up(u64.wrap(key_for(digits) << 4)))
     }
   }
 }
 
-// Whether no trie of three levels, at four bytes an entry, routes the numbers in fewer bytes.
+// Whether no trie of three levels, at four bytes an entry, does that in fewer bytes.
 pub spec fn none_is_smaller(routes: [Route], bytes: Int) -> Bool {
   every trie: AnyTrie {
     if trie.has_levels(3) and trie.follows(routes) { bytes <= 4 * trie.entries() }

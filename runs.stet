@@ -5,24 +5,35 @@
 // no answer costs no memory.
 
 import parallel
-import ./layout { Entry, Line }
+import ./layout { Destination, Entry, Line }
 import ./nodes { is_edge, keys_in }
-import ./number { Key, is_number, key_bits, key_count, key_for, span_of }
-import ./rules { are_good, is_at_fault, is_longest_match }
+import ./number { Key, is_number, key_bits, key_count, key_for, max_digits, span_of }
+import ./rules { are_alike, are_good, is_at_fault, is_destination, is_valid }
 
 part proofs/runs
 
 // Sends the numbers that start with `prefix` to `line`. The empty prefix matches every number.
-pub data Route { prefix: Text, line: Line }
+pub data Route {
+  prefix: Text,
+  line: Line,
+
+  // The lengths of its complete numbers, counting the prefix. They're any Int, so that bad ones can
+  // be refused by name.
+  shortest: Int = 0,
+  longest: Int = max_digits,
+}
 
 // Each case has positions in the list of routes.
-pub type BadRoutes = not_a_prefix(Size) | conflict(Size, Size)
+pub type BadRoutes = not_a_prefix(Size) | bad_lengths(Size) | conflict(Size, Size)
 
 BadRoutes is Shown {
   fn text(self) -> Text {
     match self {
       :not_a_prefix(at) => "the prefix of route {at} isn't a string of up to 15 digits"
-      :conflict(first, second) => "routes {first} and {second} give one prefix different lines"
+      :bad_lengths(at) =>
+        "the lengths of route {at} aren't a range within 0 to 15 that's long enough for its prefix"
+      :conflict(first, second) =>
+        "routes {first} and {second} give one prefix different lines or lengths"
     }
   }
 }
@@ -57,7 +68,8 @@ internal spec fn Runs.answer_at(self, key: Int) -> Entry { answer_in(@starts, @a
 internal spec fn gives_longest_match(routes: [Route], digits: [u8], answer: Entry) -> Bool {
   opaque
 
-  layout.is_answer(answer) and is_longest_match(routes, digits, layout.line_if_any(answer))
+  destination = layout.destination_of(answer)
+  answer == layout.answer(destination) and is_destination(routes, digits, destination)
 }
 
 // Whether each number's key has the answer of its longest matching prefix.
@@ -79,7 +91,7 @@ data Packed { start: Key, answer: Entry, size_bits: SizeBits }
 
 type SizeBits = u8 where it <= key_bits
 
-// Stands for a route whose prefix isn't a number. No answer is 0.
+// Stands for a route with a bad prefix or bad lengths. No answer is 0.
 const not_packed = Packed { start: 0, answer: 0, size_bits: 0 }
 
 // A prefix that the sweep is inside.
@@ -212,9 +224,10 @@ fn pack_and_sort(routes: [Route]) -> List<Packed> fails BadRoutes {
     pack_chunk(routes, first, edit chunk)
   })
 
-  // A proof can't follow a parallel pass that fails, so bad prefixes are only marked there.
+  // A proof can't follow a parallel pass that fails, so bad routes are only marked there.
   if packed.find_where(route => route.answer == not_packed.answer) is some(at) {
-    fail BadRoutes.not_a_prefix(at)
+    if span_of(routes[at].prefix) is none { fail BadRoutes.not_a_prefix(at) }
+    fail BadRoutes.bad_lengths(at)
   }
 
   parallel.sort_by_int(edit packed, route => route.start)
@@ -237,14 +250,22 @@ inline fn pack_route(route: Route) -> Packed {
   claim never panics
 
   span = span_of(route.prefix) else return not_packed
+  Route { prefix, line, shortest, longest } = route
+  if not 0 <= shortest <= longest <= max_digits or longest < prefix.size { return not_packed }
+
   size_bits = SizeBits((span.end - span.start).trailing_zeros())
   prove size_bits == key_bits - number.length_for(route.prefix.bytes)
-  Packed { start: span.start, answer: layout.leaf(route.line), size_bits }
+  Packed {
+    start: span.start,
+    answer: layout.leaf(Destination { line, shortest, longest }),
+    size_bits,
+  }
 }
 
-// Names the first route whose prefix has this key, and the first that gives it another line.
+// Names the first route whose prefix has this key, and the first that gives it another line or
+// other lengths.
 fn conflict_at(routes: [Route], key: Key) -> BadRoutes {
-  proved require has_conflict(routes, key), every route in routes { is_number(route.prefix.bytes) }
+  proved require has_conflict(routes, key), every route in routes { is_valid(route) }
   claim is_at_fault(routes, result)
   claim never panics
 
@@ -256,7 +277,7 @@ fn conflict_at(routes: [Route], key: Key) -> BadRoutes {
   }
 
   second = routes.find_where(route => {
-    route.prefix == routes[first].prefix and route.line != routes[first].line
+    route.prefix == routes[first].prefix and route != routes[first]
   }) else never
 
   :conflict(first, second)

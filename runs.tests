@@ -6,23 +6,26 @@ fn runs_of(routes: [Route]) -> List<Run> {
   runs = flatten(routes)
   List.filled_by(runs.starts.size, i => Run {
     start: runs.starts[i],
-    line: layout.line_of(runs.answers[i]),
+    to: layout.destination_of(runs.answers[i]),
   })
 }
 
+fn any_length(line: Line) -> Destination { Destination { line, shortest: 0, longest: 15 } }
+
 test "a longer prefix interrupts the one around it" {
   expect runs_of(routes_of([("56", 2), ("5", 1)])) == [
-    Run { start: 0, line: none },
-    Run { start: 0b011_000 << 54, line: 1 },
-    Run { start: 0b011_100 << 54, line: 2 },
-    Run { start: 0b011_101 << 54, line: 1 },
-    Run { start: 0b100_000 << 54, line: none },
+    Run { start: 0, to: none },
+    Run { start: 0b011_000 << 54, to: any_length(1) },
+    Run { start: 0b011_100 << 54, to: any_length(2) },
+    Run { start: 0b011_101 << 54, to: any_length(1) },
+    Run { start: 0b100_000 << 54, to: none },
   ]
 }
 
 test "routes that change no answer leave no trace" {
-  expect runs_of([]) == [Run { start: 0, line: none }]
-  expect runs_of(routes_of([("", 4), ("12", 4), ("999", 4)])) == [Run { start: 0, line: 4 }]
+  expect runs_of([]) == [Run { start: 0, to: none }]
+  expect runs_of(routes_of([("", 4), ("12", 4), ("999", 4)]))
+    == [Run { start: 0, to: any_length(4) }]
   expect runs_of(routes_of([("7", 1), ("7", 1)])) == runs_of(routes_of([("7", 1)]))
 }
 
@@ -39,7 +42,7 @@ test "a number's run has the slow scan's answer" (sketches: List<Sketch>) {
   for digits in routes.flat_map(route => numbers_near(route.prefix)) {
     number = Number.parse(digits) else panic("not a number")
     run = runs.last_where(run => run.start <= number.key()) else panic("no run")
-    expect run.line == slow_scan(routes, digits)
+    expect run.to?.line == slow_scan(routes, digits)
   }
 }
 
@@ -50,9 +53,26 @@ test "every prefix of the longest number can be a route at once" {
 }
 
 // Sketched routes are all different, so these are drawn from few prefixes, and some are bad.
+const prefixes: List<Text> = [
+  "", "0", "00", "09", "1", "4", "49", "5", "50", "9", "99", "999", "9x",
+]
+
 test "the runs, or the routes at fault, are the plain version's" (drawn: List<(u8, FewLines)>) {
-  prefixes: List<Text> = ["", "0", "00", "09", "1", "4", "49", "5", "50", "9", "99", "999", "9x"]
   routes = drawn.map(((at, line)) => Route { prefix: prefixes[at % prefixes.size], line })
+  expect_same_as_plain(routes)
+}
+
+test "the same goes for routes with lengths" (drawn: List<(u8, u8)>) {
+  lengths = [(0, 15), (0, 15), (0, 3), (3, 3), (3, 15), (2, 2), (4, 3)]
+  routes = drawn.map(((at, kind)) => {
+    (shortest, longest) = lengths[kind % lengths.size]
+    Route { prefix: prefixes[at % prefixes.size], line: 1, shortest, longest }
+  })
+
+  expect_same_as_plain(routes)
+}
+
+fn expect_same_as_plain(routes: [Route]) {
   expected = plain.flatten(routes) catch problem {
     expect flatten(routes) fails found and found == problem
     return

@@ -1,11 +1,13 @@
-import ./layout { child, leaf }
+import ./layout { Destination, Line, child, leaf }
 import ./model { Sketch, sketched_routes }
 import ./runs { flatten }
 import ./strides { choose }
 
+fn to_line(line: Line) -> Entry { leaf(Destination { line, shortest: 0, longest: 15 }) }
+
 test "three levels, worked by hand" {
   // The answer changes at the key 10 01 11, and again at 11.
-  (nowhere, seven, eight) = (leaf(none), leaf(7), leaf(8))
+  (nowhere, seven, eight) = (leaf(none), to_line(7), to_line(8))
   runs = Runs { starts: [0, 0b10_01_11 << 54, 0b11 << 58], answers: [nowhere, seven, eight] }
   tables = build(runs, Strides { root: 2, middle: [2], entries: 12 })
   expect tables.root_size == 4 and tables.root_shift == 62
@@ -16,8 +18,8 @@ test "three levels, worked by hand" {
 
 test "one answer for every key needs no table" {
   tables =
-    build(Runs { starts: [0], answers: [leaf(3)] }, Strides { root: 0, middle: [], entries: 0 })
-  expect tables == Tables { entries: [], root_size: 0, root_shift: 63, only_answer: leaf(3) }
+    build(Runs { starts: [0], answers: [to_line(3)] }, Strides { root: 0, middle: [], entries: 0 })
+  expect tables == Tables { entries: [], root_size: 0, root_shift: 63, only_answer: to_line(3) }
 }
 
 // Small chunks split the tables, and leave no room to write past a run.

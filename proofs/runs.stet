@@ -179,14 +179,18 @@ proof fn sweep_ends(sorted: [Packed], sweep: Sweep, stack: [Enclosing], reached:
 }
 
 spec fn is_packing_of(packed: Packed, route: Route) -> Bool {
-  is_number(route.prefix.bytes)
+  is_valid(route)
     and packed.start == key_for(route.prefix.bytes)
     and packed.size_bits == key_bits - number.length_for(route.prefix.bytes)
-    and packed.answer == layout.answer(route.line)
+    and packed.answer == layout.answer(Destination {
+      line: route.line,
+      shortest: route.shortest,
+      longest: route.longest,
+    })
 }
 
 spec fn is_outcome_of(packed: Packed, route: Route) -> Bool {
-  if is_number(route.prefix.bytes) { is_packing_of(packed, route) } else { packed.answer == 0 }
+  if is_valid(route) { is_packing_of(packed, route) } else { packed.answer == 0 }
 }
 
 spec fn are_packed(sorted: [Packed], routes: [Route]) -> Bool {
@@ -209,7 +213,7 @@ spec fn twins_agree(sorted: [Packed]) -> Bool {
 spec fn has_conflict(routes: [Route], key: Int) -> Bool {
   any a in routes {
     any b in routes {
-      key_for(a.prefix.bytes) == key == key_for(b.prefix.bytes) and a.line != b.line
+      key_for(a.prefix.bytes) == key == key_for(b.prefix.bytes) and not are_alike(a, b)
     }
   }
 }
