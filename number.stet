@@ -32,7 +32,7 @@ const spare_mask: u64 = (1 << spare_bits) - 1
 
 // A telephone number, packed and ready to route.
 pub type Number {
-  // The key, at the top of the word. No lookup reaches the spare bits below it.
+  // The key, at the top of the word. The spare bits, which no lookup reaches, count the digits.
   internal readonly bits: u64,
 }
 
@@ -101,7 +101,10 @@ fn code_each_pair() -> [Code; 1 << 16] {
 // Packs up to 15 ASCII digits. Returns none if there are more, or if there's anything else.
 pub inline fn Number.parse(digits: [u8]) -> Number? {
   claim (result is not none) == (digits.size <= 15 and every c in digits { '0' <= c <= '9' })
-  claim if result is some(number) { number.key() == key_for(digits) }
+  claim if result is some(number) {
+    number.key() == key_for(digits) and number.size() == digits.size
+  }
+
   claim never panics
   claim never allocates
 
@@ -127,10 +130,12 @@ pub inline fn Number.parse(digits: [u8]) -> Number? {
     else => not_digits
   }
 
-  if was_all_digits(bits) { Number { bits } } else { none }
+  if was_all_digits(bits) { Number { bits: bits & ~spare_mask | u64(digits.size) } } else { none }
 }
 
 internal fn Number.key(self) -> Key { Key(@bits >> spare_bits) }
+
+internal fn Number.size(self) -> Length { Length(@bits & spare_mask) }
 
 // Returns the keys of all the numbers that start with a prefix. The first is the prefix's own.
 internal inline fn span_of(prefix: [u8]) -> Span? {

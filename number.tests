@@ -63,3 +63,8 @@ test "every pair of bytes is packed as it would be one at a time" {
     expect span_of(text) == plain.span_of(text)
   }
 }
+
+test "a number knows how many digits it has" {
+  (digit, size) = (each("0", "4", "6", "9"), each(0..=15))
+  expect Number.parse(digit.repeat(size))?.size() == size
+}
