@@ -4,8 +4,8 @@
 //   line = router.route(number)
 //
 // The digits are packed into bits (number.stet), the prefixes are flattened into runs (runs.stet),
-// the smallest strides are chosen (strides.stet), and the tables are listed (survey.stet) and
-// filled in (tables.stet).
+// the smallest strides are chosen (strides.stet), and the tables are listed (survey.stet),
+// filled in (tables.stet) and marked where a longer route lies ahead (stems.stet).
 
 pub module
 must not panic
@@ -16,6 +16,7 @@ import ./number
 import ./router
 import ./rules { are_good, is_at_fault, none_is_smaller }
 import ./runs
+import ./stems
 import ./strides
 import ./tables
 import ./trie { Trie }
@@ -138,5 +139,8 @@ pub fn Plan.build(self, budget_bytes: Int) -> Router fails OverBudget | TooLarge
 
   if @bytes() > max_table_bytes { fail TooLarge { least_bytes: @bytes() } }
   if @bytes() > budget_bytes { fail OverBudget { least_bytes: @bytes() } }
-  Router { trie: Trie.of(tables.build(@runs, @strides)) }
+
+  var built = tables.build(@runs, @strides)
+  stems.mark_all(@runs, edit built)
+  Router { trie: Trie.of(built) }
 }

@@ -2,9 +2,12 @@
 //
 // An entry is 32 bits:
 //
-//   1LLL…LLLL SSSS GGGG 0000   an answer: the line L, for numbers of S to G digits
-//   1111…1111 0000 0000 0000   an answer: no route
+//   1LLL…LLLL SSSS GGGG RRRR   an answer: the line L, for numbers of S to G digits
+//   1111…1111 0000 0000 RRRR   an answer: no route
 //   0AAA…AAAA AAAA AAAA A100   a child: a table's start, plus half its size
+//
+// R is the answer's *reach*. A number that ends up at this entry can be completed by more digits if
+// it has fewer than R. That's G, or 0 with no route, unless stems.stet has raised it.
 //
 // A table's size is a power of two and its start is a multiple of that, so the lowest set bit of a
 // child gives the stride, and the bits above it give the start. No bits go on a separate stride,
@@ -36,7 +39,7 @@ internal spec fn answer(destination: Destination?) -> Entry {
   claim is_answer(result) and destination_of(result) == destination
 
   to = destination else return (1 << 32) - (1 << 12)
-  (1 << 31) + (to.line << 12) + u32((to.shortest << 8) + (to.longest << 4))
+  (1 << 31) + (to.line << 12) + u32((to.shortest << 8) + (to.longest << 4) + to.longest)
 }
 
 internal spec fn is_answer(entry: Entry) -> Bool { entry >= 1 << 31 }
@@ -49,7 +52,7 @@ internal fn leaf(destination: Destination?) -> Entry {
   claim result == answer(destination)
 
   to = destination else return no_route
-  answer_flag | to.line << 12 | u32(to.shortest) << 8 | u32(to.longest) << 4
+  answer_flag | to.line << 12 | u32(to.shortest) << 8 | u32(to.longest) << 4 | u32(to.longest)
 }
 
 internal fn child(start: Size, stride: Stride) -> Entry {
@@ -76,6 +79,10 @@ internal fn destination_of(entry: Entry) -> Destination? {
   line = try line_if_any(entry)
   Destination { line, shortest: Length(entry >> 8 & 15), longest: Length(entry >> 4 & 15) }
 }
+
+internal fn reach_of(entry: Entry) -> Length { Length(entry & 15) }
+
+internal fn with_reach(entry: Entry, reach: Length) -> Entry { entry & ~15 | u32(reach) }
 
 // Takes a child's stride from the top of `bits`, and returns the position of the entry they pick.
 internal inline fn next_position(child: Entry, edit bits: u64) -> u32 {

@@ -130,7 +130,11 @@ pub inline fn Number.parse(digits: [u8]) -> Number? {
     else => not_digits
   }
 
-  if was_all_digits(bits) { Number { bits: bits & ~spare_mask | u64(digits.size) } } else { none }
+  if was_all_digits(bits) { Number.of(Key(bits >> spare_bits), digits.size) } else { none }
+}
+
+internal inline fn Number.of(key: Key, size: Length) -> Number {
+  Number { bits: u64(key) << spare_bits | u64(size) }
 }
 
 internal fn Number.key(self) -> Key { Key(@bits >> spare_bits) }
@@ -206,3 +210,8 @@ fn was_all_digits(bits: u64) -> Bool { u8.wrap(bits) != 0xff }
 
 // Returns how many of a key's bits are left when the zeros at its end are dropped.
 internal fn significant_bits(key: Key) -> Depth { key_bits - (key | key_count).trailing_zeros() }
+
+// Returns how many bits the first digit of a key takes.
+internal fn first_code_length(key: Key) -> Int {
+  if key >> (key_bits - 3) < 0b011 { 4 } else { 3 }
+}
