@@ -2,6 +2,7 @@
 //
 //   router = callrouter.compile(routes, budget_bytes)
 //   line = router.route(number)
+//   advice = router.advise(digits_so_far)
 //
 // The digits are packed into bits (number.stet), the prefixes are flattened into runs (runs.stet),
 // the smallest strides are chosen (strides.stet), and the tables are listed (survey.stet),
@@ -37,6 +38,10 @@ pub type BadRoutes = runs.BadRoutes
 
 // Compiled routes, from `compile` or `Plan.build`.
 pub type Router = router.Router
+
+// What `Router.advise` says: `:connect(line)`, `:connect_or_wait(line)`, `:wait`, `:too_long` or
+// `:vacant`.
+pub type Advice = router.Advice
 
 // The most that an entry can address, which is 8 GiB.
 pub const max_table_bytes = layout.max_entries * entry_bytes

@@ -2,7 +2,7 @@ import random
 import sim
 import ./model {
   Sketch, least_bytes_by_search, numbers_near, routes_of, routes_with_lengths, sketched_routes,
-  slow_scan, with_drawn_lengths, with_lines_for_lengths,
+  slow_advice, slow_scan, with_drawn_lengths, with_lines_for_lengths,
 }
 
 fn number_of(digits: Str) -> Number { Number.parse(digits) else panic("not a number") }
@@ -229,4 +229,95 @@ test "the same lengths throughout cost nothing" (sketches: List<Sketch>) {
   routes = sketched_routes(sketches, 8)
   fixed = routes.map(route => Route { ..route, shortest: 8, longest: 9 })
   expect plan(fixed).bytes() == plan(routes).bytes()
+}
+
+fn expect_advice(router: Router, expected: Advice, dialled: [Str]) {
+  for digits in dialled {
+    expect (digits, router.advise(number_of(digits))) == (digits, expected)
+  }
+}
+
+test "a service code, two fixed lengths and an open one get all five answers" {
+  router = compile(town_routes(), 304)
+  expect_advice(router, :wait, ["", "0", "1", "11", "2", "27", "271", "272828", "0044123"])
+  expect_advice(router, :connect(9), ["112"])
+  expect_advice(router, :connect(7), ["2718"])
+  expect_advice(router, :connect(1), ["2728281"])
+  expect_advice(router, :connect(5), ["004412345678901"])
+  expect_advice(router, :connect_or_wait(5), ["00441234", "00441234567890"])
+  expect_advice(router, :too_long, ["1123", "27182", "2718281", "27282811"])
+  expect_advice(router, :vacant, ["3", "01", "113"])
+}
+
+test "digits that are too long for their own route wait if they lead to another" {
+  router = compile(routes_with_lengths([("1", 1, 1, 1), ("1234", 2, 4, 4)]), 4096)
+  expect_advice(router, :connect_or_wait(1), ["1"])
+  expect_advice(router, :wait, ["12", "123"])
+  expect_advice(router, :connect(2), ["1234"])
+  expect_advice(router, :too_long, ["10", "13", "120", "1235"])
+}
+
+test "with no lengths, only 15 digits are connected for good" {
+  router = compile(routes_of([("2", 1), ("271", 7)]), 160)
+  expect_advice(router, :wait, [""])
+  expect_advice(router, :connect_or_wait(1), ["2", "27"])
+  expect_advice(router, :connect(7), ["271828182845904"])
+  expect_advice(router, :vacant, ["3"])
+
+  nines = compile(routes_of([("999999999999999", 65_535)]), 393_216)
+  expect_advice(nines, :wait, ["99999999999999"])
+  expect_advice(nines, :connect(65_535), ["999999999999999"])
+  expect_advice(nines, :vacant, ["99999999999990"])
+}
+
+test "a router with no tables gives advice too" {
+  router = compile(routes_with_lengths([("", 4, 7, 7)]), 0)
+  expect_advice(router, :wait, ["", "555123"])
+  expect_advice(router, :connect(4), ["5551234"])
+  expect_advice(router, :too_long, ["55512345"])
+  expect_advice(compile([], 0), :vacant, ["", "5"])
+  expect_advice(compile(routes_with_lengths([("", 524_286, 0, 0)]), 0), :connect(524_286), [""])
+}
+
+// Asks after every digit of each number.
+fn expect_same_as_slow_advice(routes: [Route], numbers: [Text]) {
+  router = compile(routes, max_table_bytes)
+  dialled =
+    Set.of(numbers.flat_map(digits => List.filled_by(digits.size + 1, n => copy digits[..n])))
+  for digits in dialled {
+    expect_advice(router, slow_advice(routes, digits), [digits])
+    expect dial(router, digits) == slow_scan(routes, digits)
+  }
+}
+
+test "a route that its ten extensions hide keeps nobody waiting" {
+  extensions = List.filled_by(10, n => Route { prefix: "4{n}", line: 2, shortest: 2, longest: 2 })
+  router = compile(routes_with_lengths([("4", 1, 5, 9)]) + extensions, 4096)
+  expect_advice(router, :wait, ["", "4"])
+  expect_advice(router, :connect(2), ["40", "49"])
+  expect_advice(router, :too_long, ["400", "49999"])
+}
+
+test "every step toward a prefix of 15 digits gets the slow search's advice" {
+  prefix = each("000000000000000", "444444444444444", "999999999999999", "168368168368168")
+  routes = routes_with_lengths([(prefix, 1, 15, 15), (prefix[..each(0, 7, 14)], 2, 0, 14)])
+  numbers = List.filled_by(16, size => numbers_near(prefix[..size])).flat_map(near => near)
+  expect_same_as_slow_advice(routes[..each(1, 2)], numbers)
+}
+
+test "every digit gets the slow search's advice" (sketches: List<Sketch>, drawn: List<(u8, u8)>) {
+  routes = with_drawn_lengths(sketched_routes(sketches.first_items(8), 8), drawn)
+  expect_same_as_slow_advice(routes, routes.flat_map(route => numbers_near(route.prefix)))
+}
+
+test "sparse and dense plans advise every number of up to four digits as the slow search does" {
+  count = each(3, 30, 200)
+  var rng = random.new(count), found = Map<Text, Route>()
+  for _ in 0..count {
+    prefix = copy rng.below(1000).zero_pad(3).first_bytes(rng.between(1, 3))
+    longest = rng.between(prefix.size, 4)
+    found[prefix] = Route { prefix, line: 1, shortest: longest - rng.below(2), longest }
+  }
+
+  expect_same_as_slow_advice(found.values(), List.filled_by(10_000, n => n.zero_pad(4)))
 }

@@ -2,12 +2,47 @@
 // calls the package's code.
 
 import ./layout { Line }
+import ./router { Advice }
 import ./runs { Route }
 
 // Returns the line of the longest prefix that a number starts with.
 pub fn slow_scan(routes: [Route], number: Str) -> Line? {
   matching = routes.filter(route => number.starts_with(route.prefix))
   matching.max_by(route => route.prefix.size)?.line
+}
+
+fn is_complete(routes: [Route], number: Str) -> Bool {
+  matching = routes.filter(route => number.starts_with(route.prefix))
+  best = matching.max_by(route => route.prefix.size) else return false
+  best.shortest <= number.size <= best.longest
+}
+
+// Tries each next digit. Once no prefix lies ahead the digits make no difference, so one will do.
+fn has_longer_complete(routes: [Route], digits: Str) -> Bool {
+  if digits.size == 15 { return false }
+  is_prefix_ahead =
+    routes.any(route => route.prefix.size > digits.size and route.prefix.starts_with(digits))
+  for digit in 0..if is_prefix_ahead { 10 } else { 1 } {
+    longer = "{digits}{digit}"
+    if is_complete(routes, longer) or has_longer_complete(routes, longer) { return true }
+  }
+
+  false
+}
+
+// Searches for the advice by its definition.
+pub fn slow_advice(routes: [Route], digits: Str) -> Advice {
+  match (
+    slow_scan(routes, digits),
+    is_complete(routes, digits),
+    has_longer_complete(routes, digits),
+  ) {
+    (some(line), true, false) => :connect(line)
+    (some(line), true, true) => :connect_or_wait(line)
+    (_, _, true) => :wait
+    (some(_), _, false) => :too_long
+    (none, _, false) => :vacant
+  }
 }
 
 pub fn routes_of(pairs: [(Str, Line)]) -> List<Route> {

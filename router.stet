@@ -14,6 +14,14 @@ const block_size = 256
 // Compiled routes. They never change, so to change a route, compile a new Router.
 pub type Router { internal trie: Trie }
 
+// What an exchange should do with the digits that it has so far.
+pub type Advice =
+  | connect(Line)          // They're complete, and no longer number that starts with them is.
+  | connect_or_wait(Line)  // They're complete, and so is some longer number. Run the timer.
+  | wait                   // They aren't complete, but some longer number is.
+  | too_long               // No number that starts with them is complete, and a prefix matches.
+  | vacant                 // No number that starts with them is complete, and no prefix matches.
+
 // Returns the line that the tables have for a number.
 internal spec fn line_in(trie: Trie, number: Number) -> Line? {
   layout.line_if_any(try trie.look_up(number.bits))
@@ -41,22 +49,47 @@ pub inline fn Router.route(self, number: Number) -> Line? {
   claim never allocates
   claim never panics
 
-  proof follows_path(@trie, number)
+  line_of(find_answer(@trie, number))
+}
+
+// Says whether to connect, wait or give up, once these digits have been dialled.
+pub inline fn Router.advise(self, dialled: Number) -> Advice {
+  claim Slots.read.calls.size <= 3
+  claim Slots.prefetch never called
+  claim never allocates
+  claim never panics
+
+  answer = find_answer(@trie, dialled)
+  can_go_on = dialled.size() < layout.reach_of(answer)
+  to = layout.destination_of(answer) else return if can_go_on { :wait } else { :vacant }
+  if to.shortest <= dialled.size() <= to.longest {
+    if can_go_on { :connect_or_wait(to.line) } else { :connect(to.line) }
+  } else {
+    if can_go_on { :wait } else { :too_long }
+  }
+}
+
+inline fn find_answer(trie: Trie, number: Number) -> Entry {
+  claim result == trie.look_up(number.bits) and is_answer(result)
+  claim Slots.read.calls.size <= 3
+  claim never panics
+
+  proof follows_path(trie, number)
 
   // Every slot is in range unless there are no tables, so one test serves for both.
-  var entry = @trie.only_answer
-  slot = root_slot(@trie, number)
-  if slot < @trie.all().size() {
-    entry = @trie.all().read(slot)
+  var entry = trie.only_answer
+  slot = root_slot(trie, number)
+  if slot < trie.all().size() {
+    entry = trie.all().read(slot)
     if is_child(entry) {
-      below = @trie.below_root()
-      var bits = after_root(@trie, number)
+      below = trie.below_root()
+      var bits = after_root(trie, number)
       entry = below.read(next_position(entry, edit bits))
       if is_child(entry) { entry = below.read(next_position(entry, edit bits)) }
     }
   }
 
-  line_of(entry)
+  entry
 }
 
 // Routes each number as `route` would, and puts its answer at the same position in `lines`.
