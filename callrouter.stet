@@ -95,7 +95,7 @@ pub spec fn planned_bytes(routes: [Route]) -> Int {
 
 // The shape of a trie whose tables haven't been allocated yet.
 pub type Plan { runs: runs.Runs, strides: strides.Strides }
-  claim runs.are_runs(@runs.starts, @runs.answers)
+  claim runs.are_runs(@runs.starts, @runs.answers) and @runs.are_needed()
   claim @strides.are_best(@runs.starts[1..]) and 0 <= @strides.entries <= number.key_count
 
 // Works out the smallest three-level trie for the routes, without building it.
@@ -147,5 +147,12 @@ pub fn Plan.build(self, budget_bytes: Int) -> Router fails OverBudget | TooLarge
 
   var built = tables.build(@runs, @strides)
   stems.mark_all(@runs, edit built)
-  Router { trie: Trie.of(built) }
+  finished = Router { trie: Trie.of(built) }
+  prove every routes: List<Route> {
+    if @follows(routes) { finished.follows(routes) }
+  } by {
+    router.follows_routes(finished, @runs, routes)
+  }
+
+  finished
 }

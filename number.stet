@@ -65,6 +65,9 @@ internal spec fn length_for(digits: [u8]) -> Int {
   if digits.size == 0 { 0 } else { code_length(digits[0]) + length_for(digits[1..]) }
 }
 
+// Returns the bits of the `Number` for these digits.
+internal spec fn bits_for(digits: [u8]) -> u64 { u64.wrap((key_for(digits) << 4) + digits.size) }
+
 // The code for one digit or two, at the top of the word, with its length in the spare bits.
 type Code = u64
 
@@ -102,7 +105,9 @@ fn code_each_pair() -> [Code; 1 << 16] {
 pub inline fn Number.parse(digits: [u8]) -> Number? {
   claim (result is not none) == (digits.size <= 15 and every c in digits { '0' <= c <= '9' })
   claim if result is some(number) {
-    number.key() == key_for(digits) and number.size() == digits.size
+    number.key() == key_for(digits)
+      and number.size() == digits.size
+      and number.bits == bits_for(digits)
   }
 
   claim never panics
@@ -211,7 +216,11 @@ fn was_all_digits(bits: u64) -> Bool { u8.wrap(bits) != 0xff }
 // Returns how many of a key's bits are left when the zeros at its end are dropped.
 internal fn significant_bits(key: Key) -> Depth { key_bits - (key | key_count).trailing_zeros() }
 
-// Returns how many bits the first digit of a key takes.
-internal fn first_code_length(key: Key) -> Int {
-  if key >> (key_bits - 3) < 0b011 { 4 } else { 3 }
+// Drops a key's first digit, and returns how many bits that took.
+internal fn drop_digit(edit key: Key) -> Int {
+  claim key == after_digit(old key) and result == code_length(first_digit(old key))
+
+  length = if key < 0b011 << (key_bits - 3) { 4 } else { 3 }
+  key = (key & ((key_count >> length) - 1)) << length
+  length
 }

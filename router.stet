@@ -1,9 +1,10 @@
 // Looks numbers up in the finished tables.
 
 import ./layout { Entry, Line, entry_bytes, is_answer, is_child, line_of, next_position }
-import ./number { Number }
+import ./number { Number, bits_for, is_number }
 import ./rules { is_longest_match }
-import ./runs { Route }
+import ./runs { Route, Runs }
+import ./stems
 import ./trie { Slots, Trie }
 
 part proofs/router

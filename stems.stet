@@ -9,42 +9,107 @@
 // and any other number in it is longer. So raising the slot's reach to just past the stem's length
 // affects no other number, and needs no more slots.
 
-import ./layout { is_child, next_position, reach_of }
-import ./number { Key, Length, Number, key_bits, max_digits }
-import ./runs { Runs }
-import ./tables { Tables }
+import ./costs
+import ./layout { Entry, is_answer, is_child, next_position, reach_of }
+import ./nodes { keys_in }
+import ./number {
+  Key, Length, Number, bits_for, is_number, key_bits, key_for, keys_under, length_for, max_digits,
+}
+import ./runs { Runs, answer_of_run, are_runs }
+import ./tables { Tables, descend }
+
+part proofs/stems
+
+internal spec fn is_stem(runs: Runs, digits: [u8]) -> Bool {
+  any start in runs.starts {
+    key_for(digits) < start < key_for(digits) + keys_under(digits)
+  }
+}
+
+// Whether this is the answer of the number's run, with a reach that's past the number if it already
+// was or if the number is a stem.
+internal spec fn is_marked(runs: Runs, digits: [u8], entry: Entry) -> Bool {
+  plain = runs.answer_at(key_for(digits))
+  entry >> 4 == plain >> 4
+    and (digits.size < entry & 15) == (digits.size < plain & 15 or is_stem(runs, digits))
+}
 
 internal fn mark_all(runs: Runs, edit tables: Tables) {
-  for run in 1..runs.starts.size {
-    // A reach of 15 can't be raised, and that's what a route with no lengths has.
-    reach = reach_of(runs.answers[run - 1])
-    if reach < max_digits {
-      mark_run(runs.starts[run - 1], runs.starts[run], reach, edit tables)
+  proved require are_built(runs, tables)
+  claim tables.entries.size == old tables.entries.size
+  claim every bits: u64 { tables.look_up(bits) is not none }
+  claim every digits: List<u8> {
+    if is_number(digits) {
+      tables.look_up(bits_for(digits)) is some(entry) and is_marked(runs, digits, entry)
     }
   }
-}
 
-// Marks the stems in the run from `start` until `end`. They're the beginnings of the number at
-// `end`.
-fn mark_run(start: Key, end: Key, reach: Length, edit tables: Tables) {
-  var size = 0, bits_left = key_bits
-  while end >> bits_left << bits_left != end {
-    stem = end >> bits_left << bits_left
-    if stem >= start and size >= reach { mark(Number.of(stem, size), edit tables) }
-    bits_left -= number.first_code_length((end - stem) << (key_bits - bits_left))
-    size += 1
+  claim never panics
+  claim terminates
+
+  spec plain = tables
+  proof marking_starts(runs, plain)
+  for run in 0..runs.starts.size - 1 {
+    invariant has_marked(runs, plain, tables, run, 0)
+
+    // A reach of 15 can't be raised, and that's what a route with no lengths has.
+    (start, end, reach) = (runs.starts[run], runs.starts[run + 1], reach_of(runs.answers[run]))
+    if reach == max_digits {
+      proof finishes_run(runs, plain, tables, run, 0)
+      continue
+    }
+
+    // The stems in a run are beginnings of the number at which the next run starts.
+    spec digits = next_number(runs, run)
+    var size = 0, bits_left = key_bits, rest: Key = end
+    while rest != 0 {
+      invariant 0 <= size <= digits.size and rest == key_for(digits[size..])
+      invariant bits_left == key_bits - length_for(digits[..size])
+      invariant has_marked(runs, plain, tables, run, size)
+      decreases max_digits - size
+
+      proof number.drops_digit(digits, size)
+      proof cuts_key_short(digits, size)
+      stem = end >> bits_left << bits_left
+      if stem >= start and size >= reach {
+        spec before = tables
+        proof can_mark(runs, plain, tables, run, size)
+        raise_reach(Number.of(stem, size), edit tables)
+        proof marks_stem(runs, plain, before, tables, run, size)
+      } else {
+        proof skips_stem(runs, plain, tables, run, size)
+      }
+
+      bits_left -= number.drop_digit(edit rest)
+      size += 1
+    }
+
+    proof number.drops_digit(digits, size)
+    proof finishes_run(runs, plain, tables, run, size)
   }
+
+  proof marking_ends(runs, plain, tables)
 }
 
-fn mark(stem: Number, edit tables: Tables) {
-  edit entry = tables.entries[position_of(tables, stem.bits)]
-  entry = layout.with_reach(entry, stem.size() + 1)
+fn raise_reach(stem: Number, edit tables: Tables) {
+  proved require stem.bits & 15 < max_digits, has_answer(tables, stem.bits)
+  claim is_raised(old tables, tables, stem.bits)
+  claim never panics
+
+  position = position_of(tables, stem.bits)
+  tables.entries[position] = layout.with_reach(tables.entries[position], stem.size() + 1)
 }
 
 // Returns the position of the answer that a number's bits lead to.
 fn position_of(tables: Tables, bits: u64) -> Size {
+  proved require has_answer(tables, bits)
+  claim result == tables.position_of(bits)
+  claim never panics
+
   var position = Size(bits >> tables.root_shift), rest = bits *% u64(tables.root_size)
-  for _ in 0..2 {
+  for reads in 0..2 {
+    invariant tables.follow(position, rest, 2 - reads) == tables.position_of(bits)
+
     entry = tables.entries[position]
     if is_child(entry) {
       position = tables.root_size + next_position(entry, edit rest)

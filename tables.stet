@@ -39,6 +39,37 @@ internal spec fn descend(below: [Entry], entry: Entry, bits: u64, reads: Int) ->
   descend(below, next, bits <<% stride, reads - 1)
 }
 
+// Returns the position of the last entry that a lookup reads.
+internal spec fn Tables.position_of(self, bits: u64) -> Int {
+  @follow(bits >> @root_shift, bits *% u64(@root_size), 2)
+}
+
+internal spec fn Tables.follow(self, position: Int, bits: u64, reads: Int) -> Int {
+  decreases max(reads, 0)
+
+  entry = @entries.get(position) else return position
+  if layout.is_answer(entry) or entry == 0 or reads <= 0 { return position }
+  stride = layout.stride_of(entry)
+  next = @root_size + layout.start_of(entry) + (bits >> (64 - stride))
+  @follow(next, bits <<% stride, reads - 1)
+}
+
+// Whether an entry that serves a key in a mixed node serves none outside it.
+internal spec fn Tables.keeps_apart(self, cuts: [Int]) -> Bool {
+  opaque
+
+  every a: u64 {
+    every b: u64 {
+      every bits: Depth {
+        node = nodes.node_of(a >> 4, bits)
+        if @position_of(a) == @position_of(b) and costs.is_mixed(cuts, node, bits) {
+          node <= b >> 4 < node + keys_in(bits)
+        }
+      }
+    }
+  }
+}
+
 // One core fills this many entries at a time, so small tables start no threads.
 const entries_per_chunk = 1 << 17
 
@@ -52,6 +83,10 @@ internal fn build(runs: Runs, strides: Strides, chunk_size: Size = entries_per_c
 
   claim result.entries.size == strides.entries
   claim every bits: u64 { result.look_up(bits) == runs.answer_at(bits >> 4) }
+  claim if runs.starts.size > 1 {
+    result.entries.size > 0 and result.keeps_apart(runs.starts[1..])
+  }
+
   claim never panics
   claim terminates
 
@@ -78,6 +113,7 @@ internal fn build(runs: Runs, strides: Strides, chunk_size: Size = entries_per_c
     finds_answer(work, bits)
   }
 
+  proof slots_are_apart(work)
   built
 }
 

@@ -230,6 +230,63 @@ spec fn Work.is_on_path(self, key: Int, stride: Int, i: Int) -> Bool {
     and @tables[stride][i].node(@cuts()) == nodes.node_of(key, @tables[stride][i].bits())
 }
 
+// Returns the stride of the table that has a position, searching from `least`.
+spec fn stride_at(places: Places, offset: Int, least: Stride) -> Stride {
+  decreases max_stride - least
+
+  if least == max_stride or places[least] <= offset { return least }
+  stride_at(places, offset, least + 1)
+}
+
+proof fn finds_stride(places: Places, offset: Int, least: Stride, stride: Stride) {
+  require least <= stride, places[stride] <= offset
+  require every narrower in 1..stride { offset < places[narrower] }
+  decreases stride - least
+  claim stride_at(places, offset, least) == stride
+
+  if least < stride { finds_stride(places, offset, least + 1, stride) }
+}
+
+// The keys that an entry stands for.
+spec data Slot { node: Int, bits: Int }
+
+spec fn Work.slot_at(self, position: Int) -> Slot {
+  opaque
+
+  offset = position - @built.root_size
+  if offset < 0 {
+    return Slot { node: slot_key(0, position, key_bits - @root), bits: key_bits - @root }
+  }
+
+  stride = stride_at(@places, offset, 1)
+  list = @tables.get(stride) else return Slot { node: 0, bits: 0 }
+  table = list.get((offset - @places[stride]) >> stride) else return Slot { node: 0, bits: 0 }
+  Slot {
+    node: key_at(@cuts(), list, stride, offset - @places[stride]),
+    bits: table.bits() - stride,
+  }
+}
+
+// Whether an entry stands for a node that has the key in it, and no cut.
+spec fn Work.ends_at(self, key: Int, position: Int) -> Bool {
+  Slot { node, bits } = @slot_at(position)
+  node == nodes.node_of(key, bits) and not costs.is_mixed(@cuts(), node, bits)
+}
+
+proof fn slot_in_table(work: Work, stride: Stride, i: Int, slot: Int) {
+  require is_laid_out(work.runs, work.tables, work.places), work.tables.size == max_stride + 1
+  require 0 <= i < work.tables[stride].size, 0 <= slot < 1 << stride
+
+  (list, index) = (work.tables[stride], (i << stride) + slot)
+  found = work.slot_at(work.built.root_size + work.places[stride] + index)
+  claim found.node == key_at(work.cuts(), list, stride, index)
+  claim found.bits == list[i].bits() - stride
+
+  stride_has_room(work.runs, work.tables, work.places, stride)
+  prove index >> stride == i and 0 <= index < list.size << stride
+  finds_stride(work.places, work.places[stride] + index, 1, stride)
+}
+
 // The slot that a key picks in a table has its answer, or refers to the next table on its path.
 proof fn reads_table(work: Work, key: Key, stride: Stride, i: Int) {
   require work.is_done(), work.is_on_path(key, stride, i)
@@ -245,6 +302,7 @@ proof fn reads_table(work: Work, key: Key, stride: Stride, i: Int) {
     and position < work.built.entries.size
   claim work.built.entries[position] == work.runs.answer_at(key)
     or (table.depth == work.root and work.leads_on(key, position, work.root + stride))
+  claim if layout.is_answer(work.built.entries[position]) { work.ends_at(key, position) }
 
   cuts_rise(work.runs)
   prove survey.is_sound(cuts, work.tables, work.root, stride, table)
@@ -273,6 +331,7 @@ proof fn reads_table(work: Work, key: Key, stride: Stride, i: Int) {
   }
 
   slot_has_one_answer(work.runs, key, slot_bits)
+  slot_in_table(work, stride, i, slot)
 }
 
 // Whether the entry at a position refers to a table at this depth on a key's path.
@@ -316,6 +375,7 @@ proof fn reads_root(work: Work, key: Key) {
   slot = key >> bits
   claim slot < work.built.root_size
   claim work.built.entries[slot] == work.runs.answer_at(key) or work.leads_on(key, slot, work.root)
+  claim if layout.is_answer(work.built.entries[slot]) { work.ends_at(key, slot) }
 
   cuts_rise(work.runs)
   nodes.key_has_slot(0, work.root, bits, key)
@@ -343,9 +403,11 @@ proof fn descends_to_answer(work: Work, bits: u64, position: Int, depth: Depth, 
 
   require entry == work.runs.answer_at(key)
     or (work.leads_on(key, position, depth) and reads >= if depth == work.root { 2 } else { 1 })
+  require if layout.is_answer(entry) { work.ends_at(key, position) }
   decreases reads
 
   claim descend(below, entry, bits <<% depth, reads) == work.runs.answer_at(key)
+  claim work.ends_at(key, work.built.follow(position, bits <<% depth, reads))
 
   answers_are_answers(work.runs.starts, work.runs.answers, key)
   if entry != work.runs.answer_at(key) {
@@ -361,6 +423,7 @@ proof fn descends_to_answer(work: Work, bits: u64, position: Int, depth: Depth, 
 proof fn finds_answer(work: Work, bits: u64) {
   require work.is_done()
   claim work.built.look_up(bits) == work.runs.answer_at(bits >> 4)
+  claim work.ends_at(bits >> 4, work.built.position_of(bits))
 
   key = Key(bits >> 4)
   reads_root(work, key)
@@ -372,4 +435,61 @@ proof fn root_by_shifts(bits: u64, root: Depth) {
   require root > 0
   claim bits >> (64 - root) == bits >> 4 >> (key_bits - root)
   claim bits *% (u64(1) << root) == bits <<% root
+}
+
+// A node with no cut can't contain a mixed one, so it's inside any that it meets.
+proof fn is_inside_mixed(cuts: [Int], a: Key, b: Key, slot_bits: Int, bits: Int) {
+  (slot, node) = (nodes.node_of(a, slot_bits), nodes.node_of(a, bits))
+
+  require slot == nodes.node_of(b, slot_bits)
+  require not costs.is_mixed(cuts, slot, slot_bits), costs.is_mixed(cuts, node, bits)
+
+  claim node <= b < node + keys_in(bits)
+
+  nodes.key_is_in_its_node(a, bits)
+  nodes.key_is_in_its_node(a, slot_bits)
+  nodes.key_is_in_its_node(b, slot_bits)
+  if bits <= slot_bits {
+    nodes.node_divides(slot, slot_bits, bits)
+    nodes.node_is_between(a, bits, slot, slot + keys_in(slot_bits))
+  } else {
+    nodes.node_divides(node, bits, slot_bits)
+    nodes.node_is_between(a, slot_bits, node, node + keys_in(bits))
+  }
+}
+
+proof fn shares_slot(work: Work, a: u64, b: u64, bits: Depth) {
+  require work.is_done()
+
+  node = nodes.node_of(a >> 4, bits)
+  claim if work.built.position_of(a) == work.built.position_of(b)
+      and costs.is_mixed(work.cuts(), node, bits) {
+    node <= b >> 4 < node + keys_in(bits)
+  }
+
+  position = work.built.position_of(a)
+  if position == work.built.position_of(b) and costs.is_mixed(work.cuts(), node, bits) {
+    finds_answer(work, a)
+    finds_answer(work, b)
+    is_inside_mixed(work.cuts(), Key(a >> 4), Key(b >> 4), work.slot_at(position).bits, bits)
+  }
+}
+
+proof fn slots_are_apart(work: Work) {
+  require work.is_done()
+  claim work.built.keeps_apart(work.cuts())
+
+  prove every a: u64 {
+    every b: u64 {
+      every bits: Depth {
+        node = nodes.node_of(a >> 4, bits)
+        if work.built.position_of(a) == work.built.position_of(b)
+            and costs.is_mixed(work.cuts(), node, bits) {
+          node <= b >> 4 < node + keys_in(bits)
+        }
+      }
+    }
+  } by {
+    shares_slot(work, a, b, bits)
+  }
 }

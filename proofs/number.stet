@@ -216,3 +216,50 @@ internal proof fn cut_short_can_be_dialled(key: Key, bits: Depth, most: Int) {
     prove after_digit(short) == after_digit(key) >> more << more
   }
 }
+
+internal proof fn bits_hold_key(digits: [u8]) {
+  require is_number(digits)
+  claim bits_for(digits) >> 4 == key_for(digits) and bits_for(digits) & 15 == digits.size
+
+  key_fits(digits)
+}
+
+proof fn length_grows(digits: [u8], size: Int) {
+  require 0 <= size < digits.size
+  decreases size
+  claim length_for(digits[..size + 1]) == length_for(digits[..size]) + code_length(digits[size])
+
+  if size > 0 {
+    length_grows(digits[1..], size - 1)
+    prove digits[..size + 1][1..] == digits[1..][..size]
+    prove digits[..size][1..] == digits[1..][..size - 1]
+  }
+}
+
+// What `drop_digit` does to the key of the digits after the first `size`.
+internal proof fn drops_digit(digits: [u8], size: Int) {
+  require is_number(digits), 0 <= size <= digits.size
+
+  rest = key_for(digits[size..])
+  claim (rest == 0) == (size == digits.size)
+  claim if size < digits.size {
+    after_digit(rest) == key_for(digits[size + 1..])
+      and length_for(digits[..size + 1])
+        == length_for(digits[..size]) + code_length(first_digit(rest))
+  }
+
+  if size < digits.size {
+    prove digits[size..][1..] == digits[size + 1..]
+    splits_key(digits[size..])
+    length_grows(digits, size)
+  }
+}
+
+proof fn splits_key(digits: [u8]) {
+  require is_number(digits), digits.size > 0
+  claim key_for(digits) > 0 and after_digit(key_for(digits)) == key_for(digits[1..])
+  claim code_length(first_digit(key_for(digits))) == code_length(digits[0])
+
+  key_fits(digits[1..])
+  prove key_for(digits[1..]) % 16 == 0
+}

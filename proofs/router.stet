@@ -80,3 +80,35 @@ spec fn needs_third(paths: [Path], i: Int) -> Bool {
 spec fn is_listed(list: [u8], count: Int, i: Int) -> Bool {
   any at, item in list { at < count and item == i }
 }
+
+// Whether each number leads to its run's answer, as stems.stet leaves it.
+internal spec fn Router.holds(self, runs: Runs) -> Bool {
+  every digits: List<u8> {
+    if is_number(digits) {
+      @trie.look_up(bits_for(digits)) is some(entry) and stems.is_marked(runs, digits, entry)
+    }
+  }
+}
+
+proof fn routes_number(router: Router, runs: Runs, routes: [Route], digits: [u8], dialled: Number) {
+  require router.holds(runs), runs.follow(routes), is_number(digits)
+  require dialled.bits == bits_for(digits)
+  claim is_longest_match(routes, digits, router.route(dialled))
+
+  plain = runs.answer_at(number.key_for(digits))
+  prove line_in(router.trie, dialled) == layout.line_if_any(plain)
+  prove rules.is_destination(routes, digits, layout.destination_of(plain))
+}
+
+internal proof fn follows_routes(router: Router, runs: Runs, routes: [Route]) {
+  require router.holds(runs), runs.follow(routes)
+  claim router.follows(routes)
+
+  prove every digits: List<u8> {
+    if Number.parse(digits) is some(dialled) {
+      is_longest_match(routes, digits, router.route(dialled))
+    }
+  } by {
+    if Number.parse(digits) is some(parsed) { routes_number(router, runs, routes, digits, parsed) }
+  }
+}

@@ -75,6 +75,9 @@ fn is_complete(size: Int, best: Match?) -> Bool {
 }
 
 fn Directory.has_longer_complete(self, digits: Str, best: Match?) -> Bool {
+  decreases max(15 - digits.size, 0)
+
+  if digits.size >= 15 { return false }
   if not @unfinished.has(digits) {
     return any size in digits.size + 1..16 { is_complete(size, best) }
   }
