@@ -35,5 +35,5 @@ None.
 - The budget covers the finished tables, and not the memory used in compiling.
 - The three reads don't include packing the digits, and fetching an entry ahead is part of reading
   it.
-- The highest line may come down to make room in an entry, but never below 65,535.
+- The highest line, which README.md gives, must never be below 65,535.
 - Routes that need over 8 GiB fail with `TooLarge` whatever the budget, and never with `OverBudget`.

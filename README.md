@@ -1,7 +1,8 @@
 # callrouter
 Routes telephone calls by their longest matching prefix, in at most three table reads. Give it
 prefixes, their outgoing lines and a memory budget, and it compiles the smallest trie of three
-levels, or tells you the least budget that would do.
+levels, or tells you the least budget that would do. It can also say, after each digit, whether
+dialling has finished.
 
 Add it to a program with `stet add PATH/TO/THIS/FOLDER exchange/callrouter`, and then:
 
@@ -28,20 +29,60 @@ demo/main.stet also recovers from a budget that's too small. Build and run it wi
 | `Number.parse(digits)` | Packs up to 15 ASCII digits, or returns none. |
 | `router.route(number)` | Returns the line, or none if no prefix matches. |
 | `router.route_all(numbers, edit lines)` | The same for many numbers, faster. The two lists must be the same size. |
+| `router.advise(digits_so_far)` | Says whether to connect, wait or give up. See below. |
 | `router.bytes()` | Returns the size of the tables. |
 
 Numbers and prefixes have up to 15 digits, and needn't all be the same length. The empty prefix is
-a default route. A line is from 0 to 2^31 - 2.
+a default route. A line is from 0 to 524,286.
 
 | Failure | Why |
 |-|-|
-| `BadRoutes` | A prefix isn't digits or is too long, or has two different lines. It says which routes. |
+| `BadRoutes` | A prefix isn't digits or is too long (`:not_a_prefix`), a route's lengths are impossible (`:bad_lengths`), or a prefix has different lines or lengths (`:conflict`). It says which routes. |
 | `OverBudget { least_bytes }` | The tables don't fit. A budget of `least_bytes` will work. |
 | `TooLarge { least_bytes }` | The tables would be over 8 GiB, which is all that an entry can address. |
 
 Size depends much more on how long the prefixes are than on how many there are. A lone prefix of 15
 digits can take 12 MiB, since three reads have to cover up to 60 bits. 300,000 random prefixes take
 14 MB if they have 7 digits and 1 GB if they have 12, and with 15 they're `TooLarge`.
+
+## Knowing when dialling has finished
+A route may give the `shortest` and `longest` length of its numbers, counting the prefix. They
+default to 0 and 15. They must be in order and within that range, and the longest can't be less
+than the prefix's own length. A number is *complete* if its length is within those of its longest
+matching prefix. `route` and `route_all` ignore lengths.
+
+```stet
+import exchange/callrouter { Number, Route }
+
+fn main() {
+  routes = [
+    Route { prefix: "2", line: 1, shortest: 7, longest: 7 },
+    Route { prefix: "271", line: 7, shortest: 4, longest: 4 },
+  ]
+
+  router = callrouter.compile(routes, 64 << 10)
+  for dialled in ["2", "27", "271", "2718"] {
+    so_far = Number.parse(dialled) else return Console.print("not a number")
+    match router.advise(so_far) {
+      :wait => Console.print("{dialled}: wait")  // 2, 27 and 271
+      :connect(line) => Console.print("{dialled}: line {line}")  // 2718: line 7
+      :connect_or_wait(line) => Console.print("{dialled}: line {line}, unless more digits come")
+      :too_long | :vacant => Console.print("{dialled}: no such number")
+    }
+  }
+}
+```
+
+| Advice | The digits are complete | A longer number that starts with them is |
+|-|-|-|
+| `:connect(line)` | yes | no |
+| `:connect_or_wait(line)` | yes | yes |
+| `:wait` | no | yes |
+| `:too_long` | no, though a prefix matches | no |
+| `:vacant` | no, and no prefix matches | no |
+
+The router remembers nothing between questions. Lengths take space only where they differ: each
+combination of line and lengths costs what a line of its own would.
 
 ## How it works
 1. **number.stet** packs each digit into three or four bits, with a code that has no unused
@@ -53,9 +94,11 @@ digits can take 12 MiB, since three reads have to cover up to 60 bits. 300,000 r
 4. **survey.stet** lists those tables, and **tables.stet** expands the runs into 32-bit entries that
    hold an answer or a child. **layout.stet** encodes those, and packs the tables into one array
    with no gaps.
-5. **trie.stet** holds the finished entries, and **router.stet** reads at most three of them.
+5. **stems.stet** marks the entries of digits that are on the way to a longer route, so that one
+   lookup can tell whether to wait.
+6. **trie.stet** holds the finished entries, and **router.stet** reads at most three of them.
 
-Compiling many routes uses every core, and gives the same tables on any number of them. Set
+Compiling many routes uses every core, except for the marking, and gives the same tables on any number of them. Set
 `STET_CORES` to limit that. Parsing and routing stay on the caller's thread.
 
 ## Speed
@@ -70,6 +113,9 @@ on four cores of a shared Xeon server, where a busy neighbor can double them:
 | `Number.parse` and `route`, a number at a time | 22 ns | 2.2 s |
 | `Number.parse`, and `route_all` on 4,000 at a time | 10 ns | 1.0 s |
 
+`advise` does the lookup that `route` does, and a few comparisons. test/dialling.stet asks 23
+million questions of 300,000 routes in under a second.
+
 Routing mostly waits for memory, so use `route_all` where you can. Compiling these routes needs
 about 15 MB beyond the tables.
 
@@ -80,16 +126,17 @@ words, and is the file to read to see that they mean what they should.
 
 - **The right line.** `route` gives a number the line of its longest matching prefix, or none if no
   prefix matches. `route_all` gives each number what `route` would.
-- **Three reads.** `route` makes at most three table reads, and has its answer by then. It
-  prefetches nothing. `route_all` makes at most three times as many reads as it has numbers, and
+- **Three reads.** `route` and `advise` make at most three table reads, and have their answer by
+  then. They prefetch nothing. `route_all` makes at most three times as many reads as it has numbers, and
   twice as many prefetches.
-- **No allocation** in `route`, `route_all` or `Number.parse`.
+- **No allocation** in `route`, `route_all`, `advise` or `Number.parse`.
 - **The planned size.** A router's tables are exactly the size that `plan` gives for its routes, and
   never larger than the budget.
-- **The least size.** No trie of three levels routes every number correctly in less. That goes for
-  the size of a plan, the size of a router, and the `least_bytes` of a refusal.
-- **When it refuses.** `compile` fails with `BadRoutes` if a prefix isn't a number or has two lines,
-  and names routes that are really at fault. Otherwise it fails with `TooLarge` if the plan is over
+- **The least size.** No trie of three levels gives every number its line and lengths in less.
+  That goes for the size of a plan, the size of a router, and a refusal's `least_bytes`.
+- **When it refuses.** `compile` fails with `BadRoutes` if a prefix isn't a number, lengths are
+  impossible, or a prefix has different lines or lengths. It names the first route with a bad prefix
+  or bad lengths, or else two that really conflict. Otherwise it fails with `TooLarge` if the plan is over
   8 GiB, or else with `OverBudget` if it's over the budget, and reports the plan's size. In every
   other case it succeeds, so a budget of `OverBudget`'s `least_bytes` works. `plan` and `build`
   divide those refusals between them.
@@ -122,6 +169,8 @@ Checked in other ways:
 - That `route_all`'s two lists are the same size is checked on every call, with a panic if not.
 
 Only tested:
+- That `advise` gives the right advice.
+- That a combination of line and lengths costs exactly what a line of its own would.
 - Which conflict is reported, when there are several.
 - That `build` asks the heap for the planned bytes and some tens of bytes for each route, and for
   none when it refuses.

@@ -1,5 +1,5 @@
 #!/bin/sh
-# Adds the package to a new program that promises never to panic, and releases README.md's example.
+# Adds the package to a new program that promises never to panic, and releases README.md's examples.
 # The program has to prove the package's claims again, which takes minutes, so this isn't in test/.
 set -eu
 
@@ -11,13 +11,17 @@ stet new "$work/exchange" tool empty > /dev/null
 cd "$work/exchange"
 stet add "$package" exchange/callrouter
 
-{
-  printf 'must not panic\n\n'
-  sed -n '/^```stet$/,/^```$/p' "$package/README.md" | grep -v '^```'
-} > src/main.stet
+release_example() {
+  printf 'must not panic\n\n' > src/main.stet
+  awk -v n="$1" '/^```/ { inside = /stet/ && ++seen == n; next } inside' "$package/README.md" >> src/main.stet
+  stet release
+}
 
-stet release
+release_example 1
 test "$(out/main)" = "line 7"
+
+release_example 2
+test "$(out/main | tr '\n' ,)" = "2: wait,27: wait,271: wait,2718: line 7,"
 
 # A program only proves the claims that it needs, so this one relies on the rest of the interface.
 cat > src/main.stet <<'STET'
