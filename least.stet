@@ -245,6 +245,25 @@ proof fn root_costs_enough(trie: AnyTrie, runs: Runs, strides: Strides) {
   }
 }
 
+proof fn starts_with_five(five: [u8], digits: [u8]) {
+  require five == ['5'], number.is_number(digits)
+  claim five.is_prefix_of(digits) == (u64.wrap(number.key_for(digits) << 4) >> 61 == 3)
+
+  number.key_fits(digits)
+  prove number.key_for(five) == 3 << 57 and number.keys_under(five) == 1 << 57
+  number.span_has_its_numbers(five, digits)
+}
+
+proof fn lone_route_is_best(routes: [Route], digits: [u8], to: Destination) {
+  require routes.size == 1, routes[0].line == to.line
+  require routes[0].shortest == to.shortest, routes[0].longest == to.longest
+  claim is_destination(
+    routes,
+    digits,
+    if routes[0].prefix.bytes.is_prefix_of(digits) { to } else { none },
+  )
+}
+
 // If no trie met the rule's conditions, every size would pass for the least. Here's one that does.
 pub proof fn some_trie_is_smaller(routes: [Route]) {
   require routes.size == 1, routes[0].prefix.bytes == ['5'], routes[0].line == 7
@@ -267,8 +286,8 @@ pub proof fn some_trie_is_smaller(routes: [Route]) {
       is_destination(routes, digits, root.look_up(u64.wrap(number.key_for(digits) << 4)))
     }
   } by {
-    number.key_fits(digits)
-    number.span_has_its_numbers(routes[0].prefix.bytes, digits)
+    starts_with_five(routes[0].prefix.bytes, digits)
+    lone_route_is_best(routes, digits, seven)
   }
 
   prove root.follows(routes)

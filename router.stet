@@ -3,7 +3,7 @@
 import ./layout { Entry, Line, entry_bytes, is_answer, is_child, line_of, next_position }
 import ./number { Number, bits_for, is_number }
 import ./rules { is_longest_match }
-import ./runs { Route, Runs }
+import ./runs { Route, Runs, gives_longest_match }
 import ./stems
 import ./trie { Slots, Trie }
 

@@ -90,14 +90,29 @@ internal spec fn Router.holds(self, runs: Runs) -> Bool {
   }
 }
 
+proof fn reach_is_ignored(entry: Entry, plain: Entry) {
+  require entry >> 4 == plain >> 4
+  claim layout.line_if_any(entry) == layout.line_if_any(plain)
+  claim layout.destination_of(entry) == layout.destination_of(plain)
+}
+
+proof fn gives_line(routes: [Route], digits: [u8], plain: Entry) {
+  require gives_longest_match(routes, digits, plain)
+  claim is_longest_match(routes, digits, layout.line_if_any(plain))
+
+  prove rules.is_destination(routes, digits, layout.destination_of(plain))
+}
+
 proof fn routes_number(router: Router, runs: Runs, routes: [Route], digits: [u8], dialled: Number) {
   require router.holds(runs), runs.follow(routes), is_number(digits)
   require dialled.bits == bits_for(digits)
-  claim is_longest_match(routes, digits, router.route(dialled))
+  claim is_longest_match(routes, digits, line_in(router.trie, dialled))
 
   plain = runs.answer_at(number.key_for(digits))
-  prove line_in(router.trie, dialled) == layout.line_if_any(plain)
-  prove rules.is_destination(routes, digits, layout.destination_of(plain))
+  entry = router.trie.look_up(dialled.bits) else 0
+  prove router.trie.look_up(dialled.bits) == entry and stems.is_marked(runs, digits, entry)
+  reach_is_ignored(entry, plain)
+  gives_line(routes, digits, plain)
 }
 
 internal proof fn follows_routes(router: Router, runs: Runs, routes: [Route]) {
