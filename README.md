@@ -126,6 +126,9 @@ words, and is the file to read to see that they mean what they should.
 
 - **The right line.** `route` gives a number the line of its longest matching prefix, or none if no
   prefix matches. `route_all` gives each number what `route` would.
+- **The right advice.** `advise` gives the answer that the table above defines, with the line that
+  `route` gives. So nobody is cut off or connected for good while more digits could complete a
+  number, and nobody is kept waiting when none could.
 - **Three reads.** `route` and `advise` make at most three table reads, and have their answer by
   then. They prefetch nothing. `route_all` makes at most three times as many reads as it has numbers, and
   twice as many prefetches.
@@ -146,7 +149,7 @@ words, and is the file to read to see that they mean what they should.
   `must not panic`, so `stet add` checks that again, and a program that imports it can say so too.
 
 On the way, `layout.places` is proved to align the tables, and to fill their space with no gap or
-overlap. The longer arguments are in proofs/ and least.stet.
+overlap. The longer arguments are in proofs/, least.stet and lengths.stet.
 
 Where the proofs stop:
 - A read is a call of `Slots.read`. Only trie.stet can see a router's entries, so code elsewhere
@@ -169,7 +172,6 @@ Checked in other ways:
 - That `route_all`'s two lists are the same size is checked on every call, with a panic if not.
 
 Only tested:
-- That `advise` gives the right advice.
 - That a combination of line and lengths costs exactly what a line of its own would.
 - Which conflict is reported, when there are several.
 - That `build` asks the heap for the planned bytes and some tens of bytes for each route, and for

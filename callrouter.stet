@@ -114,7 +114,9 @@ pub fn plan(routes: [Route]) -> Plan fails BadRoutes {
 }
 
 // Whether this is a plan for these routes.
-pub spec fn Plan.follows(self, routes: [Route]) -> Bool { @runs.follow(routes) }
+pub spec fn Plan.follows(self, routes: [Route]) -> Bool {
+  are_good(routes) and @runs.follow(routes)
+}
 
 // Returns the size that the tables will have, which is the least budget that `build` accepts.
 pub fn Plan.bytes(self) -> Int { @strides.entries * entry_bytes }

@@ -37,7 +37,12 @@ spec fn serves(trie: AnyTrie, runs: Runs, node: Int, depth: Depth) -> Bool {
   }
 }
 
-proof fn one_match_is_longest(routes: [Route], digits: [u8], a: Destination?, b: Destination?) {
+internal proof fn one_match_is_longest(
+  routes: [Route],
+  digits: [u8],
+  a: Destination?,
+  b: Destination?,
+) {
   require are_good(routes), is_destination(routes, digits, a), is_destination(routes, digits, b)
   claim a == b
 }

@@ -1,9 +1,10 @@
 // Looks numbers up in the finished tables.
 
 import ./layout { Entry, Line, entry_bytes, is_answer, is_child, line_of, next_position }
-import ./number { Number, bits_for, is_number }
-import ./rules { is_longest_match }
-import ./runs { Route, Runs, gives_longest_match }
+import ./lengths
+import ./number { Length, Number, bits_for, is_number }
+import ./rules { are_good, is_longest_match, is_right_advice }
+import ./runs { Route, Runs, are_runs, gives_longest_match }
 import ./stems
 import ./trie { Slots, Trie }
 
@@ -28,10 +29,18 @@ internal spec fn line_in(trie: Trie, number: Number) -> Line? {
   layout.line_if_any(try trie.look_up(number.bits))
 }
 
-// Whether every number gets the line of its longest matching prefix among these routes.
+internal spec fn advice_in(trie: Trie, number: Number) -> Advice {
+  advice_from(trie.look_up(number.bits) else 0, number.size())
+}
+
+// Whether every number gets the line of its longest matching prefix among these routes, and the
+// right advice.
 pub spec fn Router.follows(self, routes: [Route]) -> Bool {
   every digits: List<u8> {
-    if Number.parse(digits) is some(number) { is_longest_match(routes, digits, @route(number)) }
+    if Number.parse(digits) is some(number) {
+      is_longest_match(routes, digits, @route(number))
+        and is_right_advice(routes, digits, @advise(number))
+    }
   }
 }
 
@@ -55,15 +64,24 @@ pub inline fn Router.route(self, number: Number) -> Line? {
 
 // Says whether to connect, wait or give up, once these digits have been dialled.
 pub inline fn Router.advise(self, dialled: Number) -> Advice {
+  claim result == advice_in(@trie, dialled)
+  claim if result is :connect(line) { line == @route(dialled) }
+  claim if result is :connect_or_wait(line) { line == @route(dialled) }
+
+  // Nobody is left waiting for a sixteenth digit.
+  claim if dialled.size() == 15 { result is :connect(_) | :too_long | :vacant }
   claim Slots.read.calls.size <= 3
   claim Slots.prefetch never called
   claim never allocates
   claim never panics
 
-  answer = find_answer(@trie, dialled)
-  can_go_on = dialled.size() < layout.reach_of(answer)
+  advice_from(find_answer(@trie, dialled), dialled.size())
+}
+
+inline fn advice_from(answer: Entry, size: Length) -> Advice {
+  can_go_on = size < layout.reach_of(answer)
   to = layout.destination_of(answer) else return if can_go_on { :wait } else { :vacant }
-  if to.shortest <= dialled.size() <= to.longest {
+  if to.shortest <= size <= to.longest {
     if can_go_on { :connect_or_wait(to.line) } else { :connect(to.line) }
   } else {
     if can_go_on { :wait } else { :too_long }
@@ -204,3 +222,21 @@ fn root_slot(trie: Trie, number: Number) -> Size { Size(number.bits >> trie.root
 
 // Returns a number's bits without those that the root consumes. Multiplying by its size is a shift.
 fn after_root(trie: Trie, number: Number) -> u64 { number.bits *% u64(trie.root_size) }
+
+// Whoever is partway through a complete number is always given time for the next digit.
+pub proof fn nobody_is_cut_off(router: Router, routes: [Route], so_far: [u8], whole: [u8]) {
+  require router.follows(routes), rules.is_complete(routes, whole)
+  require so_far.is_prefix_of(whole), so_far.size < whole.size
+  claim Number.parse(so_far) is some(dialled)
+    and router.advise(dialled) is :wait | :connect_or_wait(_)
+
+  prove is_number(so_far) and rules.can_go_on(routes, so_far)
+}
+
+// Whoever has dialled digits that no more could complete is never asked for another.
+pub proof fn nobody_waits_in_vain(router: Router, routes: [Route], so_far: [u8]) {
+  require router.follows(routes), not rules.can_go_on(routes, so_far)
+  claim if Number.parse(so_far) is some(dialled) {
+    router.advise(dialled) is :connect(_) | :too_long | :vacant
+  }
+}

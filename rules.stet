@@ -2,6 +2,7 @@
 
 import ./layout { Destination, Line }
 import ./number { is_number, key_bits, key_for }
+import ./router { Advice }
 import ./runs { BadRoutes, Route }
 
 // Whether the digits start with this route's prefix, and with no longer one.
@@ -29,6 +30,33 @@ internal spec fn is_destination(routes: [Route], digits: [u8], destination: Dest
       and best.shortest == to.shortest
       and best.longest == to.longest
       and is_best(routes, digits, best)
+  }
+}
+
+// Whether the digits' length is within those of their longest matching prefix.
+pub spec fn is_complete(routes: [Route], digits: [u8]) -> Bool {
+  is_number(digits) and any best in routes {
+    is_best(routes, digits, best) and best.shortest <= digits.size <= best.longest
+  }
+}
+
+// Whether some longer number that starts with the digits is complete.
+pub spec fn can_go_on(routes: [Route], digits: [u8]) -> Bool {
+  any longer: List<u8> {
+    digits.size < longer.size and digits.is_prefix_of(longer) and is_complete(routes, longer)
+  }
+}
+
+pub spec fn is_right_advice(routes: [Route], digits: [u8], advice: Advice) -> Bool {
+  opaque
+
+  (complete, more) = (is_complete(routes, digits), can_go_on(routes, digits))
+  match advice {
+    :connect(line) => complete and not more and is_longest_match(routes, digits, line)
+    :connect_or_wait(line) => complete and more and is_longest_match(routes, digits, line)
+    :wait => not complete and more
+    :too_long => not complete and not more and not is_longest_match(routes, digits, none)
+    :vacant => not complete and not more and is_longest_match(routes, digits, none)
   }
 }
 

@@ -147,7 +147,7 @@ spec fn Work.is_done(self) -> Bool {
 }
 
 // Keys have the same answer if there's no cut between them.
-proof fn same_answer(starts: [Int], answers: [Entry], node: Int, key: Int) {
+internal proof fn same_answer(starts: [Int], answers: [Entry], node: Int, key: Int) {
   require starts.size == answers.size > 0, starts[0] <= node <= key
   require every start in starts { not node < start <= key }
   decreases starts.size

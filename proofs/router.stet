@@ -103,27 +103,45 @@ proof fn gives_line(routes: [Route], digits: [u8], plain: Entry) {
   prove rules.is_destination(routes, digits, layout.destination_of(plain))
 }
 
-proof fn routes_number(router: Router, runs: Runs, routes: [Route], digits: [u8], dialled: Number) {
+proof fn gives_advice(routes: [Route], digits: [u8], size: Length, entry: Entry, plain: Entry) {
+  require are_good(routes), is_number(digits), size == digits.size
+  require gives_longest_match(routes, digits, plain), entry >> 4 == plain >> 4
+  require (size < entry & 15) == rules.can_go_on(routes, digits)
+  claim is_right_advice(routes, digits, advice_from(entry, size))
+
+  reach_is_ignored(entry, plain)
+  gives_line(routes, digits, plain)
+  lengths.answer_has_lengths(routes, digits, plain)
+  prove is_longest_match(routes, digits, none) == (layout.line_if_any(plain) is none)
+}
+
+proof fn serves_number(router: Router, runs: Runs, routes: [Route], digits: [u8], dialled: Number) {
   require router.holds(runs), runs.follow(routes), is_number(digits)
-  require dialled.bits == bits_for(digits)
+  require dialled.bits == bits_for(digits), dialled.size() == digits.size
+  require are_good(routes), are_runs(runs.starts, runs.answers), runs.are_needed()
   claim is_longest_match(routes, digits, line_in(router.trie, dialled))
+  claim is_right_advice(routes, digits, advice_in(router.trie, dialled))
 
   plain = runs.answer_at(number.key_for(digits))
   entry = router.trie.look_up(dialled.bits) else 0
   prove router.trie.look_up(dialled.bits) == entry and stems.is_marked(runs, digits, entry)
   reach_is_ignored(entry, plain)
   gives_line(routes, digits, plain)
+  lengths.reach_says_more(routes, runs, digits)
+  gives_advice(routes, digits, dialled.size(), entry, plain)
 }
 
 internal proof fn follows_routes(router: Router, runs: Runs, routes: [Route]) {
   require router.holds(runs), runs.follow(routes)
+  require are_good(routes), are_runs(runs.starts, runs.answers), runs.are_needed()
   claim router.follows(routes)
 
   prove every digits: List<u8> {
     if Number.parse(digits) is some(dialled) {
       is_longest_match(routes, digits, router.route(dialled))
+        and is_right_advice(routes, digits, router.advise(dialled))
     }
   } by {
-    if Number.parse(digits) is some(parsed) { routes_number(router, runs, routes, digits, parsed) }
+    if Number.parse(digits) is some(parsed) { serves_number(router, runs, routes, digits, parsed) }
   }
 }
