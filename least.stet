@@ -269,28 +269,54 @@ proof fn lone_route_is_best(routes: [Route], digits: [u8], to: Destination) {
   )
 }
 
+// The code for 5 is 011.
+spec fn trie_for_five(to: Destination) -> AnyTrie {
+  opaque
+
+  third = AnyTrie.table(1, [:answer(none), :answer(to)])
+  AnyTrie.table(1, [AnyTrie.table(1, [:answer(none), third]), :answer(none)])
+}
+
+proof fn five_takes_six_entries(to: Destination) {
+  claim trie_for_five(to).entries() == 6 and trie_for_five(to).has_levels(3)
+
+  third = AnyTrie.table(1, [:answer(none), :answer(to)])
+  second = AnyTrie.table(1, [:answer(none), third])
+  prove third.entries() == 2 and second.entries() == 4
+  prove third.has_levels(1) and second.has_levels(2)
+}
+
+proof fn one_bit_picks(zero: AnyTrie, one: AnyTrie, bits: u64) {
+  claim AnyTrie.table(1, [zero, one]).look_up(bits)
+    == if bits >> 63 == 0 { zero.look_up(bits <<% 1) } else { one.look_up(bits <<% 1) }
+}
+
+proof fn five_is_found(to: Destination, bits: u64) {
+  claim trie_for_five(to).look_up(bits) == if bits >> 61 == 3 { to } else { none }
+
+  third = AnyTrie.table(1, [:answer(none), :answer(to)])
+  one_bit_picks(AnyTrie.table(1, [:answer(none), third]), :answer(none), bits)
+  one_bit_picks(:answer(none), third, bits <<% 1)
+  one_bit_picks(:answer(none), :answer(to), bits <<% 1 <<% 1)
+  prove (bits >> 61 == 3)
+    == (bits >> 63 == 0 and (bits <<% 1) >> 63 != 0 and (bits <<% 1 <<% 1) >> 63 != 0) by bits
+}
+
 // If no trie met the rule's conditions, every size would pass for the least. Here's one that does.
 pub proof fn some_trie_is_smaller(routes: [Route]) {
   require routes.size == 1, routes[0].prefix.bytes == ['5'], routes[0].line == 7
   require routes[0].shortest == 0, routes[0].longest == 15
   claim not none_is_smaller(routes, 25)
 
-  // The code for 5 is 011.
   seven = Destination { line: 7, shortest: 0, longest: 15 }
-  third = AnyTrie.table(1, [:answer(none), :answer(seven)])
-  second = AnyTrie.table(1, [:answer(none), third])
-  root = AnyTrie.table(1, [second, :answer(none)])
-  prove third.entries() == 2 and second.entries() == 4 and root.entries() == 6
-  prove third.has_levels(1) and second.has_levels(2) and root.has_levels(3)
-  prove every bits: u64 {
-    root.look_up(bits) == if bits >> 61 == 3 { seven } else { none }
-  }
-
+  root = trie_for_five(seven)
+  five_takes_six_entries(seven)
   prove every digits: List<u8> {
     if number.is_number(digits) {
       is_destination(routes, digits, root.look_up(u64.wrap(number.key_for(digits) << 4)))
     }
   } by {
+    five_is_found(seven, u64.wrap(number.key_for(digits) << 4))
     starts_with_five(routes[0].prefix.bytes, digits)
     lone_route_is_best(routes, digits, seven)
   }
