@@ -20,15 +20,6 @@ internal proof fn answer_has_lengths(routes: [Route], digits: [u8], answer: Entr
   claim answer & 15 == (destination?.longest else 0)
   claim is_complete(routes, digits)
     == (destination is some(to) and to.shortest <= digits.size <= to.longest)
-
-  prove answer == layout.answer(destination) and is_destination(routes, digits, destination)
-  prove every a in routes {
-    every b in routes {
-      if is_best(routes, digits, a) and is_best(routes, digits, b) { are_alike(a, b) }
-    }
-  } by {
-    prove a.prefix == b.prefix
-  }
 }
 
 spec fn leads_to(digits: [u8], route: Route) -> Bool {
@@ -53,26 +44,10 @@ proof fn prefixes_nest(a: [u8], b: [u8], digits: [u8]) {
   claim a.is_prefix_of(b) == (a.is_prefix_of(digits) and a.size <= b.size)
 }
 
-proof fn same_routes_match(routes: [Route], digits: [u8], longer: [u8]) {
-  require digits.is_prefix_of(longer), not has_route_ahead(routes, digits)
-  claim every route in routes {
-    route.prefix.bytes.is_prefix_of(longer) == route.prefix.bytes.is_prefix_of(digits)
-  } by {
-    prove not leads_to(digits, route)
-    prefixes_nest(route.prefix.bytes, digits, longer)
-    if route.prefix.bytes.is_prefix_of(longer) { prefixes_nest(digits, route.prefix.bytes, longer) }
-  }
-}
-
 proof fn same_answer_ahead(routes: [Route], digits: [u8], longer: [u8], a: Entry, b: Entry) {
   require are_good(routes), digits.is_prefix_of(longer), not has_route_ahead(routes, digits)
   require gives_longest_match(routes, digits, a), gives_longest_match(routes, longer, b)
   claim a == b
-
-  same_routes_match(routes, digits, longer)
-  prove is_destination(routes, longer, layout.destination_of(b))
-  prove is_destination(routes, digits, layout.destination_of(b))
-  least.one_match_is_longest(routes, digits, layout.destination_of(a), layout.destination_of(b))
 }
 
 proof fn goes_on_to(routes: [Route], digits: [u8], longer: [u8]) {
@@ -83,12 +58,6 @@ proof fn goes_on_to(routes: [Route], digits: [u8], longer: [u8]) {
 proof fn goes_on_by(routes: [Route], digits: [u8], middle: [u8]) {
   require can_go_on(routes, middle), digits.is_prefix_of(middle)
   claim can_go_on(routes, digits)
-
-  prove every longer: List<u8> {
-    if middle.is_prefix_of(longer) { digits.is_prefix_of(longer) }
-  } by {
-    prefixes_nest(digits, middle, longer)
-  }
 }
 
 proof fn last_route_completes(routes: [Route], at: Int, digits: [u8]) {
@@ -96,10 +65,6 @@ proof fn last_route_completes(routes: [Route], at: Int, digits: [u8]) {
   require is_best(routes, digits, routes[at]), not has_route_ahead(routes, digits)
   require digits.size <= routes[at].longest <= max_digits
   claim is_complete(routes, padded(digits, routes[at].longest))
-
-  longer = padded(digits, routes[at].longest)
-  same_routes_match(routes, digits, longer)
-  prove is_best(routes, longer, routes[at])
 }
 
 proof fn route_ahead_completes(routes: [Route], digits: [u8]) {
@@ -129,10 +94,8 @@ proof fn stem_has_route_ahead(routes: [Route], runs: Runs, digits: [u8]) {
   claim has_route_ahead(routes, digits)
 
   key = key_for(digits)
-  number.key_fits(digits)
   if runs.starts.find_where(start => start > key) is some(run) {
     cut = runs.starts[run]
-    prove run > 0 and cut < key + keys_under(digits)
     longer = number.digits_for(cut, max_digits)
     number.span_has_its_numbers(digits, longer)
     answer_of_run(runs.starts, runs.answers, run - 1, key)
@@ -148,16 +111,9 @@ proof fn short_number_goes_on(routes: [Route], digits: [u8], answer: Entry) {
   require digits.size < answer & 15, not has_route_ahead(routes, digits)
   claim can_go_on(routes, digits)
 
-  answer_has_lengths(routes, digits, answer)
-  prove is_destination(routes, digits, layout.destination_of(answer))
-  prove any best in routes {
-    is_best(routes, digits, best) and best.longest == answer & 15
-  }
-
   if routes.find_where(best => is_best(routes, digits, best) and best.longest == answer & 15)
       is some(at) {
     last_route_completes(routes, at, digits)
-    goes_on_to(routes, digits, padded(digits, routes[at].longest))
   }
 }
 

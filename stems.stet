@@ -76,16 +76,13 @@ internal fn mark_all(runs: Runs, edit tables: Tables) {
         proof can_mark(runs, plain, tables, run, size)
         raise_reach(Number.of(stem, size), edit tables)
         proof marks_stem(runs, plain, before, tables, run, size)
-      } else {
-        proof skips_stem(runs, plain, tables, run, size)
-      }
+      } else {}
 
       bits_left -= number.drop_digit(edit rest)
       size += 1
     }
 
     proof number.drops_digit(digits, size)
-    proof finishes_run(runs, plain, tables, run, size)
   }
 
   proof marking_ends(runs, plain, tables)

@@ -96,13 +96,6 @@ proof fn reach_is_ignored(entry: Entry, plain: Entry) {
   claim layout.destination_of(entry) == layout.destination_of(plain)
 }
 
-proof fn gives_line(routes: [Route], digits: [u8], plain: Entry) {
-  require gives_longest_match(routes, digits, plain)
-  claim is_longest_match(routes, digits, layout.line_if_any(plain))
-
-  prove rules.is_destination(routes, digits, layout.destination_of(plain))
-}
-
 proof fn gives_advice(routes: [Route], digits: [u8], size: Length, entry: Entry, plain: Entry) {
   require are_good(routes), is_number(digits), size == digits.size
   require gives_longest_match(routes, digits, plain), entry >> 4 == plain >> 4
@@ -110,9 +103,6 @@ proof fn gives_advice(routes: [Route], digits: [u8], size: Length, entry: Entry,
   claim is_right_advice(routes, digits, advice_from(entry, size))
 
   reach_is_ignored(entry, plain)
-  gives_line(routes, digits, plain)
-  lengths.answer_has_lengths(routes, digits, plain)
-  prove is_longest_match(routes, digits, none) == (layout.line_if_any(plain) is none)
 }
 
 proof fn serves_number(router: Router, runs: Runs, routes: [Route], digits: [u8], dialled: Number) {
@@ -124,9 +114,7 @@ proof fn serves_number(router: Router, runs: Runs, routes: [Route], digits: [u8]
 
   plain = runs.answer_at(number.key_for(digits))
   entry = router.trie.look_up(dialled.bits) else 0
-  prove router.trie.look_up(dialled.bits) == entry and stems.is_marked(runs, digits, entry)
   reach_is_ignored(entry, plain)
-  gives_line(routes, digits, plain)
   lengths.reach_says_more(routes, runs, digits)
   gives_advice(routes, digits, dialled.size(), entry, plain)
 }

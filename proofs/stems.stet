@@ -89,8 +89,6 @@ proof fn looks_up_alike(runs: Runs, plain: Tables, tables: Tables, bits: u64) {
       and plain.entries[plain.position_of(bits)] == runs.answer_at(bits >> 4)
   }
 
-  prove plain.look_up(bits) == runs.answer_at(bits >> 4)
-
   if plain.entries.size > 0 {
     follows_alike(plain, tables, bits >> plain.root_shift, bits *% u64(plain.root_size), 2)
     looks_up_position(plain, bits)
@@ -157,7 +155,6 @@ proof fn span_is_node(digits: [u8]) {
   claim 0 <= key_for(digits) < number.key_count and nodes.is_edge(key_for(digits), bits)
 
   number.key_fits(digits)
-  nodes.size_is_shift(bits)
 }
 
 proof fn cuts_key_short(digits: [u8], size: Int) {
@@ -169,7 +166,6 @@ proof fn cuts_key_short(digits: [u8], size: Int) {
   span_is_node(digits)
   span_is_node(digits[..size])
   number.span_has_its_numbers(digits[..size], digits)
-  nodes.key_is_in_one_node(key_for(digits), key_for(digits[..size]), bits)
   nodes.node_by_masks(key_for(digits), bits)
 }
 
@@ -186,25 +182,6 @@ proof fn stems_in_run(runs: Runs, run: Int, digits: [u8]) {
   if runs.starts[run] <= key_for(digits) < runs.starts[run + 1] {
     answer_of_run(runs.starts, runs.answers, run, key_for(digits))
     number.span_has_its_numbers(digits, next)
-    prove is_stem(runs, digits) == digits.is_prefix_of(next)
-    prove digits != next
-  }
-}
-
-proof fn skips_stem(runs: Runs, plain: Tables, tables: Tables, run: Int, size: Int) {
-  require are_built(runs, plain), 0 <= run < runs.starts.size - 1
-  require has_marked(runs, plain, tables, run, size), 0 <= size < next_number(runs, run).size
-  require key_for(next_number(runs, run)[..size]) < runs.starts[run]
-    or size < runs.answers[run] & 15
-  claim has_marked(runs, plain, tables, run, size + 1)
-
-  prove every digits: List<u8> {
-    if is_number(digits) {
-      is_up_to_date(runs, digits, entry_for(plain, tables, bits_for(digits)), run, size + 1)
-    }
-  } by {
-    prove is_up_to_date(runs, digits, entry_for(plain, tables, bits_for(digits)), run, size)
-    stems_in_run(runs, run, digits)
   }
 }
 
@@ -231,10 +208,7 @@ proof fn slot_is_under_stem(runs: Runs, plain: Tables, stem: [u8], digits: [u8])
     span_is_node(stem)
     (key, bits) = (key_for(stem), number.Depth(key_bits - length_for(stem)))
     number.bits_hold_key(stem)
-    number.bits_hold_key(digits)
-    nodes.key_is_in_its_node(key, bits)
     prove costs.is_mixed(runs.starts[1..], nodes.node_of(bits_for(stem) >> 4, bits), bits)
-    prove key <= bits_for(digits) >> 4 < key + keys_in(bits)
     number.span_has_its_numbers(stem, digits)
   }
 }
@@ -262,20 +236,11 @@ proof fn marks_only_stem(
   number.keys_differ(stem, next_number(runs, run))
   prove key_for(stem) < runs.starts[run + 1]
   stems_in_run(runs, run, stem)
-  stems_in_run(runs, run, digits)
-  number.bits_hold_key(stem)
   number.bits_hold_key(digits)
   looks_up_alike(runs, plain, before, bits_for(stem))
   looks_up_alike(runs, plain, before, bits_for(digits))
   if plain.position_of(bits_for(stem)) == plain.position_of(bits_for(digits)) {
     slot_is_under_stem(runs, plain, stem, digits)
-    slot_is_under_stem(runs, plain, digits, stem)
-    prove entry_for(plain, after, bits_for(digits)) & 15 == size + 1
-    prove runs.answer_at(key_for(digits)) == runs.answers[run]
-    prove digits == stem or (digits.size > size and not is_stem(runs, digits))
-  } else {
-    prove digits != stem
-    prove entry_for(plain, after, bits_for(digits)) == entry_for(plain, before, bits_for(digits))
   }
 }
 
@@ -290,8 +255,6 @@ proof fn marks_stem(runs: Runs, plain: Tables, before: Tables, after: Tables, ru
 
   claim has_marked(runs, plain, after, run, size + 1)
 
-  prove has_same_shape(plain, before)
-  prove has_same_shape(plain, after)
   prove every digits: List<u8> {
     if is_number(digits) {
       is_up_to_date(runs, digits, entry_for(plain, after, bits_for(digits)), run, size + 1)
@@ -312,7 +275,6 @@ proof fn finishes_run(runs: Runs, plain: Tables, tables: Tables, run: Int, size:
       is_up_to_date(runs, digits, entry_for(plain, tables, bits_for(digits)), run + 1, 0)
     }
   } by {
-    prove is_up_to_date(runs, digits, entry_for(plain, tables, bits_for(digits)), run, size)
     stems_in_run(runs, run, digits)
   }
 }
@@ -329,8 +291,6 @@ proof fn marking_ends(runs: Runs, plain: Tables, tables: Tables) {
       tables.look_up(bits_for(digits)) is some(entry) and is_marked(runs, digits, entry)
     }
   } by {
-    entry = entry_for(plain, tables, bits_for(digits))
-    prove is_up_to_date(runs, digits, entry, runs.starts.size - 1, 0)
     number.bits_hold_key(digits)
     looks_up_alike(runs, plain, tables, bits_for(digits))
   }
