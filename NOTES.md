@@ -1,37 +1,47 @@
 # Notes
 
 ## Open questions
-None.
+- Should barred digits wait if they're on the way to a route inside the bar? With a bar on 00 and a
+  route on 0044, the ticket has 00 answered *barred* at once, but then nobody could dial 0044, which
+  breaks rule 7. The rule is kept: 00 and 004 are *wait*, and 003 is *barred*.
+- Should digits that lead only to bars wait for the announcement? With a bar on 900 and no route
+  under 9, rule 7 has 9 answered *vacant*, so an exchange that gives up there never hears *barred*.
 
 ## Rules that must always hold
 1. A call goes out on the line of its number's longest matching prefix, and has no route if no
-   prefix matches. Routing ignores lengths.
+   prefix matches or the longest is a bar's. Routing ignores lengths.
 2. No call, and no question about the digits so far, takes more than three table reads.
 3. Routing a call allocates no memory, and nor does a question.
 4. The tables take exactly the space that the plan said they would.
 5. The tables never exceed my budget.
 6. When my budget is too small I'm told the least that would do: that much works, and no trie of
-   three levels gives each of my numbers its line and lengths in less.
+   three levels gives each of my numbers its line and lengths, or its bar, in less.
 7. A caller is never cut off, or connected for good, while more digits could still make a complete
    number, and is never kept waiting when none could.
 8. Any line that a question gives is the one that routing gives for those digits.
 9. Nothing that depends on the routes is kept outside the counted tables, beyond a router's few
    fixed words.
+10. A barred number is never given a line, by routing or by a question.
 
 ## Other rules
-- A number is complete if it has a longest matching prefix, and its length is within that route's
-  lengths. A shorter prefix never counts. A route that gives no lengths has 0 to 15.
+- A number is complete if its longest matching prefix is a route's, and its length is within that
+  route's lengths. A shorter prefix never counts. A route that gives no lengths has 0 to 15.
+- Digits whose longest matching prefix is a bar's are barred, whatever their length. The answer for
+  them is *barred*, unless more digits could make a complete number.
+- Digits that are too short for their route are *too long* if bars cover every way to complete them.
+- A bar is checked and reported as a route is. Any lengths that are written on one are ignored.
 - Lengths are refused if the shortest is over the longest, if either is outside 0 to 15, or if the
   longest is less than the prefix's own length.
 - If several routes are bad, the first with a bad prefix or bad lengths is reported, and for its
   prefix if both are bad. If there's none, it's the conflict whose prefix sorts first.
-- A route that's listed twice is accepted if its line and both lengths are the same.
+- A route that's listed twice is accepted if its line and both lengths are the same. So is a prefix
+  that's barred twice. Barring and routing the same prefix is a conflict.
 - Lengths are compared as they're written, for conflicts and for size. So 0 to 3 and 3 to 3 differ,
   even on a prefix of three digits.
-- An empty string is a number, and only a default route matches it.
+- An empty string is a number, and only the empty prefix matches it.
 - The tables are the size that they'd be if each combination of line and lengths were a line of its
-  own. A route that changes no number's combination takes no space. If every number has the same
-  one there are no tables, and a budget of 0 is enough.
+  own, and all the bars one more. A route or bar that changes no number's combination takes no
+  space. If every number has the same one there are no tables, and a budget of 0 is enough.
 - The budget covers the finished tables, and not the memory used in compiling.
 - The three reads don't include packing the digits, and fetching an entry ahead is part of reading
   it.
