@@ -1,8 +1,9 @@
 import random
 import sim
 import ./model {
-  Sketch, least_bytes_by_search, numbers_near, routes_of, routes_with_lengths, sketched_routes,
-  slow_advice, slow_scan, with_drawn_lengths, with_lines_for_lengths,
+  Sketch, bars_on, least_bytes_by_search, numbers_near, routes_of, routes_with_lengths,
+  sketched_routes, slow_advice, slow_scan, with_drawn_bars, with_drawn_lengths,
+  with_lines_for_lengths,
 }
 
 fn number_of(digits: Str) -> Number { Number.parse(digits) else panic("not a number") }
@@ -320,4 +321,82 @@ test "sparse and dense plans advise every number of up to four digits as the slo
   }
 
   expect_same_as_slow_advice(found.values(), List.filled_by(10_000, n => n.zero_pad(4)))
+}
+
+// Routes the numbers singly and in a batch.
+fn expect_line(router: Router, expected: Line?, numbers: [Text]) {
+  for digits in numbers { expect (digits, dial(router, digits)) == (digits, expected) }
+  expect dial_all(router, numbers) == List.filled(numbers.size, expected)
+}
+
+test "a bar inside a route blocks its own numbers, and no others" {
+  routes = routes_with_lengths([("9", 3, 10, 10), ("112", 9, 3, 3)]) + [Route.bar("900")]
+  expect compile(routes, 287) fails OverBudget { least_bytes: 288 }
+
+  router = compile(routes, 288)
+  expect router.bytes() == 288
+  expect_line(router, none, ["900", "9001", "9001234567", "900123456789012"])
+  expect_line(router, 3, ["9011234567"])
+}
+
+test "one number can be barred" {
+  router = compile(routes_with_lengths([("2", 1, 7, 7)]) + bars_on(["2718281"]), 4096)
+  expect router.bytes() == 4096
+  expect_line(router, none, ["2718281", "27182811"])
+  expect_line(router, 1, ["2718282"])
+}
+
+test "a bar isn't mistaken for the highest line" {
+  router = compile(routes_of([("", 524_286)]) + bars_on(["00"]), 4096)
+  expect_line(router, none, ["00", "0044123"])
+  expect_line(router, 524_286, ["01", "5551234"])
+}
+
+test "bars and routes nest, and the longest prefix decides" {
+  abroad = Route { prefix: "0044", line: 5, shortest: 8, longest: 15 }
+  router = compile([Route.bar("00"), abroad, Route.bar("00449")], 1024)
+  expect router.bytes() == 1024
+  expect_line(router, 5, ["0044123456"])
+  expect_line(router, none, ["0033123456", "0044912345"])
+}
+
+test "a bar on the empty prefix needs no tables" {
+  router = compile(bars_on([""]), 0)
+  expect_line(router, none, ["", "5", "999999999999999"])
+}
+
+test "a bar that's repeated, or is inside another, takes no space" {
+  routes = routes_with_lengths([("2", 1, 7, 7)]) + bars_on(["27"])
+  expect bytes_for(routes) == 64
+  expect bytes_for(routes + bars_on(["271", "27"])) == 64
+}
+
+test "lengths that are written on a bar are ignored" {
+  bar = Route { prefix: "27", line: none, shortest: 7, longest: each(7, 1, 16, -1) }
+  expect bytes_for([bar, Route.bar("27")]) == bytes_for(bars_on(["27"]))
+  expect plan([bar, Route.bar("27"), Route { prefix: "27", line: 1 }]) fails :conflict(0, 2)
+}
+
+test "a bar conflicts with a route on the same prefix, and its prefix is checked first" {
+  routes = routes_of([("27", 1), ("3", 1)]) + bars_on(["27"])
+  expect plan(routes) fails :conflict(0, 2)
+  expect plan(routes.reversed()) fails :conflict(0, 2)
+  expect plan(routes + bars_on([each("9x", "1234567890123456")])) fails :not_a_prefix(3)
+}
+
+test "all the bars together cost what one more line would" (
+  sketches: List<Sketch>,
+  drawn: List<(u8, u8)>,
+  are_bars: List<Bool>,
+) {
+  routes = with_drawn_bars(with_drawn_lengths(sketched_routes(sketches, 15), drawn), are_bars)
+  expect plan(routes).bytes() == plan(with_lines_for_lengths(routes)).bytes()
+}
+
+test "with bars, every number gets the slow scan's line" (
+  sketches: List<Sketch>,
+  are_bars: List<Bool>,
+) {
+  routes = with_drawn_bars(sketched_routes(sketches.first_items(12), 8), are_bars)
+  expect_same_as_slow_scan(routes, routes.flat_map(route => numbers_near(route.prefix)))
 }

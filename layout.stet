@@ -3,11 +3,12 @@
 // An entry is 32 bits:
 //
 //   1LLL…LLLL SSSS GGGG RRRR   an answer: the line L, for numbers of S to G digits
-//   1111…1111 0000 0000 RRRR   an answer: no route
+//   1111…1111 0000 0000 RRRR   an answer: no prefix matches
+//   1111…1111 0001 0000 RRRR   an answer: barred
 //   0AAA…AAAA AAAA AAAA A100   a child: a table's start, plus half its size
 //
 // R is the answer's *reach*. A number that ends up at this entry can be completed by more digits if
-// it has fewer than R. That's G, or 0 with no route, unless stems.stet has raised it.
+// it has fewer than R. That's G, or 0 with no line, unless stems.stet has raised it.
 //
 // A table's size is a power of two and its start is a multiple of that, so the lowest set bit of a
 // child gives the stride, and the bits above it give the start. No bits go on a separate stride,
@@ -23,6 +24,7 @@ internal const max_entries = 1 << max_stride
 
 const answer_flag: u32 = 0x8000_0000
 const no_route: u32 = 0xffff_f000
+const bar_flag: u32 = 0x100
 
 // An outgoing line. An entry has 19 bits for one, and the last value means "no route".
 pub type Line = u32 where it < 0x7_ffff
@@ -30,16 +32,23 @@ pub type Line = u32 where it < 0x7_ffff
 // What a route says about the numbers for which it's the longest match.
 internal data Destination { line: Line, shortest: Length, longest: Length }
 
+// What a number's longest matching prefix says about it.
+internal type Verdict = routed(Destination) | barred | unmatched
+
 internal type Entry = u32
 internal type Stride = Int where 1 <= it <= max_stride
 
 // The encoding, as claims see it. A `proved require` or a type's claim mustn't call a function that
 // the code also runs, or an importer's `must not panic` can't rely on it (see slow/importer.sh).
-internal spec fn answer(destination: Destination?) -> Entry {
-  claim is_answer(result) and destination_of(result) == destination
+internal spec fn answer(verdict: Verdict) -> Entry {
+  claim is_answer(result) and verdict_of(result) == verdict
 
-  to = destination else return (1 << 32) - (1 << 12)
-  (1 << 31) + (to.line << 12) + u32((to.shortest << 8) + (to.longest << 4) + to.longest)
+  match verdict {
+    :routed(to) =>
+      (1 << 31) + (to.line << 12) + u32((to.shortest << 8) + (to.longest << 4) + to.longest)
+    :barred => (1 << 32) - (1 << 12) + (1 << 8)
+    :unmatched => (1 << 32) - (1 << 12)
+  }
 }
 
 internal spec fn is_answer(entry: Entry) -> Bool { entry >= 1 << 31 }
@@ -48,11 +57,15 @@ internal spec fn start_of(entry: Entry) -> u32 { entry & (entry -% 1) }
 
 internal spec fn stride_of(entry: Entry) -> Int { entry.trailing_zeros() + 1 }
 
-internal fn leaf(destination: Destination?) -> Entry {
-  claim result == answer(destination)
+internal fn leaf(verdict: Verdict) -> Entry {
+  claim result == answer(verdict)
 
-  to = destination else return no_route
-  answer_flag | to.line << 12 | u32(to.shortest) << 8 | u32(to.longest) << 4 | u32(to.longest)
+  match verdict {
+    :routed(to) =>
+      answer_flag | to.line << 12 | u32(to.shortest) << 8 | u32(to.longest) << 4 | u32(to.longest)
+    :barred => no_route | bar_flag
+    :unmatched => no_route
+  }
 }
 
 internal fn child(start: Size, stride: Stride) -> Entry {
@@ -75,9 +88,9 @@ internal fn line_of(entry: Entry) -> Line? {
 // A child has no line.
 internal fn line_if_any(entry: Entry) -> Line? { Line.of((entry ^ answer_flag) >> 12) }
 
-internal fn destination_of(entry: Entry) -> Destination? {
-  line = try line_if_any(entry)
-  Destination { line, shortest: Length(entry >> 8 & 15), longest: Length(entry >> 4 & 15) }
+internal fn verdict_of(entry: Entry) -> Verdict {
+  line = line_if_any(entry) else return if entry & bar_flag != 0 { :barred } else { :unmatched }
+  :routed(Destination { line, shortest: Length(entry >> 8 & 15), longest: Length(entry >> 4 & 15) })
 }
 
 internal fn reach_of(entry: Entry) -> Length { Length(entry & 15) }

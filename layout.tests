@@ -1,7 +1,7 @@
 test "entries, worked by hand" {
-  expect leaf(Destination { line: 0, shortest: 0, longest: 0 }) == 0x8000_0000
-  expect leaf(Destination { line: 0x7_fffe, shortest: 3, longest: 15 }) == 0xffff_e3ff
-  expect leaf(none) == 0xffff_f000
+  expect leaf(:routed(Destination { line: 0, shortest: 0, longest: 0 })) == 0x8000_0000
+  expect leaf(:routed(Destination { line: 0x7_fffe, shortest: 3, longest: 15 })) == 0xffff_e3ff
+  expect leaf(:unmatched) == 0xffff_f000 and leaf(:barred) == 0xffff_f100
   expect child(0, 1) == 0b1 and child(0b101_000, 3) == 0b101_100
   expect child(0, max_stride) == 0x4000_0000 and child(max_entries - 2, 1) == 0x7fff_ffff
 }

@@ -5,10 +5,10 @@
 // table's stride.
 
 import ./costs { height, is_clear, is_mixed, leaves, middle_cost, middles, table_size, trie_cost }
-import ./layout { Destination }
+import ./layout { Destination, Verdict }
 import ./nodes { is_edge, keys_in, slot_key }
 import ./number { Depth, Key, can_be_dialled, key_bits, key_count, max_digits }
-import ./rules { AnyTrie, are_good, is_destination, none_is_smaller }
+import ./rules { AnyTrie, are_good, is_verdict, none_is_smaller }
 import ./runs { Route, Runs, answer_of_run, are_runs, gives_longest_match, is_rising }
 import ./strides { Strides }
 
@@ -37,13 +37,8 @@ spec fn serves(trie: AnyTrie, runs: Runs, node: Int, depth: Depth) -> Bool {
   }
 }
 
-internal proof fn one_match_is_longest(
-  routes: [Route],
-  digits: [u8],
-  a: Destination?,
-  b: Destination?,
-) {
-  require are_good(routes), is_destination(routes, digits, a), is_destination(routes, digits, b)
+internal proof fn one_match_is_longest(routes: [Route], digits: [u8], a: Verdict, b: Verdict) {
+  require are_good(routes), is_verdict(routes, digits, a), is_verdict(routes, digits, b)
   claim a == b
 }
 
@@ -61,13 +56,13 @@ proof fn agrees_with_runs(routes: [Route], runs: Runs, trie: AnyTrie) {
       routes,
       digits,
       trie.look_up(u64(key) << 4),
-      layout.destination_of(runs.answer_at(key)),
+      layout.verdict_of(runs.answer_at(key)),
     )
   }
 }
 
 // A mixed node's first key and its first cut both belong to numbers, and have different answers.
-proof fn answer_is_not_mixed(to: Destination?, runs: Runs, node: Key, depth: Depth) {
+proof fn answer_is_not_mixed(to: Verdict, runs: Runs, node: Key, depth: Depth) {
   require are_sound(runs), is_edge(node, key_bits - depth), serves(:answer(to), runs, node, depth)
   claim not is_mixed(runs.starts[1..], node, key_bits - depth)
 
@@ -262,10 +257,10 @@ proof fn starts_with_five(five: [u8], digits: [u8]) {
 proof fn lone_route_is_best(routes: [Route], digits: [u8], to: Destination) {
   require routes.size == 1, routes[0].line == to.line
   require routes[0].shortest == to.shortest, routes[0].longest == to.longest
-  claim is_destination(
+  claim is_verdict(
     routes,
     digits,
-    if routes[0].prefix.bytes.is_prefix_of(digits) { to } else { none },
+    if routes[0].prefix.bytes.is_prefix_of(digits) { :routed(to) } else { :unmatched },
   )
 }
 
@@ -273,15 +268,15 @@ proof fn lone_route_is_best(routes: [Route], digits: [u8], to: Destination) {
 spec fn trie_for_five(to: Destination) -> AnyTrie {
   opaque
 
-  third = AnyTrie.table(1, [:answer(none), :answer(to)])
-  AnyTrie.table(1, [AnyTrie.table(1, [:answer(none), third]), :answer(none)])
+  third = AnyTrie.table(1, [:answer(:unmatched), :answer(:routed(to))])
+  AnyTrie.table(1, [AnyTrie.table(1, [:answer(:unmatched), third]), :answer(:unmatched)])
 }
 
 proof fn five_takes_six_entries(to: Destination) {
   claim trie_for_five(to).entries() == 6 and trie_for_five(to).has_levels(3)
 
-  third = AnyTrie.table(1, [:answer(none), :answer(to)])
-  second = AnyTrie.table(1, [:answer(none), third])
+  third = AnyTrie.table(1, [:answer(:unmatched), :answer(:routed(to))])
+  second = AnyTrie.table(1, [:answer(:unmatched), third])
   prove third.entries() == 2 and second.entries() == 4
   prove third.has_levels(1) and second.has_levels(2)
 }
@@ -292,12 +287,12 @@ proof fn one_bit_picks(zero: AnyTrie, one: AnyTrie, bits: u64) {
 }
 
 proof fn five_is_found(to: Destination, bits: u64) {
-  claim trie_for_five(to).look_up(bits) == if bits >> 61 == 3 { to } else { none }
+  claim trie_for_five(to).look_up(bits) == if bits >> 61 == 3 { :routed(to) } else { :unmatched }
 
-  third = AnyTrie.table(1, [:answer(none), :answer(to)])
-  one_bit_picks(AnyTrie.table(1, [:answer(none), third]), :answer(none), bits)
-  one_bit_picks(:answer(none), third, bits <<% 1)
-  one_bit_picks(:answer(none), :answer(to), bits <<% 1 <<% 1)
+  third = AnyTrie.table(1, [:answer(:unmatched), :answer(:routed(to))])
+  one_bit_picks(AnyTrie.table(1, [:answer(:unmatched), third]), :answer(:unmatched), bits)
+  one_bit_picks(:answer(:unmatched), third, bits <<% 1)
+  one_bit_picks(:answer(:unmatched), :answer(:routed(to)), bits <<% 1 <<% 1)
   prove (bits >> 61 == 3)
     == (bits >> 63 == 0 and (bits <<% 1) >> 63 != 0 and (bits <<% 1 <<% 1) >> 63 != 0) by bits
 }
@@ -313,7 +308,7 @@ pub proof fn some_trie_is_smaller(routes: [Route]) {
   five_takes_six_entries(seven)
   prove every digits: List<u8> {
     if number.is_number(digits) {
-      is_destination(routes, digits, root.look_up(u64.wrap(number.key_for(digits) << 4)))
+      is_verdict(routes, digits, root.look_up(u64.wrap(number.key_for(digits) << 4)))
     }
   } by {
     five_is_found(seven, u64.wrap(number.key_for(digits) << 4))

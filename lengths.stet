@@ -7,7 +7,7 @@
 import ./layout { Entry }
 import ./least
 import ./number { is_number, key_for, keys_under, max_digits }
-import ./rules { are_alike, are_good, can_go_on, is_best, is_complete, is_destination }
+import ./rules { are_alike, are_good, can_go_on, is_best, is_complete }
 import ./runs { Route, Runs, answer_of_run, are_runs, gives_longest_match }
 import ./stems { is_stem }
 import ./tables
@@ -16,10 +16,10 @@ import ./tables
 internal proof fn answer_has_lengths(routes: [Route], digits: [u8], answer: Entry) {
   require are_good(routes), is_number(digits), gives_longest_match(routes, digits, answer)
 
-  destination = layout.destination_of(answer)
-  claim answer & 15 == (destination?.longest else 0)
+  verdict = layout.verdict_of(answer)
+  claim answer & 15 == if verdict is :routed(to) { to.longest } else { 0 }
   claim is_complete(routes, digits)
-    == (destination is some(to) and to.shortest <= digits.size <= to.longest)
+    == (verdict is :routed(to) and to.shortest <= digits.size <= to.longest)
 }
 
 spec fn leads_to(digits: [u8], route: Route) -> Bool {

@@ -54,11 +54,15 @@ pub fn routes_with_lengths(rows: [(Str, Line, Int, Int)]) -> List<Route> {
   rows.map(((prefix, line, shortest, longest)) => Route { prefix, line, shortest, longest })
 }
 
-// Gives each combination of line and lengths a line of its own, and drops the lengths.
+// Gives each combination of line and lengths a line of its own, and the bars one more, and drops
+// the lengths.
 pub fn with_lines_for_lengths(routes: [Route]) -> List<Route> {
   routes.map(route => Route {
     prefix: route.prefix,
-    line: Line(route.line * 256 + route.shortest * 16 + route.longest),
+    line: match route.line {
+      some(line) => Line(1 + line * 256 + route.shortest * 16 + route.longest)
+      none => 0
+    },
   })
 }
 
@@ -92,6 +96,17 @@ pub fn with_drawn_lengths(routes: [Route], drawn: [(u8, u8)]) -> List<Route> {
     (extra, spread) = drawn.get(i) else return routes[i]
     longest = min(routes[i].prefix.size + extra % 3, 15)
     Route { ..routes[i], shortest: max(longest - spread % 3, 0), longest }
+  })
+}
+
+pub fn bars_on(prefixes: [Str]) -> List<Route> {
+  prefixes.map(prefix => Route { prefix, line: none })
+}
+
+// Turns some of the routes into bars.
+pub fn with_drawn_bars(routes: [Route], are_bars: [Bool]) -> List<Route> {
+  List.filled_by(routes.size, i => {
+    if are_bars.get(i) == true { Route { ..routes[i], line: none } } else { routes[i] }
   })
 }
 

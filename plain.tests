@@ -2,7 +2,7 @@
 // share its types, and none of its functions.
 
 import ./number { Depth, Key, Span, key_bits }
-import ./layout { Destination }
+import ./layout { Destination, Verdict }
 import ./runs { BadRoutes, Route }
 import ./strides { Strides }
 
@@ -23,13 +23,13 @@ pub fn span_of(prefix: [u8]) -> Span? {
 }
 
 // The keys from `start` until the next run's start all get this answer.
-pub data Run { start: Key, to: Destination? }
+pub data Run { start: Key, to: Verdict }
 
 // A route whose prefix has been packed.
-data Packed { start: Key, end: Int, to: Destination, position: Size }
+data Packed { start: Key, end: Int, to: Verdict, position: Size }
 
 pub fn flatten(routes: [Route]) -> List<Run> fails BadRoutes {
-  var runs: List<Run> = [Run { start: 0, to: none }]
+  var runs: List<Run> = [Run { start: 0, to: :unmatched }]
   var enclosing = List<Packed>()  // The prefixes that the sweep is inside, shortest first.
   for route in pack_and_sort(routes) {
     close_until(route.start, edit enclosing, edit runs)
@@ -50,11 +50,14 @@ fn pack_and_sort(routes: [Route]) -> List<Packed> fails BadRoutes {
   var packed = List<Packed>()
   for position, route in routes {
     span = span_of(route.prefix) else fail :not_a_prefix(position)
-    Route { prefix, line, shortest, longest } = route
-    if shortest > longest or longest < prefix.size { fail :bad_lengths(position) }
-    if shortest is not 0..=15 or longest is not 0..=15 { fail :bad_lengths(position) }
+    Route { prefix, shortest, longest, .. } = route
+    var to = Verdict.barred
+    if route.line is some(line) {
+      if shortest > longest or longest < prefix.size { fail :bad_lengths(position) }
+      if shortest is not 0..=15 or longest is not 0..=15 { fail :bad_lengths(position) }
+      to = :routed(Destination { line, shortest, longest })
+    }
 
-    to = Destination { line, shortest, longest }
     packed.push(Packed { start: span.start, end: span.end, to, position })
   }
 
@@ -66,11 +69,11 @@ fn pack_and_sort(routes: [Route]) -> List<Packed> fails BadRoutes {
 fn close_until(key: Key, edit enclosing: List<Packed>, edit runs: List<Run>) {
   while enclosing.last()?.end is some(end) and end <= key {
     _ = enclosing.pop()
-    start_run(edit runs, end, enclosing.last()?.to)
+    start_run(edit runs, end, enclosing.last()?.to else :unmatched)
   }
 }
 
-fn start_run(edit runs: List<Run>, start: Key, to: Destination?) {
+fn start_run(edit runs: List<Run>, start: Key, to: Verdict) {
   if runs.last()?.start == start { _ = runs.pop() }
   if runs.last() is some(previous) and previous.to == to { return }
   runs.push(Run { start, to })

@@ -51,7 +51,8 @@ pub fn Router.bytes(self) -> Int {
   @trie.all().size() * entry_bytes
 }
 
-// Returns the line of the number's longest matching prefix, or none if no prefix matches.
+// Returns the line of the number's longest matching prefix, or none if that's a bar's or no prefix
+// matches.
 pub inline fn Router.route(self, number: Number) -> Line? {
   claim result == line_in(@trie, number)
   claim Slots.read.calls.size <= 3
@@ -80,7 +81,7 @@ pub inline fn Router.advise(self, dialled: Number) -> Advice {
 
 inline fn advice_from(answer: Entry, size: Length) -> Advice {
   can_go_on = size < layout.reach_of(answer)
-  to = layout.destination_of(answer) else return if can_go_on { :wait } else { :vacant }
+  :routed(to) = layout.verdict_of(answer) else return if can_go_on { :wait } else { :vacant }
   if to.shortest <= size <= to.longest {
     if can_go_on { :connect_or_wait(to.line) } else { :connect(to.line) }
   } else {

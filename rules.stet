@@ -1,6 +1,6 @@
 // What the package promises, in words that claims can use. Nothing here is compiled.
 
-import ./layout { Destination, Line }
+import ./layout { Line, Verdict }
 import ./number { is_number, key_bits, key_for }
 import ./router { Advice }
 import ./runs { BadRoutes, Route }
@@ -12,31 +12,44 @@ pub spec fn is_best(routes: [Route], digits: [u8], best: Route) -> Bool {
   }
 }
 
-// Whether this is the line of the longest prefix that the digits start with, or none if they start
-// with no prefix.
+pub spec fn is_unmatched(routes: [Route], digits: [u8]) -> Bool {
+  every route in routes { not route.prefix.bytes.is_prefix_of(digits) }
+}
+
+pub spec fn is_barred(routes: [Route], digits: [u8]) -> Bool {
+  any best in routes { best.line is none and is_best(routes, digits, best) }
+}
+
+// Whether this is the line of the longest prefix that the digits start with, or none if that's a
+// bar's or they start with no prefix.
 pub spec fn is_longest_match(routes: [Route], digits: [u8], line: Line?) -> Bool {
   if line is none {
-    return every route in routes { not route.prefix.bytes.is_prefix_of(digits) }
+    return is_unmatched(routes, digits) or is_barred(routes, digits)
   }
 
   any best in routes { best.line == line and is_best(routes, digits, best) }
 }
 
-// The same for the line and the lengths together.
-internal spec fn is_destination(routes: [Route], digits: [u8], destination: Destination?) -> Bool {
-  to = destination else return is_longest_match(routes, digits, none)
-  any best in routes {
-    best.line == to.line
-      and best.shortest == to.shortest
-      and best.longest == to.longest
-      and is_best(routes, digits, best)
+// The same for the line and the lengths together, and it tells a bar from no match.
+internal spec fn is_verdict(routes: [Route], digits: [u8], verdict: Verdict) -> Bool {
+  match verdict {
+    :routed(to) => any best in routes {
+      best.line == to.line
+        and best.shortest == to.shortest
+        and best.longest == to.longest
+        and is_best(routes, digits, best)
+    }
+    :barred => is_barred(routes, digits)
+    :unmatched => is_unmatched(routes, digits)
   }
 }
 
-// Whether the digits' length is within those of their longest matching prefix.
+// Whether the digits' longest matching prefix has a line, and their length is within its lengths.
 pub spec fn is_complete(routes: [Route], digits: [u8]) -> Bool {
   is_number(digits) and any best in routes {
-    is_best(routes, digits, best) and best.shortest <= digits.size <= best.longest
+    is_best(routes, digits, best)
+      and best.line is not none
+      and best.shortest <= digits.size <= best.longest
   }
 }
 
@@ -56,22 +69,23 @@ pub spec fn is_right_advice(routes: [Route], digits: [u8], advice: Advice) -> Bo
     :connect_or_wait(line) => complete and more and is_longest_match(routes, digits, line)
     :wait => not complete and more
     :too_long => not complete and not more and not is_longest_match(routes, digits, none)
-    :vacant => not complete and not more and is_longest_match(routes, digits, none)
+    :vacant => not complete and not more and is_unmatched(routes, digits)
   }
 }
 
-// The prefix is a number, and some number that starts with it could have these lengths.
+// The prefix is a number, and unless it's barred, some number that starts with it could have these
+// lengths.
 pub spec fn is_valid(route: Route) -> Bool {
   is_number(route.prefix.bytes)
-    and 0 <= route.shortest <= route.longest <= 15
-    and route.prefix.size <= route.longest
+    and (route.line is none
+      or (0 <= route.shortest <= route.longest <= 15 and route.prefix.size <= route.longest))
 }
 
 pub spec fn are_alike(a: Route, b: Route) -> Bool {
-  a.line == b.line and a.shortest == b.shortest and a.longest == b.longest
+  a.line == b.line and (a.line is none or (a.shortest == b.shortest and a.longest == b.longest))
 }
 
-// Every route is valid, and no prefix has different lines or lengths.
+// Every route is valid, and no prefix has different lines or lengths, or both a line and a bar.
 pub spec fn are_good(routes: [Route]) -> Bool {
   every route in routes {
     is_valid(route) and every other in routes {
@@ -98,7 +112,7 @@ pub spec fn is_at_fault(routes: [Route], problem: BadRoutes) -> Bool {
 }
 
 // Any trie on the keys of number.stet. A table takes `stride` bits, which pick one of its slots.
-internal spec type AnyTrie = answer(Destination?) | table(Int, List<AnyTrie>)
+internal spec type AnyTrie = answer(Verdict) | table(Int, List<AnyTrie>)
 
 // Whether each table has a slot for each pattern of its bits, and no path has too many tables.
 internal spec fn AnyTrie.has_levels(self, levels: Int) -> Bool {
@@ -112,12 +126,12 @@ internal spec fn AnyTrie.has_levels(self, levels: Int) -> Bool {
 }
 
 // Follows the bits from the top down.
-internal spec fn AnyTrie.look_up(self, bits: u64) -> Destination? {
+internal spec fn AnyTrie.look_up(self, bits: u64) -> Verdict {
   match self {
-    :answer(destination) => destination
+    :answer(verdict) => verdict
     :table(stride, slots) => {
-      if not 1 <= stride <= key_bits { return none }
-      slot = try slots.get(bits >> (64 - stride))
+      if not 1 <= stride <= key_bits { return :unmatched }
+      slot = slots.get(bits >> (64 - stride)) else return :unmatched
       slot.look_up(bits <<% stride)
     }
   }
@@ -130,11 +144,11 @@ internal spec fn AnyTrie.entries(self) -> Int {
   }
 }
 
-// Whether every number gets the line and the lengths of its longest matching prefix.
+// Whether every number gets the line and the lengths, or the bar, of its longest matching prefix.
 internal spec fn AnyTrie.follows(self, routes: [Route]) -> Bool {
   every digits: List<u8> {
     if is_number(digits) {
-      is_destination(routes, digits, @look_up(u64.wrap(key_for(digits) << 4)))
+      is_verdict(routes, digits, @look_up(u64.wrap(key_for(digits) << 4)))
     }
   }
 }

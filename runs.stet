@@ -5,22 +5,29 @@
 // no answer costs no memory.
 
 import parallel
-import ./layout { Destination, Entry, Line }
+import ./layout { Destination, Entry, Line, Verdict }
 import ./nodes { is_edge, keys_in }
 import ./number { Key, is_number, key_bits, key_count, key_for, max_digits, span_of }
-import ./rules { are_alike, are_good, is_at_fault, is_destination, is_valid }
+import ./rules { are_alike, are_good, is_at_fault, is_valid, is_verdict }
 
 part proofs/runs
 
 // Sends the numbers that start with `prefix` to `line`. The empty prefix matches every number.
 pub data Route {
   prefix: Text,
-  line: Line,
+  line: Line?,  // A bar has none, and its lengths are ignored.
 
   // The lengths of its complete numbers, counting the prefix. They're any Int, so that bad ones can
   // be refused by name.
   shortest: Int = 0,
   longest: Int = max_digits,
+}
+
+// Bars the numbers that start with `prefix`, apart from those that a longer prefix routes.
+pub fn Route.bar(prefix: Str) -> Route {
+  claim result.prefix == prefix and result.line is none
+
+  Route { prefix, line: none }
 }
 
 // Each case has positions in the list of routes.
@@ -59,7 +66,7 @@ internal spec fn is_rising(keys: [Int]) -> Bool {
 // Returns the answer of the last run that starts at or before a key.
 internal spec fn answer_in(starts: [Int], answers: [Entry], key: Int) -> Entry {
   last = starts.size - 1
-  if last < 0 or last >= answers.size { return layout.answer(none) }
+  if last < 0 or last >= answers.size { return layout.answer(:unmatched) }
   if starts[last] <= key { answers[last] } else { answer_in(starts[..last], answers[..last], key) }
 }
 
@@ -68,8 +75,8 @@ internal spec fn Runs.answer_at(self, key: Int) -> Entry { answer_in(@starts, @a
 internal spec fn gives_longest_match(routes: [Route], digits: [u8], answer: Entry) -> Bool {
   opaque
 
-  destination = layout.destination_of(answer)
-  answer == layout.answer(destination) and is_destination(routes, digits, destination)
+  verdict = layout.verdict_of(answer)
+  answer == layout.answer(verdict) and is_verdict(routes, digits, verdict)
 }
 
 // Whether each number's key has the answer of its longest matching prefix.
@@ -140,7 +147,7 @@ fn flatten_sorted(sorted: [Packed], routes: [Route]) -> Runs fails BadRoutes {
   }
 
   // A route starts one run at most, and its end starts another.
-  no_route = layout.leaf(none)
+  no_route = layout.leaf(:unmatched)
   var sweep = Sweep {
     starts: List.filled(2 * sorted.size + 1, Key(0)),
     answers: List.filled(2 * sorted.size + 1, Entry(0)),
@@ -250,20 +257,22 @@ inline fn pack_route(route: Route) -> Packed {
   claim never panics
 
   span = span_of(route.prefix) else return not_packed
-  Route { prefix, line, shortest, longest } = route
-  if not 0 <= shortest <= longest <= max_digits or longest < prefix.size { return not_packed }
+  verdict = verdict_for(route) else return not_packed
 
   size_bits = SizeBits((span.end - span.start).trailing_zeros())
   prove size_bits == key_bits - number.length_for(route.prefix.bytes)
-  Packed {
-    start: span.start,
-    answer: layout.leaf(Destination { line, shortest, longest }),
-    size_bits,
-  }
+  Packed { start: span.start, answer: layout.leaf(verdict), size_bits }
 }
 
-// Names the first route whose prefix has this key, and the first that gives it another line or
-// other lengths.
+// Returns none if the route's lengths are impossible.
+inline fn verdict_for(route: Route) -> Verdict? {
+  line = route.line else return :barred
+  Route { prefix, shortest, longest, .. } = route
+  if not 0 <= shortest <= longest <= max_digits or longest < prefix.size { return none }
+  :routed(Destination { line, shortest, longest })
+}
+
+// Names the first route whose prefix has this key, and the first that gives it another verdict.
 fn conflict_at(routes: [Route], key: Key) -> BadRoutes {
   proved require has_conflict(routes, key), every route in routes { is_valid(route) }
   claim is_at_fault(routes, result)
@@ -277,7 +286,7 @@ fn conflict_at(routes: [Route], key: Key) -> BadRoutes {
   }
 
   second = routes.find_where(route => {
-    route.prefix == routes[first].prefix and route != routes[first]
+    route.prefix == routes[first].prefix and verdict_for(route) != verdict_for(routes[first])
   }) else never
 
   :conflict(first, second)

@@ -6,24 +6,24 @@ fn runs_of(routes: [Route]) -> List<Run> {
   runs = flatten(routes)
   List.filled_by(runs.starts.size, i => Run {
     start: runs.starts[i],
-    to: layout.destination_of(runs.answers[i]),
+    to: layout.verdict_of(runs.answers[i]),
   })
 }
 
-fn any_length(line: Line) -> Destination { Destination { line, shortest: 0, longest: 15 } }
+fn any_length(line: Line) -> Verdict { :routed(Destination { line, shortest: 0, longest: 15 }) }
 
 test "a longer prefix interrupts the one around it" {
   expect runs_of(routes_of([("56", 2), ("5", 1)])) == [
-    Run { start: 0, to: none },
+    Run { start: 0, to: :unmatched },
     Run { start: 0b011_000 << 54, to: any_length(1) },
     Run { start: 0b011_100 << 54, to: any_length(2) },
     Run { start: 0b011_101 << 54, to: any_length(1) },
-    Run { start: 0b100_000 << 54, to: none },
+    Run { start: 0b100_000 << 54, to: :unmatched },
   ]
 }
 
 test "routes that change no answer leave no trace" {
-  expect runs_of([]) == [Run { start: 0, to: none }]
+  expect runs_of([]) == [Run { start: 0, to: :unmatched }]
   expect runs_of(routes_of([("", 4), ("12", 4), ("999", 4)]))
     == [Run { start: 0, to: any_length(4) }]
   expect runs_of(routes_of([("7", 1), ("7", 1)])) == runs_of(routes_of([("7", 1)]))
@@ -42,7 +42,8 @@ test "a number's run has the slow scan's answer" (sketches: List<Sketch>) {
   for digits in routes.flat_map(route => numbers_near(route.prefix)) {
     number = Number.parse(digits) else panic("not a number")
     run = runs.last_where(run => run.start <= number.key()) else panic("no run")
-    expect run.to?.line == slow_scan(routes, digits)
+    line: Line? = if run.to is :routed(to) { to.line } else { none }
+    expect line == slow_scan(routes, digits)
   }
 }
 
@@ -67,6 +68,16 @@ test "the same goes for routes with lengths" (drawn: List<(u8, u8)>) {
   routes = drawn.map(((at, kind)) => {
     (shortest, longest) = lengths[kind % lengths.size]
     Route { prefix: prefixes[at % prefixes.size], line: 1, shortest, longest }
+  })
+
+  expect_same_as_plain(routes)
+}
+
+test "the same goes for bars, whatever lengths they're given" (drawn: List<(u8, Bool, u8)>) {
+  routes = drawn.map(((at, is_bar, kind)) => Route {
+    prefix: prefixes[at % prefixes.size],
+    line: if is_bar { none } else { 1 },
+    longest: [15, 15, 3, 2][kind % 4],
   })
 
   expect_same_as_plain(routes)

@@ -31,7 +31,7 @@ test "marking changes no child, line or length" (sketches: List<Sketch>, drawn: 
   (plain, marked) = build_and_mark(with_drawn_lengths(sketched_routes(sketches, 6), drawn))
   expect marked.entries.size == plain.entries.size
   for i, entry in plain.entries {
-    expect layout.destination_of(marked.entries[i]) == layout.destination_of(entry)
+    expect layout.verdict_of(marked.entries[i]) == layout.verdict_of(entry)
     if is_child(entry) { expect marked.entries[i] == entry }
   }
 }

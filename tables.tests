@@ -3,11 +3,13 @@ import ./model { Sketch, sketched_routes }
 import ./runs { flatten }
 import ./strides { choose }
 
-fn to_line(line: Line) -> Entry { leaf(Destination { line, shortest: 0, longest: 15 }) }
+fn to_line(line: Line) -> Entry {
+  leaf(:routed(Destination { line, shortest: 0, longest: 15 }))
+}
 
 test "three levels, worked by hand" {
   // The answer changes at the key 10 01 11, and again at 11.
-  (nowhere, seven, eight) = (leaf(none), to_line(7), to_line(8))
+  (nowhere, seven, eight) = (leaf(:unmatched), to_line(7), to_line(8))
   runs = Runs { starts: [0, 0b10_01_11 << 54, 0b11 << 58], answers: [nowhere, seven, eight] }
   tables = build(runs, Strides { root: 2, middle: [2], entries: 12 })
   expect tables.root_size == 4 and tables.root_shift == 62

@@ -93,7 +93,7 @@ internal spec fn Router.holds(self, runs: Runs) -> Bool {
 proof fn reach_is_ignored(entry: Entry, plain: Entry) {
   require entry >> 4 == plain >> 4
   claim layout.line_if_any(entry) == layout.line_if_any(plain)
-  claim layout.destination_of(entry) == layout.destination_of(plain)
+  claim layout.verdict_of(entry) == layout.verdict_of(plain)
 }
 
 proof fn gives_advice(routes: [Route], digits: [u8], size: Length, entry: Entry, plain: Entry) {

@@ -33,12 +33,12 @@ spec fn is_in_order(sorted: [Packed]) -> Bool {
 
 // In that order, the last route to cover a key is the innermost.
 spec fn last_to_cover(sorted: [Packed], key: Int) -> Entry {
-  last = sorted.last() else return layout.answer(none)
+  last = sorted.last() else return layout.answer(:unmatched)
   if last.covers(key) { last.answer } else { last_to_cover(sorted[..sorted.size - 1], key) }
 }
 
 spec fn innermost(stack: [Enclosing], key: Int) -> Entry {
-  last = stack.last() else return layout.answer(none)
+  last = stack.last() else return layout.answer(:unmatched)
   if key < last.end { last.answer } else { innermost(stack[..stack.size - 1], key) }
 }
 
@@ -98,7 +98,7 @@ spec fn has_swept(
 proof fn sweep_starts(sorted: [Packed], sweep: Sweep, stack: [Enclosing]) {
   require is_in_order(sorted), stack.size == 1, stack[0].end == key_count
   require sweep.count == 1, sweep.starts.size == sweep.answers.size > 0, sweep.starts[0] == 0
-  require sweep.answers[0] == stack[0].answer == layout.answer(none)
+  require sweep.answers[0] == stack[0].answer == layout.answer(:unmatched)
   claim has_swept(sorted, 0, sweep, stack, 0)
 }
 
@@ -182,10 +182,9 @@ spec fn is_packing_of(packed: Packed, route: Route) -> Bool {
   is_valid(route)
     and packed.start == key_for(route.prefix.bytes)
     and packed.size_bits == key_bits - number.length_for(route.prefix.bytes)
-    and packed.answer == layout.answer(Destination {
-      line: route.line,
-      shortest: route.shortest,
-      longest: route.longest,
+    and packed.answer == layout.answer(match route.line {
+      some(line) => :routed(Destination { line, shortest: route.shortest, longest: route.longest })
+      none => :barred
     })
 }
 
@@ -278,7 +277,7 @@ spec fn find_innermost(sorted: [Packed], key: Int) -> Int {
   claim every i in result + 1..sorted.size { not sorted[i].covers(key) }
   claim result < 0 or sorted[result].covers(key)
   claim last_to_cover(sorted, key)
-    == if result < 0 { layout.answer(none) } else { sorted[result].answer }
+    == if result < 0 { layout.answer(:unmatched) } else { sorted[result].answer }
 
   last = sorted.size - 1
   if last < 0 or sorted[last].covers(key) { last } else { find_innermost(sorted[..last], key) }

@@ -62,7 +62,7 @@ fn made_up_number(edit rng: Rng, routes: [Route]) -> Text {
 }
 
 // What the longest matching prefix says.
-data Match { line: Line, shortest: Int, longest: Int }
+data Match { line: Line?, shortest: Int, longest: Int }
 
 // `before` is the match for these digits without their last.
 fn Directory.longest_match(self, digits: Str, before: Match?) -> Match? {
