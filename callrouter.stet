@@ -39,8 +39,8 @@ pub type BadRoutes = runs.BadRoutes
 // Compiled routes, from `compile` or `Plan.build`.
 pub type Router = router.Router
 
-// What `Router.advise` says: `:connect(line)`, `:connect_or_wait(line)`, `:wait`, `:too_long` or
-// `:vacant`.
+// What `Router.advise` says: `:connect(line)`, `:connect_or_wait(line)`, `:wait`, `:too_long`,
+// `:vacant` or `:barred`.
 pub type Advice = router.Advice
 
 // The most that an entry can address, which is 8 GiB.

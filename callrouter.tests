@@ -329,27 +329,40 @@ fn expect_line(router: Router, expected: Line?, numbers: [Text]) {
   expect dial_all(router, numbers) == List.filled(numbers.size, expected)
 }
 
+fn expect_barred(router: Router, numbers: [Text]) {
+  expect_line(router, none, numbers)
+  for digits in numbers { expect_advice(router, :barred, [digits]) }
+}
+
 test "a bar inside a route blocks its own numbers, and no others" {
   routes = routes_with_lengths([("9", 3, 10, 10), ("112", 9, 3, 3)]) + [Route.bar("900")]
   expect compile(routes, 287) fails OverBudget { least_bytes: 288 }
 
   router = compile(routes, 288)
   expect router.bytes() == 288
-  expect_line(router, none, ["900", "9001", "9001234567", "900123456789012"])
+  expect_barred(router, ["900", "9001", "9001234567", "900123456789012"])
   expect_line(router, 3, ["9011234567"])
+  expect_advice(router, :wait, ["9", "90", "901"])
+  expect_advice(router, :connect(3), ["9011234567"])
+  expect_advice(router, :too_long, ["90112345678"])
+  expect_advice(router, :connect(9), ["112"])
+  expect_advice(router, :vacant, ["3"])
 }
 
 test "one number can be barred" {
   router = compile(routes_with_lengths([("2", 1, 7, 7)]) + bars_on(["2718281"]), 4096)
   expect router.bytes() == 4096
-  expect_line(router, none, ["2718281", "27182811"])
+  expect_barred(router, ["2718281", "27182811"])
   expect_line(router, 1, ["2718282"])
+  expect_advice(router, :connect(1), ["2718282"])
+  expect_advice(router, :too_long, ["27182821"])
 }
 
 test "a bar isn't mistaken for the highest line" {
   router = compile(routes_of([("", 524_286)]) + bars_on(["00"]), 4096)
-  expect_line(router, none, ["00", "0044123"])
+  expect_barred(router, ["00", "0044123"])
   expect_line(router, 524_286, ["01", "5551234"])
+  expect_advice(router, :connect_or_wait(524_286), ["01", "5551234"])
 }
 
 test "bars and routes nest, and the longest prefix decides" {
@@ -357,12 +370,20 @@ test "bars and routes nest, and the longest prefix decides" {
   router = compile([Route.bar("00"), abroad, Route.bar("00449")], 1024)
   expect router.bytes() == 1024
   expect_line(router, 5, ["0044123456"])
-  expect_line(router, none, ["0033123456", "0044912345"])
+  expect_barred(router, ["0033123456", "0044912345"])
+}
+
+test "a bar cuts off nobody who's on the way to a route inside it" {
+  router = compile(bars_on(["00", "00449"]) + routes_with_lengths([("0044", 5, 8, 15)]), 1024)
+  expect_advice(router, :wait, ["", "0", "00", "004", "0044", "0044123"])
+  expect_line(router, none, ["00", "004"])
+  expect_advice(router, :connect_or_wait(5), ["0044123456"])
+  expect_barred(router, ["000", "003", "0040", "0045", "00449"])
 }
 
 test "a bar on the empty prefix needs no tables" {
   router = compile(bars_on([""]), 0)
-  expect_line(router, none, ["", "5", "999999999999999"])
+  expect_barred(router, ["", "5", "999999999999999"])
 }
 
 test "a bar that's repeated, or is inside another, takes no space" {

@@ -14,7 +14,7 @@ pub fn slow_scan(routes: [Route], number: Str) -> Line? {
 fn is_complete(routes: [Route], number: Str) -> Bool {
   matching = routes.filter(route => number.starts_with(route.prefix))
   best = matching.max_by(route => route.prefix.size) else return false
-  best.shortest <= number.size <= best.longest
+  best.line is not none and best.shortest <= number.size <= best.longest
 }
 
 // Tries each next digit. Once no prefix lies ahead the digits make no difference, so one will do.
@@ -41,6 +41,7 @@ pub fn slow_advice(routes: [Route], digits: Str) -> Advice {
     (some(line), true, true) => :connect_or_wait(line)
     (_, _, true) => :wait
     (some(_), _, false) => :too_long
+    (none, _, false) if routes.any(route => digits.starts_with(route.prefix)) => :barred
     (none, _, false) => :vacant
   }
 }

@@ -21,8 +21,9 @@ pub type Advice =
   | connect(Line)          // They're complete, and no longer number that starts with them is.
   | connect_or_wait(Line)  // They're complete, and so is some longer number. Run the timer.
   | wait                   // They aren't complete, but some longer number is.
-  | too_long               // No number that starts with them is complete, and a prefix matches.
+  | too_long               // No number that starts with them is complete, and they have a line.
   | vacant                 // No number that starts with them is complete, and no prefix matches.
+  | barred                 // No number that starts with them is complete, and they're barred.
 
 // Returns the line that the tables have for a number.
 internal spec fn line_in(trie: Trie, number: Number) -> Line? {
@@ -70,7 +71,7 @@ pub inline fn Router.advise(self, dialled: Number) -> Advice {
   claim if result is :connect_or_wait(line) { line == @route(dialled) }
 
   // Nobody is left waiting for a sixteenth digit.
-  claim if dialled.size() == 15 { result is :connect(_) | :too_long | :vacant }
+  claim if dialled.size() == 15 { result is :connect(_) | :too_long | :vacant | :barred }
   claim Slots.read.calls.size <= 3
   claim Slots.prefetch never called
   claim never allocates
@@ -81,11 +82,15 @@ pub inline fn Router.advise(self, dialled: Number) -> Advice {
 
 inline fn advice_from(answer: Entry, size: Length) -> Advice {
   can_go_on = size < layout.reach_of(answer)
-  :routed(to) = layout.verdict_of(answer) else return if can_go_on { :wait } else { :vacant }
-  if to.shortest <= size <= to.longest {
-    if can_go_on { :connect_or_wait(to.line) } else { :connect(to.line) }
-  } else {
-    if can_go_on { :wait } else { :too_long }
+  match layout.verdict_of(answer) {
+    :routed(to) if to.shortest <= size <= to.longest => if can_go_on {
+      :connect_or_wait(to.line)
+    } else {
+      :connect(to.line)
+    }
+    :routed(_) => if can_go_on { :wait } else { :too_long }
+    :barred => if can_go_on { :wait } else { :barred }
+    :unmatched => if can_go_on { :wait } else { :vacant }
   }
 }
 
@@ -238,6 +243,6 @@ pub proof fn nobody_is_cut_off(router: Router, routes: [Route], so_far: [u8], wh
 pub proof fn nobody_waits_in_vain(router: Router, routes: [Route], so_far: [u8]) {
   require router.follows(routes), not rules.can_go_on(routes, so_far)
   claim if Number.parse(so_far) is some(dialled) {
-    router.advise(dialled) is :connect(_) | :too_long | :vacant
+    router.advise(dialled) is :connect(_) | :too_long | :vacant | :barred
   }
 }

@@ -70,6 +70,7 @@ pub spec fn is_right_advice(routes: [Route], digits: [u8], advice: Advice) -> Bo
     :wait => not complete and more
     :too_long => not complete and not more and not is_longest_match(routes, digits, none)
     :vacant => not complete and not more and is_unmatched(routes, digits)
+    :barred => not complete and not more and is_barred(routes, digits)
   }
 }
 

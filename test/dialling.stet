@@ -130,6 +130,7 @@ fn kind_of(advice: Advice) -> Int {
     :wait => 2
     :too_long => 3
     :vacant => 4
+    :barred => panic("nothing is barred")
   }
 }
 
