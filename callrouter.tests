@@ -421,3 +421,59 @@ test "with bars, every number gets the slow scan's line" (
   routes = with_drawn_bars(sketched_routes(sketches.first_items(12), 8), are_bars)
   expect_same_as_slow_scan(routes, routes.flat_map(route => numbers_near(route.prefix)))
 }
+
+test "nobody is kept waiting by a bar ahead" {
+  expect_advice(compile(bars_on(["900"]), 4096), :vacant, ["", "9", "90"])
+
+  router = compile(routes_with_lengths([("1", 1, 1, 1)]) + bars_on(["1234", "1299"]), 4096)
+  expect_advice(router, :wait, [""])
+  expect_advice(router, :connect(1), ["1"])
+  expect_advice(router, :too_long, ["12", "123", "129"])
+  expect_barred(router, ["1234", "1299"])
+}
+
+test "a route keeps nobody waiting once the last of its ten extensions is barred" {
+  around = each(bars_on([]), bars_on(["4"]))
+  routes = around + routes_with_lengths([("44", 1, 5, each(5, 15))])
+  bars = List.filled_by(10, n => Route.bar("44{n}"))
+  router = compile(routes + bars, 4096)
+  expect_advice(router, :vacant, [""])
+  expect_advice(router, if around.is_empty() { :vacant } else { :barred }, ["4"])
+  expect_advice(router, :too_long, ["44"])
+
+  for open in bars {
+    expect_advice(compile(routes + bars.filter(bar => bar != open), 4096), :wait, ["", "4", "44"])
+  }
+}
+
+test "every step toward a bar of 15 digits, or a route of 15 in a bar, gets the slow advice" {
+  prefix = each("000000000000000", "444444444444444", "999999999999999", "168368168368168")
+  routes = routes_with_lengths([(prefix, 1, 15, 15), (prefix[..each(0, 7, 14)], 2, 0, 14)])
+  numbers = List.filled_by(16, size => numbers_near(prefix[..size])).flat_map(near => near)
+  expect_same_as_slow_advice(with_drawn_bars(routes, each([true, false], [false, true])), numbers)
+}
+
+test "with bars, every digit gets the slow search's advice" (
+  sketches: List<Sketch>,
+  drawn: List<(u8, u8)>,
+  are_bars: List<Bool>,
+) {
+  routes = with_drawn_bars(
+    with_drawn_lengths(sketched_routes(sketches.first_items(8), 8), drawn),
+    are_bars,
+  )
+  expect_same_as_slow_advice(routes, routes.flat_map(route => numbers_near(route.prefix)))
+}
+
+test "plans with few and many bars advise every number of up to four digits as the search does" {
+  (count, bars_in_ten) = (each(3, 30, 200), each(3, 9))
+  var rng = random.new(count), found = Map<Text, Route>()
+  for _ in 0..count {
+    prefix = copy rng.below(1000).zero_pad(3).first_bytes(rng.between(1, 3))
+    longest = rng.between(prefix.size, 4)
+    line: Line? = if rng.below(10) < bars_in_ten { none } else { 1 }
+    found[prefix] = Route { prefix, line, shortest: longest - rng.below(2), longest }
+  }
+
+  expect_same_as_slow_advice(found.values(), List.filled_by(10_000, n => n.zero_pad(4)))
+}

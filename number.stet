@@ -224,3 +224,19 @@ internal fn drop_digit(edit key: Key) -> Int {
   key = (key & ((key_count >> length) - 1)) << length
   length
 }
+
+// Room for any number's ASCII digits.
+internal type Digits = [u8; max_digits]
+
+// Writes out the digits of a number's key, and returns how many there are.
+internal fn unpack(key: Key, edit digits: Digits) -> Length {
+  var size = 0, rest: Key = key
+  while rest != 0 {
+    four_bits = rest >> (key_bits - 4)
+    digits[size] = '0' + u8(if four_bits < 0b0110 { four_bits - 1 } else { four_bits / 2 + 2 })
+    _ = drop_digit(edit rest)
+    size += 1
+  }
+
+  size
+}

@@ -68,3 +68,11 @@ test "a number knows how many digits it has" {
   (digit, size) = (each("0", "4", "6", "9"), each(0..=15))
   expect Number.parse(digit.repeat(size))?.size() == size
 }
+
+test "a key unpacks to its digits" {
+  text = each("", "0", "90", "0123456789", "000000000000000", "444444444444444", "999999999999999")
+  packed = Number.parse(text) else panic("not a number")
+  var digits: Digits = [0; max_digits]
+  size = unpack(packed.key(), edit digits)
+  expect digits[..size] == text.bytes
+}

@@ -1,19 +1,22 @@
 // Marks the numbers that are on the way to a longer route.
 //
 // A *stem* is a number whose answer isn't shared by all the numbers that start with it. Some
-// longer prefix must start with a stem, so more digits can always complete it, whatever its own
-// route's lengths are. A lookup only reads the slot of the number's key, so that slot has to say
-// so.
+// longer prefix must start with a stem, so its own route's lengths don't say whether more digits
+// can complete it. A lookup only reads the slot of the number's key, so that slot has to say so.
 //
 // A slot has one answer, so it can't cover all of a stem's numbers. It starts at the stem's key,
 // and any other number in it is longer. So raising the slot's reach to just past the stem's length
 // affects no other number, and needs no more slots.
+//
+// Without bars, every stem can be completed. With them, a stem may be a *dead end*, which leads to
+// no complete number. A second pass works back from each bar, and takes those stems' reach away.
 
 import ./costs
 import ./layout { Entry, is_answer, is_child, next_position, reach_of }
 import ./nodes { keys_in }
 import ./number {
-  Key, Length, Number, bits_for, is_number, key_bits, key_for, keys_under, length_for, max_digits,
+  Digits, Key, Length, Number, bits_for, is_number, key_bits, key_for, keys_under, length_for,
+  max_digits,
 }
 import ./runs { Runs, answer_of_run, are_runs }
 import ./tables { Tables, descend }
@@ -44,6 +47,17 @@ internal fn mark_all(runs: Runs, edit tables: Tables) {
     }
   }
 
+  claim never panics
+  claim terminates
+
+  raise_stems(runs, edit tables)
+  for run, answer in runs.answers {
+    if answer == layout.leaf(:barred) { clear_dead_ends(runs, run, edit tables) }
+  }
+}
+
+fn raise_stems(runs: Runs, edit tables: Tables) {
+  proved require are_built(runs, tables)
   claim never panics
   claim terminates
 
@@ -95,6 +109,39 @@ fn raise_reach(stem: Number, edit tables: Tables) {
 
   position = position_of(tables, stem.bits)
   tables.entries[position] = layout.with_reach(tables.entries[position], stem.size() + 1)
+}
+
+// Looks at the beginnings of the number at which a barred run starts. The longest goes first, since
+// clearing it may make a dead end of the one before.
+fn clear_dead_ends(runs: Runs, run: Size, edit tables: Tables) {
+  var digits: Digits = [0; max_digits]
+  count = number.unpack(runs.starts[run], edit digits)
+  for size in reverse 0..count {
+    if not has_way_on(tables, digits, size) {
+      position = position_for(tables, digits[..size])
+      tables.entries[position] = layout.with_reach(tables.entries[position], 0)
+    }
+  }
+}
+
+// Whether the tables say that some digit after the first `size` completes a number, or leads on.
+fn has_way_on(tables: Tables, digits: Digits, size: Length) -> Bool {
+  var next = digits
+  for digit in 0..10 {
+    next[size] = '0' + u8(digit)
+    answer = tables.entries[position_for(tables, next[..size + 1])]
+    if size + 1 < reach_of(answer) { return true }
+    if layout.verdict_of(answer) is :routed(to) and to.shortest <= size + 1 <= to.longest {
+      return true
+    }
+  }
+
+  false
+}
+
+fn position_for(tables: Tables, digits: [u8]) -> Size {
+  dialled = Number.parse(digits) else never
+  position_of(tables, dialled.bits)
 }
 
 // Returns the position of the answer that a number's bits lead to.
