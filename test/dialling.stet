@@ -1,5 +1,6 @@
 // Compiles 300,000 made-up routes with a mix of lengths, asks about two million numbers after every
-// digit, and checks each answer by a plain search.
+// digit, and checks each answer by a plain search. Then it bars a third of the prefixes, and does
+// the same again.
 
 import callrouter { Advice, Line, Number, Route, Router }
 import random { Rng }
@@ -61,7 +62,7 @@ fn made_up_number(edit rng: Rng, routes: [Route]) -> Text {
   }
 }
 
-// What the longest matching prefix says.
+// What the longest matching prefix says. A bar has no line.
 data Match { line: Line?, shortest: Int, longest: Int }
 
 // `before` is the match for these digits without their last.
@@ -71,7 +72,7 @@ fn Directory.longest_match(self, digits: Str, before: Match?) -> Match? {
 }
 
 fn is_complete(size: Int, best: Match?) -> Bool {
-  best is some(route) and route.shortest <= size <= route.longest
+  best is some(route) and route.line is not none and route.shortest <= size <= route.longest
 }
 
 fn Directory.has_longer_complete(self, digits: Str, best: Match?) -> Bool {
@@ -97,7 +98,7 @@ fn Directory.advice(self, digits: Str, best: Match?) -> Advice {
     (some(line), true, true) => :connect_or_wait(line)
     (_, _, true) => :wait
     (some(_), _, false) => :too_long
-    (none, _, false) => :vacant
+    (none, _, false) => if best is none { :vacant } else { :barred }
   }
 }
 
@@ -130,13 +131,12 @@ fn kind_of(advice: Advice) -> Int {
     :wait => 2
     :too_long => 3
     :vacant => 4
-    :barred => panic("nothing is barred")
+    :barred => 5
   }
 }
 
-fn main() {
-  var rng = random.new(1)
-  directory = made_up_directory(edit rng)
+// Returns how many times each kind of answer came.
+fn check_calls(edit rng: Rng, directory: Directory) -> [Int; 6] {
   routes = directory.routes.values()
 
   start = Clock.monotonic()
@@ -144,7 +144,7 @@ fn main() {
   Console.print("compiled {router.bytes().with_commas()} bytes in {Clock.monotonic() - start}")
   if router.bytes() != callrouter.plan(routes).bytes() { panic("the plan was for another size") }
 
-  var answers = List<Advice>(), counts = [0; 5], asking = 0s
+  var answers = List<Advice>(), counts = [0; 6], asking = 0s
   for _ in 0..call_count / batch_size {
     dialled = List.filled_by(batch_size, _ => made_up_number(edit rng, routes))
     batch_start = Clock.monotonic()
@@ -156,6 +156,23 @@ fn main() {
   }
 
   Console.print("parsed and answered {counts.sum().with_commas()} questions in {asking}")
-  Console.print("connect, connect or wait, wait, too long and vacant came {counts} times")
+  Console.print("connect, connect or wait, wait, too long, vacant and barred came {counts} times")
+  counts
+}
+
+fn expect_plenty(counts: [Int]) {
   if counts.any(count => count < 100_000) { panic("one kind of answer was hardly tested") }
+}
+
+fn main() {
+  var rng = random.new(1)
+  var directory = made_up_directory(edit rng)
+  without_bars = check_calls(edit rng, directory)
+  expect_plenty(without_bars[..5])
+
+  for prefix in directory.routes.keys() {
+    if rng.below(3) == 0 { directory.routes[prefix] = Route.bar(prefix) }
+  }
+
+  expect_plenty(check_calls(edit rng, directory))
 }
