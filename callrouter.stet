@@ -21,6 +21,7 @@ import ./stems
 import ./strides
 import ./tables
 import ./trie { Trie }
+import ./lengths
 
 // A number of up to 15 digits. Make one with `Number.parse`.
 pub type Number = number.Number
@@ -96,6 +97,7 @@ pub spec fn planned_bytes(routes: [Route]) -> Int {
 // The shape of a trie whose tables haven't been allocated yet.
 pub type Plan { runs: runs.Runs, strides: strides.Strides }
   claim runs.are_runs(@runs.starts, @runs.answers) and @runs.are_needed()
+  claim stems.only_bars_block(@runs)
   claim @strides.are_best(@runs.starts[1..]) and 0 <= @strides.entries <= number.key_count
 
 // Works out the smallest three-level trie for the routes, without building it.
@@ -110,6 +112,7 @@ pub fn plan(routes: [Route]) -> Plan fails BadRoutes {
   flat = runs.flatten(routes)
   chosen = strides.choose(flat.starts[1..])
   proof least.plan_is_least(routes, flat, chosen)
+  proof lengths.only_bars_block(routes, flat)
   Plan { runs: flat, strides: chosen }
 }
 

@@ -8,7 +8,7 @@
 //   0AAA…AAAA AAAA AAAA A100   a child: a table's start, plus half its size
 //
 // R is the answer's *reach*. A number that ends up at this entry can be completed by more digits if
-// it has fewer than R. That's G, or 0 with no line, unless stems.stet has raised it.
+// it has fewer than R. That's G, or 0 with no line, unless stems.stet has changed it.
 //
 // A table's size is a power of two and its start is a multiple of that, so the lowest set bit of a
 // child gives the stride, and the bits above it give the start. No bits go on a separate stride,
@@ -52,6 +52,13 @@ internal spec fn answer(verdict: Verdict) -> Entry {
 }
 
 internal spec fn is_answer(entry: Entry) -> Bool { entry >= 1 << 31 }
+
+// Whether an answer has a line for numbers of this length.
+internal spec fn has_length(entry: Entry, size: Int) -> Bool {
+  opaque
+
+  entry >> 12 != 0xf_ffff and (entry >> 8 & 15) <= size <= (entry >> 4 & 15)
+}
 
 internal spec fn start_of(entry: Entry) -> u32 { entry & (entry -% 1) }
 

@@ -1,15 +1,16 @@
-// Why a run's lengths and the stems are enough to say whether dialling can go on. Nothing here is
-// compiled.
+// Why a run's lengths and the stems are enough to say whether dialling can go on, unless a bar
+// lies ahead. Nothing here is compiled.
 //
-// If a longer prefix starts with the digits, the longest such prefix has a complete number. If none
-// does, every number that starts with them has their route, so its longest length decides.
+// If a longer prefix starts with the digits, the longest such prefix has a complete number or is a
+// bar. If none does, every number that starts with them has their route, so its longest length
+// decides.
 
 import ./layout { Entry }
 import ./least
 import ./number { is_number, key_for, keys_under, max_digits }
 import ./rules { are_alike, are_good, can_go_on, is_best, is_complete }
 import ./runs { Route, Runs, answer_of_run, are_runs, gives_longest_match }
-import ./stems { is_stem }
+import ./stems { goes_on, has_bar_ahead, is_stem }
 import ./tables
 
 // What a run's answer says about a number.
@@ -18,6 +19,7 @@ internal proof fn answer_has_lengths(routes: [Route], digits: [u8], answer: Entr
 
   verdict = layout.verdict_of(answer)
   claim answer & 15 == if verdict is :routed(to) { to.longest } else { 0 }
+  claim if verdict is :routed(to) { to.shortest <= to.longest }
   claim is_complete(routes, digits)
     == (verdict is :routed(to) and to.shortest <= digits.size <= to.longest)
 }
@@ -44,77 +46,161 @@ proof fn prefixes_nest(a: [u8], b: [u8], digits: [u8]) {
   claim a.is_prefix_of(b) == (a.is_prefix_of(digits) and a.size <= b.size)
 }
 
-proof fn same_answer_ahead(routes: [Route], digits: [u8], longer: [u8], a: Entry, b: Entry) {
-  require are_good(routes), digits.is_prefix_of(longer), not has_route_ahead(routes, digits)
-  require gives_longest_match(routes, digits, a), gives_longest_match(routes, longer, b)
-  claim a == b
-}
-
 proof fn goes_on_to(routes: [Route], digits: [u8], longer: [u8]) {
   require is_complete(routes, longer), digits.is_prefix_of(longer), digits.size < longer.size
   claim can_go_on(routes, digits)
 }
 
-proof fn goes_on_by(routes: [Route], digits: [u8], middle: [u8]) {
-  require can_go_on(routes, middle), digits.is_prefix_of(middle)
-  claim can_go_on(routes, digits)
+internal proof fn runs_say_more(routes: [Route], runs: Runs, digits: [u8]) {
+  require are_good(routes), runs.follow(routes)
+  claim goes_on(runs, digits) == can_go_on(routes, digits)
+
+  prove every longer: List<u8> { stems.completes(runs, longer) == is_complete(routes, longer) } by {
+    if is_number(longer) {
+      answer_has_lengths(routes, longer, runs.answer_at(key_for(longer)))
+      layout.verdict_has_lengths(runs.answer_at(key_for(longer)), longer.size)
+    }
+  }
 }
 
 proof fn last_route_completes(routes: [Route], at: Int, digits: [u8]) {
   require are_good(routes), 0 <= at < routes.size, is_number(digits)
   require is_best(routes, digits, routes[at]), not has_route_ahead(routes, digits)
-  require digits.size <= routes[at].longest <= max_digits
+  require routes[at].line is not none, digits.size <= routes[at].longest <= max_digits
   claim is_complete(routes, padded(digits, routes[at].longest))
 }
 
-proof fn route_ahead_completes(routes: [Route], digits: [u8]) {
-  require are_good(routes)
-  decreases max(max_digits - digits.size, 0)
-  claim if has_route_ahead(routes, digits) { can_go_on(routes, digits) }
+// Returns the position of a prefix that starts with this one, and that no other extends.
+spec fn last_under(routes: [Route], at: Int) -> Int {
+  opaque
 
-  if routes.find_where(route => leads_to(digits, route)) is some(at) {
-    prefix = routes[at].prefix.bytes
-    prove rules.is_valid(routes[at])
-    if has_route_ahead(routes, prefix) {
-      route_ahead_completes(routes, prefix)
-      goes_on_by(routes, digits, prefix)
-    } else {
-      longer = padded(prefix, routes[at].longest)
-      last_route_completes(routes, at, prefix)
-      prefixes_nest(digits, prefix, longer)
-      goes_on_to(routes, digits, longer)
-    }
+  require are_good(routes), 0 <= at < routes.size
+  decreases max(max_digits - routes[at].prefix.size, 0)
+  claim 0 <= result < routes.size and not has_route_ahead(routes, routes[result].prefix.bytes)
+  claim routes[at].prefix.bytes.is_prefix_of(routes[result].prefix.bytes)
+
+  next = routes.find_where(route => leads_to(routes[at].prefix.bytes, route)) else return at
+  prove rules.is_valid(routes[next])
+  last_under(routes, next)
+}
+
+proof fn prefix_gets_own_answer(routes: [Route], runs: Runs, at: Int) {
+  require are_good(routes), runs.follow(routes), 0 <= at < routes.size
+
+  prefix = routes[at].prefix.bytes
+  claim is_number(prefix)
+  claim (runs.answer_at(key_for(prefix)) == layout.answer(:barred)) == (routes[at].line is none)
+
+  prove rules.is_valid(routes[at]) and is_best(routes, prefix, routes[at])
+  answer_shows_bar(routes, prefix, at, runs.answer_at(key_for(prefix)))
+}
+
+proof fn answer_shows_bar(routes: [Route], digits: [u8], at: Int, answer: Entry) {
+  require are_good(routes), 0 <= at < routes.size, is_best(routes, digits, routes[at])
+  require gives_longest_match(routes, digits, answer)
+  claim (answer == layout.answer(:barred)) == (routes[at].line is none)
+}
+
+// A barred run starts somewhere between a key that isn't barred and a later one that is.
+proof fn bar_starts_between(runs: Runs, digits: [u8], open: Int, barred: Int) {
+  require are_runs(runs.starts, runs.answers)
+  require 0 <= key_for(digits) <= open <= barred < key_for(digits) + keys_under(digits)
+  require runs.answer_at(open) != layout.answer(:barred)
+  require runs.answer_at(barred) == layout.answer(:barred)
+  claim has_bar_ahead(runs, digits, 0)
+
+  run = (runs.starts.find_where(start => start > barred) else runs.starts.size) - 1
+  answer_of_run(runs.starts, runs.answers, run, barred)
+  if runs.starts[run] <= open { answer_of_run(runs.starts, runs.answers, run, open) }
+  prove stems.leads_to_bar(runs, digits, run)
+}
+
+proof fn route_ahead_leads_on(routes: [Route], runs: Runs, digits: [u8], at: Int) {
+  require are_good(routes), runs.follow(routes), are_runs(runs.starts, runs.answers)
+  require is_number(digits), 0 <= at < routes.size
+  require leads_to(digits, routes[at]), routes[at].line is not none
+  claim can_go_on(routes, digits) or has_bar_ahead(runs, digits, 0)
+
+  last = last_under(routes, at)
+  (first, prefix) = (routes[at].prefix.bytes, routes[last].prefix.bytes)
+  prove rules.is_valid(routes[last])
+  prefixes_nest(digits, first, prefix)
+  if routes[last].line is none {
+    prefix_gets_own_answer(routes, runs, at)
+    prefix_gets_own_answer(routes, runs, last)
+    number.key_fits(digits)
+    number.span_has_its_numbers(digits, first)
+    number.span_has_its_numbers(first, prefix)
+    number.span_has_its_numbers(digits, prefix)
+    bar_starts_between(runs, digits, key_for(first), key_for(prefix))
+  } else {
+    longer = padded(prefix, routes[last].longest)
+    last_route_completes(routes, last, prefix)
+    prefixes_nest(digits, prefix, longer)
+    goes_on_to(routes, digits, longer)
+  }
+}
+
+// If a longer number has another answer, its best match is ahead of the digits.
+proof fn best_is_ahead(routes: [Route], digits: [u8], longer: [u8], a: Entry, b: Entry) {
+  require are_good(routes), digits.is_prefix_of(longer), a != b
+  require gives_longest_match(routes, digits, a), gives_longest_match(routes, longer, b)
+  claim any best in routes { is_best(routes, longer, best) and leads_to(digits, best) }
+
+  prove every route in routes {
+    prefix = route.prefix.bytes
+    prefix.is_prefix_of(digits) == (prefix.is_prefix_of(longer) and not leads_to(digits, route))
+  }
+
+  if not any best in routes { is_best(routes, longer, best) and leads_to(digits, best) } {
+    prove rules.is_verdict(routes, digits, layout.verdict_of(b))
+    least.one_match_is_longest(routes, digits, layout.verdict_of(a), layout.verdict_of(b))
   }
 }
 
 // The first cut after a stem is the key of a longer number, with another answer.
-proof fn stem_has_route_ahead(routes: [Route], runs: Runs, digits: [u8]) {
+proof fn stem_leads_on(routes: [Route], runs: Runs, digits: [u8]) {
   require are_good(routes), runs.follow(routes), are_runs(runs.starts, runs.answers)
   require runs.are_needed(), is_number(digits), is_stem(runs, digits)
-  claim has_route_ahead(routes, digits)
+  claim can_go_on(routes, digits) or has_bar_ahead(runs, digits, 0)
 
   key = key_for(digits)
+  number.key_fits(digits)
   if runs.starts.find_where(start => start > key) is some(run) {
     cut = runs.starts[run]
-    longer = number.digits_for(cut, max_digits)
-    number.span_has_its_numbers(digits, longer)
-    answer_of_run(runs.starts, runs.answers, run - 1, key)
-    answer_of_run(runs.starts, runs.answers, run, cut)
-    if not has_route_ahead(routes, digits) {
-      same_answer_ahead(routes, digits, longer, runs.answer_at(key), runs.answer_at(cut))
+    prove cut < key + keys_under(digits)
+    if runs.answers[run] == layout.answer(:barred) {
+      prove stems.leads_to_bar(runs, digits, run)
+    } else {
+      longer = number.digits_for(cut, max_digits)
+      number.span_has_its_numbers(digits, longer)
+      answer_of_run(runs.starts, runs.answers, run - 1, key)
+      answer_of_run(runs.starts, runs.answers, run, cut)
+      best_is_ahead(routes, digits, longer, runs.answer_at(key), runs.answer_at(cut))
+      if routes.find_where(best => is_best(routes, longer, best) and leads_to(digits, best))
+          is some(at) {
+        answer_shows_bar(routes, longer, at, runs.answer_at(cut))
+        route_ahead_leads_on(routes, runs, digits, at)
+      }
     }
   }
 }
 
-proof fn short_number_goes_on(routes: [Route], digits: [u8], answer: Entry) {
-  require are_good(routes), is_number(digits), gives_longest_match(routes, digits, answer)
-  require digits.size < answer & 15, not has_route_ahead(routes, digits)
+proof fn short_number_goes_on(routes: [Route], runs: Runs, digits: [u8]) {
+  require are_good(routes), runs.follow(routes), are_runs(runs.starts, runs.answers)
+
+  answer = runs.answer_at(key_for(digits))
+
+  require is_number(digits), not is_stem(runs, digits), digits.size < answer & 15
+
   claim can_go_on(routes, digits)
 
-  if routes.find_where(best => is_best(routes, digits, best) and best.longest == answer & 15)
-      is some(at) {
-    last_route_completes(routes, at, digits)
-  }
+  longer = padded(digits, answer & 15)
+  number.key_fits(digits)
+  number.span_has_its_numbers(digits, longer)
+  tables.same_answer(runs.starts, runs.answers, key_for(digits), key_for(longer))
+  answer_has_lengths(routes, longer, answer)
+  goes_on_to(routes, digits, longer)
 }
 
 // Unless the digits are a stem, a number that starts with them has their answer.
@@ -130,23 +216,34 @@ proof fn longer_is_in_reach(routes: [Route], runs: Runs, digits: [u8], longer: [
   answer_has_lengths(routes, longer, runs.answer_at(key_for(longer)))
 }
 
-internal proof fn reach_says_more(routes: [Route], runs: Runs, digits: [u8]) {
+proof fn number_is_foreseen(routes: [Route], runs: Runs, digits: [u8]) {
   require are_good(routes), runs.follow(routes), are_runs(runs.starts, runs.answers)
   require runs.are_needed(), is_number(digits)
+  claim stems.is_foreseen(runs, digits)
 
   answer = runs.answer_at(key_for(digits))
-  claim can_go_on(routes, digits) == (digits.size < answer & 15 or is_stem(runs, digits))
-
-  route_ahead_completes(routes, digits)
+  runs_say_more(routes, runs, digits)
   if is_stem(runs, digits) {
-    stem_has_route_ahead(routes, runs, digits)
+    stem_leads_on(routes, runs, digits)
   } else if digits.size >= answer & 15 {
     prove every longer: List<u8> {
       if digits.is_prefix_of(longer) and is_complete(routes, longer) { longer.size <= digits.size }
     } by {
       longer_is_in_reach(routes, runs, digits, longer)
     }
-  } else if not has_route_ahead(routes, digits) {
-    short_number_goes_on(routes, digits, answer)
+  } else {
+    short_number_goes_on(routes, runs, digits)
+  }
+}
+
+internal proof fn only_bars_block(routes: [Route], runs: Runs) {
+  require are_good(routes), runs.follow(routes), are_runs(runs.starts, runs.answers)
+  require runs.are_needed()
+  claim stems.only_bars_block(runs)
+
+  prove every digits: List<u8> {
+    if is_number(digits) { stems.is_foreseen(runs, digits) }
+  } by {
+    number_is_foreseen(routes, runs, digits)
   }
 }

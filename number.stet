@@ -230,13 +230,27 @@ internal type Digits = [u8; max_digits]
 
 // Writes out the digits of a number's key, and returns how many there are.
 internal fn unpack(key: Key, edit digits: Digits) -> Length {
+  proved require can_be_dialled(key, max_digits)
+  claim is_number(digits[..result]) and key_for(digits[..result]) == key
+  claim never panics
+  claim terminates
+
+  spec whole = digits_for(key, max_digits)
   var size = 0, rest: Key = key
   while rest != 0 {
+    invariant 0 <= size <= whole.size and rest == key_for(whole[size..])
+    invariant every i in 0..size { digits[i] == whole[i] }
+    decreases max_digits - size
+
+    proof drops_digit(whole, size)
+    proof splits_key(whole[size..])
     four_bits = rest >> (key_bits - 4)
     digits[size] = '0' + u8(if four_bits < 0b0110 { four_bits - 1 } else { four_bits / 2 + 2 })
     _ = drop_digit(edit rest)
     size += 1
   }
 
+  proof drops_digit(whole, size)
+  prove digits[..size] == whole
   size
 }

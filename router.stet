@@ -239,6 +239,15 @@ pub proof fn nobody_is_cut_off(router: Router, routes: [Route], so_far: [u8], wh
   prove is_number(so_far) and rules.can_go_on(routes, so_far)
 }
 
+// A barred number never gets a line. It's announced at once, unless it leads to a complete one.
+pub proof fn no_bar_is_passed(router: Router, routes: [Route], digits: [u8]) {
+  require router.follows(routes), are_good(routes), rules.is_barred(routes, digits)
+  claim if Number.parse(digits) is some(dialled) {
+    router.route(dialled) is none
+      and router.advise(dialled) == if rules.can_go_on(routes, digits) { :wait } else { :barred }
+  }
+}
+
 // Whoever has dialled digits that no more could complete is never asked for another.
 pub proof fn nobody_waits_in_vain(router: Router, routes: [Route], so_far: [u8]) {
   require router.follows(routes), not rules.can_go_on(routes, so_far)

@@ -21,7 +21,7 @@ import ./number {
 import ./runs { Runs, answer_of_run, are_runs }
 import ./tables { Tables, descend }
 
-part proofs/stems
+part proofs/stems, proofs/dead_ends
 
 internal spec fn is_stem(runs: Runs, digits: [u8]) -> Bool {
   any start in runs.starts {
@@ -29,16 +29,24 @@ internal spec fn is_stem(runs: Runs, digits: [u8]) -> Bool {
   }
 }
 
-// Whether this is the answer of the number's run, with a reach that's past the number if it already
-// was or if the number is a stem.
+// Whether the runs make some longer number that starts with the digits complete.
+internal spec fn goes_on(runs: Runs, digits: [u8]) -> Bool {
+  opaque
+
+  any longer: List<u8> {
+    digits.size < longer.size and digits.is_prefix_of(longer) and completes(runs, longer)
+  }
+}
+
+// Whether this is the answer of the number's run, with a reach that's past the number just if it
+// can go on.
 internal spec fn is_marked(runs: Runs, digits: [u8], entry: Entry) -> Bool {
   plain = runs.answer_at(key_for(digits))
-  entry >> 4 == plain >> 4
-    and (digits.size < entry & 15) == (digits.size < plain & 15 or is_stem(runs, digits))
+  entry >> 4 == plain >> 4 and (digits.size < entry & 15) == goes_on(runs, digits)
 }
 
 internal fn mark_all(runs: Runs, edit tables: Tables) {
-  proved require are_built(runs, tables)
+  proved require are_built(runs, tables), only_bars_block(runs)
   claim tables.entries.size == old tables.entries.size
   claim every bits: u64 { tables.look_up(bits) is not none }
   claim every digits: List<u8> {
@@ -50,14 +58,26 @@ internal fn mark_all(runs: Runs, edit tables: Tables) {
   claim never panics
   claim terminates
 
+  spec plain = tables
   raise_stems(runs, edit tables)
+  proof clearing_starts(runs, plain, tables)
   for run, answer in runs.answers {
-    if answer == layout.leaf(:barred) { clear_dead_ends(runs, run, edit tables) }
+    invariant has_cleared(runs, plain, tables, run - 1, 0)
+
+    if answer != layout.leaf(:barred) {
+      proof skips_run(runs, plain, tables, run)
+      continue
+    }
+
+    clear_dead_ends(runs, run, edit tables, proof_only(plain))
   }
+
+  proof marking_ends(runs, plain, tables)
 }
 
 fn raise_stems(runs: Runs, edit tables: Tables) {
   proved require are_built(runs, tables)
+  claim has_marked(runs, old tables, tables, runs.starts.size - 1, 0)
   claim never panics
   claim terminates
 
@@ -98,8 +118,6 @@ fn raise_stems(runs: Runs, edit tables: Tables) {
 
     proof number.drops_digit(digits, size)
   }
-
-  proof marking_ends(runs, plain, tables)
 }
 
 fn raise_reach(stem: Number, edit tables: Tables) {
@@ -113,33 +131,75 @@ fn raise_reach(stem: Number, edit tables: Tables) {
 
 // Looks at the beginnings of the number at which a barred run starts. The longest goes first, since
 // clearing it may make a dead end of the one before.
-fn clear_dead_ends(runs: Runs, run: Size, edit tables: Tables) {
+fn clear_dead_ends(runs: Runs, run: Size, edit tables: Tables, plain: ProofOnly<Tables>) {
+  proved require are_built(runs, plain), has_cleared(runs, plain, tables, run - 1, 0)
+  proved require run < runs.answers.size, runs.answers[run] == layout.answer(:barred)
+  claim has_cleared(runs, plain, tables, run, 0)
+  claim never panics
+  claim terminates
+
   var digits: Digits = [0; max_digits]
   count = number.unpack(runs.starts[run], edit digits)
+  spec bar = digits[..count]
+  proof enters_bar(runs, plain, tables, run, bar)
   for size in reverse 0..count {
-    if not has_way_on(tables, digits, size) {
-      position = position_for(tables, digits[..size])
-      tables.entries[position] = layout.with_reach(tables.entries[position], 0)
-    }
+    invariant has_cleared(runs, plain, tables, run, size)
+
+    spec before = tables
+    proof can_look(runs, plain, tables, run, bar, size + 1)
+    clear_if_dead(digits, size, edit tables)
+    proof looks_at_stem(runs, plain, before, tables, run, bar, digits[..size])
   }
+}
+
+fn clear_if_dead(digits: Digits, size: Length, edit tables: Tables) {
+  proved require size < max_digits, is_number(digits[..size]), has_answers(tables)
+  claim is_looked_at(old tables, tables, digits[..size])
+  claim never panics
+
+  if has_way_on(tables, digits, size) { return }
+  position = position_for(tables, digits[..size])
+  tables.entries[position] = layout.with_reach(tables.entries[position], 0)
 }
 
 // Whether the tables say that some digit after the first `size` completes a number, or leads on.
 fn has_way_on(tables: Tables, digits: Digits, size: Length) -> Bool {
+  proved require size < max_digits, is_number(digits[..size]), has_answers(tables)
+  claim result == shows_way_on(tables, digits[..size])
+  claim never panics
+
   var next = digits
   for digit in 0..10 {
-    next[size] = '0' + u8(digit)
-    answer = tables.entries[position_for(tables, next[..size + 1])]
-    if size + 1 < reach_of(answer) { return true }
-    if layout.verdict_of(answer) is :routed(to) and to.shortest <= size + 1 <= to.longest {
-      return true
+    invariant every i in 0..size { next[i] == digits[i] }
+    invariant every tried: u8 {
+      if '0' <= tried < '0' + digit { not looks_open(tables, digits[..size] + [tried]) }
     }
+
+    next[size] = '0' + u8(digit)
+    prove next[..size + 1] == digits[..size] + [next[size]]
+    proof digit_is_way_on(tables, digits[..size], next[size])
+    if is_open(tables, next[..size + 1]) { return true }
   }
 
   false
 }
 
+fn is_open(tables: Tables, digits: [u8]) -> Bool {
+  proved require is_number(digits), has_answers(tables)
+  claim result == looks_open(tables, digits)
+  claim never panics
+
+  answer = tables.entries[position_for(tables, digits)]
+  proof layout.verdict_has_lengths(answer, digits.size)
+  digits.size < reach_of(answer)
+    or (layout.verdict_of(answer) is :routed(to) and to.shortest <= digits.size <= to.longest)
+}
+
 fn position_for(tables: Tables, digits: [u8]) -> Size {
+  proved require is_number(digits), has_answers(tables)
+  claim result == tables.position_of(bits_for(digits)) and has_answer(tables, bits_for(digits))
+  claim never panics
+
   dialled = Number.parse(digits) else never
   position_of(tables, dialled.bits)
 }

@@ -1,4 +1,4 @@
-// Why placing the largest tables first aligns them all.
+// Why placing the largest tables first aligns them all, and how an answer's lengths are read.
 
 part of layout
 
@@ -8,4 +8,15 @@ internal proof fn space_shrinks(counts: [Int], narrow: Int, wide: Int) {
   claim space_from(counts, wide) <= space_from(counts, narrow)
 
   if narrow < wide { space_shrinks(counts, narrow + 1, wide) }
+}
+
+internal proof fn lengths_ignore_reach(entry: Entry, plain: Entry, size: Int) {
+  require entry >> 4 == plain >> 4
+  claim has_length(entry, size) == has_length(plain, size)
+}
+
+internal proof fn verdict_has_lengths(entry: Entry, size: Int) {
+  require is_answer(entry)
+  claim has_length(entry, size)
+    == (verdict_of(entry) is :routed(to) and to.shortest <= size <= to.longest)
 }

@@ -258,7 +258,7 @@ internal proof fn drops_digit(digits: [u8], size: Int) {
 proof fn splits_key(digits: [u8]) {
   require is_number(digits), digits.size > 0
   claim key_for(digits) > 0 and after_digit(key_for(digits)) == key_for(digits[1..])
-  claim code_length(first_digit(key_for(digits))) == code_length(digits[0])
+  claim first_digit(key_for(digits)) == digits[0]
 
   key_fits(digits[1..])
   prove key_for(digits[1..]) % 16 == 0

@@ -1,4 +1,4 @@
-// Why marking raises the reach past each stem, and past no other number.
+// Why the first pass raises the reach past each stem, and past no other number.
 
 part of stems
 
@@ -276,22 +276,5 @@ proof fn finishes_run(runs: Runs, plain: Tables, tables: Tables, run: Int, size:
     }
   } by {
     stems_in_run(runs, run, digits)
-  }
-}
-
-proof fn marking_ends(runs: Runs, plain: Tables, tables: Tables) {
-  require are_built(runs, plain), has_marked(runs, plain, tables, runs.starts.size - 1, 0)
-  claim tables.entries.size == plain.entries.size
-  claim every bits: u64 { tables.look_up(bits) is not none } by {
-    looks_up_alike(runs, plain, tables, bits)
-  }
-
-  claim every digits: List<u8> {
-    if is_number(digits) {
-      tables.look_up(bits_for(digits)) is some(entry) and is_marked(runs, digits, entry)
-    }
-  } by {
-    number.bits_hold_key(digits)
-    looks_up_alike(runs, plain, tables, bits_for(digits))
   }
 }
