@@ -46,21 +46,11 @@ proof fn prefixes_nest(a: [u8], b: [u8], digits: [u8]) {
   claim a.is_prefix_of(b) == (a.is_prefix_of(digits) and a.size <= b.size)
 }
 
-proof fn goes_on_to(routes: [Route], digits: [u8], longer: [u8]) {
-  require is_complete(routes, longer), digits.is_prefix_of(longer), digits.size < longer.size
-  claim can_go_on(routes, digits)
-}
-
 internal proof fn runs_say_more(routes: [Route], runs: Runs, digits: [u8]) {
   require are_good(routes), runs.follow(routes)
   claim goes_on(runs, digits) == can_go_on(routes, digits)
 
-  prove every longer: List<u8> { stems.completes(runs, longer) == is_complete(routes, longer) } by {
-    if is_number(longer) {
-      answer_has_lengths(routes, longer, runs.answer_at(key_for(longer)))
-      layout.verdict_has_lengths(runs.answer_at(key_for(longer)), longer.size)
-    }
-  }
+  prove every longer: List<u8> { stems.completes(runs, longer) == is_complete(routes, longer) }
 }
 
 proof fn last_route_completes(routes: [Route], at: Int, digits: [u8]) {
@@ -90,9 +80,6 @@ proof fn prefix_gets_own_answer(routes: [Route], runs: Runs, at: Int) {
   prefix = routes[at].prefix.bytes
   claim is_number(prefix)
   claim (runs.answer_at(key_for(prefix)) == layout.answer(:barred)) == (routes[at].line is none)
-
-  prove rules.is_valid(routes[at]) and is_best(routes, prefix, routes[at])
-  answer_shows_bar(routes, prefix, at, runs.answer_at(key_for(prefix)))
 }
 
 proof fn answer_shows_bar(routes: [Route], digits: [u8], at: Int, answer: Entry) {
@@ -112,7 +99,6 @@ proof fn bar_starts_between(runs: Runs, digits: [u8], open: Int, barred: Int) {
   run = (runs.starts.find_where(start => start > barred) else runs.starts.size) - 1
   answer_of_run(runs.starts, runs.answers, run, barred)
   if runs.starts[run] <= open { answer_of_run(runs.starts, runs.answers, run, open) }
-  prove stems.leads_to_bar(runs, digits, run)
 }
 
 proof fn route_ahead_leads_on(routes: [Route], runs: Runs, digits: [u8], at: Int) {
@@ -123,21 +109,15 @@ proof fn route_ahead_leads_on(routes: [Route], runs: Runs, digits: [u8], at: Int
 
   last = last_under(routes, at)
   (first, prefix) = (routes[at].prefix.bytes, routes[last].prefix.bytes)
-  prove rules.is_valid(routes[last])
   prefixes_nest(digits, first, prefix)
   if routes[last].line is none {
     prefix_gets_own_answer(routes, runs, at)
     prefix_gets_own_answer(routes, runs, last)
     number.key_fits(digits)
     number.span_has_its_numbers(digits, first)
-    number.span_has_its_numbers(first, prefix)
-    number.span_has_its_numbers(digits, prefix)
     bar_starts_between(runs, digits, key_for(first), key_for(prefix))
   } else {
-    longer = padded(prefix, routes[last].longest)
     last_route_completes(routes, last, prefix)
-    prefixes_nest(digits, prefix, longer)
-    goes_on_to(routes, digits, longer)
   }
 }
 
@@ -146,16 +126,6 @@ proof fn best_is_ahead(routes: [Route], digits: [u8], longer: [u8], a: Entry, b:
   require are_good(routes), digits.is_prefix_of(longer), a != b
   require gives_longest_match(routes, digits, a), gives_longest_match(routes, longer, b)
   claim any best in routes { is_best(routes, longer, best) and leads_to(digits, best) }
-
-  prove every route in routes {
-    prefix = route.prefix.bytes
-    prefix.is_prefix_of(digits) == (prefix.is_prefix_of(longer) and not leads_to(digits, route))
-  }
-
-  if not any best in routes { is_best(routes, longer, best) and leads_to(digits, best) } {
-    prove rules.is_verdict(routes, digits, layout.verdict_of(b))
-    least.one_match_is_longest(routes, digits, layout.verdict_of(a), layout.verdict_of(b))
-  }
 }
 
 // The first cut after a stem is the key of a longer number, with another answer.
@@ -165,13 +135,9 @@ proof fn stem_leads_on(routes: [Route], runs: Runs, digits: [u8]) {
   claim can_go_on(routes, digits) or has_bar_ahead(runs, digits, 0)
 
   key = key_for(digits)
-  number.key_fits(digits)
   if runs.starts.find_where(start => start > key) is some(run) {
     cut = runs.starts[run]
-    prove cut < key + keys_under(digits)
-    if runs.answers[run] == layout.answer(:barred) {
-      prove stems.leads_to_bar(runs, digits, run)
-    } else {
+    if runs.answers[run] != layout.answer(:barred) {
       longer = number.digits_for(cut, max_digits)
       number.span_has_its_numbers(digits, longer)
       answer_of_run(runs.starts, runs.answers, run - 1, key)
@@ -200,7 +166,6 @@ proof fn short_number_goes_on(routes: [Route], runs: Runs, digits: [u8]) {
   number.span_has_its_numbers(digits, longer)
   tables.same_answer(runs.starts, runs.answers, key_for(digits), key_for(longer))
   answer_has_lengths(routes, longer, answer)
-  goes_on_to(routes, digits, longer)
 }
 
 // Unless the digits are a stem, a number that starts with them has their answer.

@@ -243,7 +243,6 @@ internal fn unpack(key: Key, edit digits: Digits) -> Length {
     decreases max_digits - size
 
     proof drops_digit(whole, size)
-    proof splits_key(whole[size..])
     four_bits = rest >> (key_bits - 4)
     digits[size] = '0' + u8(if four_bits < 0b0110 { four_bits - 1 } else { four_bits / 2 + 2 })
     _ = drop_digit(edit rest)
@@ -251,6 +250,5 @@ internal fn unpack(key: Key, edit digits: Digits) -> Length {
   }
 
   proof drops_digit(whole, size)
-  prove digits[..size] == whole
   size
 }

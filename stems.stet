@@ -60,16 +60,11 @@ internal fn mark_all(runs: Runs, edit tables: Tables) {
 
   spec plain = tables
   raise_stems(runs, edit tables)
-  proof clearing_starts(runs, plain, tables)
   for run, answer in runs.answers {
+    // Any dead end that's left has a bar ahead of it, in this run or a later one.
     invariant has_cleared(runs, plain, tables, run - 1, 0)
 
-    if answer != layout.leaf(:barred) {
-      proof skips_run(runs, plain, tables, run)
-      continue
-    }
-
-    clear_dead_ends(runs, run, edit tables, proof_only(plain))
+    if answer == layout.leaf(:barred) { clear_dead_ends(runs, run, edit tables, proof_only(plain)) }
   }
 
   proof marking_ends(runs, plain, tables)
@@ -143,8 +138,6 @@ fn clear_dead_ends(runs: Runs, run: Size, edit tables: Tables, plain: ProofOnly<
   spec bar = digits[..count]
   proof enters_bar(runs, plain, tables, run, bar)
   for size in reverse 0..count {
-    invariant has_cleared(runs, plain, tables, run, size)
-
     spec before = tables
     proof can_look(runs, plain, tables, run, bar, size + 1)
     clear_if_dead(digits, size, edit tables)
@@ -170,13 +163,11 @@ fn has_way_on(tables: Tables, digits: Digits, size: Length) -> Bool {
 
   var next = digits
   for digit in 0..10 {
-    invariant every i in 0..size { next[i] == digits[i] }
     invariant every tried: u8 {
       if '0' <= tried < '0' + digit { not looks_open(tables, digits[..size] + [tried]) }
     }
 
     next[size] = '0' + u8(digit)
-    prove next[..size + 1] == digits[..size] + [next[size]]
     proof digit_is_way_on(tables, digits[..size], next[size])
     if is_open(tables, next[..size + 1]) { return true }
   }

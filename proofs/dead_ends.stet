@@ -107,33 +107,6 @@ proof fn goes_on_to(runs: Runs, digits: [u8], longer: [u8]) {
   claim goes_on(runs, digits)
 }
 
-proof fn goes_on_by(runs: Runs, digits: [u8], middle: [u8]) {
-  require digits.is_prefix_of(middle)
-  claim if goes_on(runs, middle) { goes_on(runs, digits) }
-}
-
-proof fn clearing_starts(runs: Runs, plain: Tables, tables: Tables) {
-  require are_built(runs, plain), only_bars_block(runs)
-  require has_marked(runs, plain, tables, runs.starts.size - 1, 0)
-  claim has_cleared(runs, plain, tables, -1, 0)
-
-  prove every digits: List<u8> {
-    if is_number(digits) {
-      is_cleared(runs, digits, entry_for(plain, tables, bits_for(digits)), -1, 0)
-    }
-  } by {
-    entry = entry_for(plain, tables, bits_for(digits))
-    prove is_up_to_date(runs, digits, entry, runs.starts.size - 1, 0)
-    prove is_foreseen(runs, digits)
-  }
-}
-
-proof fn skips_run(runs: Runs, plain: Tables, tables: Tables, run: Int) {
-  require has_cleared(runs, plain, tables, run - 1, 0), 0 <= run < runs.answers.size
-  require runs.answers[run] != layout.answer(:barred)
-  claim has_cleared(runs, plain, tables, run, 0)
-}
-
 // Whether this is the number at which a barred run starts.
 spec fn starts_bar(runs: Runs, run: Int, bar: [u8]) -> Bool {
   0 <= run < runs.starts.size == runs.answers.size
@@ -148,7 +121,6 @@ proof fn stems_of_bar(runs: Runs, run: Int, bar: [u8], digits: [u8]) {
 
   number.span_has_its_numbers(digits, bar)
   number.keys_differ(digits, bar)
-  prove if digits.size == bar.size and digits.is_prefix_of(bar) { digits == bar }
 }
 
 proof fn enters_bar(runs: Runs, plain: Tables, tables: Tables, run: Int, bar: [u8]) {
@@ -160,7 +132,6 @@ proof fn enters_bar(runs: Runs, plain: Tables, tables: Tables, run: Int, bar: [u
       is_cleared(runs, digits, entry_for(plain, tables, bits_for(digits)), run, bar.size)
     }
   } by {
-    prove is_cleared(runs, digits, entry_for(plain, tables, bits_for(digits)), run - 1, 0)
     stems_of_bar(runs, run, bar, digits)
   }
 }
@@ -171,7 +142,6 @@ proof fn can_look(runs: Runs, plain: Tables, tables: Tables, run: Int, bar: [u8]
   claim has_answers(tables) and plain.entries.size > 0 and runs.starts.size > 1
 
   number.keys_differ(bar, [])
-  prove runs.starts.size > 1
   prove every bits: u64 { has_answer(tables, bits) } by {
     looks_up_alike(runs, plain, tables, bits)
   }
@@ -186,7 +156,6 @@ proof fn reads_as_runs(runs: Runs, plain: Tables, tables: Tables, digits: [u8]) 
 
   number.bits_hold_key(digits)
   looks_up_alike(runs, plain, tables, bits_for(digits))
-  layout.lengths_ignore_reach(entry, runs.answer_at(key_for(digits)), digits.size)
 }
 
 proof fn first_step_is_open(
@@ -204,9 +173,7 @@ proof fn first_step_is_open(
   claim shows_way_on(tables, stem)
 
   next = stem + [longer[stem.size]]
-  prove is_number(next) and next.is_prefix_of(longer)
   if next.size < longer.size { goes_on_to(runs, next, longer) } else { prove next == longer }
-  prove is_cleared(runs, next, entry_for(plain, tables, bits_for(next)), run, size)
   reads_as_runs(runs, plain, tables, next)
   digit_is_way_on(tables, stem, longer[stem.size])
 }
@@ -261,8 +228,6 @@ proof fn way_on_is_real(runs: Runs, plain: Tables, tables: Tables, run: Int, ste
     prove is_cleared(runs, next, entry_for(plain, tables, bits_for(next)), run, stem.size + 1)
     reads_as_runs(runs, plain, tables, next)
     bar_stays_ahead(runs, stem, next, run + 1)
-    goes_on_by(runs, stem, next)
-    if completes(runs, next) { goes_on_to(runs, stem, next) }
   }
 }
 
@@ -283,10 +248,8 @@ proof fn clears_only_dead_ends(
     or (digits != stem and entry == entry_for(plain, before, bits_for(digits)))
 
   looks_up_alike(runs, plain, before, bits_for(stem))
-  looks_up_alike(runs, plain, before, bits_for(digits))
   if plain.position_of(bits_for(stem)) == plain.position_of(bits_for(digits)) {
     slot_is_under_stem(runs, plain, stem, digits)
-    goes_on_by(runs, stem, digits)
   }
 }
 
@@ -304,16 +267,14 @@ proof fn looks_at_stem(
   require has_cleared(runs, plain, before, run, stem.size + 1), is_looked_at(before, after, stem)
   claim has_cleared(runs, plain, after, run, stem.size)
 
-  prove is_number(stem) and has_same_shape(plain, before)
-
   can_look(runs, plain, before, run, bar, stem.size + 1)
   stems_of_bar(runs, run, bar, stem)
-  prove has_same_shape(plain, after)
   prove every digits: List<u8> {
     if is_number(digits) {
       is_cleared(runs, digits, entry_for(plain, after, bits_for(digits)), run, stem.size)
     }
   } by {
+    // The stem is the only number that stops waiting to be looked at.
     prove is_cleared(runs, digits, entry_for(plain, before, bits_for(digits)), run, stem.size + 1)
     stems_of_bar(runs, run, bar, digits)
     prove if digits.size == stem.size and digits.is_prefix_of(bar) { digits == stem }

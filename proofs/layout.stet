@@ -10,11 +10,6 @@ internal proof fn space_shrinks(counts: [Int], narrow: Int, wide: Int) {
   if narrow < wide { space_shrinks(counts, narrow + 1, wide) }
 }
 
-internal proof fn lengths_ignore_reach(entry: Entry, plain: Entry, size: Int) {
-  require entry >> 4 == plain >> 4
-  claim has_length(entry, size) == has_length(plain, size)
-}
-
 internal proof fn verdict_has_lengths(entry: Entry, size: Int) {
   require is_answer(entry)
   claim has_length(entry, size)
