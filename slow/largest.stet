@@ -32,6 +32,23 @@ fn build_nearly_the_most() {
   }
 }
 
+// Every digit on the way to these bars is a dead end, which is the most that marking has to undo.
+fn bar_nearly_the_most() {
+  bars = deepest_routes(15_625, 6).map(route => Route.bar(route.prefix))
+  start = Clock.monotonic()
+  router = callrouter.compile(bars, max_table_bytes)
+  Console.print("barred in {router.bytes().with_commas()} bytes in {Clock.monotonic() - start}")
+
+  for bar in bars {
+    expect_line(router, bar.prefix, none)
+    for size in 0..=15 {
+      digits = bar.prefix[..size]
+      advice = router.advise(Number.parse(digits) else panic("can't parse {digits}"))
+      if advice != if size == 15 { :barred } else { :vacant } { panic("{digits} got {advice}") }
+    }
+  }
+}
+
 fn refuse_far_too_much() {
   routes = deepest_routes(300_000, 8)
   start = Clock.monotonic()
@@ -44,5 +61,6 @@ fn refuse_far_too_much() {
 
 fn main() {
   build_nearly_the_most()
+  bar_nearly_the_most()
   refuse_far_too_much()
 }
