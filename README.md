@@ -2,7 +2,7 @@
 Routes telephone calls by their longest matching prefix, in at most three table reads. Give it
 prefixes, their outgoing lines and a memory budget, and it compiles the smallest trie of three
 levels, or tells you the least budget that would do. It can also say, after each digit, whether
-dialling has finished.
+dialling has finished, and bar the numbers that mustn't be called.
 
 Add it to a program with `stet add PATH/TO/THIS/FOLDER exchange/callrouter`, and then:
 
@@ -27,7 +27,7 @@ demo/main.stet also recovers from a budget that's too small. Build and run it wi
 | `compile(routes, budget_bytes)` | Builds a `Router`. To change a route, compile again. |
 | `plan(routes)` | Does the planning alone. `bytes()` gives the size, and `build(budget_bytes)` the `Router`. |
 | `Number.parse(digits)` | Packs up to 15 ASCII digits, or returns none. |
-| `router.route(number)` | Returns the line, or none if no prefix matches. |
+| `router.route(number)` | Returns the line, or none if no prefix matches or the number is barred. |
 | `router.route_all(numbers, edit lines)` | The same for many numbers, faster. The two lists must be the same size. |
 | `router.advise(digits_so_far)` | Says whether to connect, wait or give up. See below. |
 | `router.bytes()` | Returns the size of the tables. |
@@ -37,7 +37,7 @@ a default route. A line is from 0 to 524,286.
 
 | Failure | Why |
 |-|-|
-| `BadRoutes` | A prefix isn't digits or is too long (`:not_a_prefix`), a route's lengths are impossible (`:bad_lengths`), or a prefix has different lines or lengths (`:conflict`). It says which routes. |
+| `BadRoutes` | A prefix isn't digits or is too long (`:not_a_prefix`), a route's lengths are impossible (`:bad_lengths`), or a prefix has different lines or lengths, or is both routed and barred (`:conflict`). It says which routes. |
 | `OverBudget { least_bytes }` | The tables don't fit. A budget of `least_bytes` will work. |
 | `TooLarge { least_bytes }` | The tables would be over 8 GiB, which is all that an entry can address. |
 
@@ -48,8 +48,8 @@ digits can take 12 MiB, since three reads have to cover up to 60 bits. 300,000 r
 ## Knowing when dialling has finished
 A route may give the `shortest` and `longest` length of its numbers, counting the prefix. They
 default to 0 and 15. They must be in order and within that range, and the longest can't be less
-than the prefix's own length. A number is *complete* if its length is within those of its longest
-matching prefix. `route` and `route_all` ignore lengths.
+than the prefix's own length. A number is *complete* if its longest matching prefix is a route's,
+and its length is within that route's. `route` and `route_all` ignore lengths.
 
 ```stet
 import exchange/callrouter { Number, Route }
@@ -78,11 +78,36 @@ fn main() {
 | `:connect(line)` | yes | no |
 | `:connect_or_wait(line)` | yes | yes |
 | `:wait` | no | yes |
-| `:too_long` | no, though a prefix matches | no |
+| `:too_long` | no, though the longest match is a route | no |
 | `:vacant` | no, and no prefix matches | no |
+| `:barred` | no, since the longest match is a bar | no |
 
 The router remembers nothing between questions. Lengths take space only where they differ: each
 combination of line and lengths costs what a line of its own would.
+
+## Barring a prefix
+Put `Route.bar(prefix)` in the list of routes. The longest matching prefix decides, as ever. Digits
+whose longest match is a bar are *barred*: whatever their length, they get no line.
+
+```stet
+import exchange/callrouter { Number, Route }
+
+fn main() {
+  routes = [Route { prefix: "9", line: 3, shortest: 10, longest: 10 }, Route.bar("900")]
+  router = callrouter.compile(routes, 64 << 10)
+
+  so_far = Number.parse("900") else return Console.print("not a number")
+  if router.advise(so_far) is :barred { Console.print("900 is barred") }
+}
+```
+
+`advise` says `:barred` as soon as the bar's prefix is dialled, unless the digits are on the way to
+a route inside the bar. With a bar on 00 and a route on 0044, it says `:wait` for 00 and 004, so
+that 0044 can be dialled, and `:barred` for 003. Nobody is kept waiting for a bar, so with nothing
+under 9 but a bar on 900, 9 is already `:vacant`.
+
+A bar is a `Route` whose `line` is none, so that field is a `Line?`. Its prefix is checked as any
+other is, and may be empty or listed twice. All the bars together cost what one more line would.
 
 ## How it works
 1. **number.stet** packs each digit into three or four bits, with a code that has no unused
@@ -95,7 +120,8 @@ combination of line and lengths costs what a line of its own would.
    hold an answer or a child. **layout.stet** encodes those, and packs the tables into one array
    with no gaps.
 5. **stems.stet** marks the entries of digits that are on the way to a longer route, so that one
-   lookup can tell whether to wait.
+   lookup can tell whether to wait. Then it works back from each bar, and unmarks the digits that
+   lead to no complete number.
 6. **trie.stet** holds the finished entries, and **router.stet** reads at most three of them.
 
 Compiling many routes uses every core, except for the marking, and gives the same tables on any number of them. Set
@@ -125,7 +151,9 @@ the public functions, in callrouter.stet, router.stet and number.stet. rules.ste
 words, and is the file to read to see that they mean what they should.
 
 - **The right line.** `route` gives a number the line of its longest matching prefix, or none if no
-  prefix matches. `route_all` gives each number what `route` would.
+  prefix matches or the longest is a bar. `route_all` gives each number what `route` would.
+- **No line for a barred number.** `route` gives it none, and `advise` says `:barred`, or `:wait` if
+  more digits could make a complete number.
 - **The right advice.** `advise` gives the answer that the table above defines, with the line that
   `route` gives. So nobody is cut off or connected for good while more digits could complete a
   number, and nobody is kept waiting when none could.
@@ -135,14 +163,14 @@ words, and is the file to read to see that they mean what they should.
 - **No allocation** in `route`, `route_all`, `advise` or `Number.parse`.
 - **The planned size.** A router's tables are exactly the size that `plan` gives for its routes, and
   never larger than the budget.
-- **The least size.** No trie of three levels gives every number its line and lengths in less.
-  That goes for the size of a plan, the size of a router, and a refusal's `least_bytes`.
-- **When it refuses.** `compile` fails with `BadRoutes` if a prefix isn't a number, lengths are
-  impossible, or a prefix has different lines or lengths. It names the first route with a bad prefix
-  or bad lengths, or else two that really conflict. Otherwise it fails with `TooLarge` if the plan is over
-  8 GiB, or else with `OverBudget` if it's over the budget, and reports the plan's size. In every
-  other case it succeeds, so a budget of `OverBudget`'s `least_bytes` works. `plan` and `build`
-  divide those refusals between them.
+- **The least size.** No trie of three levels gives every number its line and lengths, or its bar,
+  in less. That goes for the size of a plan, the size of a router, and a refusal's `least_bytes`.
+- **When it refuses.** `compile` fails with `BadRoutes` if a prefix isn't a number, a route's
+  lengths are impossible, or a prefix has different lines or lengths, or both a line and a bar. It
+  names the first route with a bad prefix or bad lengths, or else two that really conflict.
+  Otherwise it fails with `TooLarge` if the plan is over 8 GiB, or else with `OverBudget` if it's
+  over the budget, and reports the plan's size. In every other case it succeeds, so a budget of
+  `OverBudget`'s `least_bytes` works. `plan` and `build` divide those refusals between them.
 - **What a number is.** `Number.parse` accepts exactly the strings of up to 15 ASCII digits.
 - **No panics, and no hangs.** `compile`, `plan` and `build` end. Nothing in the package panics,
   unless memory runs out or `route_all` is given lists of different sizes. The package says
@@ -172,7 +200,8 @@ Checked in other ways:
 - That `route_all`'s two lists are the same size is checked on every call, with a panic if not.
 
 Only tested:
-- That a combination of line and lengths costs exactly what a line of its own would.
+- That a combination of line and lengths costs exactly what a line of its own would, and all the
+  bars what one more would.
 - Which conflict is reported, when there are several.
 - That `build` asks the heap for the planned bytes and some tens of bytes for each route, and for
   none when it refuses.
@@ -180,7 +209,7 @@ Only tested:
   million numbers of test/full_size.stet are compared with a plain hash table, and
   slow/largest.stet, which is run by hand, builds nearly 8 GiB.
 - That the proofs also go through in a program that imports the package. slow/importer.sh releases
-  two such programs, so run it by hand after changing a claim or a proof.
+  four such programs, so run it by hand after changing a claim or a proof.
 
 The tests also compare the package with a slow scan, a search of every small trie, and the plain
 versions in plain.tests. Those share no definitions with the claims, so they'd show a slip in one.

@@ -23,6 +23,9 @@ test "$(out/main)" = "line 7"
 release_example 2
 test "$(out/main | tr '\n' ,)" = "2: wait,27: wait,271: wait,2718: line 7,"
 
+release_example 3
+test "$(out/main)" = "900 is barred"
+
 # A program only proves the claims that it needs, so this one relies on the rest of the interface.
 cat > src/main.stet <<'STET'
 must not panic
