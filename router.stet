@@ -82,15 +82,17 @@ pub inline fn Router.advise(self, dialled: Number) -> Advice {
 
 inline fn advice_from(answer: Entry, size: Length) -> Advice {
   can_go_on = size < layout.reach_of(answer)
-  match layout.verdict_of(answer) {
-    :routed(to) if to.shortest <= size <= to.longest => if can_go_on {
-      :connect_or_wait(to.line)
-    } else {
-      :connect(to.line)
-    }
-    :routed(_) => if can_go_on { :wait } else { :too_long }
-    :barred => if can_go_on { :wait } else { :barred }
-    :unmatched => if can_go_on { :wait } else { :vacant }
+  verdict = layout.verdict_of(answer)
+  if verdict is :routed(to) and to.shortest <= size <= to.longest {
+    return if can_go_on { :connect_or_wait(to.line) } else { :connect(to.line) }
+  }
+
+  // This goes for barred digits too, or nobody could reach a route inside a bar.
+  if can_go_on { return :wait }
+  match verdict {
+    :routed(_) => :too_long
+    :barred => :barred
+    :unmatched => :vacant
   }
 }
 
