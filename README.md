@@ -68,6 +68,7 @@ fn main() {
       :connect(line) => Console.print("{dialled}: line {line}")  // 2718: line 7
       :connect_or_wait(line) => Console.print("{dialled}: line {line}, unless more digits come")
       :too_long | :vacant => Console.print("{dialled}: no such number")
+      :barred => Console.print("{dialled}: barred")
     }
   }
 }
