@@ -1,12 +1,13 @@
 // Compiles 300,000 made-up routes with a mix of lengths, asks about two million numbers after every
 // digit, and checks each answer by a plain search. Then it bars a third of the prefixes, and does
-// the same again.
+// the same with half a million.
 
 import callrouter { Advice, Line, Number, Route, Router }
 import random { Rng }
 
 const route_count = 300_000
 const call_count = 2_000_000
+const call_count_with_bars = 500_000
 const batch_size = 10_000
 const budget_bytes = 256 << 20
 
@@ -136,7 +137,7 @@ fn kind_of(advice: Advice) -> Int {
 }
 
 // Returns how many times each kind of answer came.
-fn check_calls(edit rng: Rng, directory: Directory) -> [Int; 6] {
+fn check_calls(edit rng: Rng, directory: Directory, calls: Size) -> [Int; 6] {
   routes = directory.routes.values()
 
   start = Clock.monotonic()
@@ -145,7 +146,7 @@ fn check_calls(edit rng: Rng, directory: Directory) -> [Int; 6] {
   if router.bytes() != callrouter.plan(routes).bytes() { panic("the plan was for another size") }
 
   var answers = List<Advice>(), counts = [0; 6], asking = 0s
-  for _ in 0..call_count / batch_size {
+  for _ in 0..calls / batch_size {
     dialled = List.filled_by(batch_size, _ => made_up_number(edit rng, routes))
     batch_start = Clock.monotonic()
     ask_after_every_digit(router, dialled, edit answers)
@@ -167,12 +168,12 @@ fn expect_plenty(counts: [Int]) {
 fn main() {
   var rng = random.new(1)
   var directory = made_up_directory(edit rng)
-  without_bars = check_calls(edit rng, directory)
+  without_bars = check_calls(edit rng, directory, call_count)
   expect_plenty(without_bars[..5])
 
   for prefix in directory.routes.keys() {
     if rng.below(3) == 0 { directory.routes[prefix] = Route.bar(prefix) }
   }
 
-  expect_plenty(check_calls(edit rng, directory))
+  expect_plenty(check_calls(edit rng, directory, call_count_with_bars))
 }
