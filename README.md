@@ -155,23 +155,23 @@ words, and is the file to read to see that they mean what they should.
   prefix matches or the longest is a bar. `route_all` gives each number what `route` would.
 - **No line for a barred number.** `route` gives it none, and `advise` says `:barred`, or `:wait` if
   more digits could make a complete number.
-- **The right advice.** `advise` gives the answer that the table above defines, with the line that
-  `route` gives. So nobody is cut off or connected for good while more digits could complete a
+- **The right advice.** `advise` gives the answer that the table of advice defines, with the line
+  that `route` gives. So nobody is cut off or connected for good while more digits could complete a
   number, and nobody is kept waiting when none could.
-- **Three reads.** `route` and `advise` make at most three table reads, and have their answer by
-  then. They prefetch nothing. `route_all` makes at most three times as many reads as it has numbers, and
-  twice as many prefetches.
+- **Three reads.** `route` and `advise` make at most three table reads, and prefetch nothing.
+  `route_all` makes at most three reads and two prefetches per number, averaged over the batch.
 - **No allocation** in `route`, `route_all`, `advise` or `Number.parse`.
 - **The planned size.** A router's tables are exactly the size that `plan` gives for its routes, and
   never larger than the budget.
 - **The least size.** No trie of three levels gives every number its line and lengths, or its bar,
   in less. That goes for the size of a plan, the size of a router, and a refusal's `least_bytes`.
-- **When it refuses.** `compile` fails with `BadRoutes` if a prefix isn't a number, a route's
-  lengths are impossible, or a prefix has different lines or lengths, or both a line and a bar. It
-  names the first route with a bad prefix or bad lengths, or else two that really conflict.
-  Otherwise it fails with `TooLarge` if the plan is over 8 GiB, or else with `OverBudget` if it's
-  over the budget, and reports the plan's size. In every other case it succeeds, so a budget of
-  `OverBudget`'s `least_bytes` works. `plan` and `build` divide those refusals between them.
+- **When it refuses.** `compile` fails for the first of these reasons that applies, and otherwise
+  succeeds. `plan` checks the first, and `build` the other two.
+  1. `BadRoutes`, as the table of failures describes. It names the first route with a bad prefix or
+     bad lengths, or else two that really conflict.
+  2. `TooLarge`, if the planned size is over 8 GiB. It reports that size.
+  3. `OverBudget`, if the planned size is over the budget. It reports that size, and a budget of
+     that much works.
 - **What a number is.** `Number.parse` accepts exactly the strings of up to 15 ASCII digits.
 - **No panics, and no hangs.** `compile`, `plan` and `build` end. Nothing in the package panics,
   unless memory runs out or `route_all` is given lists of different sizes. The package says
@@ -184,14 +184,16 @@ Where the proofs stop:
 - A read is a call of `Slots.read`. Only trie.stet can see a router's entries, so code elsewhere
   that indexes them doesn't compile. That trie.stet hands them out in no other way is for a reader
   to check, and so is that `route_all` only prefetches entries that it goes on to read.
+- The limits on reads and size cover only the tables. That a `Router` holds nothing else but a few
+  fixed words is also for a reader to check.
 - The digit codes that `Number.parse` looks up aren't counted as reads.
 - The least size is among tries on this digit code, with four bytes to an entry and no table
-  shared between slots. Another code, or another structure, might be smaller.
+  shared between slots. Another code, or another structure, might be smaller. Lengths count as
+  they're written, so two routes whose lengths differ can take space even if no answer differs.
 - Sizes and the budget count the entries of the finished tables. They leave out the 512 KiB of digit
   codes, and the memory that compiling works in, which can be several times the tables. Even a
   refusal by `compile` takes about 50 bytes for each route.
-- The claims that compare `compile` with `plan` suppose that `plan` returns, which it does unless
-  memory runs out.
+- All of this supposes that memory doesn't run out.
 - The proofs take the standard library's claims on trust, and that parallel work gives the result of
   a plain loop.
 
