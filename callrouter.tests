@@ -1,3 +1,4 @@
+import json { Json }
 import random
 import sim
 import ./model {
@@ -476,4 +477,28 @@ test "plans with few and many bars advise every number of up to four digits as t
   }
 
   expect_same_as_slow_advice(found.values(), List.filled_by(10_000, n => n.zero_pad(4)))
+}
+
+// How a program that imports the package would save its routes.
+data RouteFile is Json { routes: List<Route> }
+
+fn load(entries: Str) -> List<Route> { json.decode<RouteFile>("\{\"routes\":[{entries}]}").routes }
+
+test "a saved route whose line is misspelled, null or left out is refused" {
+  entry = each(
+    `{"prefix":"112","Line":9}`,
+    `{"prefix":"112","line":null}`,
+    `{"prefix":"112"}`,
+    `{"prefix":"112","shortest":3,"longest":3}`,
+  )
+
+  expect compile(load(entry), 4096) fails BadRoutes(_)
+  expect dial(compile(load(`{"prefix":"112","line":9}`), 4096), "112") == 9
+}
+
+test "a route whose line comes from a lookup that finds nothing is refused" {
+  lines = Map<Text, Line>.of_pairs([("emergency", 9)])
+  routes = [Route { prefix: "2", line: 1 }, Route { prefix: "112", line: lines.get("emergncy") }]
+  expect plan(routes) fails BadRoutes(_)
+  expect compile(routes, 4096) fails BadRoutes(_)
 }
