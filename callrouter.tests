@@ -105,6 +105,8 @@ test "beyond the tables, building allocates by the number of routes" {
 
 test "each failure says what's wrong" {
   expect "{BadRoutes.not_a_prefix(3)}" == "the prefix of route 3 isn't a string of up to 15 digits"
+  expect "{BadRoutes.no_line(5)}" == "route 5 has no line, and isn't marked as a bar"
+  expect "{BadRoutes.line_and_bar(6)}" == "route 6 has a line, but is also marked as a bar"
   expect "{BadRoutes.bad_lengths(2)}"
     == "the lengths of route 2 aren't a range within 0 to 15 that's long enough for its prefix"
   expect "{BadRoutes.conflict(1, 4)}" == "routes 1 and 4 give one prefix different lines or lengths"
@@ -394,7 +396,7 @@ test "a bar that's repeated, or is inside another, takes no space" {
 }
 
 test "lengths that are written on a bar are ignored" {
-  bar = Route { prefix: "27", line: none, shortest: 7, longest: each(7, 1, 16, -1) }
+  bar = Route { ..Route.bar("27"), shortest: 7, longest: each(7, 1, 16, -1) }
   expect bytes_for([bar, Route.bar("27")]) == bytes_for(bars_on(["27"]))
   expect plan([bar, Route.bar("27"), Route { prefix: "27", line: 1 }]) fails :conflict(0, 2)
 }
@@ -472,8 +474,9 @@ test "plans with few and many bars advise every number of up to four digits as t
   for _ in 0..count {
     prefix = copy rng.below(1000).zero_pad(3).first_bytes(rng.between(1, 3))
     longest = rng.between(prefix.size, 4)
-    line: Line? = if rng.below(10) < bars_in_ten { none } else { 1 }
-    found[prefix] = Route { prefix, line, shortest: longest - rng.below(2), longest }
+    is_bar = rng.below(10) < bars_in_ten
+    line: Line? = if is_bar { none } else { 1 }
+    found[prefix] = Route { prefix, line, shortest: longest - rng.below(2), longest, is_bar }
   }
 
   expect_same_as_slow_advice(found.values(), List.filled_by(10_000, n => n.zero_pad(4)))

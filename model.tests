@@ -101,13 +101,17 @@ pub fn with_drawn_lengths(routes: [Route], drawn: [(u8, u8)]) -> List<Route> {
 }
 
 pub fn bars_on(prefixes: [Str]) -> List<Route> {
-  prefixes.map(prefix => Route { prefix, line: none })
+  prefixes.map(prefix => Route { prefix, line: none, is_bar: true })
 }
 
 // Turns some of the routes into bars.
 pub fn with_drawn_bars(routes: [Route], are_bars: [Bool]) -> List<Route> {
   List.filled_by(routes.size, i => {
-    if are_bars.get(i) == true { Route { ..routes[i], line: none } } else { routes[i] }
+    if are_bars.get(i) == true {
+      Route { ..routes[i], line: none, is_bar: true }
+    } else {
+      routes[i]
+    }
   })
 }
 

@@ -52,7 +52,10 @@ fn pack_and_sort(routes: [Route]) -> List<Packed> fails BadRoutes {
     span = span_of(route.prefix) else fail :not_a_prefix(position)
     Route { prefix, shortest, longest, .. } = route
     var to = Verdict.barred
-    if route.line is some(line) {
+    if route.is_bar {
+      if route.line is not none { fail :line_and_bar(position) }
+    } else {
+      line = route.line else fail :no_line(position)
       if shortest > longest or longest < prefix.size { fail :bad_lengths(position) }
       if shortest is not 0..=15 or longest is not 0..=15 { fail :bad_lengths(position) }
       to = :routed(Destination { line, shortest, longest })

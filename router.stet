@@ -250,6 +250,20 @@ pub proof fn no_bar_is_passed(router: Router, routes: [Route], digits: [u8]) {
   }
 }
 
+// Nobody is told that digits are barred unless the list says so outright: however they went on to
+// 15 digits, the longest match would have the mark of a bar.
+pub proof fn nothing_is_barred_by_accident(
+  router: Router,
+  routes: [Route],
+  so_far: [u8],
+  whole: [u8],
+) {
+  require router.follows(routes), are_good(routes)
+  require Number.parse(so_far) is some(dialled) and router.advise(dialled) is :barred
+  require is_number(whole), whole.size == 15, so_far.is_prefix_of(whole)
+  claim any best in routes { best.is_bar and rules.is_best(routes, whole, best) }
+}
+
 // Whoever has dialled digits that no more could complete is never asked for another.
 pub proof fn nobody_waits_in_vain(router: Router, routes: [Route], so_far: [u8]) {
   require router.follows(routes), not rules.can_go_on(routes, so_far)

@@ -17,7 +17,7 @@ pub spec fn is_unmatched(routes: [Route], digits: [u8]) -> Bool {
 }
 
 pub spec fn is_barred(routes: [Route], digits: [u8]) -> Bool {
-  any best in routes { best.line is none and is_best(routes, digits, best) }
+  any best in routes { best.is_bar and is_best(routes, digits, best) }
 }
 
 // Whether this is the line of the longest prefix that the digits start with, or none if that's a
@@ -74,11 +74,15 @@ pub spec fn is_right_advice(routes: [Route], digits: [u8], advice: Advice) -> Bo
   }
 }
 
-// The prefix is a number, and unless it's barred, some number that starts with it could have these
-// lengths.
+// The route has a line or the mark of a bar, and not both.
+pub spec fn is_line_or_bar(route: Route) -> Bool { (route.line is not none) != route.is_bar }
+
+// The prefix is a number, and it's either barred or given a line. If it has a line, some number
+// that starts with it could have these lengths.
 pub spec fn is_valid(route: Route) -> Bool {
   is_number(route.prefix.bytes)
-    and (route.line is none
+    and is_line_or_bar(route)
+    and (route.is_bar
       or (0 <= route.shortest <= route.longest <= 15 and route.prefix.size <= route.longest))
 }
 
@@ -95,16 +99,25 @@ pub spec fn are_good(routes: [Route]) -> Bool {
   }
 }
 
+spec fn is_first_invalid(routes: [Route], at: Size) -> Bool {
+  at < routes.size and not is_valid(routes[at]) and every i in 0..at { is_valid(routes[i]) }
+}
+
 // Whether the routes that a failure names are really at fault.
 pub spec fn is_at_fault(routes: [Route], problem: BadRoutes) -> Bool {
   match problem {
-    :not_a_prefix(at) => at < routes.size
-      and not is_number(routes[at].prefix.bytes)
-      and every i in 0..at { is_valid(routes[i]) }
-    :bad_lengths(at) => at < routes.size
+    :not_a_prefix(at) => is_first_invalid(routes, at) and not is_number(routes[at].prefix.bytes)
+    :no_line(at) => is_first_invalid(routes, at)
       and is_number(routes[at].prefix.bytes)
-      and not is_valid(routes[at])
-      and every i in 0..at { is_valid(routes[i]) }
+      and routes[at].line is none
+      and not routes[at].is_bar
+    :line_and_bar(at) => is_first_invalid(routes, at)
+      and is_number(routes[at].prefix.bytes)
+      and routes[at].line is not none
+      and routes[at].is_bar
+    :bad_lengths(at) => is_first_invalid(routes, at)
+      and is_number(routes[at].prefix.bytes)
+      and is_line_or_bar(routes[at])
     :conflict(first, second) => first < second < routes.size
       and routes[first].prefix == routes[second].prefix
       and not are_alike(routes[first], routes[second])

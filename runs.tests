@@ -78,6 +78,20 @@ test "the same goes for bars, whatever lengths they're given" (drawn: List<(u8, 
     prefix: prefixes[at % prefixes.size],
     line: if is_bar { none } else { 1 },
     longest: [15, 15, 3, 2][kind % 4],
+    is_bar,
+  })
+
+  expect_same_as_plain(routes)
+}
+
+test "the same goes for routes with any mix of a line and a bar's mark" (
+  drawn: List<(u8, FewLines?, Bool, u8)>,
+) {
+  routes = drawn.map(((at, line, is_bar, kind)) => Route {
+    prefix: prefixes[at % prefixes.size],
+    line,
+    longest: [15, 15, 3, 2][kind % 4],
+    is_bar,
   })
 
   expect_same_as_plain(routes)
