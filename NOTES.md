@@ -22,6 +22,7 @@
 9. Nothing that depends on the routes is kept outside the counted tables, beyond a router's few
    fixed words.
 10. A barred number is never given a line, by routing or by a question.
+11. Nothing is barred unless my list says outright to bar it.
 
 ## Other rules
 - A number is complete if its longest matching prefix is a route's, and its length is within that
@@ -32,8 +33,11 @@
 - A bar is checked and reported as a route is. Any lengths that are written on one are ignored.
 - Lengths are refused if the shortest is over the longest, if either is outside 0 to 15, or if the
   longest is less than the prefix's own length.
-- If several routes are bad, the first with a bad prefix or bad lengths is reported, and for its
-  prefix if both are bad. If there's none, it's the conflict whose prefix sorts first.
+- If several entries are bad, the first is reported: for a bad prefix, else for having neither a
+  line nor a bar's mark or having both, else for bad lengths. If there's none, it's the conflict
+  whose prefix sorts first.
+- A saved list reads back as the same list. An entry with no `is_bar` reads as unmarked, so routes
+  saved before the mark still load, and bars saved then are refused.
 - A route that's listed twice is accepted if its line and both lengths are the same. So is a prefix
   that's barred twice. Barring and routing the same prefix is a conflict.
 - Lengths are compared as they're written, for conflicts and for size. So 0 to 3 and 3 to 3 differ,

@@ -37,7 +37,7 @@ a default route. A line is from 0 to 524,286.
 
 | Failure | Why |
 |-|-|
-| `BadRoutes` | A prefix isn't digits or is too long (`:not_a_prefix`), a route's lengths are impossible (`:bad_lengths`), or a prefix has different lines or lengths, or is both routed and barred (`:conflict`). It says which routes. |
+| `BadRoutes` | A prefix isn't digits or is too long (`:not_a_prefix`), an entry has no line and isn't marked as a bar (`:no_line`) or has both a line and the mark (`:line_and_bar`), a route's lengths are impossible (`:bad_lengths`), or a prefix has different lines or lengths, or is both routed and barred (`:conflict`). It says which routes. |
 | `OverBudget { least_bytes }` | The tables don't fit. A budget of `least_bytes` will work. |
 | `TooLarge { least_bytes }` | The tables would be over 8 GiB, which is all that an entry can address. |
 
@@ -107,8 +107,35 @@ a route inside the bar. With a bar on 00 and a route on 0044, it says `:wait` fo
 that 0044 can be dialled, and `:barred` for 003. Nobody is kept waiting for a bar, so with nothing
 under 9 but a bar on 900, 9 is already `:vacant`.
 
-A bar is a `Route` whose `line` is none, so that field is a `Line?`. Its prefix is checked as any
-other is, and may be empty or listed twice. All the bars together cost what one more line would.
+A bar's prefix is checked as any other is, and may be empty or listed twice. All the bars together
+cost what one more line would.
+
+### Telling a bar from a route, and saving one
+A bar is a `Route` with the mark `is_bar`, and no line. So `line` is a `Line?`, but only `is_bar`
+says whether an entry is a bar. To save or load a list, put it in a record of your own:
+
+```stet
+import json { Json }
+import exchange/callrouter { Route }
+
+data RouteFile is Json { routes: List<Route> }
+
+const saved = `{"routes":[{"prefix":"112","line":9},{"prefix":"900","is_bar":true}]}`
+
+fn main() {
+  file = json.decode<RouteFile>(saved)
+  _ = callrouter.plan(file.routes)  // Loading alone doesn't check the entries.
+
+  for route in file.routes {
+    if route.is_bar { Console.print("{route.prefix} is barred") }
+    if route.line is some(line) { Console.print("{route.prefix} is on line {line}") }
+  }
+}
+```
+
+`plan` and `compile` refuse an entry that has neither a line nor the mark, or has both. So a line
+or a mark that's misspelled or lost can't bar a number, or open a barred one. A bar that was saved
+without the mark is refused too, until you add `"is_bar":true` to it.
 
 ## How it works
 1. **number.stet** packs each digit into three or four bits, with a code that has no unused
@@ -155,6 +182,9 @@ words, and is the file to read to see that they mean what they should.
   prefix matches or the longest is a bar. `route_all` gives each number what `route` would.
 - **No line for a barred number.** `route` gives it none, and `advise` says `:barred`, or `:wait` if
   more digits could make a complete number.
+- **No bar by accident.** `advise` says `:barred` only if entries marked `is_bar` are the longest
+  match of every number of 15 digits that starts with those digits. A list in which an entry has
+  neither a line nor the mark, or has both, gives no router.
 - **The right advice.** `advise` gives the answer that the table of advice defines, with the line
   that `route` gives. So nobody is cut off or connected for good while more digits could complete a
   number, and nobody is kept waiting when none could.
@@ -167,8 +197,8 @@ words, and is the file to read to see that they mean what they should.
   in less. That goes for the size of a plan, the size of a router, and a refusal's `least_bytes`.
 - **When it refuses.** `compile` fails for the first of these reasons that applies, and otherwise
   succeeds. `plan` checks the first, and `build` the other two.
-  1. `BadRoutes`, as the table of failures describes. It names the first route with a bad prefix or
-     bad lengths, or else two that really conflict.
+  1. `BadRoutes`, as the table of failures describes. It names the first bad entry, for its prefix,
+     else its line and mark, else its lengths. If there's none, it names two that really conflict.
   2. `TooLarge`, if the planned size is over 8 GiB. It reports that size.
   3. `OverBudget`, if the planned size is over the budget. It reports that size, and a budget of
      that much works.
@@ -206,13 +236,15 @@ Only tested:
 - That a combination of line and lengths costs exactly what a line of its own would, and all the
   bars what one more would.
 - Which conflict is reported, when there are several.
+- That a list saved as JSON or bytes reads back the same, and that routes saved before there was a
+  mark still load.
 - That `build` asks the heap for the planned bytes and some tens of bytes for each route, and for
   none when it refuses.
 - That the compiled program does what was proved, on several cores and at full size. The twenty
   million numbers of test/full_size.stet are compared with a plain hash table, and
   slow/largest.stet, which is run by hand, builds nearly 8 GiB.
 - That the proofs also go through in a program that imports the package. slow/importer.sh releases
-  four such programs, so run it by hand after changing a claim or a proof.
+  five such programs, so run it by hand after changing a claim or a proof.
 
 The tests also compare the package with a slow scan, a search of every small trie, and the plain
 versions in plain.tests. Those share no definitions with the claims, so they'd show a slip in one.

@@ -30,11 +30,13 @@ pub type Number = number.Number
 pub type Line = layout.Line
 
 // `Route { prefix, line }`, or `Route { prefix, line, shortest, longest }` to give the lengths of
-// its numbers, or `Route.bar(prefix)` to block them. The empty prefix matches every number.
+// its numbers, or `Route.bar(prefix)` to block them. `is_bar` tells which it is. The empty prefix
+// matches every number.
 pub type Route = runs.Route
 
-// A prefix isn't a string of up to 15 digits, a route's lengths are impossible, or a prefix is
-// given different lines or lengths, or both a line and a bar.
+// A prefix isn't a string of up to 15 digits, a route has neither a line nor a bar's mark or has
+// both, its lengths are impossible, or a prefix is given different lines or lengths, or both a line
+// and a bar.
 pub type BadRoutes = runs.BadRoutes
 
 // Compiled routes, from `compile` or `Plan.build`.

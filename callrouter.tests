@@ -1,3 +1,5 @@
+import bytes { Bytes }
+import codec
 import json { Json }
 import random
 import sim
@@ -483,7 +485,7 @@ test "plans with few and many bars advise every number of up to four digits as t
 }
 
 // How a program that imports the package would save its routes.
-data RouteFile is Json { routes: List<Route> }
+data RouteFile is Json, Bytes { routes: List<Route> }
 
 fn load(entries: Str) -> List<Route> { json.decode<RouteFile>("\{\"routes\":[{entries}]}").routes }
 
@@ -495,13 +497,75 @@ test "a saved route whose line is misspelled, null or left out is refused" {
     `{"prefix":"112","shortest":3,"longest":3}`,
   )
 
-  expect compile(load(entry), 4096) fails BadRoutes(_)
+  expect compile(load(entry), 4096) fails :no_line(0)
   expect dial(compile(load(`{"prefix":"112","line":9}`), 4096), "112") == 9
 }
 
 test "a route whose line comes from a lookup that finds nothing is refused" {
   lines = Map<Text, Line>.of_pairs([("emergency", 9)])
   routes = [Route { prefix: "2", line: 1 }, Route { prefix: "112", line: lines.get("emergncy") }]
-  expect plan(routes) fails BadRoutes(_)
-  expect compile(routes, 4096) fails BadRoutes(_)
+  expect plan(routes) fails :no_line(1)
+  expect compile(routes, 4096) fails :no_line(1)
+}
+
+test "a route with both a line and a bar's mark is refused" {
+  expect plan([Route { ..Route.bar("900"), line: each(0, 524_286) }]) fails :line_and_bar(0)
+  expect plan(load(`{"prefix":"900","line":3,"is_bar":true}`)) fails :line_and_bar(0)
+}
+
+test "a missing line or a stray mark is reported after the prefix, and before lengths or conflicts" {
+  (slip, problem) = each(
+    (Route { prefix: "112", line: none }, BadRoutes.no_line(2)),
+    (Route { prefix: "112", line: 9, is_bar: true }, BadRoutes.line_and_bar(2)),
+  )
+
+  conflict = routes_of([("2", 1), ("2", 2)])
+  (lengths, prefix) = (routes_with_lengths([("271", 7, 0, 2)]), routes_of([("4x", 1)]))
+  expect plan(conflict + [slip] + prefix + lengths) fails found and found == problem
+  expect plan(conflict + [Route { ..slip, longest: 2 }]) fails found and found == problem
+  expect plan(conflict + [Route { ..slip, prefix: "11x" }]) fails :not_a_prefix(2)
+  expect plan(conflict + lengths + [slip]) fails :bad_lengths(2)
+}
+
+fn routes_to_save() -> List<Route> {
+  routes_of([("112", 9)]) + [Route.bar("900")] + routes_with_lengths([("9", 3, 10, 10)])
+}
+
+test "a saved bar still bars, and is refused if its mark is misspelled or lost" {
+  saved = json.encode(RouteFile { routes: routes_to_save() })
+  expect saved.contains(`{"prefix":"900","shortest":0,"longest":15,"is_bar":true}`)
+
+  routes = json.decode<RouteFile>(saved).routes
+  router = compile(routes, 288)
+  expect routes == routes_to_save() and router.bytes() == 288
+  expect_barred(router, ["900"])
+  expect_line(router, 9, ["112"])
+
+  damaged = saved.replace(`,"is_bar":true`, each(`,"is_barr":true`, `,"is_bar":false`, ""))
+  expect compile(json.decode<RouteFile>(damaged).routes, 288) fails :no_line(1)
+}
+
+test "any list reads back as it was saved" (routes: List<Route>) {
+  file = RouteFile { routes }
+  expect json.decode<RouteFile>(json.encode(file)) == file
+  expect bytes.try_decode<RouteFile>(bytes.encode(file)) == file
+}
+
+fn load_bytes(hex: Str) -> List<Route> {
+  saved = codec.from_hex(hex) else panic("not hex")
+  bytes.try_decode<RouteFile>(saved)?.routes else panic("not a file of routes")
+}
+
+// The package wrote these while a Route had no `is_bar`.
+test "of what was saved before bars had a mark, routes still load and bars are refused" {
+  routes = routes_to_save().filter(route => not route.is_bar)
+  entries = `{"prefix":"112","line":9,"shortest":0,"longest":15},`
+    + `{"prefix":"9","line":3,"shortest":10,"longest":10}`
+  expect load(entries) == routes
+  expect load_bytes("818c15a204fc011827bb4b8fad09000f43313132030a0a4139") == routes
+
+  expect plan(load(entries + `,{"prefix":"900","shortest":0,"longest":15}`)) fails :no_line(2)
+  expect plan(
+    load_bytes("818c15a304fc011827bb4b8fad09000f43313132030a0a4139e0000f43393030")
+  ) fails :no_line(2)
 }

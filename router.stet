@@ -262,6 +262,13 @@ pub proof fn nothing_is_barred_by_accident(
   require Number.parse(so_far) is some(dialled) and router.advise(dialled) is :barred
   require is_number(whole), whole.size == 15, so_far.is_prefix_of(whole)
   claim any best in routes { best.is_bar and rules.is_best(routes, whole, best) }
+
+  prove is_number(so_far) and is_right_advice(routes, so_far, :barred)
+  prove Number.parse(whole) is some(full) and is_longest_match(routes, whole, router.route(full))
+
+  if routes.find_where(best => not best.is_bar and rules.is_best(routes, whole, best)) is some(at) {
+    route_is_ahead_or_passed(routes, so_far, whole, at)
+  }
 }
 
 // Whoever has dialled digits that no more could complete is never asked for another.

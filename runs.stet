@@ -109,7 +109,7 @@ data Packed { start: Key, answer: Entry, size_bits: SizeBits }
 
 type SizeBits = u8 where it <= key_bits
 
-// Stands for a route with a bad prefix or bad lengths. No answer is 0.
+// Stands for a route that's bad in itself, whatever the others are. No answer is 0.
 const not_packed = Packed { start: 0, answer: 0, size_bits: 0 }
 
 // A prefix that the sweep is inside.
@@ -244,7 +244,10 @@ fn pack_and_sort(routes: [Route]) -> List<Packed> fails BadRoutes {
 
   // A proof can't follow a parallel pass that fails, so bad routes are only marked there.
   if packed.find_where(route => route.answer == not_packed.answer) is some(at) {
-    if span_of(routes[at].prefix) is none { fail BadRoutes.not_a_prefix(at) }
+    Route { prefix, line, is_bar, .. } = routes[at]
+    if span_of(prefix) is none { fail BadRoutes.not_a_prefix(at) }
+    if line is none { fail BadRoutes.no_line(at) }
+    if is_bar { fail BadRoutes.line_and_bar(at) }
     fail BadRoutes.bad_lengths(at)
   }
 
@@ -275,9 +278,13 @@ inline fn pack_route(route: Route) -> Packed {
   Packed { start: span.start, answer: layout.leaf(verdict), size_bits }
 }
 
-// Returns none if the route's lengths are impossible.
+// Returns none if the route has neither a line nor a bar's mark, or both, or impossible lengths.
 inline fn verdict_for(route: Route) -> Verdict? {
-  line = route.line else return :barred
+  if route.is_bar {
+    return if route.line is none { :barred } else { none }
+  }
+
+  line = try route.line
   Route { prefix, shortest, longest, .. } = route
   if not 0 <= shortest <= longest <= max_digits or longest < prefix.size { return none }
   :routed(Destination { line, shortest, longest })

@@ -26,6 +26,9 @@ test "$(out/main | tr '\n' ,)" = "2: wait,27: wait,271: wait,2718: line 7,"
 release_example 3
 test "$(out/main)" = "900 is barred"
 
+release_example 4
+test "$(out/main | tr '\n' ,)" = "112 is on line 9,900 is barred,"
+
 # A program only proves the claims that it needs, so this one relies on the rest of the interface.
 cat > src/main.stet <<'STET'
 must not panic
