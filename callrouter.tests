@@ -440,11 +440,11 @@ test "nobody is kept waiting by a bar ahead" {
 test "a route keeps nobody waiting once the last of its ten extensions is barred" {
   around = each(bars_on([]), bars_on(["4"]))
   routes = around + routes_with_lengths([("44", 1, 5, each(5, 15))])
-  bars = List.filled_by(10, n => Route.bar("44{n}"))
+  bars = bars_under("44")
   router = compile(routes + bars, 4096)
   expect_advice(router, :vacant, [""])
   expect_advice(router, if around.is_empty() { :vacant } else { :barred }, ["4"])
-  expect_advice(router, :too_long, ["44"])
+  expect_advice(router, :barred, ["44"])
 
   for open in bars {
     expect_advice(compile(routes + bars.filter(bar => bar != open), 4096), :wait, ["", "4", "44"])
@@ -482,6 +482,48 @@ test "plans with few and many bars advise every number of up to four digits as t
   }
 
   expect_same_as_slow_advice(found.values(), List.filled_by(10_000, n => n.zero_pad(4)))
+}
+
+// Bars each of a stem's ten extensions, from 0 to 9.
+fn bars_under(stem: Str) -> List<Route> { List.filled_by(10, n => Route.bar("{stem}{n}")) }
+
+test "digits that are too short for their route, and that only bars lie beyond, are barred" {
+  router = compile(routes_with_lengths([("9", 3, 10, 10)]) + bars_under("90"), 160)
+  expect router.bytes() == 160
+  expect_advice(router, :barred, ["90"])
+  expect_line(router, 3, ["90"])
+  expect_barred(router, ["900"])
+  expect_advice(router, :wait, ["9", "91"])
+  expect_advice(router, :connect(3), ["9112345678"])
+  expect_advice(router, :too_long, ["91123456789"])
+}
+
+test "short digits wait until the last way on is barred, however deep those bars are" {
+  routes = routes_with_lengths([("9", 3, 10, 10)]) + bars_under("90")[..9]
+  open = compile(routes, 4096)
+  expect_advice(open, :wait, ["90", "909"])
+  expect_advice(open, :connect(3), ["9091234567"])
+
+  closed = compile(routes + bars_under("909"), 328)
+  expect closed.bytes() == 328
+  expect_advice(closed, :barred, ["90", "909"])
+  expect_advice(closed, :wait, ["9"])
+}
+
+test "digits that are long enough for their route aren't barred by the bars beyond them" {
+  one_digit = compile(routes_with_lengths([("9", 3, 1, 1)]) + bars_under("90"), 4096)
+  expect_advice(one_digit, :connect(3), ["9"])
+  expect_advice(one_digit, :too_long, ["90"])
+
+  two_or_more = compile(routes_with_lengths([("9", 3, 2, 10)]) + bars_under("90"), 4096)
+  expect_advice(two_or_more, :wait, ["9"])
+  expect_advice(two_or_more, :connect(3), ["90"])
+}
+
+test "a default route with every first digit barred is barred before any is dialled" {
+  router = compile(routes_with_lengths([("", 1, 5, 5)]) + bars_under(""), 32)
+  expect router.bytes() == 32
+  expect_advice(router, :barred, ["", "5"])
 }
 
 // How a program that imports the package would save its routes.
