@@ -526,6 +526,23 @@ test "a default route with every first digit barred is barred before any is dial
   expect_advice(router, :barred, ["", "5"])
 }
 
+// Drawn bars seldom cover every way on, so this adds ten that do, up to two digits past a prefix.
+test "with every way on barred, digits of any length get the slow search's advice" (
+  sketches: List<Sketch>,
+  drawn: List<(u8, u8)>,
+  are_bars: List<Bool>,
+) {
+  routes = with_drawn_bars(
+    with_drawn_lengths(sketched_routes(sketches.first_items(4), 6), drawn),
+    are_bars,
+  )
+
+  stem = (routes.last()?.prefix else "") + each("", "0", "94")
+  bars = bars_under(stem)
+  others = routes.filter(route => not bars.any(bar => bar.prefix == route.prefix))
+  expect_same_as_slow_advice(others + bars, numbers_near(stem))
+}
+
 // How a program that imports the package would save its routes.
 data RouteFile is Json, Bytes { routes: List<Route> }
 

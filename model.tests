@@ -6,14 +6,15 @@ import ./router { Advice }
 import ./runs { Route }
 
 // Returns the line of the longest prefix that a number starts with.
-pub fn slow_scan(routes: [Route], number: Str) -> Line? {
+pub fn slow_scan(routes: [Route], number: Str) -> Line? { longest_match(routes, number)?.line }
+
+fn longest_match(routes: [Route], number: Str) -> Route? {
   matching = routes.filter(route => number.starts_with(route.prefix))
-  matching.max_by(route => route.prefix.size)?.line
+  matching.max_by(route => route.prefix.size)
 }
 
 fn is_complete(routes: [Route], number: Str) -> Bool {
-  matching = routes.filter(route => number.starts_with(route.prefix))
-  best = matching.max_by(route => route.prefix.size) else return false
+  best = longest_match(routes, number) else return false
   best.line is not none and best.shortest <= number.size <= best.longest
 }
 
@@ -40,9 +41,11 @@ pub fn slow_advice(routes: [Route], digits: Str) -> Advice {
     (some(line), true, false) => :connect(line)
     (some(line), true, true) => :connect_or_wait(line)
     (_, _, true) => :wait
-    (some(_), _, false) => :too_long
-    (none, _, false) if routes.any(route => digits.starts_with(route.prefix)) => :barred
-    (none, _, false) => :vacant
+    (_, _, false) => match longest_match(routes, digits) {
+      some(best) if not best.is_bar and digits.size > best.longest => :too_long
+      some(_) => :barred
+      none => :vacant
+    }
   }
 }
 

@@ -271,6 +271,15 @@ pub proof fn nothing_is_barred_by_accident(
   }
 }
 
+// Nobody is told that they've dialled too many digits unless their route allows fewer.
+pub proof fn too_long_is_too_many(router: Router, routes: [Route], digits: [u8], best: Route) {
+  require router.follows(routes), are_good(routes)
+  require routes.has(best), rules.is_best(routes, digits, best)
+  claim if Number.parse(digits) is some(dialled) and router.advise(dialled) is :too_long {
+    not best.is_bar and digits.size > best.longest
+  }
+}
+
 // Whoever has dialled digits that no more could complete is never asked for another.
 pub proof fn nobody_waits_in_vain(router: Router, routes: [Route], so_far: [u8]) {
   require router.follows(routes), not rules.can_go_on(routes, so_far)

@@ -53,6 +53,21 @@ pub spec fn is_complete(routes: [Route], digits: [u8]) -> Bool {
   }
 }
 
+// Whether the digits' longest matching prefix has a line, and they're fewer than its shortest
+// length.
+pub spec fn is_too_short(routes: [Route], digits: [u8]) -> Bool {
+  any best in routes {
+    is_best(routes, digits, best) and best.line is not none and digits.size < best.shortest
+  }
+}
+
+// The same if they're more than its longest length.
+pub spec fn is_too_long(routes: [Route], digits: [u8]) -> Bool {
+  any best in routes {
+    is_best(routes, digits, best) and best.line is not none and digits.size > best.longest
+  }
+}
+
 // Whether some longer number that starts with the digits is complete.
 pub spec fn can_go_on(routes: [Route], digits: [u8]) -> Bool {
   any longer: List<u8> {
@@ -68,9 +83,10 @@ pub spec fn is_right_advice(routes: [Route], digits: [u8], advice: Advice) -> Bo
     :connect(line) => complete and not more and is_longest_match(routes, digits, line)
     :connect_or_wait(line) => complete and more and is_longest_match(routes, digits, line)
     :wait => not complete and more
-    :too_long => not complete and not more and not is_longest_match(routes, digits, none)
+    :too_long => not complete and not more and is_too_long(routes, digits)
     :vacant => not complete and not more and is_unmatched(routes, digits)
-    :barred => not complete and not more and is_barred(routes, digits)
+    :barred =>
+      not complete and not more and (is_barred(routes, digits) or is_too_short(routes, digits))
   }
 }
 

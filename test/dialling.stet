@@ -98,6 +98,7 @@ fn Directory.advice(self, digits: Str, best: Match?) -> Advice {
     (some(line), true, false) => :connect(line)
     (some(line), true, true) => :connect_or_wait(line)
     (_, _, true) => :wait
+    (some(_), _, false) if best is some(route) and digits.size < route.shortest => :barred
     (some(_), _, false) => :too_long
     (none, _, false) => if best is none { :vacant } else { :barred }
   }
