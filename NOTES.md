@@ -1,11 +1,7 @@
 # Notes
 
 ## Open questions
-- Should barred digits wait if they're on the way to a route inside the bar? With a bar on 00 and a
-  route on 0044, the ticket has 00 answered *barred* at once, but then nobody could dial 0044, which
-  breaks rule 7. The rule is kept: 00 and 004 are *wait*, and 003 is *barred*.
-- Should digits that lead only to bars wait for the announcement? With a bar on 900 and no route
-  under 9, rule 7 has 9 answered *vacant*, so an exchange that gives up there never hears *barred*.
+None.
 
 ## Rules that must always hold
 1. A call goes out on the line of its number's longest matching prefix, and has no route if no
@@ -21,15 +17,19 @@
 8. Any line that a question gives is the one that routing gives for those digits.
 9. Nothing that depends on the routes is kept outside the counted tables, beyond a router's few
    fixed words.
-10. A barred number is never given a line, by routing or by a question.
+10. A barred number, which is one whose longest matching prefix is a bar's, is never given a line, by
+    routing or by a question.
 11. Nothing is barred unless my list says outright to bar it.
+12. Digits are *too long* only if they have more digits than their route allows.
 
 ## Other rules
 - A number is complete if its longest matching prefix is a route's, and its length is within that
   route's lengths. A shorter prefix never counts. A route that gives no lengths has 0 to 15.
 - Digits whose longest matching prefix is a bar's are barred, whatever their length. The answer for
-  them is *barred*, unless more digits could make a complete number.
-- Digits that are too short for their route are *too long* if bars cover every way to complete them.
+  them is *barred*, unless more digits could make a complete number, and then it's *wait*.
+- Digits that are too short for their route are answered *barred* if no more digits could complete
+  them. Routing still gives them that route's line.
+- Digits that match no prefix and lead only to bars are *vacant*.
 - A bar is checked and reported as a route is. Any lengths that are written on one are ignored.
 - Lengths are refused if the shortest is over the longest, if either is outside 0 to 15, or if the
   longest is less than the prefix's own length.

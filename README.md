@@ -27,7 +27,7 @@ demo/main.stet also recovers from a budget that's too small. Build and run it wi
 | `compile(routes, budget_bytes)` | Builds a `Router`. To change a route, compile again. |
 | `plan(routes)` | Does the planning alone. `bytes()` gives the size, and `build(budget_bytes)` the `Router`. |
 | `Number.parse(digits)` | Packs up to 15 ASCII digits, or returns none. |
-| `router.route(number)` | Returns the line, or none if no prefix matches or the number is barred. |
+| `router.route(number)` | Returns the line, or none if no prefix matches or the longest is a bar. |
 | `router.route_all(numbers, edit lines)` | The same for many numbers, faster. The two lists must be the same size. |
 | `router.advise(digits_so_far)` | Says whether to connect, wait or give up. See below. |
 | `router.bytes()` | Returns the size of the tables. |
@@ -79,9 +79,9 @@ fn main() {
 | `:connect(line)` | yes | no |
 | `:connect_or_wait(line)` | yes | yes |
 | `:wait` | no | yes |
-| `:too_long` | no, though the longest match is a route | no |
+| `:too_long` | no, since they have more digits than their route allows | no |
 | `:vacant` | no, and no prefix matches | no |
-| `:barred` | no, since the longest match is a bar | no |
+| `:barred` | no, since the longest match is a bar, or they're too short for their route | no |
 
 The router remembers nothing between questions. Lengths take space only where they differ: each
 combination of line and lengths costs what a line of its own would.
@@ -106,6 +106,10 @@ fn main() {
 a route inside the bar. With a bar on 00 and a route on 0044, it says `:wait` for 00 and 004, so
 that 0044 can be dialled, and `:barred` for 003. Nobody is kept waiting for a bar, so with nothing
 under 9 but a bar on 900, 9 is already `:vacant`.
+
+`advise` also says `:barred` for digits that are too short for their route, if bars cover every way
+on. With 9 routed for ten digits and a bar on each of 900 to 909, it does for 90. `route` still gives
+90 the line of 9, which is its longest match.
 
 A bar's prefix is checked as any other is, and may be empty or listed twice. All the bars together
 cost what one more line would.
@@ -180,14 +184,15 @@ words, and is the file to read to see that they mean what they should.
 
 - **The right line.** `route` gives a number the line of its longest matching prefix, or none if no
   prefix matches or the longest is a bar. `route_all` gives each number what `route` would.
-- **No line for a barred number.** `route` gives it none, and `advise` says `:barred`, or `:wait` if
-  more digits could make a complete number.
+- **No line for a barred number.** If its longest match is a bar, `route` gives it none, and `advise`
+  says `:barred`, or `:wait` if more digits could make a complete number.
 - **No bar by accident.** `advise` says `:barred` only if entries marked `is_bar` are the longest
   match of every number of 15 digits that starts with those digits. A list in which an entry has
   neither a line nor the mark, or has both, gives no router.
 - **The right advice.** `advise` gives the answer that the table of advice defines, with the line
   that `route` gives. So nobody is cut off or connected for good while more digits could complete a
-  number, and nobody is kept waiting when none could.
+  number, and nobody is kept waiting when none could. Digits are `:too_long` only if they have more
+  than their route allows.
 - **Three reads.** `route` and `advise` make at most three table reads, and prefetch nothing.
   `route_all` makes at most three reads and two prefetches per number, averaged over the batch.
 - **No allocation** in `route`, `route_all`, `advise` or `Number.parse`.

@@ -21,9 +21,9 @@ pub type Advice =
   | connect(Line)          // They're complete, and no longer number that starts with them is.
   | connect_or_wait(Line)  // They're complete, and so is some longer number. Run the timer.
   | wait                   // They aren't complete, but some longer number is.
-  | too_long               // No number that starts with them is complete, and they have a line.
+  | too_long               // No number that starts with them is complete, and they're too many.
   | vacant                 // No number that starts with them is complete, and no prefix matches.
-  | barred                 // No number that starts with them is complete, and they're barred.
+  | barred                 // No number that starts with them is complete, and bars are why.
 
 // Returns the line that the tables have for a number.
 internal spec fn line_in(trie: Trie, number: Number) -> Line? {
@@ -90,7 +90,8 @@ inline fn advice_from(answer: Entry, size: Length) -> Advice {
   // This goes for barred digits too, or nobody could reach a route inside a bar.
   if can_go_on { return :wait }
   match verdict {
-    :routed(_) => :too_long
+    // Only bars can keep digits that are too short from being completed.
+    :routed(to) => if size > to.longest { :too_long } else { :barred }
     :barred => :barred
     :unmatched => :vacant
   }
