@@ -111,7 +111,8 @@ test "each failure says what's wrong" {
   expect "{BadRoutes.line_and_bar(6)}" == "route 6 has a line, but is also marked as a bar"
   expect "{BadRoutes.bad_lengths(2)}"
     == "the lengths of route 2 aren't a range within 0 to 15 that's long enough for its prefix"
-  expect "{BadRoutes.conflict(1, 4)}" == "routes 1 and 4 give one prefix different lines or lengths"
+  expect "{BadRoutes.conflict(1, 4)}"
+    == "routes 1 and 4 give one prefix different lines or lengths, or a line and a bar"
   expect "{OverBudget { least_bytes: 720 }}" == "the routes need a budget of at least 720 bytes"
   expect "{TooLarge { least_bytes: 9_000_000_000 }}"
     == "the routes need 9000000000 bytes, and a router can only address 8589934592"
@@ -408,6 +409,14 @@ test "a bar conflicts with a route on the same prefix, and its prefix is checked
   expect plan(routes) fails :conflict(0, 2)
   expect plan(routes.reversed()) fails :conflict(0, 2)
   expect plan(routes + bars_on([each("9x", "1234567890123456")])) fails :not_a_prefix(3)
+}
+
+test "a conflict's message is the same for a bar as for another line" {
+  third = each(Route.bar("27"), Route { prefix: "27", line: 2 })
+  expect compile(routes_of([("27", 1), ("3", 1)]) + [third], 4096) fails BadRoutes(problem)
+    and problem == :conflict(0, 2)
+    and "{problem}"
+      == "routes 0 and 2 give one prefix different lines or lengths, or a line and a bar"
 }
 
 test "all the bars together cost what one more line would" (
