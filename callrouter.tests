@@ -419,6 +419,30 @@ test "a conflict's message is the same for a bar as for another line" {
       == "routes 0 and 2 give one prefix different lines or lengths, or a line and a bar"
 }
 
+test "whatever two entries disagree on, the message of their conflict names it" {
+  route = Route { prefix: "27", line: 1, shortest: 7, longest: 8 }
+  entries = [
+    route,
+    Route { ..route, line: 2 },
+    Route { ..route, shortest: 6 },
+    Route { ..route, longest: 9 },
+    Route.bar("27"),
+  ]
+
+  (first, second) = (entries[each(0..entries.size)], entries[each(0..entries.size)])
+  if first == second { return }
+
+  difference = if first.is_bar or second.is_bar {
+    "a line and a bar"
+  } else if first.line != second.line {
+    "different lines"
+  } else {
+    "lengths"
+  }
+
+  expect plan([first, second]) fails BadRoutes(problem) and "{problem}".contains(difference)
+}
+
 test "all the bars together cost what one more line would" (
   sketches: List<Sketch>,
   drawn: List<(u8, u8)>,
