@@ -50,8 +50,7 @@ BadRoutes is Shown {
       :line_and_bar(at) => "route {at} has a line, but is also marked as a bar"
       :bad_lengths(at) =>
         "the lengths of route {at} aren't a range within 0 to 15 that's long enough for its prefix"
-      :conflict(first, second) =>
-        "routes {first} and {second} give one prefix different lines or lengths"
+      :conflict(first, second) => "routes {first} and {second} give one prefix different lines or lengths, or a line and a bar"
     }
   }
 }
