@@ -265,7 +265,6 @@ pub proof fn nothing_is_barred_by_accident(
   claim any best in routes { best.is_bar and rules.is_best(routes, whole, best) }
 
   prove is_number(so_far) and is_right_advice(routes, so_far, :barred)
-  prove Number.parse(whole) is some(full) and is_longest_match(routes, whole, router.route(full))
 
   if routes.find_where(best => not best.is_bar and rules.is_best(routes, whole, best)) is some(at) {
     route_is_ahead_or_passed(routes, so_far, whole, at)

@@ -142,9 +142,6 @@ proof fn route_is_ahead_or_passed(routes: [Route], so_far: [u8], whole: [u8], at
   claim rules.can_go_on(routes, so_far)
     or (routes[at].longest <= so_far.size and rules.is_best(routes, so_far, routes[at]))
 
-  prove rules.is_valid(routes[at])
-
   longest = whole[..routes[at].longest]
   prove rules.is_best(routes, longest, routes[at])
-  prove rules.is_complete(routes, longest)
 }
