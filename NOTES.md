@@ -17,8 +17,8 @@ None.
 8. Any line that a question gives is the one that routing gives for those digits.
 9. Nothing that depends on the routes is kept outside the counted tables, beyond a router's few
    fixed words.
-10. A barred number, which is one whose longest matching prefix is a bar's, is never given a line, by
-    routing or by a question.
+10. A barred number, which is one whose longest matching prefix is a bar's, is never given a line,
+    by routing or by a question.
 11. Nothing is barred unless my list says outright to bar it.
 12. Digits are *too long* only if they have more digits than their route allows.
 

@@ -108,8 +108,8 @@ that 0044 can be dialled, and `:barred` for 003. Nobody is kept waiting for a ba
 under 9 but a bar on 900, 9 is already `:vacant`.
 
 `advise` also says `:barred` for digits that are too short for their route, if bars cover every way
-on. With 9 routed for ten digits and a bar on each of 900 to 909, it does for 90. `route` still gives
-90 the line of 9, which is its longest match.
+on. With 9 routed for ten digits and a bar on each of 900 to 909, it does for 90. `route` still
+gives 90 the line of 9, which is its longest match.
 
 A bar's prefix is checked as any other is, and may be empty or listed twice. All the bars together
 cost what one more line would.
@@ -184,8 +184,8 @@ words, and is the file to read to see that they mean what they should.
 
 - **The right line.** `route` gives a number the line of its longest matching prefix, or none if no
   prefix matches or the longest is a bar. `route_all` gives each number what `route` would.
-- **No line for a barred number.** If its longest match is a bar, `route` gives it none, and `advise`
-  says `:barred`, or `:wait` if more digits could make a complete number.
+- **No line for a barred number.** If its longest match is a bar, `route` gives it none, and
+  `advise` says `:barred`, or `:wait` if more digits could make a complete number.
 - **No bar by accident.** `advise` says `:barred` only if entries marked `is_bar` are the longest
   match of every number of 15 digits that starts with those digits. A list in which an entry has
   neither a line nor the mark, or has both, gives no router.

@@ -605,7 +605,7 @@ test "a route with both a line and a bar's mark is refused" {
   expect plan(load(`{"prefix":"900","line":3,"is_bar":true}`)) fails :line_and_bar(0)
 }
 
-test "a missing line or a stray mark is reported after the prefix, and before lengths or conflicts" {
+test "a missing line or a stray mark is reported after a prefix, before lengths or conflicts" {
   (slip, problem) = each(
     (Route { prefix: "112", line: none }, BadRoutes.no_line(2)),
     (Route { prefix: "112", line: 9, is_bar: true }, BadRoutes.line_and_bar(2)),
