@@ -1,3 +1,6 @@
+// Tests the package as its callers see it. The slow models and most of the inputs are in
+// model.tests.
+
 import bytes { Bytes }
 import codec
 import json { Json }
@@ -9,6 +12,8 @@ import ./model {
   with_lines_for_lengths,
 }
 
+// --- Helpers -------------------------------------------------------------------------------------
+
 fn number_of(digits: Str) -> Number { Number.parse(digits) else panic("not a number") }
 
 fn dial(router: Router, digits: Str) -> Line? { router.route(number_of(digits)) }
@@ -17,6 +22,25 @@ fn dial_all(router: Router, numbers: [Text]) -> List<Line?> {
   var lines = List<Line?>.filled(numbers.size, 12345)  // No test routes to this line.
   router.route_all(numbers.map(digits => number_of(digits)), edit lines)
   lines
+}
+
+fn bytes_for(routes: [Route]) -> Int { compile(routes, 1 << 20).bytes() }
+
+// Routes the numbers singly and in a batch.
+fn expect_line(router: Router, expected: Line?, numbers: [Text]) {
+  for digits in numbers { expect (digits, dial(router, digits)) == (digits, expected) }
+  expect dial_all(router, numbers) == List.filled(numbers.size, expected)
+}
+
+fn expect_advice(router: Router, expected: Advice, dialled: [Str]) {
+  for digits in dialled {
+    expect (digits, router.advise(number_of(digits))) == (digits, expected)
+  }
+}
+
+fn expect_barred(router: Router, numbers: [Text]) {
+  expect_line(router, none, numbers)
+  for digits in numbers { expect_advice(router, :barred, [digits]) }
 }
 
 // Also expects the tables to fit, exactly, in the space that was planned.
@@ -29,6 +53,40 @@ fn expect_same_as_slow_scan(routes: [Route], numbers: [Text]) {
   for i, digits in numbers { expect dial(router, digits) == expected[i] }
   expect dial_all(router, numbers) == expected
 }
+
+// Asks after every digit of each number.
+fn expect_same_as_slow_advice(routes: [Route], numbers: [Text]) {
+  router = compile(routes, max_table_bytes)
+  dialled =
+    Set.of(numbers.flat_map(digits => List.filled_by(digits.size + 1, n => copy digits[..n])))
+  for digits in dialled {
+    expect_advice(router, slow_advice(routes, digits), [digits])
+    expect dial(router, digits) == slow_scan(routes, digits)
+  }
+}
+
+fn town_routes() -> List<Route> {
+  routes_with_lengths([("112", 9, 3, 3), ("2", 1, 7, 7), ("271", 7, 4, 4), ("00", 5, 8, 15)])
+}
+
+// Bars each of a stem's ten extensions, from 0 to 9.
+fn bars_under(stem: Str) -> List<Route> { List.filled_by(10, n => Route.bar("{stem}{n}")) }
+
+// How a program that imports the package would save its routes.
+data RouteFile is Json, Bytes { routes: List<Route> }
+
+fn load(entries: Str) -> List<Route> { json.decode<RouteFile>("\{\"routes\":[{entries}]}").routes }
+
+fn load_bytes(hex: Str) -> List<Route> {
+  saved = codec.from_hex(hex) else panic("not hex")
+  bytes.try_decode<RouteFile>(saved)?.routes else panic("not a file of routes")
+}
+
+fn routes_to_save() -> List<Route> {
+  routes_of([("112", 9)]) + [Route.bar("900")] + routes_with_lengths([("9", 3, 10, 10)])
+}
+
+// --- Routing -------------------------------------------------------------------------------------
 
 test "the longest matching prefix wins" {
   router = compile(routes_of([("44", 1), ("4420", 2), ("44207946", 3), ("112", 0)]), 16 << 10)
@@ -49,6 +107,19 @@ test "no routes, or a default route alone, need no tables" {
   expect dial(compile(routes_of([("", 524_286)]), 0), each("", "123")) == 524_286
 }
 
+test "routing ignores lengths" {
+  router = compile(town_routes(), 304)
+  numbers: List<Text> = ["2", "2718281", "11"]
+  expect numbers.map(digits => dial(router, digits)) == [1, 7, none]
+  expect dial_all(router, numbers) == [1, 7, none]
+}
+
+test "a batch may end anywhere in a block, and needs no tables for a default route" {
+  routes = each(routes_of([("1", 1), ("12", 2), ("255", 3), ("513", 4)]), routes_of([("", 5)]), [])
+  size = each(0, 1, 255, 256, 257, 514)
+  expect_same_as_slow_scan(routes, List.filled_by(size, n => "{n}"))
+}
+
 test "prefixes of 15 digits, at both ends of the keys and in the longest codes" {
   prefix = each("000000000000000", "444444444444444", "999999999999999", "123456789012345")
   expect_same_as_slow_scan(routes_of([(prefix, 1), (prefix[..14], 2)]), numbers_near(prefix))
@@ -59,192 +130,17 @@ test "every number gets the slow scan's line" (sketches: List<Sketch>) {
   expect_same_as_slow_scan(routes, routes.flat_map(route => numbers_near(route.prefix)))
 }
 
-test "a batch may end anywhere in a block, and needs no tables for a default route" {
-  routes = each(routes_of([("1", 1), ("12", 2), ("255", 3), ("513", 4)]), routes_of([("", 5)]), [])
-  size = each(0, 1, 255, 256, 257, 514)
-  expect_same_as_slow_scan(routes, List.filled_by(size, n => "{n}"))
-}
-
-test "a budget that's too small is answered with the least that works" (sketches: List<Sketch>) {
-  routes = sketched_routes(sketches, 6)
-  least = plan(routes).bytes()
-  for budget in [least - 1, -1, Int.min_value()] {
-    expect compile(routes, budget) fails OverBudget { least_bytes } and least_bytes == least
-  }
-
-  for budget in [least, least + 1, Int.max_value()] {
-    expect compile(routes, budget).bytes() == least
-  }
-}
-
-// The claims count entries. This checks that those are the bytes that the heap is asked for.
-test "building one route allocates the planned bytes, and a refusal allocates none" {
-  planned = plan(routes_of([("012340123401234", 1)]))
-  size = planned.bytes()
-  allocated = sim.bytes_allocated(() => { _ = planned.build(size) })
-  expect 12 << 20 == size <= allocated <= size + 4096
-
-  refusal = sim.bytes_allocated(() => {
-    _ = planned.build(size - 1) catch OverBudget { return }
-  })
-
-  expect refusal == 0
-}
-
-// Building lists the tables before it fills them, and small tables take less room than that list.
-test "beyond the tables, building allocates by the number of routes" {
-  (count, digits) = each((10_000, 4), (1000, 6), (1000, 10))
-  step = 10.pow(digits) / count
-  planned = plan(List.filled_by(count, i => Route {
-    prefix: (i * step + i % step).zero_pad(digits),
-    line: Line(i),
-  }))
-
-  size = planned.bytes()
-  allocated = sim.bytes_allocated(() => { _ = planned.build(size) })
-  expect size <= allocated <= size + 64 * count
-}
-
-test "each failure says what's wrong" {
-  expect "{BadRoutes.not_a_prefix(3)}" == "the prefix of route 3 isn't a string of up to 15 digits"
-  expect "{BadRoutes.no_line(5)}" == "route 5 has no line, and isn't marked as a bar"
-  expect "{BadRoutes.line_and_bar(6)}" == "route 6 has a line, but is also marked as a bar"
-  expect "{BadRoutes.bad_lengths(2)}"
-    == "the lengths of route 2 aren't a range within 0 to 15 that's long enough for its prefix"
-  expect "{BadRoutes.conflict(1, 4)}"
-    == "routes 1 and 4 give one prefix different lines or lengths, or a line and a bar"
-  expect "{OverBudget { least_bytes: 720 }}" == "the routes need a budget of at least 720 bytes"
-  expect "{TooLarge { least_bytes: 9_000_000_000 }}"
-    == "the routes need 9000000000 bytes, and a router can only address 8589934592"
-}
-
-test "routes that no budget could hold are refused, with their size" {
-  routes = List.filled_by(20_000, i => Route { prefix: "{i.to_radix(5, 7)}00000000", line: 1 })
-  least = plan(routes).bytes()
-  expect least > max_table_bytes
-  expect compile(routes, each(0, Int.max_value())) fails TooLarge { least_bytes }
-    and least_bytes == least
-}
-
-test "bad routes are refused whatever the budget" {
-  expect compile(routes_of([("+44", 1)]), each(0, 4096)) fails :not_a_prefix(0)
-  expect compile(routes_of([("44", 1), ("44", 2)]), each(0, 4096)) fails :conflict(0, 1)
-}
-
-test "no trie of three levels that routes correctly is smaller" (sketches: List<Sketch>) {
-  routes = sketched_routes(sketches, 2)
-  expect plan(routes).bytes() == least_bytes_by_search(routes, 2)
-}
-
-// Generated lists are short, and seldom fill a table or cover a prefix with its extensions.
-test "sparse and dense plans of three digits are the smallest, and route every number" {
-  count = each(3, 30, 300)
-  var rng = random.new(count), lines = Map<Text, Line>()
-  for _ in 0..count {
-    lines[rng.below(1000).zero_pad(3).first_bytes(rng.between(1, 3))] = Line(rng.below(2))
-  }
-
-  routes = lines.map((prefix, line) => Route { prefix, line })
-  expect plan(routes).bytes() == least_bytes_by_search(routes, 3)
-
-  numbers = [1, 2, 3].flat_map(size => List.filled_by(10.pow(size), n => n.zero_pad(size)))
-  expect_same_as_slow_scan(routes, numbers)
-}
-
-fn bytes_for(routes: [Route]) -> Int { compile(routes, 1 << 20).bytes() }
-
-test "impossible lengths are refused, and the route is named" {
-  (shortest, longest) = each(
-    (5, 4),
-    (0, 2),
-    (3, 16),
-    (-1, 3),
-    (16, 16),
-    (0, -1),
-    (3, 256 + 3),
-    (Int.min_value(), 7),
-    (0, Int.max_value()),
-  )
-
-  routes = routes_with_lengths([("2", 1, 7, 7), ("271", 7, shortest, longest)])
-  expect compile(routes, each(0, 4096)) fails :bad_lengths(1)
-}
-
-test "the longest length may be the prefix's own" {
-  expect bytes_for(routes_with_lengths([("271", 7, each(0, 3), 3)])) > 0
-  expect bytes_for(routes_with_lengths([("", 7, 0, 0)])) == 0
-}
-
-test "the first bad route is reported, for its prefix before its lengths, and before any conflict" {
-  conflict = routes_of([("2", 1), ("2", 2)])
-  (lengths, prefix) = (routes_with_lengths([("271", 7, 0, 2)]), routes_of([("4x", 1)]))
-  expect plan(conflict + lengths + prefix) fails :bad_lengths(2)
-  expect plan(conflict + prefix + lengths) fails :not_a_prefix(2)
-  expect plan(routes_with_lengths([("4x", 1, 5, 4)])) fails :not_a_prefix(0)
-}
-
-test "a prefix that's listed twice conflicts if its line or either length differs" {
-  route = Route { prefix: "27", line: 1, shortest: 7, longest: 7 }
-  other =
-    each(Route { ..route, longest: 8 }, Route { ..route, shortest: 6 }, Route { ..route, line: 2 })
-  expect plan([route, other]) fails :conflict(0, 1)
-  expect plan([route, route, other]) fails :conflict(0, 2)
-  expect plan(routes_with_lengths([("271", 1, 0, 3), ("271", 1, 3, 3)])) fails :conflict(0, 1)
-}
-
-test "no lengths are the same as 0 to 15" {
-  plain = routes_of([("27", 1)])
-  expect bytes_for(plain + routes_with_lengths([("27", 1, 0, 15)])) == bytes_for(plain)
-}
-
-test "lengths cost space only where they differ" {
-  expect bytes_for(routes_of([("2", 1)])) == 32
-  expect bytes_for(routes_of([("2", 1), ("271", 7)])) == 160
-  expect bytes_for(routes_of([("999999999999999", 65_535)])) == 393_216
-  expect bytes_for(routes_with_lengths([("2", 1, 7, 7), ("271", 1, 7, 7)])) == 32
-  expect bytes_for(routes_with_lengths([("2", 1, 7, 7), ("271", 1, 4, 4)])) == 160
-}
-
-fn town_routes() -> List<Route> {
-  routes_with_lengths([("112", 9, 3, 3), ("2", 1, 7, 7), ("271", 7, 4, 4), ("00", 5, 8, 15)])
-}
-
-test "a budget that's too small for the lengths is answered with the least that works" {
-  expect compile(town_routes(), 304).bytes() == 304
-  expect compile(town_routes(), 303) fails OverBudget { least_bytes: 304 }
-}
-
-test "routing ignores lengths" {
-  router = compile(town_routes(), 304)
-  numbers: List<Text> = ["2", "2718281", "11"]
-  expect numbers.map(digits => dial(router, digits)) == [1, 7, none]
-  expect dial_all(router, numbers) == [1, 7, none]
-}
-
-test "each combination of line and lengths costs what a line of its own would" (
+test "with bars, every number gets the slow scan's line" (
   sketches: List<Sketch>,
-  drawn: List<(u8, u8)>,
+  are_bars: List<Bool>,
 ) {
-  routes = with_drawn_lengths(sketched_routes(sketches, 15), drawn)
-  expect plan(routes).bytes() == plan(with_lines_for_lengths(routes)).bytes()
-
-  short = with_drawn_lengths(sketched_routes(sketches, 2), drawn)
-  expect bytes_for(short) == least_bytes_by_search(with_lines_for_lengths(short), 2)
+  routes = with_drawn_bars(sketched_routes(sketches.first_items(12), 8), are_bars)
+  expect_same_as_slow_scan(routes, routes.flat_map(route => numbers_near(route.prefix)))
 }
 
-test "the same lengths throughout cost nothing" (sketches: List<Sketch>) {
-  routes = sketched_routes(sketches, 8)
-  fixed = routes.map(route => Route { ..route, shortest: 8, longest: 9 })
-  expect plan(fixed).bytes() == plan(routes).bytes()
-}
+// --- Advice while dialling -----------------------------------------------------------------------
 
-fn expect_advice(router: Router, expected: Advice, dialled: [Str]) {
-  for digits in dialled {
-    expect (digits, router.advise(number_of(digits))) == (digits, expected)
-  }
-}
-
-test "a service code, two fixed lengths and an open one get all five answers" {
+test "a service code, two fixed lengths and an open one get every answer but barred" {
   router = compile(town_routes(), 304)
   expect_advice(router, :wait, ["", "0", "1", "11", "2", "27", "271", "272828", "0044123"])
   expect_advice(router, :connect(9), ["112"])
@@ -286,17 +182,6 @@ test "a router with no tables gives advice too" {
   expect_advice(compile(routes_with_lengths([("", 524_286, 0, 0)]), 0), :connect(524_286), [""])
 }
 
-// Asks after every digit of each number.
-fn expect_same_as_slow_advice(routes: [Route], numbers: [Text]) {
-  router = compile(routes, max_table_bytes)
-  dialled =
-    Set.of(numbers.flat_map(digits => List.filled_by(digits.size + 1, n => copy digits[..n])))
-  for digits in dialled {
-    expect_advice(router, slow_advice(routes, digits), [digits])
-    expect dial(router, digits) == slow_scan(routes, digits)
-  }
-}
-
 test "a route that its ten extensions hide keeps nobody waiting" {
   extensions = List.filled_by(10, n => Route { prefix: "4{n}", line: 2, shortest: 2, longest: 2 })
   router = compile(routes_with_lengths([("4", 1, 5, 9)]) + extensions, 4096)
@@ -312,8 +197,27 @@ test "every step toward a prefix of 15 digits gets the slow search's advice" {
   expect_same_as_slow_advice(routes[..each(1, 2)], numbers)
 }
 
+test "every step toward a bar of 15 digits, or a route of 15 in a bar, gets the slow advice" {
+  prefix = each("000000000000000", "444444444444444", "999999999999999", "168368168368168")
+  routes = routes_with_lengths([(prefix, 1, 15, 15), (prefix[..each(0, 7, 14)], 2, 0, 14)])
+  numbers = List.filled_by(16, size => numbers_near(prefix[..size])).flat_map(near => near)
+  expect_same_as_slow_advice(with_drawn_bars(routes, each([true, false], [false, true])), numbers)
+}
+
 test "every digit gets the slow search's advice" (sketches: List<Sketch>, drawn: List<(u8, u8)>) {
   routes = with_drawn_lengths(sketched_routes(sketches.first_items(8), 8), drawn)
+  expect_same_as_slow_advice(routes, routes.flat_map(route => numbers_near(route.prefix)))
+}
+
+test "with bars, every digit gets the slow search's advice" (
+  sketches: List<Sketch>,
+  drawn: List<(u8, u8)>,
+  are_bars: List<Bool>,
+) {
+  routes = with_drawn_bars(
+    with_drawn_lengths(sketched_routes(sketches.first_items(8), 8), drawn),
+    are_bars,
+  )
   expect_same_as_slow_advice(routes, routes.flat_map(route => numbers_near(route.prefix)))
 }
 
@@ -329,16 +233,21 @@ test "sparse and dense plans advise every number of up to four digits as the slo
   expect_same_as_slow_advice(found.values(), List.filled_by(10_000, n => n.zero_pad(4)))
 }
 
-// Routes the numbers singly and in a batch.
-fn expect_line(router: Router, expected: Line?, numbers: [Text]) {
-  for digits in numbers { expect (digits, dial(router, digits)) == (digits, expected) }
-  expect dial_all(router, numbers) == List.filled(numbers.size, expected)
+test "plans with few and many bars advise every number of up to four digits as the search does" {
+  (count, bars_in_ten) = (each(3, 30, 200), each(3, 9))
+  var rng = random.new(count), found = Map<Text, Route>()
+  for _ in 0..count {
+    prefix = copy rng.below(1000).zero_pad(3).first_bytes(rng.between(1, 3))
+    longest = rng.between(prefix.size, 4)
+    is_bar = rng.below(10) < bars_in_ten
+    line: Line? = if is_bar { none } else { 1 }
+    found[prefix] = Route { prefix, line, shortest: longest - rng.below(2), longest, is_bar }
+  }
+
+  expect_same_as_slow_advice(found.values(), List.filled_by(10_000, n => n.zero_pad(4)))
 }
 
-fn expect_barred(router: Router, numbers: [Text]) {
-  expect_line(router, none, numbers)
-  for digits in numbers { expect_advice(router, :barred, [digits]) }
-}
+// --- Bars ----------------------------------------------------------------------------------------
 
 test "a bar inside a route blocks its own numbers, and no others" {
   routes = routes_with_lengths([("9", 3, 10, 10), ("112", 9, 3, 3)]) + [Route.bar("900")]
@@ -379,23 +288,9 @@ test "bars and routes nest, and the longest prefix decides" {
   expect_barred(router, ["0033123456", "0044912345"])
 }
 
-test "a bar cuts off nobody who's on the way to a route inside it" {
-  router = compile(bars_on(["00", "00449"]) + routes_with_lengths([("0044", 5, 8, 15)]), 1024)
-  expect_advice(router, :wait, ["", "0", "00", "004", "0044", "0044123"])
-  expect_line(router, none, ["00", "004"])
-  expect_advice(router, :connect_or_wait(5), ["0044123456"])
-  expect_barred(router, ["000", "003", "0040", "0045", "00449"])
-}
-
 test "a bar on the empty prefix needs no tables" {
   router = compile(bars_on([""]), 0)
   expect_barred(router, ["", "5", "999999999999999"])
-}
-
-test "a bar that's repeated, or is inside another, takes no space" {
-  routes = routes_with_lengths([("2", 1, 7, 7)]) + bars_on(["27"])
-  expect bytes_for(routes) == 64
-  expect bytes_for(routes + bars_on(["271", "27"])) == 64
 }
 
 test "lengths that are written on a bar are ignored" {
@@ -404,60 +299,12 @@ test "lengths that are written on a bar are ignored" {
   expect plan([bar, Route.bar("27"), Route { prefix: "27", line: 1 }]) fails :conflict(0, 2)
 }
 
-test "a bar conflicts with a route on the same prefix, and its prefix is checked first" {
-  routes = routes_of([("27", 1), ("3", 1)]) + bars_on(["27"])
-  expect plan(routes) fails :conflict(0, 2)
-  expect plan(routes.reversed()) fails :conflict(0, 2)
-  expect plan(routes + bars_on([each("9x", "1234567890123456")])) fails :not_a_prefix(3)
-}
-
-test "a conflict's message is the same for a bar as for another line" {
-  third = each(Route.bar("27"), Route { prefix: "27", line: 2 })
-  expect compile(routes_of([("27", 1), ("3", 1)]) + [third], 4096) fails BadRoutes(problem)
-    and problem == :conflict(0, 2)
-    and "{problem}"
-      == "routes 0 and 2 give one prefix different lines or lengths, or a line and a bar"
-}
-
-test "whatever two entries disagree on, the message of their conflict names it" {
-  route = Route { prefix: "27", line: 1, shortest: 7, longest: 8 }
-  entries = [
-    route,
-    Route { ..route, line: 2 },
-    Route { ..route, shortest: 6 },
-    Route { ..route, longest: 9 },
-    Route.bar("27"),
-  ]
-
-  (first, second) = (entries[each(0..entries.size)], entries[each(0..entries.size)])
-  if first == second { return }
-
-  difference = if first.is_bar or second.is_bar {
-    "a line and a bar"
-  } else if first.line != second.line {
-    "different lines"
-  } else {
-    "lengths"
-  }
-
-  expect plan([first, second]) fails BadRoutes(problem) and "{problem}".contains(difference)
-}
-
-test "all the bars together cost what one more line would" (
-  sketches: List<Sketch>,
-  drawn: List<(u8, u8)>,
-  are_bars: List<Bool>,
-) {
-  routes = with_drawn_bars(with_drawn_lengths(sketched_routes(sketches, 15), drawn), are_bars)
-  expect plan(routes).bytes() == plan(with_lines_for_lengths(routes)).bytes()
-}
-
-test "with bars, every number gets the slow scan's line" (
-  sketches: List<Sketch>,
-  are_bars: List<Bool>,
-) {
-  routes = with_drawn_bars(sketched_routes(sketches.first_items(12), 8), are_bars)
-  expect_same_as_slow_scan(routes, routes.flat_map(route => numbers_near(route.prefix)))
+test "a bar cuts off nobody who's on the way to a route inside it" {
+  router = compile(bars_on(["00", "00449"]) + routes_with_lengths([("0044", 5, 8, 15)]), 1024)
+  expect_advice(router, :wait, ["", "0", "00", "004", "0044", "0044123"])
+  expect_line(router, none, ["00", "004"])
+  expect_advice(router, :connect_or_wait(5), ["0044123456"])
+  expect_barred(router, ["000", "003", "0040", "0045", "00449"])
 }
 
 test "nobody is kept waiting by a bar ahead" {
@@ -483,42 +330,6 @@ test "a route keeps nobody waiting once the last of its ten extensions is barred
     expect_advice(compile(routes + bars.filter(bar => bar != open), 4096), :wait, ["", "4", "44"])
   }
 }
-
-test "every step toward a bar of 15 digits, or a route of 15 in a bar, gets the slow advice" {
-  prefix = each("000000000000000", "444444444444444", "999999999999999", "168368168368168")
-  routes = routes_with_lengths([(prefix, 1, 15, 15), (prefix[..each(0, 7, 14)], 2, 0, 14)])
-  numbers = List.filled_by(16, size => numbers_near(prefix[..size])).flat_map(near => near)
-  expect_same_as_slow_advice(with_drawn_bars(routes, each([true, false], [false, true])), numbers)
-}
-
-test "with bars, every digit gets the slow search's advice" (
-  sketches: List<Sketch>,
-  drawn: List<(u8, u8)>,
-  are_bars: List<Bool>,
-) {
-  routes = with_drawn_bars(
-    with_drawn_lengths(sketched_routes(sketches.first_items(8), 8), drawn),
-    are_bars,
-  )
-  expect_same_as_slow_advice(routes, routes.flat_map(route => numbers_near(route.prefix)))
-}
-
-test "plans with few and many bars advise every number of up to four digits as the search does" {
-  (count, bars_in_ten) = (each(3, 30, 200), each(3, 9))
-  var rng = random.new(count), found = Map<Text, Route>()
-  for _ in 0..count {
-    prefix = copy rng.below(1000).zero_pad(3).first_bytes(rng.between(1, 3))
-    longest = rng.between(prefix.size, 4)
-    is_bar = rng.below(10) < bars_in_ten
-    line: Line? = if is_bar { none } else { 1 }
-    found[prefix] = Route { prefix, line, shortest: longest - rng.below(2), longest, is_bar }
-  }
-
-  expect_same_as_slow_advice(found.values(), List.filled_by(10_000, n => n.zero_pad(4)))
-}
-
-// Bars each of a stem's ten extensions, from 0 to 9.
-fn bars_under(stem: Str) -> List<Route> { List.filled_by(10, n => Route.bar("{stem}{n}")) }
 
 test "digits that are too short for their route, and that only bars lie beyond, are barred" {
   router = compile(routes_with_lengths([("9", 3, 10, 10)]) + bars_under("90"), 160)
@@ -576,21 +387,133 @@ test "with every way on barred, digits of any length get the slow search's advic
   expect_same_as_slow_advice(others + bars, numbers_near(stem))
 }
 
-// How a program that imports the package would save its routes.
-data RouteFile is Json, Bytes { routes: List<Route> }
+// --- The size of the tables ----------------------------------------------------------------------
 
-fn load(entries: Str) -> List<Route> { json.decode<RouteFile>("\{\"routes\":[{entries}]}").routes }
+test "no trie of three levels that routes correctly is smaller" (sketches: List<Sketch>) {
+  routes = sketched_routes(sketches, 2)
+  expect plan(routes).bytes() == least_bytes_by_search(routes, 2)
+}
 
-test "a saved route whose line is misspelled, null or left out is refused" {
-  entry = each(
-    `{"prefix":"112","Line":9}`,
-    `{"prefix":"112","line":null}`,
-    `{"prefix":"112"}`,
-    `{"prefix":"112","shortest":3,"longest":3}`,
-  )
+// Generated lists are short, and seldom fill a table or cover a prefix with its extensions.
+test "sparse and dense plans of three digits are the smallest, and route every number" {
+  count = each(3, 30, 300)
+  var rng = random.new(count), lines = Map<Text, Line>()
+  for _ in 0..count {
+    lines[rng.below(1000).zero_pad(3).first_bytes(rng.between(1, 3))] = Line(rng.below(2))
+  }
 
-  expect compile(load(entry), 4096) fails :no_line(0)
-  expect dial(compile(load(`{"prefix":"112","line":9}`), 4096), "112") == 9
+  routes = lines.map((prefix, line) => Route { prefix, line })
+  expect plan(routes).bytes() == least_bytes_by_search(routes, 3)
+
+  numbers = [1, 2, 3].flat_map(size => List.filled_by(10.pow(size), n => n.zero_pad(size)))
+  expect_same_as_slow_scan(routes, numbers)
+}
+
+test "lengths cost space only where they differ" {
+  expect bytes_for(routes_of([("2", 1)])) == 32
+  expect bytes_for(routes_of([("2", 1), ("271", 7)])) == 160
+  expect bytes_for(routes_of([("999999999999999", 65_535)])) == 393_216
+  expect bytes_for(routes_with_lengths([("2", 1, 7, 7), ("271", 1, 7, 7)])) == 32
+  expect bytes_for(routes_with_lengths([("2", 1, 7, 7), ("271", 1, 4, 4)])) == 160
+}
+
+test "no lengths are the same as 0 to 15" {
+  plain = routes_of([("27", 1)])
+  expect bytes_for(plain + routes_with_lengths([("27", 1, 0, 15)])) == bytes_for(plain)
+}
+
+test "the same lengths throughout cost nothing" (sketches: List<Sketch>) {
+  routes = sketched_routes(sketches, 8)
+  fixed = routes.map(route => Route { ..route, shortest: 8, longest: 9 })
+  expect plan(fixed).bytes() == plan(routes).bytes()
+}
+
+test "each combination of line and lengths costs what a line of its own would" (
+  sketches: List<Sketch>,
+  drawn: List<(u8, u8)>,
+) {
+  routes = with_drawn_lengths(sketched_routes(sketches, 15), drawn)
+  expect plan(routes).bytes() == plan(with_lines_for_lengths(routes)).bytes()
+
+  short = with_drawn_lengths(sketched_routes(sketches, 2), drawn)
+  expect bytes_for(short) == least_bytes_by_search(with_lines_for_lengths(short), 2)
+}
+
+test "a bar that's repeated, or is inside another, takes no space" {
+  routes = routes_with_lengths([("2", 1, 7, 7)]) + bars_on(["27"])
+  expect bytes_for(routes) == 64
+  expect bytes_for(routes + bars_on(["271", "27"])) == 64
+}
+
+test "all the bars together cost what one more line would" (
+  sketches: List<Sketch>,
+  drawn: List<(u8, u8)>,
+  are_bars: List<Bool>,
+) {
+  routes = with_drawn_bars(with_drawn_lengths(sketched_routes(sketches, 15), drawn), are_bars)
+  expect plan(routes).bytes() == plan(with_lines_for_lengths(routes)).bytes()
+}
+
+// The claims count entries. This checks that those are the bytes that the heap is asked for.
+test "building one route allocates the planned bytes, and a refusal allocates none" {
+  planned = plan(routes_of([("012340123401234", 1)]))
+  size = planned.bytes()
+  allocated = sim.bytes_allocated(() => { _ = planned.build(size) })
+  expect 12 << 20 == size <= allocated <= size + 4096
+
+  refusal = sim.bytes_allocated(() => {
+    _ = planned.build(size - 1) catch OverBudget { return }
+  })
+
+  expect refusal == 0
+}
+
+// Building lists the tables before it fills them, and small tables take less room than that list.
+test "beyond the tables, building allocates by the number of routes" {
+  (count, digits) = each((10_000, 4), (1000, 6), (1000, 10))
+  step = 10.pow(digits) / count
+  planned = plan(List.filled_by(count, i => Route {
+    prefix: (i * step + i % step).zero_pad(digits),
+    line: Line(i),
+  }))
+
+  size = planned.bytes()
+  allocated = sim.bytes_allocated(() => { _ = planned.build(size) })
+  expect size <= allocated <= size + 64 * count
+}
+
+// --- Refusing a budget ---------------------------------------------------------------------------
+
+test "a budget that's too small is answered with the least that works" (sketches: List<Sketch>) {
+  routes = sketched_routes(sketches, 6)
+  least = plan(routes).bytes()
+  for budget in [least - 1, -1, Int.min_value()] {
+    expect compile(routes, budget) fails OverBudget { least_bytes } and least_bytes == least
+  }
+
+  for budget in [least, least + 1, Int.max_value()] {
+    expect compile(routes, budget).bytes() == least
+  }
+}
+
+test "a budget that's too small for the lengths is answered with the least that works" {
+  expect compile(town_routes(), 304).bytes() == 304
+  expect compile(town_routes(), 303) fails OverBudget { least_bytes: 304 }
+}
+
+test "routes that no budget could hold are refused, with their size" {
+  routes = List.filled_by(20_000, i => Route { prefix: "{i.to_radix(5, 7)}00000000", line: 1 })
+  least = plan(routes).bytes()
+  expect least > max_table_bytes
+  expect compile(routes, each(0, Int.max_value())) fails TooLarge { least_bytes }
+    and least_bytes == least
+}
+
+// --- Refusing bad routes -------------------------------------------------------------------------
+
+test "bad routes are refused whatever the budget" {
+  expect compile(routes_of([("+44", 1)]), each(0, 4096)) fails :not_a_prefix(0)
+  expect compile(routes_of([("44", 1), ("44", 2)]), each(0, 4096)) fails :conflict(0, 1)
 }
 
 test "a route whose line comes from a lookup that finds nothing is refused" {
@@ -603,6 +526,52 @@ test "a route whose line comes from a lookup that finds nothing is refused" {
 test "a route with both a line and a bar's mark is refused" {
   expect plan([Route { ..Route.bar("900"), line: each(0, 524_286) }]) fails :line_and_bar(0)
   expect plan(load(`{"prefix":"900","line":3,"is_bar":true}`)) fails :line_and_bar(0)
+}
+
+test "impossible lengths are refused, and the route is named" {
+  (shortest, longest) = each(
+    (5, 4),
+    (0, 2),
+    (3, 16),
+    (-1, 3),
+    (16, 16),
+    (0, -1),
+    (3, 256 + 3),
+    (Int.min_value(), 7),
+    (0, Int.max_value()),
+  )
+
+  routes = routes_with_lengths([("2", 1, 7, 7), ("271", 7, shortest, longest)])
+  expect compile(routes, each(0, 4096)) fails :bad_lengths(1)
+}
+
+test "the longest length may be the prefix's own" {
+  expect bytes_for(routes_with_lengths([("271", 7, each(0, 3), 3)])) > 0
+  expect bytes_for(routes_with_lengths([("", 7, 0, 0)])) == 0
+}
+
+test "a prefix that's listed twice conflicts if its line or either length differs" {
+  route = Route { prefix: "27", line: 1, shortest: 7, longest: 7 }
+  other =
+    each(Route { ..route, longest: 8 }, Route { ..route, shortest: 6 }, Route { ..route, line: 2 })
+  expect plan([route, other]) fails :conflict(0, 1)
+  expect plan([route, route, other]) fails :conflict(0, 2)
+  expect plan(routes_with_lengths([("271", 1, 0, 3), ("271", 1, 3, 3)])) fails :conflict(0, 1)
+}
+
+test "a bar conflicts with a route on the same prefix, and its prefix is checked first" {
+  routes = routes_of([("27", 1), ("3", 1)]) + bars_on(["27"])
+  expect plan(routes) fails :conflict(0, 2)
+  expect plan(routes.reversed()) fails :conflict(0, 2)
+  expect plan(routes + bars_on([each("9x", "1234567890123456")])) fails :not_a_prefix(3)
+}
+
+test "the first bad route is reported, for its prefix before its lengths, and before any conflict" {
+  conflict = routes_of([("2", 1), ("2", 2)])
+  (lengths, prefix) = (routes_with_lengths([("271", 7, 0, 2)]), routes_of([("4x", 1)]))
+  expect plan(conflict + lengths + prefix) fails :bad_lengths(2)
+  expect plan(conflict + prefix + lengths) fails :not_a_prefix(2)
+  expect plan(routes_with_lengths([("4x", 1, 5, 4)])) fails :not_a_prefix(0)
 }
 
 test "a missing line or a stray mark is reported after a prefix, before lengths or conflicts" {
@@ -619,8 +588,71 @@ test "a missing line or a stray mark is reported after a prefix, before lengths 
   expect plan(conflict + lengths + [slip]) fails :bad_lengths(2)
 }
 
-fn routes_to_save() -> List<Route> {
-  routes_of([("112", 9)]) + [Route.bar("900")] + routes_with_lengths([("9", 3, 10, 10)])
+// --- What a refusal says -------------------------------------------------------------------------
+
+test "each failure says what's wrong" {
+  expect "{BadRoutes.not_a_prefix(3)}" == "the prefix of route 3 isn't a string of up to 15 digits"
+  expect "{BadRoutes.no_line(5)}" == "route 5 has no line, and isn't marked as a bar"
+  expect "{BadRoutes.line_and_bar(6)}" == "route 6 has a line, but is also marked as a bar"
+  expect "{BadRoutes.bad_lengths(2)}"
+    == "the lengths of route 2 aren't a range within 0 to 15 that's long enough for its prefix"
+  expect "{BadRoutes.conflict(1, 4)}"
+    == "routes 1 and 4 give one prefix different lines or lengths, or a line and a bar"
+  expect "{OverBudget { least_bytes: 720 }}" == "the routes need a budget of at least 720 bytes"
+  expect "{TooLarge { least_bytes: 9_000_000_000 }}"
+    == "the routes need 9000000000 bytes, and a router can only address 8589934592"
+}
+
+test "a conflict's message is the same for a bar as for another line" {
+  third = each(Route.bar("27"), Route { prefix: "27", line: 2 })
+  expect compile(routes_of([("27", 1), ("3", 1)]) + [third], 4096) fails BadRoutes(problem)
+    and problem == :conflict(0, 2)
+    and "{problem}"
+      == "routes 0 and 2 give one prefix different lines or lengths, or a line and a bar"
+}
+
+test "whatever two entries disagree on, the message of their conflict names it" {
+  route = Route { prefix: "27", line: 1, shortest: 7, longest: 8 }
+  entries = [
+    route,
+    Route { ..route, line: 2 },
+    Route { ..route, shortest: 6 },
+    Route { ..route, longest: 9 },
+    Route.bar("27"),
+  ]
+
+  (first, second) = (entries[each(0..entries.size)], entries[each(0..entries.size)])
+  if first == second { return }
+
+  difference = if first.is_bar or second.is_bar {
+    "a line and a bar"
+  } else if first.line != second.line {
+    "different lines"
+  } else {
+    "lengths"
+  }
+
+  expect plan([first, second]) fails BadRoutes(problem) and "{problem}".contains(difference)
+}
+
+// --- Saving and loading --------------------------------------------------------------------------
+
+test "any list reads back as it was saved" (routes: List<Route>) {
+  file = RouteFile { routes }
+  expect json.decode<RouteFile>(json.encode(file)) == file
+  expect bytes.try_decode<RouteFile>(bytes.encode(file)) == file
+}
+
+test "a saved route whose line is misspelled, null or left out is refused" {
+  entry = each(
+    `{"prefix":"112","Line":9}`,
+    `{"prefix":"112","line":null}`,
+    `{"prefix":"112"}`,
+    `{"prefix":"112","shortest":3,"longest":3}`,
+  )
+
+  expect compile(load(entry), 4096) fails :no_line(0)
+  expect dial(compile(load(`{"prefix":"112","line":9}`), 4096), "112") == 9
 }
 
 test "a saved bar still bars, and is refused if its mark is misspelled or lost" {
@@ -635,17 +667,6 @@ test "a saved bar still bars, and is refused if its mark is misspelled or lost" 
 
   damaged = saved.replace(`,"is_bar":true`, each(`,"is_barr":true`, `,"is_bar":false`, ""))
   expect compile(json.decode<RouteFile>(damaged).routes, 288) fails :no_line(1)
-}
-
-test "any list reads back as it was saved" (routes: List<Route>) {
-  file = RouteFile { routes }
-  expect json.decode<RouteFile>(json.encode(file)) == file
-  expect bytes.try_decode<RouteFile>(bytes.encode(file)) == file
-}
-
-fn load_bytes(hex: Str) -> List<Route> {
-  saved = codec.from_hex(hex) else panic("not hex")
-  bytes.try_decode<RouteFile>(saved)?.routes else panic("not a file of routes")
 }
 
 // The package wrote these while a Route had no `is_bar`.
