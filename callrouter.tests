@@ -125,17 +125,14 @@ test "prefixes of 15 digits, at both ends of the keys and in the longest codes" 
   expect_same_as_slow_scan(routes_of([(prefix, 1), (prefix[..14], 2)]), numbers_near(prefix))
 }
 
-test "every number gets the slow scan's line" (sketches: List<Sketch>) {
-  routes = sketched_routes(sketches.first_items(12), 8)
-  expect_same_as_slow_scan(routes, routes.flat_map(route => numbers_near(route.prefix)))
-}
-
-test "with bars, every number gets the slow scan's line" (
+test "every number gets the slow scan's line, without bars and with them" (
   sketches: List<Sketch>,
   are_bars: List<Bool>,
 ) {
-  routes = with_drawn_bars(sketched_routes(sketches.first_items(12), 8), are_bars)
-  expect_same_as_slow_scan(routes, routes.flat_map(route => numbers_near(route.prefix)))
+  routes = sketched_routes(sketches.first_items(12), 8)
+  numbers = routes.flat_map(route => numbers_near(route.prefix))
+  expect_same_as_slow_scan(routes, numbers)
+  expect_same_as_slow_scan(with_drawn_bars(routes, are_bars), numbers)
 }
 
 // --- Advice while dialling -----------------------------------------------------------------------
@@ -190,56 +187,38 @@ test "a route that its ten extensions hide keeps nobody waiting" {
   expect_advice(router, :too_long, ["400", "49999"])
 }
 
-test "every step toward a prefix of 15 digits gets the slow search's advice" {
+test "every step toward a route or a bar of 15 digits gets the slow search's advice" {
   prefix = each("000000000000000", "444444444444444", "999999999999999", "168368168368168")
-  routes = routes_with_lengths([(prefix, 1, 15, 15), (prefix[..each(0, 7, 14)], 2, 0, 14)])
+  nested = routes_with_lengths([(prefix, 1, 15, 15), (prefix[..each(0, 7, 14)], 2, 0, 14)])
+  routes = each(
+    copy nested[..1],
+    nested,
+    with_drawn_bars(nested, [true, false]),
+    with_drawn_bars(nested, [false, true]),
+  )
+
   numbers = List.filled_by(16, size => numbers_near(prefix[..size])).flat_map(near => near)
-  expect_same_as_slow_advice(routes[..each(1, 2)], numbers)
+  expect_same_as_slow_advice(routes, numbers)
 }
 
-test "every step toward a bar of 15 digits, or a route of 15 in a bar, gets the slow advice" {
-  prefix = each("000000000000000", "444444444444444", "999999999999999", "168368168368168")
-  routes = routes_with_lengths([(prefix, 1, 15, 15), (prefix[..each(0, 7, 14)], 2, 0, 14)])
-  numbers = List.filled_by(16, size => numbers_near(prefix[..size])).flat_map(near => near)
-  expect_same_as_slow_advice(with_drawn_bars(routes, each([true, false], [false, true])), numbers)
-}
-
-test "every digit gets the slow search's advice" (sketches: List<Sketch>, drawn: List<(u8, u8)>) {
-  routes = with_drawn_lengths(sketched_routes(sketches.first_items(8), 8), drawn)
-  expect_same_as_slow_advice(routes, routes.flat_map(route => numbers_near(route.prefix)))
-}
-
-test "with bars, every digit gets the slow search's advice" (
+test "every digit gets the slow search's advice, without bars and with them" (
   sketches: List<Sketch>,
   drawn: List<(u8, u8)>,
   are_bars: List<Bool>,
 ) {
-  routes = with_drawn_bars(
-    with_drawn_lengths(sketched_routes(sketches.first_items(8), 8), drawn),
-    are_bars,
-  )
-  expect_same_as_slow_advice(routes, routes.flat_map(route => numbers_near(route.prefix)))
+  routes = with_drawn_lengths(sketched_routes(sketches.first_items(8), 8), drawn)
+  numbers = routes.flat_map(route => numbers_near(route.prefix))
+  expect_same_as_slow_advice(routes, numbers)
+  expect_same_as_slow_advice(with_drawn_bars(routes, are_bars), numbers)
 }
 
-test "sparse and dense plans advise every number of up to four digits as the slow search does" {
-  count = each(3, 30, 200)
+test "plans with no, few and many bars give every number of up to four digits the slow advice" {
+  (count, bars_in_ten) = (each(3, 30, 200), each(0, 3, 9))
   var rng = random.new(count), found = Map<Text, Route>()
   for _ in 0..count {
     prefix = copy rng.below(1000).zero_pad(3).first_bytes(rng.between(1, 3))
     longest = rng.between(prefix.size, 4)
-    found[prefix] = Route { prefix, line: 1, shortest: longest - rng.below(2), longest }
-  }
-
-  expect_same_as_slow_advice(found.values(), List.filled_by(10_000, n => n.zero_pad(4)))
-}
-
-test "plans with few and many bars advise every number of up to four digits as the search does" {
-  (count, bars_in_ten) = (each(3, 30, 200), each(3, 9))
-  var rng = random.new(count), found = Map<Text, Route>()
-  for _ in 0..count {
-    prefix = copy rng.below(1000).zero_pad(3).first_bytes(rng.between(1, 3))
-    longest = rng.between(prefix.size, 4)
-    is_bar = rng.below(10) < bars_in_ten
+    is_bar = bars_in_ten > 0 and rng.below(10) < bars_in_ten
     line: Line? = if is_bar { none } else { 1 }
     found[prefix] = Route { prefix, line, shortest: longest - rng.below(2), longest, is_bar }
   }
