@@ -58,43 +58,23 @@ const prefixes: List<Text> = [
   "", "0", "00", "09", "1", "4", "49", "5", "50", "9", "99", "999", "9x",
 ]
 
-test "the runs, or the routes at fault, are the plain version's" (drawn: List<(u8, FewLines)>) {
-  routes = drawn.map(((at, line)) => Route { prefix: prefixes[at % prefixes.size], line })
-  expect_same_as_plain(routes)
-}
+// What the entries of a list can differ in, besides their prefixes.
+type Variety = lines | lengths | bars | any_mix_of_line_and_mark
 
-test "the same goes for routes with lengths" (drawn: List<(u8, u8)>) {
-  lengths = [(0, 15), (0, 15), (0, 3), (3, 3), (3, 15), (2, 2), (4, 3)]
-  routes = drawn.map(((at, kind)) => {
-    (shortest, longest) = lengths[kind % lengths.size]
-    Route { prefix: prefixes[at % prefixes.size], line: 1, shortest, longest }
-  })
+data Drawn { at: u8, line: FewLines, line_if_any: FewLines?, kind: u8, is_bar: Bool }
 
-  expect_same_as_plain(routes)
-}
+const length_pairs = [(0, 15), (0, 15), (0, 3), (3, 3), (3, 15), (2, 2), (4, 3)]
 
-test "the same goes for bars, whatever lengths they're given" (drawn: List<(u8, Bool, u8)>) {
-  routes = drawn.map(((at, is_bar, kind)) => Route {
-    prefix: prefixes[at % prefixes.size],
-    line: if is_bar { none } else { 1 },
-    longest: [15, 15, 3, 2][kind % 4],
-    is_bar,
-  })
-
-  expect_same_as_plain(routes)
-}
-
-test "the same goes for routes with any mix of a line and a bar's mark" (
-  drawn: List<(u8, FewLines?, Bool, u8)>,
-) {
-  routes = drawn.map(((at, line, is_bar, kind)) => Route {
-    prefix: prefixes[at % prefixes.size],
-    line,
-    longest: [15, 15, 3, 2][kind % 4],
-    is_bar,
-  })
-
-  expect_same_as_plain(routes)
+fn Drawn.route(self, variety: Variety) -> Route {
+  prefix = prefixes[@at % prefixes.size]
+  lengths = length_pairs[@kind % length_pairs.size]
+  longest = [15, 15, 3, 2][@kind % 4]
+  match variety {
+    :lines => Route { prefix, line: @line }
+    :lengths => Route { prefix, line: 1, shortest: lengths.0, longest: lengths.1 }
+    :bars => Route { prefix, line: if @is_bar { none } else { 1 }, longest, is_bar: @is_bar }
+    :any_mix_of_line_and_mark => Route { prefix, line: @line_if_any, longest, is_bar: @is_bar }
+  }
 }
 
 fn expect_same_as_plain(routes: [Route]) {
@@ -104,6 +84,12 @@ fn expect_same_as_plain(routes: [Route]) {
   }
 
   expect runs_of(routes) == expected
+}
+
+test "the runs, or the routes at fault, are the plain version's" (drawn: List<Drawn>) {
+  for variety in Variety.all {
+    expect_same_as_plain(drawn.map(entry => entry.route(variety)))
+  }
 }
 
 test "the first bad prefix is reported, whichever chunks have them" {
