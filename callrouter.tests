@@ -157,6 +157,16 @@ test "digits that are too long for their own route wait if they lead to another"
   expect_advice(router, :too_long, ["10", "13", "120", "1235"])
 }
 
+test "a default route may complete only the empty number" {
+  router = compile(routes_with_lengths([("", 4, 0, 0), ("112", 9, 3, 3)]), 4096)
+  expect router.bytes() == 192
+  expect_advice(router, :connect_or_wait(4), [""])
+  expect_advice(router, :wait, ["1", "11"])
+  expect_advice(router, :connect(9), ["112"])
+  expect_advice(router, :too_long, ["5", "113"])
+  expect_line(router, 4, ["5"])
+}
+
 test "with no lengths, only 15 digits are connected for good" {
   router = compile(routes_of([("2", 1), ("271", 7)]), 160)
   expect_advice(router, :wait, [""])
@@ -286,6 +296,24 @@ test "a bar cuts off nobody who's on the way to a route inside it" {
   expect_barred(router, ["000", "003", "0040", "0045", "00449"])
 }
 
+test "bars and routes may alternate five deep, and be listed in either order" {
+  routes = [
+    Route.bar("0"),
+    Route { prefix: "00", line: 5, shortest: 8, longest: 15 },
+    Route.bar("009"),
+    Route { prefix: "0091", line: 6, shortest: 6, longest: 6 },
+    Route.bar("00919"),
+  ]
+
+  router = compile(each(copy routes[..], routes.reversed()), 4096)
+  expect router.bytes() == 768
+  expect_advice(router, :wait, ["0", "00", "009", "0091"])
+  expect_barred(router, ["01", "0092", "00919"])
+  expect_advice(router, :connect(6), ["009123"])
+  expect_advice(router, :too_long, ["0091234"])
+  expect_advice(router, :connect_or_wait(5), ["00441234"])
+}
+
 test "nobody is kept waiting by a bar ahead" {
   expect_advice(compile(bars_on(["900"]), 4096), :vacant, ["", "9", "90"])
 
@@ -396,6 +424,18 @@ test "lengths cost space only where they differ" {
   expect bytes_for(routes_with_lengths([("2", 1, 7, 7), ("271", 1, 4, 4)])) == 160
 }
 
+test "a route on every digit needs a table, since none of them matches the empty number" {
+  routes = List.filled_by(10, digit => Route { prefix: "{digit}", line: 4 })
+  router = compile(routes, 4096)
+  expect router.bytes() == 32
+  expect_line(router, none, [""])
+  expect_advice(router, :wait, [""])
+
+  with_default = compile(routes + routes_of([("", 4)]), 4096)
+  expect with_default.bytes() == 0
+  expect_advice(with_default, :connect_or_wait(4), [""])
+}
+
 test "no lengths are the same as 0 to 15" {
   plain = routes_of([("27", 1)])
   expect bytes_for(plain + routes_with_lengths([("27", 1, 0, 15)])) == bytes_for(plain)
@@ -478,6 +518,13 @@ test "a budget that's too small is answered with the least that works" (sketches
 test "a budget that's too small for the lengths is answered with the least that works" {
   expect compile(town_routes(), 304).bytes() == 304
   expect compile(town_routes(), 303) fails OverBudget { least_bytes: 304 }
+}
+
+test "a plan that was refused can be built, and built again" {
+  planned = plan(routes_of([("2", 1)]) + bars_on(["27"]))
+  expect planned.build(63) fails OverBudget { least_bytes: 64 }
+  expect planned.build(64).bytes() == 64
+  expect planned.build(1_000_000).bytes() == 64
 }
 
 test "routes that no budget could hold are refused, with their size" {
@@ -567,6 +614,12 @@ test "a missing line or a stray mark is reported after a prefix, before lengths 
   expect plan(conflict + lengths + [slip]) fails :bad_lengths(2)
 }
 
+test "of several conflicts, the one whose prefix sorts first is reported" {
+  routes = routes_of([("5", 1), ("5", 2), ("30", 1)]) + bars_on(["30"])
+  expect plan(routes) fails :conflict(2, 3)
+  expect plan(routes + routes_with_lengths([("3", 1, 7, 7), ("3", 1, 7, 8)])) fails :conflict(4, 5)
+}
+
 // --- What a refusal says -------------------------------------------------------------------------
 
 test "each failure says what's wrong" {
@@ -620,6 +673,18 @@ test "any list reads back as it was saved" (routes: List<Route>) {
   file = RouteFile { routes }
   expect json.decode<RouteFile>(json.encode(file)) == file
   expect bytes.try_decode<RouteFile>(bytes.encode(file)) == file
+}
+
+test "a saved route may have the highest line, and a saved bar a null one" {
+  highest = compile(load(`{"prefix":"900","line":524286}`), 4096)
+  expect_advice(highest, :connect_or_wait(524_286), ["900"])
+  expect_barred(compile(load(`{"prefix":"900","is_bar":true,"line":null}`), 4096), ["900"])
+}
+
+test "an entry doesn't load if its line is too high, its mark is text or it has no prefix" {
+  entry =
+    each(`{"prefix":"900","line":524287}`, `{"prefix":"900","is_bar":"true"}`, `{"is_bar":true}`)
+  expect load(entry) fails json.Error { .. }
 }
 
 test "a saved route whose line is misspelled, null or left out is refused" {
