@@ -2,7 +2,7 @@
 //
 // This is where routes are pushed down: once it's done, nothing is left of a prefix but the keys
 // for which it's the longest match. Neighbors with the same answer merge, so a route that changes
-// no answer costs no memory.
+// no answer costs no memory. The routes themselves are defined in routes.stet.
 
 import parallel
 import ./layout { Destination, Entry, Line, Verdict }
@@ -10,50 +10,7 @@ import ./nodes { is_edge, keys_in }
 import ./number { Key, is_number, key_bits, key_count, key_for, max_digits, span_of }
 import ./rules { are_alike, are_good, is_at_fault, is_valid, is_verdict }
 
-part proofs/runs
-
-// Sends the numbers that start with `prefix` to `line`. The empty prefix matches every number.
-pub data Route {
-  prefix: Text,
-  line: Line?,  // A bar has none, and any other route must have one.
-
-  // The lengths of its complete numbers, counting the prefix. They're any Int, so that bad ones can
-  // be refused by name.
-  shortest: Int = 0,
-  longest: Int = max_digits,
-
-  // The mark of a bar, whose lengths are ignored. A missing line isn't enough, since a slip in
-  // loading a route can leave it with none.
-  is_bar: Bool = false,
-}
-
-// Bars the numbers that start with `prefix`, apart from those that a longer prefix routes.
-pub fn Route.bar(prefix: Str) -> Route {
-  claim result.prefix == prefix and result.is_bar and result.line is none
-
-  Route { prefix, line: none, is_bar: true }
-}
-
-// Each case has positions in the list of routes.
-pub type BadRoutes =
-  | not_a_prefix(Size)
-  | no_line(Size)
-  | line_and_bar(Size)
-  | bad_lengths(Size)
-  | conflict(Size, Size)
-
-BadRoutes is Shown {
-  fn text(self) -> Text {
-    match self {
-      :not_a_prefix(at) => "the prefix of route {at} isn't a string of up to 15 digits"
-      :no_line(at) => "route {at} has no line, and isn't marked as a bar"
-      :line_and_bar(at) => "route {at} has a line, but is also marked as a bar"
-      :bad_lengths(at) =>
-        "the lengths of route {at} aren't a range within 0 to 15 that's long enough for its prefix"
-      :conflict(first, second) => "routes {first} and {second} give one prefix different lines or lengths, or a line and a bar"
-    }
-  }
-}
+part routes, proofs/runs
 
 // The keys from `starts[i]` until the next start all get `answers[i]`.
 internal data Runs { starts: List<Key>, answers: List<Entry> }
