@@ -56,7 +56,7 @@ internal proof fn runs_say_more(routes: [Route], runs: Runs, digits: [u8]) {
 proof fn last_route_completes(routes: [Route], at: Int, digits: [u8]) {
   require are_good(routes), 0 <= at < routes.size, is_number(digits)
   require is_best(routes, digits, routes[at]), not has_route_ahead(routes, digits)
-  require routes[at].line is not none, digits.size <= routes[at].longest <= max_digits
+  require not routes[at].is_bar, digits.size <= routes[at].longest <= max_digits
   claim is_complete(routes, padded(digits, routes[at].longest))
 }
 
@@ -79,13 +79,13 @@ proof fn prefix_gets_own_answer(routes: [Route], runs: Runs, at: Int) {
 
   prefix = routes[at].prefix.bytes
   claim is_number(prefix)
-  claim (runs.answer_at(key_for(prefix)) == layout.answer(:barred)) == (routes[at].line is none)
+  claim (runs.answer_at(key_for(prefix)) == layout.answer(:barred)) == routes[at].is_bar
 }
 
 proof fn answer_shows_bar(routes: [Route], digits: [u8], at: Int, answer: Entry) {
   require are_good(routes), 0 <= at < routes.size, is_best(routes, digits, routes[at])
   require gives_longest_match(routes, digits, answer)
-  claim (answer == layout.answer(:barred)) == (routes[at].line is none)
+  claim (answer == layout.answer(:barred)) == routes[at].is_bar
 }
 
 // A barred run starts somewhere between a key that isn't barred and a later one that is.
@@ -104,13 +104,13 @@ proof fn bar_starts_between(runs: Runs, digits: [u8], open: Int, barred: Int) {
 proof fn route_ahead_leads_on(routes: [Route], runs: Runs, digits: [u8], at: Int) {
   require are_good(routes), runs.follow(routes), are_runs(runs.starts, runs.answers)
   require is_number(digits), 0 <= at < routes.size
-  require leads_to(digits, routes[at]), routes[at].line is not none
+  require leads_to(digits, routes[at]), not routes[at].is_bar
   claim can_go_on(routes, digits) or has_bar_ahead(runs, digits, 0)
 
   last = last_under(routes, at)
   (first, prefix) = (routes[at].prefix.bytes, routes[last].prefix.bytes)
   prefixes_nest(digits, first, prefix)
-  if routes[last].line is none {
+  if routes[last].is_bar {
     prefix_gets_own_answer(routes, runs, at)
     prefix_gets_own_answer(routes, runs, last)
     number.key_fits(digits)

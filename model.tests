@@ -5,8 +5,11 @@ import ./layout { Line }
 import ./router { Advice }
 import ./runs { Route }
 
-// Returns the line of the longest prefix that a number starts with.
-pub fn slow_scan(routes: [Route], number: Str) -> Line? { longest_match(routes, number)?.line }
+// Returns the line of the longest prefix that a number starts with, unless that's a bar's.
+pub fn slow_scan(routes: [Route], number: Str) -> Line? {
+  best = try longest_match(routes, number)
+  if best.is_bar { none } else { best.line }
+}
 
 fn longest_match(routes: [Route], number: Str) -> Route? {
   matching = routes.filter(route => number.starts_with(route.prefix))
@@ -15,7 +18,7 @@ fn longest_match(routes: [Route], number: Str) -> Route? {
 
 fn is_complete(routes: [Route], number: Str) -> Bool {
   best = longest_match(routes, number) else return false
-  best.line is not none and best.shortest <= number.size <= best.longest
+  not best.is_bar and best.shortest <= number.size <= best.longest
 }
 
 // Tries each next digit. Once no prefix lies ahead the digits make no difference, so one will do.
@@ -61,13 +64,13 @@ pub fn routes_with_lengths(rows: [(Str, Line, Int, Int)]) -> List<Route> {
 // Gives each combination of line and lengths a line of its own, and the bars one more, and drops
 // the lengths.
 pub fn with_lines_for_lengths(routes: [Route]) -> List<Route> {
-  routes.map(route => Route {
-    prefix: route.prefix,
-    line: match route.line {
-      some(line) => Line(1 + line * 256 + route.shortest * 16 + route.longest)
-      none => 0
-    },
-  })
+  routes.map(route => Route { prefix: route.prefix, line: own_line(route) })
+}
+
+fn own_line(route: Route) -> Line {
+  if route.is_bar { return 0 }
+  line = route.line else panic("a route has no line")
+  Line(1 + line * 256 + route.shortest * 16 + route.longest)
 }
 
 pub type Digit = Int where 0 <= it <= 9

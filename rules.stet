@@ -1,4 +1,6 @@
 // What the package promises, in words that claims can use. Nothing here is compiled.
+//
+// An entry is a bar if it has the mark `is_bar`. A missing line never makes it one.
 
 import ./layout { Line, Verdict }
 import ./number { is_number, key_bits, key_for }
@@ -44,27 +46,28 @@ internal spec fn is_verdict(routes: [Route], digits: [u8], verdict: Verdict) -> 
   }
 }
 
-// Whether the digits' longest matching prefix has a line, and their length is within its lengths.
+// Whether the digits' longest matching prefix isn't a bar's, and their length is within its
+// lengths.
 pub spec fn is_complete(routes: [Route], digits: [u8]) -> Bool {
   is_number(digits) and any best in routes {
     is_best(routes, digits, best)
-      and best.line is not none
+      and not best.is_bar
       and best.shortest <= digits.size <= best.longest
   }
 }
 
-// Whether the digits' longest matching prefix has a line, and they're fewer than its shortest
+// Whether the digits' longest matching prefix isn't a bar's, and they're fewer than its shortest
 // length.
 pub spec fn is_too_short(routes: [Route], digits: [u8]) -> Bool {
   any best in routes {
-    is_best(routes, digits, best) and best.line is not none and digits.size < best.shortest
+    is_best(routes, digits, best) and not best.is_bar and digits.size < best.shortest
   }
 }
 
 // The same if they're more than its longest length.
 pub spec fn is_too_long(routes: [Route], digits: [u8]) -> Bool {
   any best in routes {
-    is_best(routes, digits, best) and best.line is not none and digits.size > best.longest
+    is_best(routes, digits, best) and not best.is_bar and digits.size > best.longest
   }
 }
 
@@ -93,7 +96,7 @@ pub spec fn is_right_advice(routes: [Route], digits: [u8], advice: Advice) -> Bo
 // The route has a line or the mark of a bar, and not both.
 pub spec fn is_line_or_bar(route: Route) -> Bool { (route.line is not none) != route.is_bar }
 
-// The prefix is a number, and it's either barred or given a line. If it has a line, some number
+// The prefix is a number, and it's either barred or given a line. Unless it's barred, some number
 // that starts with it could have these lengths.
 pub spec fn is_valid(route: Route) -> Bool {
   is_number(route.prefix.bytes)
@@ -102,8 +105,10 @@ pub spec fn is_valid(route: Route) -> Bool {
       or (0 <= route.shortest <= route.longest <= 15 and route.prefix.size <= route.longest))
 }
 
+// Both are bars, or neither is and they have the same line and lengths.
 pub spec fn are_alike(a: Route, b: Route) -> Bool {
-  a.line == b.line and (a.line is none or (a.shortest == b.shortest and a.longest == b.longest))
+  a.is_bar == b.is_bar
+    and (a.is_bar or (a.line == b.line and a.shortest == b.shortest and a.longest == b.longest))
 }
 
 // Every route is valid, and no prefix has different lines or lengths, or both a line and a bar.

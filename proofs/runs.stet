@@ -178,14 +178,20 @@ proof fn sweep_ends(sorted: [Packed], sweep: Sweep, stack: [Enclosing], reached:
   }
 }
 
+// Returns what an entry says about the numbers for which it's the longest match.
+spec fn verdict_given(route: Route) -> Verdict {
+  require is_valid(route)
+
+  if route.is_bar { return :barred }
+  line = route.line else never
+  :routed(Destination { line, shortest: route.shortest, longest: route.longest })
+}
+
 spec fn is_packing_of(packed: Packed, route: Route) -> Bool {
   is_valid(route)
     and packed.start == key_for(route.prefix.bytes)
     and packed.size_bits == key_bits - number.length_for(route.prefix.bytes)
-    and packed.answer == layout.answer(match route.line {
-      some(line) => :routed(Destination { line, shortest: route.shortest, longest: route.longest })
-      none => :barred
-    })
+    and packed.answer == layout.answer(verdict_given(route))
 }
 
 spec fn is_outcome_of(packed: Packed, route: Route) -> Bool {

@@ -63,17 +63,17 @@ fn made_up_number(edit rng: Rng, routes: [Route]) -> Text {
   }
 }
 
-// What the longest matching prefix says. A bar has no line.
-data Match { line: Line?, shortest: Int, longest: Int }
+// What the longest matching prefix says.
+data Match { is_bar: Bool, line: Line?, shortest: Int, longest: Int }
 
 // `before` is the match for these digits without their last.
 fn Directory.longest_match(self, digits: Str, before: Match?) -> Match? {
   route = @routes.get(digits) else return before
-  Match { line: route.line, shortest: route.shortest, longest: route.longest }
+  Match { is_bar: route.is_bar, line: route.line, shortest: route.shortest, longest: route.longest }
 }
 
 fn is_complete(size: Int, best: Match?) -> Bool {
-  best is some(route) and route.line is not none and route.shortest <= size <= route.longest
+  best is some(route) and not route.is_bar and route.shortest <= size <= route.longest
 }
 
 fn Directory.has_longer_complete(self, digits: Str, best: Match?) -> Bool {
@@ -98,9 +98,11 @@ fn Directory.advice(self, digits: Str, best: Match?) -> Advice {
     (some(line), true, false) => :connect(line)
     (some(line), true, true) => :connect_or_wait(line)
     (_, _, true) => :wait
-    (some(_), _, false) if best is some(route) and digits.size < route.shortest => :barred
-    (some(_), _, false) => :too_long
-    (none, _, false) => if best is none { :vacant } else { :barred }
+    (_, _, false) => match best {
+      some(route) if route.is_bar or digits.size < route.shortest => :barred
+      some(_) => :too_long
+      none => :vacant
+    }
   }
 }
 
