@@ -47,3 +47,27 @@ BadRoutes is Shown {
     }
   }
 }
+
+// Returns the keys that an entry covers, or fails with the first thing that's wrong with it. `at`
+// is its position in the list.
+inline fn checked_span(route: Route, at: Size) -> Span fails BadRoutes {
+  Route { prefix, line, shortest, longest, is_bar } = route
+  span = span_of(prefix) else fail :not_a_prefix(at)
+  if is_bar {
+    if line is not none { fail :line_and_bar(at) }
+  } else {
+    if line is none { fail :no_line(at) }
+    if not 0 <= shortest <= longest <= max_digits or longest < prefix.size { fail :bad_lengths(at) }
+  }
+
+  span
+}
+
+// Returns what an entry says about the numbers for which it's the longest match.
+inline fn verdict_for(route: Route) -> Verdict {
+  proved require is_valid(route)
+
+  if route.is_bar { return :barred }
+  line = route.line else never
+  :routed(Destination { line, shortest: route.shortest, longest: route.longest })
+}

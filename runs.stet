@@ -2,12 +2,12 @@
 //
 // This is where routes are pushed down: once it's done, nothing is left of a prefix but the keys
 // for which it's the longest match. Neighbors with the same answer merge, so a route that changes
-// no answer costs no memory. The routes themselves are defined in routes.stet.
+// no answer costs no memory. The routes themselves are defined and checked in routes.stet.
 
 import parallel
 import ./layout { Destination, Entry, Line, Verdict }
 import ./nodes { is_edge, keys_in }
-import ./number { Key, is_number, key_bits, key_count, key_for, max_digits, span_of }
+import ./number { Key, Span, is_number, key_bits, key_count, key_for, max_digits, span_of }
 import ./rules { are_alike, are_good, is_at_fault, is_valid, is_verdict }
 
 part routes, proofs/runs
@@ -198,13 +198,11 @@ fn pack_and_sort(routes: [Route]) -> List<Packed> fails BadRoutes {
     pack_chunk(routes, first, edit chunk)
   })
 
-  // A proof can't follow a parallel pass that fails, so bad routes are only marked there.
+  // A proof can't follow a parallel pass that fails, so that only marks the bad routes. Packing the
+  // first of them again fails as it did there.
   if packed.find_where(route => route.answer == not_packed.answer) is some(at) {
-    Route { prefix, line, is_bar, .. } = routes[at]
-    if span_of(prefix) is none { fail BadRoutes.not_a_prefix(at) }
-    if line is none { fail BadRoutes.no_line(at) }
-    if is_bar { fail BadRoutes.line_and_bar(at) }
-    fail BadRoutes.bad_lengths(at)
+    _ = pack_route(routes[at], at)
+    never
   }
 
   parallel.sort_by_int(edit packed, route => route.start)
@@ -218,32 +216,19 @@ inline fn pack_chunk(routes: [Route], first: Size, edit chunk: [Packed]) {
 
   for i in 0..chunk.size {
     if routes.get(first + i + prefetch_distance) is some(later) { later.prefix.bytes.prefetch(0) }
-    chunk[i] = pack_route(routes[first + i])
+    chunk[i] = pack_route(routes[first + i], first + i) catch _ { not_packed }
   }
 }
 
-inline fn pack_route(route: Route) -> Packed {
-  claim is_outcome_of(result, route)
+inline fn pack_route(route: Route, at: Size) -> Packed fails BadRoutes {
+  claim succeeds == is_valid(route)
+  claim if succeeds { is_packing_of(result, route) }
   claim never panics
 
-  span = span_of(route.prefix) else return not_packed
-  verdict = verdict_for(route) else return not_packed
-
+  span = checked_span(route, at)
   size_bits = SizeBits((span.end - span.start).trailing_zeros())
   prove size_bits == key_bits - number.length_for(route.prefix.bytes)
-  Packed { start: span.start, answer: layout.leaf(verdict), size_bits }
-}
-
-// Returns none if the route has neither a line nor a bar's mark, or both, or impossible lengths.
-inline fn verdict_for(route: Route) -> Verdict? {
-  if route.is_bar {
-    return if route.line is none { :barred } else { none }
-  }
-
-  line = try route.line
-  Route { prefix, shortest, longest, .. } = route
-  if not 0 <= shortest <= longest <= max_digits or longest < prefix.size { return none }
-  :routed(Destination { line, shortest, longest })
+  Packed { start: span.start, answer: layout.leaf(verdict_for(route)), size_bits }
 }
 
 // Names the first route whose prefix has this key, and the first that gives it another verdict.

@@ -178,7 +178,7 @@ proof fn sweep_ends(sorted: [Packed], sweep: Sweep, stack: [Enclosing], reached:
   }
 }
 
-// Returns what an entry says about the numbers for which it's the longest match.
+// What `verdict_for` has to return, as claims see it.
 spec fn verdict_given(route: Route) -> Verdict {
   require is_valid(route)
 
