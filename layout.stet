@@ -60,6 +60,10 @@ internal spec fn has_length(entry: Entry, size: Int) -> Bool {
   entry >> 12 != 0xf_ffff and (entry >> 8 & 15) <= size <= (entry >> 4 & 15)
 }
 
+internal spec fn reach_of(entry: Entry) -> Int { entry & 15 }
+
+internal spec fn differ_only_in_reach(a: Entry, b: Entry) -> Bool { a >> 4 == b >> 4 }
+
 internal spec fn start_of(entry: Entry) -> u32 { entry & (entry -% 1) }
 
 internal spec fn stride_of(entry: Entry) -> Int { entry.trailing_zeros() + 1 }
@@ -100,7 +104,11 @@ internal fn verdict_of(entry: Entry) -> Verdict {
   :routed(Destination { line, shortest: Length(entry >> 8 & 15), longest: Length(entry >> 4 & 15) })
 }
 
-internal fn reach_of(entry: Entry) -> Length { Length(entry & 15) }
+internal fn decode_reach(entry: Entry) -> Length {
+  claim result == reach_of(entry)
+
+  Length(entry & 15)
+}
 
 internal fn with_reach(entry: Entry, reach: Length) -> Entry { entry & ~15 | u32(reach) }
 

@@ -5,7 +5,7 @@
 // bar. If none does, every number that starts with them has their route, so its longest length
 // decides.
 
-import ./layout { Entry }
+import ./layout { Entry, reach_of }
 import ./least
 import ./number { is_number, key_for, keys_under, max_digits }
 import ./rules { are_alike, are_good, can_go_on, is_best, is_complete }
@@ -18,7 +18,7 @@ internal proof fn answer_has_lengths(routes: [Route], digits: [u8], answer: Entr
   require are_good(routes), is_number(digits), gives_longest_match(routes, digits, answer)
 
   verdict = layout.verdict_of(answer)
-  claim answer & 15 == if verdict is :routed(to) { to.longest } else { 0 }
+  claim reach_of(answer) == if verdict is :routed(to) { to.longest } else { 0 }
   claim if verdict is :routed(to) { to.shortest <= to.longest }
   claim is_complete(routes, digits)
     == (verdict is :routed(to) and to.shortest <= digits.size <= to.longest)
@@ -157,11 +157,11 @@ proof fn short_number_goes_on(routes: [Route], runs: Runs, digits: [u8]) {
 
   answer = runs.answer_at(key_for(digits))
 
-  require is_number(digits), not is_stem(runs, digits), digits.size < answer & 15
+  require is_number(digits), not is_stem(runs, digits), digits.size < reach_of(answer)
 
   claim can_go_on(routes, digits)
 
-  longer = padded(digits, answer & 15)
+  longer = padded(digits, reach_of(answer))
   number.key_fits(digits)
   number.span_has_its_numbers(digits, longer)
   tables.same_answer(runs.starts, runs.answers, key_for(digits), key_for(longer))
@@ -173,7 +173,7 @@ proof fn longer_is_in_reach(routes: [Route], runs: Runs, digits: [u8], longer: [
   require are_good(routes), runs.follow(routes), are_runs(runs.starts, runs.answers)
   require is_number(digits), not is_stem(runs, digits)
   require digits.is_prefix_of(longer), is_complete(routes, longer)
-  claim longer.size <= runs.answer_at(key_for(digits)) & 15
+  claim longer.size <= reach_of(runs.answer_at(key_for(digits)))
 
   number.key_fits(digits)
   number.span_has_its_numbers(digits, longer)
@@ -190,7 +190,7 @@ proof fn number_is_foreseen(routes: [Route], runs: Runs, digits: [u8]) {
   runs_say_more(routes, runs, digits)
   if is_stem(runs, digits) {
     stem_leads_on(routes, runs, digits)
-  } else if digits.size >= answer & 15 {
+  } else if digits.size >= reach_of(answer) {
     prove every longer: List<u8> {
       if digits.is_prefix_of(longer) and is_complete(routes, longer) { longer.size <= digits.size }
     } by {

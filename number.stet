@@ -68,6 +68,9 @@ internal spec fn length_for(digits: [u8]) -> Int {
 // Returns the bits of the `Number` for these digits.
 internal spec fn bits_for(digits: [u8]) -> u64 { u64.wrap((key_for(digits) << 4) + digits.size) }
 
+// Returns the length of the `Number` that has these bits.
+internal spec fn digit_count(bits: u64) -> Int { bits & 15 }
+
 // The code for one digit or two, at the top of the word, with its length in the spare bits.
 type Code = u64
 

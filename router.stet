@@ -81,7 +81,7 @@ pub inline fn Router.advise(self, dialled: Number) -> Advice {
 }
 
 inline fn advice_from(answer: Entry, size: Length) -> Advice {
-  can_go_on = size < layout.reach_of(answer)
+  can_go_on = size < layout.decode_reach(answer)
   verdict = layout.verdict_of(answer)
   if verdict is :routed(to) and to.shortest <= size <= to.longest {
     return if can_go_on { :connect_or_wait(to.line) } else { :connect(to.line) }

@@ -12,11 +12,13 @@
 // no complete number. A second pass works back from each bar, and takes those stems' reach away.
 
 import ./costs
-import ./layout { Entry, is_answer, is_child, next_position, reach_of }
+import ./layout {
+  Entry, decode_reach, differ_only_in_reach, is_answer, is_child, next_position, reach_of,
+}
 import ./nodes { keys_in }
 import ./number {
-  Digits, Key, Length, Number, bits_for, is_number, key_bits, key_for, keys_under, length_for,
-  max_digits,
+  Digits, Key, Length, Number, bits_for, digit_count, is_number, key_bits, key_for, keys_under,
+  length_for, max_digits,
 }
 import ./runs { Runs, answer_of_run, are_runs }
 import ./tables { Tables, descend }
@@ -42,7 +44,7 @@ internal spec fn goes_on(runs: Runs, digits: [u8]) -> Bool {
 // can go on.
 internal spec fn is_marked(runs: Runs, digits: [u8], entry: Entry) -> Bool {
   plain = runs.answer_at(key_for(digits))
-  entry >> 4 == plain >> 4 and (digits.size < entry & 15) == goes_on(runs, digits)
+  differ_only_in_reach(entry, plain) and (digits.size < reach_of(entry)) == goes_on(runs, digits)
 }
 
 internal fn mark_all(runs: Runs, edit tables: Tables) {
@@ -82,7 +84,7 @@ fn raise_stems(runs: Runs, edit tables: Tables) {
     invariant has_marked(runs, plain, tables, run, 0)
 
     // A reach of 15 can't be raised, and that's what a route with no lengths has.
-    (start, end, reach) = (runs.starts[run], runs.starts[run + 1], reach_of(runs.answers[run]))
+    (start, end, reach) = (runs.starts[run], runs.starts[run + 1], decode_reach(runs.answers[run]))
     if reach == max_digits {
       proof finishes_run(runs, plain, tables, run, 0)
       continue
@@ -116,7 +118,7 @@ fn raise_stems(runs: Runs, edit tables: Tables) {
 }
 
 fn raise_reach(stem: Number, edit tables: Tables) {
-  proved require stem.bits & 15 < max_digits, has_answer(tables, stem.bits)
+  proved require digit_count(stem.bits) < max_digits, has_answer(tables, stem.bits)
   claim is_raised(old tables, tables, stem.bits)
   claim never panics
 
@@ -182,7 +184,7 @@ fn is_open(tables: Tables, digits: [u8]) -> Bool {
 
   answer = tables.entries[position_for(tables, digits)]
   proof layout.verdict_has_lengths(answer, digits.size)
-  digits.size < reach_of(answer)
+  digits.size < decode_reach(answer)
     or (layout.verdict_of(answer) is :routed(to) and to.shortest <= digits.size <= to.longest)
 }
 

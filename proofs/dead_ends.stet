@@ -22,7 +22,7 @@ internal spec fn has_bar_ahead(runs: Runs, digits: [u8], from: Int) -> Bool {
 
 // Whether the first pass is right about a number, or is only too hopeful because of a bar ahead.
 internal spec fn is_foreseen(runs: Runs, digits: [u8]) -> Bool {
-  if digits.size < runs.answer_at(key_for(digits)) & 15 or is_stem(runs, digits) {
+  if digits.size < reach_of(runs.answer_at(key_for(digits))) or is_stem(runs, digits) {
     goes_on(runs, digits) or has_bar_ahead(runs, digits, 0)
   } else {
     not goes_on(runs, digits)
@@ -40,7 +40,7 @@ internal spec fn only_bars_block(runs: Runs) -> Bool {
 // The bars after `run` are still to be looked at, and so are that one's stems of fewer than `size`
 // digits.
 spec fn is_cleared(runs: Runs, digits: [u8], entry: Entry, run: Int, size: Int) -> Bool {
-  if digits.size < entry & 15 {
+  if digits.size < reach_of(entry) {
     goes_on(runs, digits)
       or has_bar_ahead(runs, digits, run + 1)
       or (digits.size < size and leads_to_bar(runs, digits, run))
@@ -70,7 +70,7 @@ spec fn looks_open(tables: Tables, digits: [u8]) -> Bool {
   opaque
 
   entry = tables.entries.get(tables.position_of(bits_for(digits))) else 0
-  digits.size < entry & 15 or layout.has_length(entry, digits.size)
+  digits.size < reach_of(entry) or layout.has_length(entry, digits.size)
 }
 
 spec fn shows_way_on(tables: Tables, stem: [u8]) -> Bool {
@@ -83,7 +83,7 @@ spec fn is_lowered(before: Tables, after: Tables, bits: u64) -> Bool {
   position = before.position_of(bits)
   has_same_shape(before, after)
     and 0 <= position < after.entries.size
-    and after.entries[position] & 15 == 0
+    and reach_of(after.entries[position]) == 0
     and every other, entry in before.entries { other == position or after.entries[other] == entry }
 }
 
@@ -152,7 +152,7 @@ proof fn reads_as_runs(runs: Runs, plain: Tables, tables: Tables, digits: [u8]) 
   require is_number(digits)
 
   entry = entry_for(plain, tables, bits_for(digits))
-  claim looks_open(tables, digits) == (digits.size < entry & 15 or completes(runs, digits))
+  claim looks_open(tables, digits) == (digits.size < reach_of(entry) or completes(runs, digits))
 
   number.bits_hold_key(digits)
   looks_up_alike(runs, plain, tables, bits_for(digits))
@@ -244,7 +244,7 @@ proof fn clears_only_dead_ends(
   require is_lowered(before, after, bits_for(stem))
 
   entry = entry_for(plain, after, bits_for(digits))
-  claim (entry & 15 == 0 and not goes_on(runs, digits))
+  claim (reach_of(entry) == 0 and not goes_on(runs, digits))
     or (digits != stem and entry == entry_for(plain, before, bits_for(digits)))
 
   looks_up_alike(runs, plain, before, bits_for(stem))

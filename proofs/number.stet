@@ -18,7 +18,7 @@ fn digit_code(c: u8) -> Code {
 fn pair_code(pair: u16) -> Code {
   (head, tail) = (digit_code(u8.wrap(pair)), digit_code(u8.wrap(pair >> 8)))
   if head == not_digits or tail == not_digits { return not_digits }
-  (head | tail >> (head & 15)) +% (tail & 15)
+  (head | tail >> (head & spare_mask)) +% (tail & spare_mask)
 }
 
 proof fn pair_is_coded(pair: u16) {
@@ -45,7 +45,7 @@ spec fn is_packed(digits: [u8], bits: u64, length: Int) -> Bool {
   opaque
   if not 1 <= digits.size <= max_digits or not 0 <= length <= 63 * digits.size { return false }
   if is_number(digits) {
-    return bits >> 4 == key_for(digits) and bits & 15 <= 8 and length == length_for(digits)
+    return bits >> 4 == key_for(digits) and bits & spare_mask <= 8 and length == length_for(digits)
   }
 
   has_ones(bits, (digits.size - 1) / 2)
@@ -114,7 +114,7 @@ proof fn joins_codes(first: u8, second: u8, pair: u16, bits: u64) {
   claim prepend(pair_code(pair), bits) >> 4 == code_key(first) + (rest >> code_length(first))
 
   claim length_of(pair_code(pair)) == code_length(first) + code_length(second)
-  claim if bits & 0xff0 == 0 { prepend(pair_code(pair), bits) & 15 <= 8 }
+  claim if bits & 0xff0 == 0 { prepend(pair_code(pair), bits) & spare_mask <= 8 }
 }
 
 // Returns how many keys belong to the numbers that start with a prefix.
@@ -219,7 +219,7 @@ internal proof fn cut_short_can_be_dialled(key: Key, bits: Depth, most: Int) {
 
 internal proof fn bits_hold_key(digits: [u8]) {
   require is_number(digits)
-  claim bits_for(digits) >> 4 == key_for(digits) and bits_for(digits) & 15 == digits.size
+  claim bits_for(digits) >> 4 == key_for(digits) and digit_count(bits_for(digits)) == digits.size
 
   key_fits(digits)
 }

@@ -91,15 +91,15 @@ internal spec fn Router.holds(self, runs: Runs) -> Bool {
 }
 
 proof fn reach_is_ignored(entry: Entry, plain: Entry) {
-  require entry >> 4 == plain >> 4
+  require layout.differ_only_in_reach(entry, plain)
   claim layout.line_if_any(entry) == layout.line_if_any(plain)
   claim layout.verdict_of(entry) == layout.verdict_of(plain)
 }
 
 proof fn gives_advice(routes: [Route], digits: [u8], size: Length, entry: Entry, plain: Entry) {
   require are_good(routes), is_number(digits), size == digits.size
-  require gives_longest_match(routes, digits, plain), entry >> 4 == plain >> 4
-  require (size < entry & 15) == rules.can_go_on(routes, digits)
+  require gives_longest_match(routes, digits, plain), layout.differ_only_in_reach(entry, plain)
+  require (size < layout.reach_of(entry)) == rules.can_go_on(routes, digits)
   claim is_right_advice(routes, digits, advice_from(entry, size))
 
   reach_is_ignored(entry, plain)

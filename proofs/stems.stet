@@ -52,7 +52,7 @@ spec fn has_same_shape(plain: Tables, tables: Tables) -> Bool {
     and tables.entries.size == plain.entries.size
     and every position, entry in plain.entries {
       tables.entries[position] == entry
-        or (is_answer(entry) and tables.entries[position] >> 4 == entry >> 4)
+        or (is_answer(entry) and differ_only_in_reach(tables.entries[position], entry))
     }
 }
 
@@ -82,7 +82,7 @@ spec fn entry_for(plain: Tables, tables: Tables, bits: u64) -> Entry {
 proof fn looks_up_alike(runs: Runs, plain: Tables, tables: Tables, bits: u64) {
   require are_built(runs, plain), has_same_shape(plain, tables)
   claim tables.look_up(bits) == entry_for(plain, tables, bits)
-  claim entry_for(plain, tables, bits) >> 4 == runs.answer_at(bits >> 4) >> 4
+  claim differ_only_in_reach(entry_for(plain, tables, bits), runs.answer_at(bits >> 4))
   claim if plain.entries.size > 0 {
     tables.position_of(bits) == plain.position_of(bits)
       and has_answer(tables, bits)
@@ -100,7 +100,7 @@ spec fn is_raised(before: Tables, after: Tables, bits: u64) -> Bool {
   position = before.position_of(bits)
   has_same_shape(before, after)
     and 0 <= position < after.entries.size
-    and after.entries[position] & 15 == (bits & 15) + 1
+    and reach_of(after.entries[position]) == digit_count(bits) + 1
     and every other, entry in before.entries { other == position or after.entries[other] == entry }
 }
 
@@ -109,8 +109,8 @@ spec fn is_raised(before: Tables, after: Tables, bits: u64) -> Bool {
 spec fn is_up_to_date(runs: Runs, digits: [u8], entry: Entry, run: Int, size: Int) -> Bool {
   (key, start) = (key_for(digits), runs.starts.get(run) else 0)
   is_done = key < start or (key < (runs.starts.get(run + 1) else 0) and digits.size < size)
-  (digits.size < entry & 15)
-    == (digits.size < runs.answer_at(key) & 15 or (is_done and is_stem(runs, digits)))
+  (digits.size < reach_of(entry))
+    == (digits.size < reach_of(runs.answer_at(key)) or (is_done and is_stem(runs, digits)))
 }
 
 spec fn has_marked(runs: Runs, plain: Tables, tables: Tables, run: Int, size: Int) -> Bool {
@@ -191,7 +191,7 @@ proof fn can_mark(runs: Runs, plain: Tables, tables: Tables, run: Int, size: Int
 
   stem = next_number(runs, run)[..size]
   claim has_answer(tables, bits_for(stem))
-  claim bits_for(stem) >> 4 == key_for(stem) and bits_for(stem) & 15 == size
+  claim bits_for(stem) >> 4 == key_for(stem) and digit_count(bits_for(stem)) == size
 
   number.bits_hold_key(stem)
   looks_up_alike(runs, plain, tables, bits_for(stem))
@@ -223,7 +223,7 @@ proof fn marks_only_stem(
   digits: [u8],
 ) {
   require are_built(runs, plain), 0 <= run < runs.starts.size - 1, has_same_shape(plain, before)
-  require runs.answers[run] & 15 <= size < next_number(runs, run).size, is_number(digits)
+  require reach_of(runs.answers[run]) <= size < next_number(runs, run).size, is_number(digits)
 
   stem = next_number(runs, run)[..size]
 
@@ -247,7 +247,7 @@ proof fn marks_only_stem(
 proof fn marks_stem(runs: Runs, plain: Tables, before: Tables, after: Tables, run: Int, size: Int) {
   require are_built(runs, plain), 0 <= run < runs.starts.size - 1
   require has_marked(runs, plain, before, run, size)
-  require runs.answers[run] & 15 <= size < next_number(runs, run).size
+  require reach_of(runs.answers[run]) <= size < next_number(runs, run).size
 
   stem = next_number(runs, run)[..size]
 
@@ -267,7 +267,7 @@ proof fn marks_stem(runs: Runs, plain: Tables, before: Tables, after: Tables, ru
 proof fn finishes_run(runs: Runs, plain: Tables, tables: Tables, run: Int, size: Int) {
   require are_built(runs, plain), 0 <= run < runs.starts.size - 1
   require has_marked(runs, plain, tables, run, size)
-  require size == next_number(runs, run).size or runs.answers[run] & 15 == max_digits
+  require size == next_number(runs, run).size or reach_of(runs.answers[run]) == max_digits
   claim has_marked(runs, plain, tables, run + 1, 0)
 
   prove every digits: List<u8> {
