@@ -10,6 +10,8 @@
 // another, so the numbers that start with a prefix are those whose keys start with its bits. The
 // padding reads as "end", which keeps 12 apart from 120, and sorts a prefix before its extensions.
 
+import ./nodes
+
 part proofs/number
 
 // The longest number that E.164 allows.
@@ -220,7 +222,7 @@ fn was_all_digits(bits: u64) -> Bool { u8.wrap(bits) != 0xff }
 internal fn significant_bits(key: Key) -> Depth { key_bits - (key | key_count).trailing_zeros() }
 
 // Drops a key's first digit, and returns how many bits that took.
-internal fn drop_digit(edit key: Key) -> Int {
+fn drop_digit(edit key: Key) -> Int {
   claim key == after_digit(old key) and result == code_length(first_digit(old key))
 
   length = if key < 0b011 << (key_bits - 3) { 4 } else { 3 }
@@ -228,30 +230,73 @@ internal fn drop_digit(edit key: Key) -> Int {
   length
 }
 
-// Room for any number's ASCII digits.
-internal type Digits = [u8; max_digits]
+// The first few digits of a longer number. Their codes take the top `length` bits of the key.
+internal data Beginning { number: Number, length: Depth }
 
-// Writes out the digits of a number's key, and returns how many there are.
-internal fn unpack(key: Key, edit digits: Digits) -> Length {
+internal spec fn Beginning.spells(self, digits: [u8]) -> Bool {
+  is_number(digits)
+    and digits.size < max_digits
+    and @number.bits == bits_for(digits)
+    and @length == length_for(digits)
+}
+
+// A number's beginnings, from the empty one up to the one that lacks only its last digit.
+internal type Beginnings { key: Key, internal readonly count: Length, lengths: [u8; max_digits] }
+
+internal spec fn Beginnings.are_of(self, digits: [u8]) -> Bool {
+  is_number(digits)
+    and @key == key_for(digits)
+    and @count == digits.size
+    and every size in 0..@count { @lengths[size] == length_for(digits[..size]) }
+}
+
+// Finds where each digit starts in a number's key.
+internal inline fn beginnings_of(key: Key) -> Beginnings {
   proved require can_be_dialled(key, max_digits)
-  claim is_number(digits[..result]) and key_for(digits[..result]) == key
+
+  spec digits = digits_for(key, max_digits)
+  claim result.are_of(digits)
   claim never panics
   claim terminates
 
-  spec whole = digits_for(key, max_digits)
-  var size = 0, rest: Key = key
+  var lengths = [u8(0); max_digits], count = 0, length = 0, rest: Key = key
   while rest != 0 {
-    invariant 0 <= size <= whole.size and rest == key_for(whole[size..])
-    invariant every i in 0..size { digits[i] == whole[i] }
-    decreases max_digits - size
+    invariant 0 <= count <= digits.size and rest == key_for(digits[count..])
+    invariant length == length_for(digits[..count])
+    invariant every size in 0..count { lengths[size] == length_for(digits[..size]) }
+    decreases max_digits - count
 
-    proof drops_digit(whole, size)
-    four_bits = rest >> (key_bits - 4)
-    digits[size] = '0' + u8(if four_bits < 0b0110 { four_bits - 1 } else { four_bits / 2 + 2 })
-    _ = drop_digit(edit rest)
-    size += 1
+    proof drops_digit(digits, count)
+    lengths[count] = u8(length)
+    length += drop_digit(edit rest)
+    count += 1
   }
 
-  proof drops_digit(whole, size)
-  size
+  proof drops_digit(digits, count)
+  Beginnings { key, count, lengths }
+}
+
+// Returns the beginning that has this many digits.
+internal inline fn Beginnings.of_size(self, size: Length) -> Beginning {
+  proved require can_be_dialled(@key, max_digits), size < @count
+
+  spec digits = digits_for(@key, max_digits)
+  proved require @are_of(digits)
+  claim result.spells(digits[..size])
+  claim never panics
+
+  proof cuts_key_short(digits, size)
+  length = Depth(@lengths[size])
+  bits_left = key_bits - length
+  Beginning { number: Number.of(@key >> bits_left << bits_left, size), length }
+}
+
+// Returns the number that has one more ASCII digit.
+internal inline fn Beginning.followed_by(self, digit: u8, digits: ProofOnly<List<u8>>) -> Number {
+  proved require @spells(digits), '0' <= digit <= '9'
+  claim result.bits == bits_for(digits + [digit]) and result.size() == digits.size + 1
+  claim never panics
+
+  proof appends_digit(digits, digit)
+  Number.of(@number.key() + Key(digit_codes[digit] >> spare_bits >> @length), @number.size() + 1)
 }

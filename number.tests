@@ -69,10 +69,16 @@ test "a number knows how many digits it has" {
   expect Number.parse(digit.repeat(size))?.size() == size
 }
 
-test "a key unpacks to its digits" {
+test "a key's beginnings are its number's, and any digit can follow each" {
   text = each("", "0", "90", "0123456789", "000000000000000", "444444444444444", "999999999999999")
-  packed = Number.parse(text) else panic("not a number")
-  var digits: Digits = [0; max_digits]
-  size = unpack(packed.key(), edit digits)
-  expect digits[..size] == text.bytes
+  beginnings = beginnings_of(key_of(text))
+  expect beginnings.count == text.size
+  for size in 0..text.size {
+    beginning = beginnings.of_size(size)
+    expect beginning.number == Number.parse(text[..size])
+    for digit in "0123456789".bytes {
+      expect beginning.followed_by(digit, proof_only(text.bytes[..size]))
+        == Number.parse("{text[..size]}{Char(digit)}")
+    }
+  }
 }

@@ -10,6 +10,9 @@
 //
 // Without bars, every stem can be completed. With them, a stem may be a *dead end*, which leads to
 // no complete number. A second pass works back from each bar, and takes those stems' reach away.
+//
+// Both passes go through the runs, list the beginnings of a number at which one starts, and set the
+// reach of some of them.
 
 import ./costs
 import ./layout {
@@ -17,7 +20,7 @@ import ./layout {
 }
 import ./nodes { keys_in }
 import ./number {
-  Digits, Key, Length, Number, bits_for, digit_count, is_number, key_bits, key_for, keys_under,
+  Beginning, Length, Number, bits_for, digit_count, is_number, key_bits, key_for, keys_under,
   length_for, max_digits,
 }
 import ./runs { Runs, answer_of_run, are_runs }
@@ -62,147 +65,131 @@ internal fn mark_all(runs: Runs, edit tables: Tables) {
 
   spec plain = tables
   raise_stems(runs, edit tables)
-  for run, answer in runs.answers {
-    // Any dead end that's left has a bar ahead of it, in this run or a later one.
-    invariant has_cleared(runs, plain, tables, run - 1, 0)
-
-    if answer == layout.leaf(:barred) { clear_dead_ends(runs, run, edit tables, proof_only(plain)) }
-  }
-
+  clear_dead_ends(runs, edit tables, proof_only(plain))
   proof marking_ends(runs, plain, tables)
 }
 
+// The stems in a run are beginnings of the number at which the next run starts.
 fn raise_stems(runs: Runs, edit tables: Tables) {
   proved require are_built(runs, tables)
-  claim has_marked(runs, old tables, tables, runs.starts.size - 1, 0)
+  claim has_marked(runs, old tables, tables, runs.starts.size - 1, max_digits)
   claim never panics
   claim terminates
 
   spec plain = tables
   proof marking_starts(runs, plain)
   for run in 0..runs.starts.size - 1 {
-    invariant has_marked(runs, plain, tables, run, 0)
+    invariant has_marked(runs, plain, tables, run, max_digits)
 
     // A reach of 15 can't be raised, and that's what a route with no lengths has.
-    (start, end, reach) = (runs.starts[run], runs.starts[run + 1], decode_reach(runs.answers[run]))
+    reach = decode_reach(runs.answers[run])
     if reach == max_digits {
-      proof finishes_run(runs, plain, tables, run, 0)
+      proof finishes_run(runs, plain, tables, run, max_digits)
       continue
     }
 
-    // The stems in a run are beginnings of the number at which the next run starts.
-    spec digits = next_number(runs, run)
-    var size = 0, bits_left = key_bits, rest: Key = end
-    while rest != 0 {
-      invariant 0 <= size <= digits.size and rest == key_for(digits[size..])
-      invariant bits_left == key_bits - length_for(digits[..size])
+    beginnings = number.beginnings_of(runs.starts[run + 1])
+    proof enters_run(runs, plain, tables, run)
+
+    // The longest goes first, since once one is in an earlier run, or in reach, so are the rest.
+    for size in reverse 0..beginnings.count {
       invariant has_marked(runs, plain, tables, run, size)
-      decreases max_digits - size
 
-      proof number.drops_digit(digits, size)
-      proof cuts_key_short(digits, size)
-      stem = end >> bits_left << bits_left
-      if stem >= start and size >= reach {
-        spec before = tables
-        proof can_mark(runs, plain, tables, run, size)
-        raise_reach(Number.of(stem, size), edit tables)
-        proof marks_stem(runs, plain, before, tables, run, size)
-      } else {}
+      stem = beginnings.of_size(size).number
+      spec before = tables
+      proof can_mark(runs, plain, tables, run, size)
+      if stem.key() < runs.starts[run] or size < reach {
+        proof finishes_run(runs, plain, tables, run, size + 1)
+        break
+      }
 
-      bits_left -= number.drop_digit(edit rest)
-      size += 1
+      set_reach(stem, size + 1, edit tables)
+      proof marks_stem(runs, plain, before, tables, run, size)
     }
-
-    proof number.drops_digit(digits, size)
   }
 }
 
-fn raise_reach(stem: Number, edit tables: Tables) {
-  proved require digit_count(stem.bits) < max_digits, has_answer(tables, stem.bits)
-  claim is_raised(old tables, tables, stem.bits)
-  claim never panics
-
-  position = position_of(tables, stem.bits)
-  tables.entries[position] = layout.with_reach(tables.entries[position], stem.size() + 1)
-}
-
-// Looks at the beginnings of the number at which a barred run starts. The longest goes first, since
-// clearing it may make a dead end of the one before.
-fn clear_dead_ends(runs: Runs, run: Size, edit tables: Tables, plain: ProofOnly<Tables>) {
-  proved require are_built(runs, plain), has_cleared(runs, plain, tables, run - 1, 0)
-  proved require run < runs.answers.size, runs.answers[run] == layout.answer(:barred)
-  claim has_cleared(runs, plain, tables, run, 0)
+// The dead ends are among the beginnings of the numbers at which barred runs start.
+fn clear_dead_ends(runs: Runs, edit tables: Tables, plain: ProofOnly<Tables>) {
+  proved require are_built(runs, plain), only_bars_block(runs)
+  proved require has_marked(runs, plain, tables, runs.starts.size - 1, max_digits)
+  claim has_cleared(runs, plain, tables, runs.starts.size - 1, 0)
   claim never panics
   claim terminates
 
-  var digits: Digits = [0; max_digits]
-  count = number.unpack(runs.starts[run], edit digits)
-  spec bar = digits[..count]
-  proof enters_bar(runs, plain, tables, run, bar)
-  for size in reverse 0..count {
-    spec before = tables
-    proof can_look(runs, plain, tables, run, bar, size + 1)
-    clear_if_dead(digits, size, edit tables)
-    proof looks_at_stem(runs, plain, before, tables, run, bar, digits[..size])
+  for run, answer in runs.answers {
+    // Any dead end that's left has a bar ahead of it, in this run or a later one.
+    invariant has_cleared(runs, plain, tables, run - 1, 0)
+
+    if answer != layout.leaf(:barred) { continue }
+
+    beginnings = number.beginnings_of(runs.starts[run])
+    spec bar = number_at(runs, run)
+    proof enters_bar(runs, plain, tables, run, bar)
+
+    // The longest goes first, since clearing it may make a dead end of the one before.
+    for size in reverse 0..beginnings.count {
+      invariant has_cleared(runs, plain, tables, run, size)
+
+      spec before = tables
+      proof can_look(runs, plain, tables, run, bar, size + 1)
+      stem = beginnings.of_size(size)
+      if not has_way_on(tables, stem, proof_only(bar[..size])) {
+        set_reach(stem.number, 0, edit tables)
+      }
+
+      proof looks_at_stem(runs, plain, before, tables, run, bar, bar[..size])
+    }
   }
 }
 
-fn clear_if_dead(digits: Digits, size: Length, edit tables: Tables) {
-  proved require size < max_digits, is_number(digits[..size]), has_answers(tables)
-  claim is_looked_at(old tables, tables, digits[..size])
+// Whether the tables say that some digit after the stem completes a number, or leads on.
+fn has_way_on(tables: Tables, stem: Beginning, digits: ProofOnly<List<u8>>) -> Bool {
+  proved require stem.spells(digits), has_answers(tables)
+  claim result == shows_way_on(tables, digits)
   claim never panics
 
-  if has_way_on(tables, digits, size) { return }
-  position = position_for(tables, digits[..size])
-  tables.entries[position] = layout.with_reach(tables.entries[position], 0)
-}
-
-// Whether the tables say that some digit after the first `size` completes a number, or leads on.
-fn has_way_on(tables: Tables, digits: Digits, size: Length) -> Bool {
-  proved require size < max_digits, is_number(digits[..size]), has_answers(tables)
-  claim result == shows_way_on(tables, digits[..size])
-  claim never panics
-
-  var next = digits
-  for digit in 0..10 {
+  for digit in u8('0')..'9' + 1 {
     invariant every tried: u8 {
-      if '0' <= tried < '0' + digit { not looks_open(tables, digits[..size] + [tried]) }
+      if '0' <= tried < digit { not looks_open(tables, digits + [tried]) }
     }
 
-    next[size] = '0' + u8(digit)
-    proof digit_is_way_on(tables, digits[..size], next[size])
-    if is_open(tables, next[..size + 1]) { return true }
+    next = stem.followed_by(digit, digits)
+    proof digit_is_way_on(tables, digits, digit)
+    if is_open(tables, next, proof_only(digits + [digit])) { return true }
   }
 
   false
 }
 
-fn is_open(tables: Tables, digits: [u8]) -> Bool {
-  proved require is_number(digits), has_answers(tables)
+fn is_open(tables: Tables, dialled: Number, digits: ProofOnly<List<u8>>) -> Bool {
+  proved require dialled.bits == bits_for(digits), digit_count(dialled.bits) == digits.size
+  proved require has_answers(tables)
   claim result == looks_open(tables, digits)
   claim never panics
 
-  answer = tables.entries[position_for(tables, digits)]
-  proof layout.verdict_has_lengths(answer, digits.size)
-  digits.size < decode_reach(answer)
-    or (layout.verdict_of(answer) is :routed(to) and to.shortest <= digits.size <= to.longest)
+  (answer, size) = (tables.entries[answer_position(tables, dialled)], dialled.size())
+  proof layout.verdict_has_lengths(answer, size)
+  size < decode_reach(answer)
+    or (layout.verdict_of(answer) is :routed(to) and to.shortest <= size <= to.longest)
 }
 
-fn position_for(tables: Tables, digits: [u8]) -> Size {
-  proved require is_number(digits), has_answers(tables)
-  claim result == tables.position_of(bits_for(digits)) and has_answer(tables, bits_for(digits))
+fn set_reach(stem: Number, reach: Length, edit tables: Tables) {
+  proved require has_answer(tables, stem.bits)
+  claim has_new_reach(old tables, tables, stem.bits, reach)
   claim never panics
 
-  dialled = Number.parse(digits) else never
-  position_of(tables, dialled.bits)
+  position = answer_position(tables, stem)
+  tables.entries[position] = layout.with_reach(tables.entries[position], reach)
 }
 
-// Returns the position of the answer that a number's bits lead to.
-fn position_of(tables: Tables, bits: u64) -> Size {
-  proved require has_answer(tables, bits)
-  claim result == tables.position_of(bits)
+// Returns the position of the answer that a number leads to.
+fn answer_position(tables: Tables, dialled: Number) -> Size {
+  proved require has_answer(tables, dialled.bits)
+  claim result == tables.position_of(dialled.bits)
   claim never panics
 
+  bits = dialled.bits
   var position = Size(bits >> tables.root_shift), rest = bits *% u64(tables.root_size)
   for reads in 0..2 {
     invariant tables.follow(position, rest, 2 - reads) == tables.position_of(bits)

@@ -13,7 +13,7 @@ fn build_and_mark(routes: [Route]) -> (Tables, Tables) {
 
 fn reach_at(built: Tables, digits: Str) -> Length {
   dialled = Number.parse(digits) else panic("not a number")
-  decode_reach(built.entries[position_of(built, dialled.bits)])
+  decode_reach(built.entries[answer_position(built, dialled)])
 }
 
 test "each stem reaches one digit further, and a route's own numbers reach its longest length" {

@@ -79,21 +79,13 @@ spec fn shows_way_on(tables: Tables, stem: [u8]) -> Bool {
   any digit: u8 { '0' <= digit <= '9' and looks_open(tables, stem + [digit]) }
 }
 
-spec fn is_lowered(before: Tables, after: Tables, bits: u64) -> Bool {
-  position = before.position_of(bits)
-  has_same_shape(before, after)
-    and 0 <= position < after.entries.size
-    and reach_of(after.entries[position]) == 0
-    and every other, entry in before.entries { other == position or after.entries[other] == entry }
-}
-
 spec fn is_looked_at(before: Tables, after: Tables, stem: [u8]) -> Bool {
   opaque
 
   if shows_way_on(before, stem) {
     identical(after, before)
   } else {
-    is_lowered(before, after, bits_for(stem))
+    has_new_reach(before, after, bits_for(stem), 0)
   }
 }
 
@@ -241,7 +233,7 @@ proof fn clears_only_dead_ends(
 ) {
   require are_built(runs, plain), has_same_shape(plain, before), runs.starts.size > 1
   require is_number(stem), is_number(digits), is_stem(runs, stem), not goes_on(runs, stem)
-  require is_lowered(before, after, bits_for(stem))
+  require has_new_reach(before, after, bits_for(stem), 0)
 
   entry = entry_for(plain, after, bits_for(digits))
   claim (reach_of(entry) == 0 and not goes_on(runs, digits))

@@ -237,7 +237,7 @@ proof fn length_grows(digits: [u8], size: Int) {
 }
 
 // What `drop_digit` does to the key of the digits after the first `size`.
-internal proof fn drops_digit(digits: [u8], size: Int) {
+proof fn drops_digit(digits: [u8], size: Int) {
   require is_number(digits), 0 <= size <= digits.size
 
   rest = key_for(digits[size..])
@@ -262,4 +262,64 @@ proof fn splits_key(digits: [u8]) {
 
   key_fits(digits[1..])
   prove key_for(digits[1..]) % 16 == 0
+}
+
+internal proof fn span_is_node(digits: [u8]) {
+  require is_number(digits)
+
+  bits = key_bits - length_for(digits)
+  claim 0 <= bits <= key_bits and keys_under(digits) == nodes.keys_in(bits)
+  claim 0 <= key_for(digits) < key_count and nodes.is_edge(key_for(digits), bits)
+
+  key_fits(digits)
+}
+
+proof fn cuts_key_short(digits: [u8], size: Int) {
+  require is_number(digits), 0 <= size <= digits.size
+
+  bits = key_bits - length_for(digits[..size])
+  claim 0 <= bits <= key_bits and key_for(digits) >> bits << bits == key_for(digits[..size])
+
+  span_is_node(digits)
+  span_is_node(digits[..size])
+  span_has_its_numbers(digits[..size], digits)
+  nodes.node_by_masks(key_for(digits), bits)
+}
+
+proof fn appends_code(digits: [u8], digit: u8) {
+  require is_number(digits), digits.size < max_digits, '0' <= digit <= '9'
+  decreases digits.size
+  claim key_for(digits + [digit]) == key_for(digits) + (code_key(digit) >> length_for(digits))
+
+  if digits.size > 0 {
+    appends_code(digits[1..], digit)
+    key_fits(digits[1..])
+    prove (digits + [digit])[1..] == digits[1..] + [digit]
+    prove key_for(digits[1..]) % 16 == 0
+    shifts_sum(key_for(digits[1..]), code_key(digit), length_for(digits[1..]), digits[0])
+  }
+}
+
+proof fn shifts_sum(key: Key, code: Key, length: Depth, first: u8) {
+  require key % 16 == 0, length <= key_bits - 4
+
+  shift = code_length(first)
+  claim (key + (code >> length)) >> shift == (key >> shift) + (code >> (shift + length))
+
+  prove code >> length >> 3 == code >> (3 + length) by bits
+  prove code >> length >> 4 == code >> (4 + length) by bits
+}
+
+// What `Beginning.followed_by` does to the bits of these digits.
+proof fn appends_digit(digits: [u8], digit: u8) {
+  require is_number(digits), digits.size < max_digits, '0' <= digit <= '9'
+
+  key = (bits_for(digits) >> 4) + (digit_codes[digit] >> 4 >> length_for(digits))
+  claim key == key_for(digits + [digit]) < key_count
+  claim digit_count(bits_for(digits)) == digits.size
+
+  digit_is_coded(digit)
+  bits_hold_key(digits)
+  appends_code(digits, digit)
+  key_fits(digits + [digit])
 }

@@ -96,19 +96,21 @@ proof fn looks_up_alike(runs: Runs, plain: Tables, tables: Tables, bits: u64) {
   }
 }
 
-spec fn is_raised(before: Tables, after: Tables, bits: u64) -> Bool {
+// Whether the answer that the bits lead to has this reach, and nothing else has changed.
+spec fn has_new_reach(before: Tables, after: Tables, bits: u64, reach: Int) -> Bool {
   position = before.position_of(bits)
   has_same_shape(before, after)
     and 0 <= position < after.entries.size
-    and reach_of(after.entries[position]) == digit_count(bits) + 1
+    and reach_of(after.entries[position]) == reach
     and every other, entry in before.entries { other == position or after.entries[other] == entry }
 }
 
 // Whether the reach is past a number just if it has to be, once the marks are made for the runs
-// before `run`, and for that one's stems of fewer than `size` digits.
+// before `run`, and for that one's stems of at least `size` digits.
 spec fn is_up_to_date(runs: Runs, digits: [u8], entry: Entry, run: Int, size: Int) -> Bool {
   (key, start) = (key_for(digits), runs.starts.get(run) else 0)
-  is_done = key < start or (key < (runs.starts.get(run + 1) else 0) and digits.size < size)
+  is_done =
+    key < start or (key < (runs.starts.get(run + 1) else 0) and size <= digits.size < max_digits)
   (digits.size < reach_of(entry))
     == (digits.size < reach_of(runs.answer_at(key)) or (is_done and is_stem(runs, digits)))
 }
@@ -125,11 +127,11 @@ spec fn has_marked(runs: Runs, plain: Tables, tables: Tables, run: Int, size: In
 
 proof fn marking_starts(runs: Runs, plain: Tables) {
   require are_built(runs, plain)
-  claim has_marked(runs, plain, plain, 0, 0)
+  claim has_marked(runs, plain, plain, 0, max_digits)
 
   prove every digits: List<u8> {
     if is_number(digits) {
-      is_up_to_date(runs, digits, entry_for(plain, plain, bits_for(digits)), 0, 0)
+      is_up_to_date(runs, digits, entry_for(plain, plain, bits_for(digits)), 0, max_digits)
     }
   } by {
     number.bits_hold_key(digits)
@@ -137,43 +139,22 @@ proof fn marking_starts(runs: Runs, plain: Tables) {
   }
 }
 
-// Returns the number at which the run after this one starts.
-spec fn next_number(runs: Runs, run: Int) -> [u8] {
+// Returns the number at which a run starts.
+spec fn number_at(runs: Runs, run: Int) -> [u8] {
   opaque
 
-  require runs.are_needed(), 0 <= run < runs.starts.size - 1
-  claim is_number(result) and key_for(result) == runs.starts[run + 1]
+  require runs.are_needed(), 0 <= run < runs.starts.size
+  claim is_number(result) and key_for(result) == runs.starts[run]
+  claim result == number.digits_for(runs.starts[run], max_digits)
 
-  number.digits_for(runs.starts[run + 1], max_digits)
-}
-
-proof fn span_is_node(digits: [u8]) {
-  require is_number(digits)
-
-  bits = key_bits - length_for(digits)
-  claim 0 <= bits <= key_bits and keys_under(digits) == keys_in(bits)
-  claim 0 <= key_for(digits) < number.key_count and nodes.is_edge(key_for(digits), bits)
-
-  number.key_fits(digits)
-}
-
-proof fn cuts_key_short(digits: [u8], size: Int) {
-  require is_number(digits), 0 <= size <= digits.size
-
-  bits = key_bits - length_for(digits[..size])
-  claim 0 <= bits <= key_bits and key_for(digits) >> bits << bits == key_for(digits[..size])
-
-  span_is_node(digits)
-  span_is_node(digits[..size])
-  number.span_has_its_numbers(digits[..size], digits)
-  nodes.node_by_masks(key_for(digits), bits)
+  number.digits_for(runs.starts[run], max_digits)
 }
 
 proof fn stems_in_run(runs: Runs, run: Int, digits: [u8]) {
   require are_runs(runs.starts, runs.answers), runs.are_needed(), 0 <= run < runs.starts.size - 1
   require is_number(digits)
 
-  next = next_number(runs, run)
+  next = number_at(runs, run + 1)
   claim if runs.starts[run] <= key_for(digits) < runs.starts[run + 1] {
     runs.answer_at(key_for(digits)) == runs.answers[run]
       and is_stem(runs, digits) == (digits.size < next.size and digits == next[..digits.size])
@@ -185,11 +166,27 @@ proof fn stems_in_run(runs: Runs, run: Int, digits: [u8]) {
   }
 }
 
+proof fn enters_run(runs: Runs, plain: Tables, tables: Tables, run: Int) {
+  require are_built(runs, plain), 0 <= run < runs.starts.size - 1
+  require has_marked(runs, plain, tables, run, max_digits)
+
+  size = number_at(runs, run + 1).size
+  claim has_marked(runs, plain, tables, run, size)
+
+  prove every digits: List<u8> {
+    if is_number(digits) {
+      is_up_to_date(runs, digits, entry_for(plain, tables, bits_for(digits)), run, size)
+    }
+  } by {
+    stems_in_run(runs, run, digits)
+  }
+}
+
 proof fn can_mark(runs: Runs, plain: Tables, tables: Tables, run: Int, size: Int) {
   require are_built(runs, plain), 0 <= run < runs.starts.size - 1
-  require has_marked(runs, plain, tables, run, size), 0 <= size < next_number(runs, run).size
+  require has_marked(runs, plain, tables, run, size + 1), 0 <= size < number_at(runs, run + 1).size
 
-  stem = next_number(runs, run)[..size]
+  stem = number_at(runs, run + 1)[..size]
   claim has_answer(tables, bits_for(stem))
   claim bits_for(stem) >> 4 == key_for(stem) and digit_count(bits_for(stem)) == size
 
@@ -205,7 +202,7 @@ proof fn slot_is_under_stem(runs: Runs, plain: Tables, stem: [u8], digits: [u8])
   claim if is_stem(runs, stem) { stem.is_prefix_of(digits) }
 
   if is_stem(runs, stem) {
-    span_is_node(stem)
+    number.span_is_node(stem)
     (key, bits) = (key_for(stem), number.Depth(key_bits - length_for(stem)))
     number.bits_hold_key(stem)
     prove costs.is_mixed(runs.starts[1..], nodes.node_of(bits_for(stem) >> 4, bits), bits)
@@ -223,58 +220,69 @@ proof fn marks_only_stem(
   digits: [u8],
 ) {
   require are_built(runs, plain), 0 <= run < runs.starts.size - 1, has_same_shape(plain, before)
-  require reach_of(runs.answers[run]) <= size < next_number(runs, run).size, is_number(digits)
+  require reach_of(runs.answers[run]) <= size < number_at(runs, run + 1).size, is_number(digits)
 
-  stem = next_number(runs, run)[..size]
+  stem = number_at(runs, run + 1)[..size]
 
-  require key_for(stem) >= runs.starts[run], is_raised(before, after, bits_for(stem))
-  require is_up_to_date(runs, digits, entry_for(plain, before, bits_for(digits)), run, size)
+  require key_for(stem) >= runs.starts[run], has_new_reach(before, after, bits_for(stem), size + 1)
+  require is_up_to_date(runs, digits, entry_for(plain, before, bits_for(digits)), run, size + 1)
 
-  claim is_up_to_date(runs, digits, entry_for(plain, after, bits_for(digits)), run, size + 1)
+  claim is_up_to_date(runs, digits, entry_for(plain, after, bits_for(digits)), run, size)
 
-  number.span_has_its_numbers(stem, next_number(runs, run))
-  number.keys_differ(stem, next_number(runs, run))
+  number.span_has_its_numbers(stem, number_at(runs, run + 1))
+  number.keys_differ(stem, number_at(runs, run + 1))
   prove key_for(stem) < runs.starts[run + 1]
   stems_in_run(runs, run, stem)
+  stems_in_run(runs, run, digits)
   number.bits_hold_key(digits)
   looks_up_alike(runs, plain, before, bits_for(stem))
   looks_up_alike(runs, plain, before, bits_for(digits))
   if plain.position_of(bits_for(stem)) == plain.position_of(bits_for(digits)) {
+    // Two stems can't share a slot, since each would start with the other.
     slot_is_under_stem(runs, plain, stem, digits)
+    slot_is_under_stem(runs, plain, digits, stem)
   }
 }
 
 proof fn marks_stem(runs: Runs, plain: Tables, before: Tables, after: Tables, run: Int, size: Int) {
   require are_built(runs, plain), 0 <= run < runs.starts.size - 1
-  require has_marked(runs, plain, before, run, size)
-  require reach_of(runs.answers[run]) <= size < next_number(runs, run).size
+  require has_marked(runs, plain, before, run, size + 1)
+  require reach_of(runs.answers[run]) <= size < number_at(runs, run + 1).size
 
-  stem = next_number(runs, run)[..size]
+  stem = number_at(runs, run + 1)[..size]
 
-  require key_for(stem) >= runs.starts[run], is_raised(before, after, bits_for(stem))
+  require key_for(stem) >= runs.starts[run], has_new_reach(before, after, bits_for(stem), size + 1)
 
-  claim has_marked(runs, plain, after, run, size + 1)
+  claim has_marked(runs, plain, after, run, size)
 
   prove every digits: List<u8> {
     if is_number(digits) {
-      is_up_to_date(runs, digits, entry_for(plain, after, bits_for(digits)), run, size + 1)
+      is_up_to_date(runs, digits, entry_for(plain, after, bits_for(digits)), run, size)
     }
   } by {
     marks_only_stem(runs, plain, before, after, run, size, digits)
   }
 }
 
+// Only the stems that are in the run and out of its reach need a mark, so the pass skips the rest.
 proof fn finishes_run(runs: Runs, plain: Tables, tables: Tables, run: Int, size: Int) {
   require are_built(runs, plain), 0 <= run < runs.starts.size - 1
   require has_marked(runs, plain, tables, run, size)
-  require size == next_number(runs, run).size or reach_of(runs.answers[run]) == max_digits
-  claim has_marked(runs, plain, tables, run + 1, 0)
+
+  next = number_at(runs, run + 1)
+
+  require size <= reach_of(runs.answers[run])
+    or (size <= next.size and key_for(next[..size - 1]) < runs.starts[run])
+
+  claim has_marked(runs, plain, tables, run + 1, max_digits)
 
   prove every digits: List<u8> {
     if is_number(digits) {
-      is_up_to_date(runs, digits, entry_for(plain, tables, bits_for(digits)), run + 1, 0)
+      is_up_to_date(runs, digits, entry_for(plain, tables, bits_for(digits)), run + 1, max_digits)
     }
   } by {
     stems_in_run(runs, run, digits)
+    number.key_fits(digits)
+    if 0 < size <= next.size { number.span_has_its_numbers(digits, next[..size - 1]) }
   }
 }
