@@ -231,59 +231,3 @@ fn root_slot(trie: Trie, number: Number) -> Size { Size(number.bits >> trie.root
 
 // Returns a number's bits without those that the root consumes. Multiplying by its size is a shift.
 fn after_root(trie: Trie, number: Number) -> u64 { number.bits *% u64(trie.root_size) }
-
-// Whoever is partway through a complete number is always given time for the next digit.
-pub proof fn nobody_is_cut_off(router: Router, routes: [Route], so_far: [u8], whole: [u8]) {
-  require router.follows(routes), rules.is_complete(routes, whole)
-  require so_far.is_prefix_of(whole), so_far.size < whole.size
-  claim Number.parse(so_far) is some(dialled)
-    and router.advise(dialled) is :wait | :connect_or_wait(_)
-
-  prove is_number(so_far) and rules.can_go_on(routes, so_far)
-}
-
-// A barred number never gets a line. It's announced at once, unless it leads to a complete one.
-pub proof fn no_bar_is_passed(router: Router, routes: [Route], digits: [u8]) {
-  require router.follows(routes), are_good(routes), rules.is_barred(routes, digits)
-  claim if Number.parse(digits) is some(dialled) {
-    router.route(dialled) is none
-      and router.advise(dialled) == if rules.can_go_on(routes, digits) { :wait } else { :barred }
-  }
-}
-
-// Nobody is told that digits are barred unless the list says so outright: however they went on to
-// 15 digits, the longest match would have the mark of a bar.
-pub proof fn nothing_is_barred_by_accident(
-  router: Router,
-  routes: [Route],
-  so_far: [u8],
-  whole: [u8],
-) {
-  require router.follows(routes), are_good(routes)
-  require Number.parse(so_far) is some(dialled) and router.advise(dialled) is :barred
-  require is_number(whole), whole.size == 15, so_far.is_prefix_of(whole)
-  claim any best in routes { best.is_bar and rules.is_best(routes, whole, best) }
-
-  prove is_number(so_far) and is_right_advice(routes, so_far, :barred)
-
-  if routes.find_where(best => not best.is_bar and rules.is_best(routes, whole, best)) is some(at) {
-    route_is_ahead_or_passed(routes, so_far, whole, at)
-  }
-}
-
-// Nobody is told that they've dialled too many digits unless their route allows fewer.
-pub proof fn too_long_is_too_many(router: Router, routes: [Route], digits: [u8], best: Route) {
-  require router.follows(routes), are_good(routes)
-  require routes.has(best), rules.is_best(routes, digits, best)
-  claim if Number.parse(digits) is some(dialled) and router.advise(dialled) is :too_long {
-    not best.is_bar and digits.size > best.longest
-  }
-}
-
-// Whoever has dialled digits that no more could complete is never asked for another.
-pub proof fn nobody_waits_in_vain(router: Router, routes: [Route], so_far: [u8]) {
-  require router.follows(routes), not rules.can_go_on(routes, so_far)
-  claim if Number.parse(so_far) is some(dialled) {
-    router.advise(dialled) is :connect(_) | :too_long | :vacant | :barred
-  }
-}

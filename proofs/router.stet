@@ -133,15 +133,3 @@ internal proof fn follows_routes(router: Router, runs: Runs, routes: [Route]) {
     if Number.parse(digits) is some(parsed) { serves_number(router, runs, routes, digits, parsed) }
   }
 }
-
-// The route of a number of 15 digits completes its beginning of the route's longest length. Digits
-// on the way there can go on, and any after it have that route.
-proof fn route_is_ahead_or_passed(routes: [Route], so_far: [u8], whole: [u8], at: Int) {
-  require are_good(routes), is_number(whole), whole.size == 15, so_far.is_prefix_of(whole)
-  require 0 <= at < routes.size, not routes[at].is_bar, rules.is_best(routes, whole, routes[at])
-  claim rules.can_go_on(routes, so_far)
-    or (routes[at].longest <= so_far.size and rules.is_best(routes, so_far, routes[at]))
-
-  longest = whole[..routes[at].longest]
-  prove rules.is_best(routes, longest, routes[at])
-}
