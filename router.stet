@@ -1,4 +1,5 @@
-// Looks numbers up in the finished tables.
+// Looks numbers up in the finished tables. What callers are promised about the answers is in
+// proved.stet.
 
 import ./layout { Entry, Line, entry_bytes, is_answer, is_child, line_of, next_position }
 import ./lengths
@@ -8,7 +9,7 @@ import ./runs { Route, Runs, are_runs, gives_longest_match }
 import ./stems
 import ./trie { Slots, Trie }
 
-part proofs/router
+part proofs/lookups, proofs/advice
 
 // `route_all` works on this many numbers at once, which is as many as a byte can tell apart.
 const block_size = 256
@@ -18,12 +19,25 @@ pub type Router { internal trie: Trie }
 
 // What an exchange should do with the digits that it has so far.
 pub type Advice =
-  | connect(Line)          // They're complete, and no longer number that starts with them is.
-  | connect_or_wait(Line)  // They're complete, and so is some longer number. Run the timer.
-  | wait                   // They aren't complete, but some longer number is.
-  | too_long               // No number that starts with them is complete, and they're too many.
-  | vacant                 // No number that starts with them is complete, and no prefix matches.
-  | barred                 // No number that starts with them is complete, and bars are why.
+  // They're complete, and no longer number that starts with them is.
+  | connect(Line)
+
+  // They're complete, and so is some longer number. Run the timer.
+  | connect_or_wait(Line)
+
+  // They aren't complete, but some longer number is.
+  | wait
+
+  // No number that starts with them is complete, and they have more digits than the route of their
+  // longest matching prefix allows.
+  | too_long
+
+  // No number that starts with them is complete, and no prefix matches.
+  | vacant
+
+  // No number that starts with them is complete. Either their longest matching prefix is a bar's,
+  // or they're too short for their route and every way to go on leads into a bar.
+  | barred
 
 // Returns the line that the tables have for a number.
 internal spec fn line_in(trie: Trie, number: Number) -> Line? {
