@@ -213,7 +213,7 @@ words, and is the file to read to see that they mean what they should.
   `must not panic`, so `stet add` checks that again, and a program that imports it can say so too.
 
 On the way, `layout.places` is proved to align the tables, and to fill their space with no gap or
-overlap. The longer arguments are in proofs/, least.stet and lengths.stet.
+overlap. The longer arguments are in proofs/, least.stet and going_on.stet.
 
 Where the proofs stop:
 - A read is a call of `Slots.read`. Only trie.stet can see a router's entries, so code elsewhere

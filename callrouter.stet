@@ -11,6 +11,7 @@
 pub module
 must not panic
 
+import ./going_on
 import ./layout { entry_bytes }
 import ./least
 import ./number
@@ -21,7 +22,6 @@ import ./stems
 import ./strides
 import ./tables
 import ./trie { Trie }
-import ./lengths
 
 // A number of up to 15 digits. Make one with `Number.parse`.
 pub type Number = number.Number
@@ -114,7 +114,7 @@ pub fn plan(routes: [Route]) -> Plan fails BadRoutes {
   flat = runs.flatten(routes)
   chosen = strides.choose(flat.starts[1..])
   proof least.plan_is_least(routes, flat, chosen)
-  proof lengths.only_bars_block(routes, flat)
+  proof going_on.only_bars_block(routes, flat)
   Plan { runs: flat, strides: chosen }
 }
 

@@ -1,8 +1,8 @@
 // Looks numbers up in the finished tables. What callers are promised about the answers is in
 // proved.stet.
 
+import ./going_on
 import ./layout { Entry, Line, entry_bytes, is_answer, is_child, line_of, next_position }
-import ./lengths
 import ./number { Length, Number, bits_for, is_number }
 import ./rules { are_good, is_longest_match, is_right_advice }
 import ./runs { Route, Runs, are_runs, gives_longest_match }

@@ -34,7 +34,7 @@ internal spec fn key_at(cuts: [Int], list: [Table], stride: Stride, slot: Int) -
 
 // Whether a table is for a mixed node, and names the slot for that node. One on the last level has
 // to reach all of its cuts.
-internal spec fn is_sound(
+internal spec fn fits_its_slot(
   cuts: [Int],
   tables: [List<Table>],
   root: Int,
@@ -92,13 +92,13 @@ internal spec fn has_children(
   }
 }
 
-internal spec fn are_sound(cuts: [Int], tables: [List<Table>], root: Int) -> Bool {
+internal spec fn fit_their_slots(cuts: [Int], tables: [List<Table>], root: Int) -> Bool {
   tables.size == max_stride + 1 and every stride, list in tables {
-    every table in list { is_sound(cuts, tables, root, stride, table) }
+    every table in list { fits_its_slot(cuts, tables, root, stride, table) }
   }
 }
 
-internal spec fn is_complete(
+internal spec fn has_all_children(
   cuts: [Int],
   tables: [List<Table>],
   stride: Stride,
@@ -117,18 +117,18 @@ internal spec fn is_complete(
   )
 }
 
-internal spec fn middles_are_complete(cuts: [Int], tables: [List<Table>], root: Int) -> Bool {
+internal spec fn middles_have_children(cuts: [Int], tables: [List<Table>], root: Int) -> Bool {
   tables.size == max_stride + 1 and every stride in 1..max_stride + 1 {
     every i, table in tables[stride] {
-      if table.depth == root { is_complete(cuts, tables, stride, i, table) }
+      if table.depth == root { has_all_children(cuts, tables, stride, i, table) }
     }
   }
 }
 
 // Whether there's a table for each mixed slot, and for no other.
 internal spec fn are_surveyed(cuts: [Int], tables: [List<Table>], root: Int) -> Bool {
-  are_sound(cuts, tables, root)
-    and middles_are_complete(cuts, tables, root)
+  fit_their_slots(cuts, tables, root)
+    and middles_have_children(cuts, tables, root)
     and has_children(cuts, cuts.size, tables, 0, 0, 0, key_bits, key_bits - root)
 }
 

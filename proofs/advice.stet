@@ -36,7 +36,7 @@ proof fn serves_number(router: Router, runs: Runs, routes: [Route], digits: [u8]
   plain = runs.answer_at(number.key_for(digits))
   entry = router.trie.look_up(dialled.bits) else 0
   reach_is_ignored(entry, plain)
-  lengths.runs_say_more(routes, runs, digits)
+  going_on.runs_say_more(routes, runs, digits)
   gives_advice(routes, digits, dialled.size(), entry, plain)
 }
 

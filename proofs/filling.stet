@@ -25,7 +25,8 @@ spec fn is_laid_out(runs: Runs, tables: [List<Table>], places: Places) -> Bool {
 }
 
 proof fn can_fill(runs: Runs, tables: [List<Table>], places: Places, counts: [Int], root: Int) {
-  require are_runs(runs.starts, runs.answers), survey.are_sound(runs.starts[1..], tables, root)
+  require are_runs(runs.starts, runs.answers),
+    survey.fit_their_slots(runs.starts[1..], tables, root)
   require counts == tables.map(list => list.size), layout.are_placed(places, counts)
   claim is_laid_out(runs, tables, places)
 }

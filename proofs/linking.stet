@@ -88,7 +88,7 @@ proof fn parent_is_inside(
   table: Table,
 ) {
   require is_laid_out(runs, tables, places), runs.starts.size > 0
-  require survey.is_sound(runs.starts[1..], tables, root, stride, table)
+  require survey.fits_its_slot(runs.starts[1..], tables, root, stride, table)
   claim stride >= 1 and table.parent_stride <= max_stride
   claim if table.parent_stride == 0 {
     table.parent_slot < 1 << root
@@ -102,7 +102,7 @@ proof fn parent_is_inside(
 
 proof fn parents_are_inside(runs: Runs, tables: [List<Table>], places: Places, root: Depth) {
   require is_laid_out(runs, tables, places), runs.starts.size > 0
-  require survey.are_sound(runs.starts[1..], tables, root)
+  require survey.fit_their_slots(runs.starts[1..], tables, root)
   claim can_link(tables, places, 1 << root, (1 << root) + places[0])
 
   prove every stride, list in tables {
@@ -305,7 +305,7 @@ proof fn reads_table(work: Work, key: Key, stride: Stride, i: Int) {
   claim if layout.is_answer(work.built.entries[position]) { work.ends_at(key, position) }
 
   cuts_rise(work.runs)
-  prove survey.is_sound(cuts, work.tables, work.root, stride, table)
+  prove survey.fits_its_slot(cuts, work.tables, work.root, stride, table)
   stride_has_room(work.runs, work.tables, work.places, stride)
   nodes.key_is_in_its_node(key, table.bits())
   nodes.key_has_slot(node, stride, slot_bits, key)
@@ -363,7 +363,7 @@ proof fn follows_link(work: Work, key: Key, stride: Stride, i: Int, slot: Int) {
   claim table.depth == work.root and work.leads_on(key, position, work.root + stride)
 
   child = work.tables[layout.stride_of(entry)][work.index_of(position, entry)]
-  prove survey.is_sound(cuts, work.tables, work.root, layout.stride_of(entry), child)
+  prove survey.fits_its_slot(cuts, work.tables, work.root, layout.stride_of(entry), child)
   parent_is_inside(work.runs, work.tables, work.places, work.root, layout.stride_of(entry), child)
   survey.key_in_table(cuts, work.tables[stride], stride, i, slot)
 }
@@ -386,7 +386,7 @@ proof fn reads_root(work: Work, key: Key) {
     slot_has_one_answer(work.runs, key, bits)
   } else {
     child = work.tables[layout.stride_of(entry)][work.index_of(slot, entry)]
-    prove survey.is_sound(work.cuts(), work.tables, work.root, layout.stride_of(entry), child)
+    prove survey.fits_its_slot(work.cuts(), work.tables, work.root, layout.stride_of(entry), child)
     parent_is_inside(work.runs, work.tables, work.places, work.root, layout.stride_of(entry), child)
     node = child.node(work.cuts())
     nodes.key_has_slot(0, work.root, bits, node)

@@ -17,7 +17,7 @@ spec fn is_pushed(before: [List<Table>], after: [List<Table>], stride: Int, tabl
     and every other in 0..max_stride + 1 { other == stride or after[other] == before[other] }
 }
 
-proof fn stays_sound(
+proof fn still_fits_slot(
   cuts: [Int],
   before: [List<Table>],
   after: [List<Table>],
@@ -25,8 +25,8 @@ proof fn stays_sound(
   stride: Int,
   table: Table,
 ) {
-  require extends(before, after), is_sound(cuts, before, root, stride, table)
-  claim is_sound(cuts, after, root, stride, table)
+  require extends(before, after), fits_its_slot(cuts, before, root, stride, table)
+  claim fits_its_slot(cuts, after, root, stride, table)
 }
 
 proof fn keeps_children(
@@ -69,16 +69,16 @@ proof fn adds_table(
   stride: Int,
   table: Table,
 ) {
-  require is_pushed(before, after, stride, table), are_sound(cuts, before, root)
-  require is_sound(cuts, before, root, stride, table)
-  claim extends(before, after) and are_sound(cuts, after, root)
+  require is_pushed(before, after, stride, table), fit_their_slots(cuts, before, root)
+  require fits_its_slot(cuts, before, root, stride, table)
+  claim extends(before, after) and fit_their_slots(cuts, after, root)
   claim space_of(after) == space_of(before) + keys_in(stride)
   claim has_child(after, table.parent_stride, table.parent_slot)
 
   prove every other, list in after {
-    every listed in list { is_sound(cuts, after, root, other, listed) }
+    every listed in list { fits_its_slot(cuts, after, root, other, listed) }
   } by {
-    stays_sound(cuts, before, after, root, other, listed)
+    still_fits_slot(cuts, before, after, root, other, listed)
   }
 
   counts_one_more(before.map(list => list.size), after.map(list => list.size), stride, 1)
@@ -107,8 +107,8 @@ spec fn has_surveyed(
     and is_at(cuts, at, edge, bits)
     and done == middle_strides(cuts, edge, bits).size
     and space_of(tables) == middles(cuts, edge, bits)
-    and are_sound(cuts, tables, strides.root)
-    and middles_are_complete(cuts, tables, strides.root)
+    and fit_their_slots(cuts, tables, strides.root)
+    and middles_have_children(cuts, tables, strides.root)
     and has_children(cuts, at, tables, 0, 0, 0, key_bits, bits)
 }
 
@@ -190,14 +190,14 @@ proof fn finds_middle(
   (node, stride) = (node_of(cuts[at], bits), strides.middle[done])
   claim cuts.size <= max_entries and cuts[at] >> bits == slot_of(0, cuts[at], bits) < max_entries
   claim 1 <= stride <= min(bits, max_stride) and costs.starts_inside(cuts, at, node, bits)
-  claim are_sound(cuts, tables, strides.root)
+  claim fit_their_slots(cuts, tables, strides.root)
   claim middle_strides(cuts, node + keys_in(bits), bits).size == done + 1
   claim space_of(tables) + costs.split_cost(cuts, node, bits, stride)
     == middles(cuts, node + keys_in(bits), bits)
     <= max_entries
   claim every table: Table {
     if is_middle_for(cuts, strides.root, at, table) {
-      is_sound(cuts, tables, strides.root, stride, table)
+      fits_its_slot(cuts, tables, strides.root, stride, table)
     }
   }
 
@@ -243,7 +243,7 @@ spec fn Parent.was_added(self, cuts: [Int]) -> Bool {
     and @slot_bits() >= 0
     and costs.starts_inside(cuts, @first_cut, @node, @bits())
     and @node == costs.node_at(cuts, @first_cut, @bits())
-    and are_sound(cuts, @tables, @root)
+    and fit_their_slots(cuts, @tables, @root)
     and @index() >= 0
     and is_middle_for(cuts, @root, @first_cut, @tables[@stride][@index()])
     and @space_until(cuts, @end()) <= max_entries
@@ -252,7 +252,7 @@ spec fn Parent.was_added(self, cuts: [Int]) -> Bool {
 // Whether the lists have gained its children for the first `done` cuts, and no other parent.
 spec fn Parent.has_gained(self, cuts: [Int], tables: [List<Table>], done: Int) -> Bool {
   extends(@tables, tables)
-    and are_sound(cuts, tables, @root)
+    and fit_their_slots(cuts, tables, @root)
     and has_children(cuts, done, tables, @stride, @index() << @stride, @node, @bits(), @slot_bits())
     and every stride in 0..max_stride + 1 {
       every i in @tables[stride].size..tables[stride].size { tables[stride][i].depth != @root }
@@ -395,7 +395,7 @@ proof fn adds_leaf(
   starts_slot(cuts, parent, before, first, edge)
   finds_leaf(cuts, parent, before, first, end, edge)
   prove parent.was_added(cuts) and parent.has_gained(cuts, before, first)
-  prove is_sound(cuts, before, parent.root, stride, table) by {
+  prove fits_its_slot(cuts, before, parent.root, stride, table) by {
     key_in_table(cuts, before[parent.stride], parent.stride, parent.index(), slot)
     costs.height_is_enough(cuts, node, bits)
   }
@@ -489,7 +489,7 @@ proof fn finishes_middle(
   gains_child(cuts, first, end, after, 0, 0, 0, key_bits, bits)
   prove every other in 1..max_stride + 1 {
     every i, listed in after[other] {
-      if listed.depth == root { is_complete(cuts, after, other, i, listed) }
+      if listed.depth == root { has_all_children(cuts, after, other, i, listed) }
     }
   } by {
     if i < before[other].size {
