@@ -98,7 +98,7 @@ pub spec fn planned_bytes(routes: [Route]) -> Int {
 
 // The shape of a trie whose tables haven't been allocated yet.
 pub type Plan { runs: runs.Runs, strides: strides.Strides }
-  claim runs.are_runs(@runs.starts, @runs.answers) and @runs.are_needed()
+  claim @runs.are_sound()
   claim stems.only_bars_block(@runs)
   claim @strides.are_best(@runs.starts[1..]) and 0 <= @strides.entries <= number.key_count
 

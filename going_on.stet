@@ -102,8 +102,7 @@ proof fn bar_starts_between(runs: Runs, digits: [u8], open: Int, barred: Int) {
 }
 
 proof fn route_ahead_leads_on(routes: [Route], runs: Runs, digits: [u8], at: Int) {
-  require are_good(routes), runs.follow(routes), are_runs(runs.starts, runs.answers)
-  require is_number(digits), 0 <= at < routes.size
+  require runs.come_from(routes), is_number(digits), 0 <= at < routes.size
   require leads_to(digits, routes[at]), not routes[at].is_bar
   claim can_go_on(routes, digits) or has_bar_ahead(runs, digits, 0)
 
@@ -130,8 +129,7 @@ proof fn best_is_ahead(routes: [Route], digits: [u8], longer: [u8], a: Entry, b:
 
 // The first cut after a stem is the key of a longer number, with another answer.
 proof fn stem_leads_on(routes: [Route], runs: Runs, digits: [u8]) {
-  require are_good(routes), runs.follow(routes), are_runs(runs.starts, runs.answers)
-  require runs.are_needed(), is_number(digits), is_stem(runs, digits)
+  require runs.come_from(routes), is_number(digits), is_stem(runs, digits)
   claim can_go_on(routes, digits) or has_bar_ahead(runs, digits, 0)
 
   key = key_for(digits)
@@ -153,7 +151,7 @@ proof fn stem_leads_on(routes: [Route], runs: Runs, digits: [u8]) {
 }
 
 proof fn short_number_goes_on(routes: [Route], runs: Runs, digits: [u8]) {
-  require are_good(routes), runs.follow(routes), are_runs(runs.starts, runs.answers)
+  require runs.come_from(routes)
 
   answer = runs.answer_at(key_for(digits))
 
@@ -170,8 +168,7 @@ proof fn short_number_goes_on(routes: [Route], runs: Runs, digits: [u8]) {
 
 // Unless the digits are a stem, a number that starts with them has their answer.
 proof fn longer_is_in_reach(routes: [Route], runs: Runs, digits: [u8], longer: [u8]) {
-  require are_good(routes), runs.follow(routes), are_runs(runs.starts, runs.answers)
-  require is_number(digits), not is_stem(runs, digits)
+  require runs.come_from(routes), is_number(digits), not is_stem(runs, digits)
   require digits.is_prefix_of(longer), is_complete(routes, longer)
   claim longer.size <= reach_of(runs.answer_at(key_for(digits)))
 
@@ -182,8 +179,7 @@ proof fn longer_is_in_reach(routes: [Route], runs: Runs, digits: [u8], longer: [
 }
 
 proof fn number_is_foreseen(routes: [Route], runs: Runs, digits: [u8]) {
-  require are_good(routes), runs.follow(routes), are_runs(runs.starts, runs.answers)
-  require runs.are_needed(), is_number(digits)
+  require runs.come_from(routes), is_number(digits)
   claim stems.is_foreseen(runs, digits)
 
   answer = runs.answer_at(key_for(digits))
@@ -202,8 +198,7 @@ proof fn number_is_foreseen(routes: [Route], runs: Runs, digits: [u8]) {
 }
 
 internal proof fn only_bars_block(routes: [Route], runs: Runs) {
-  require are_good(routes), runs.follow(routes), are_runs(runs.starts, runs.answers)
-  require runs.are_needed()
+  require runs.come_from(routes)
   claim stems.only_bars_block(runs)
 
   prove every digits: List<u8> {

@@ -13,7 +13,7 @@ import ./runs { Route, Runs, answer_of_run, are_runs, gives_longest_match, is_ri
 import ./strides { Strides }
 
 internal proof fn plan_is_least(routes: [Route], runs: Runs, strides: Strides) {
-  require are_good(routes), runs.follow(routes), are_sound(runs), strides.are_best(runs.starts[1..])
+  require runs.come_from(routes), strides.are_best(runs.starts[1..])
   claim none_is_smaller(routes, 4 * strides.entries)
 
   prove every trie: AnyTrie {
@@ -23,8 +23,6 @@ internal proof fn plan_is_least(routes: [Route], runs: Runs, strides: Strides) {
     root_costs_enough(trie, runs, strides)
   }
 }
-
-spec fn are_sound(runs: Runs) -> Bool { are_runs(runs.starts, runs.answers) and runs.are_needed() }
 
 // Whether a part of a trie gives the numbers in its node the answers that the runs do.
 spec fn serves(trie: AnyTrie, runs: Runs, node: Int, depth: Depth) -> Bool {
@@ -63,7 +61,7 @@ proof fn agrees_with_runs(routes: [Route], runs: Runs, trie: AnyTrie) {
 
 // A mixed node's first key and its first cut both belong to numbers, and have different answers.
 proof fn answer_is_not_mixed(to: Verdict, runs: Runs, node: Key, depth: Depth) {
-  require are_sound(runs), is_edge(node, key_bits - depth), serves(:answer(to), runs, node, depth)
+  require runs.are_sound(), is_edge(node, key_bits - depth), serves(:answer(to), runs, node, depth)
   claim not is_mixed(runs.starts[1..], node, key_bits - depth)
 
   bits = key_bits - depth
@@ -155,7 +153,7 @@ spec fn could_resolve(
 }
 
 proof fn node_costs_enough(trie: AnyTrie, runs: Runs, node: Key, depth: Depth, reads: Int) {
-  require are_sound(runs)
+  require runs.are_sound()
 
   (cuts, bits) = (runs.starts[1..], key_bits - depth)
 
@@ -204,7 +202,7 @@ proof fn slots_cost_enough(
   reads: Int,
   count: Int,
 ) {
-  require are_sound(runs)
+  require runs.are_sound()
 
   (cuts, rest) = (runs.starts[1..], key_bits - depth - stride)
 
@@ -232,7 +230,7 @@ proof fn slots_cost_enough(
 }
 
 proof fn root_costs_enough(trie: AnyTrie, runs: Runs, strides: Strides) {
-  require are_sound(runs), strides.are_best(runs.starts[1..])
+  require runs.are_sound(), strides.are_best(runs.starts[1..])
   require trie.has_levels(3), serves(trie, runs, 0, 0)
   claim strides.entries <= trie.entries()
 

@@ -60,6 +60,14 @@ internal spec fn Runs.are_needed(self) -> Bool {
   every start in @starts { number.can_be_dialled(start, number.max_digits) }
 }
 
+// All that holds of `flatten`'s runs, whatever the routes were.
+internal spec fn Runs.are_sound(self) -> Bool { are_runs(@starts, @answers) and @are_needed() }
+
+// Whether these are the runs of a good list of routes.
+internal spec fn Runs.come_from(self, routes: [Route]) -> Bool {
+  are_good(routes) and @follow(routes) and @are_sound()
+}
+
 // A route whose prefix has been packed. It covers 2^size_bits keys.
 data Packed { start: Key, answer: Entry, size_bits: SizeBits }
 
@@ -80,8 +88,7 @@ const prefetch_distance = 16
 internal fn flatten(routes: [Route]) -> Runs fails BadRoutes {
   claim succeeds == are_good(routes)
   claim if fails problem { is_at_fault(routes, problem) }
-  claim if succeeds { are_runs(result.starts, result.answers) }
-  claim if succeeds { result.follow(routes) and result.are_needed() }
+  claim if succeeds { result.come_from(routes) }
   claim never panics
   claim terminates
 

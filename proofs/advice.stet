@@ -27,9 +27,8 @@ proof fn gives_advice(routes: [Route], digits: [u8], size: Length, entry: Entry,
 }
 
 proof fn serves_number(router: Router, runs: Runs, routes: [Route], digits: [u8], dialled: Number) {
-  require router.holds(runs), runs.follow(routes), is_number(digits)
+  require router.holds(runs), runs.come_from(routes), is_number(digits)
   require dialled.bits == bits_for(digits), dialled.size() == digits.size
-  require are_good(routes), are_runs(runs.starts, runs.answers), runs.are_needed()
   claim is_longest_match(routes, digits, line_in(router.trie, dialled))
   claim is_right_advice(routes, digits, advice_in(router.trie, dialled))
 
@@ -41,8 +40,7 @@ proof fn serves_number(router: Router, runs: Runs, routes: [Route], digits: [u8]
 }
 
 internal proof fn follows_routes(router: Router, runs: Runs, routes: [Route]) {
-  require router.holds(runs), runs.follow(routes)
-  require are_good(routes), are_runs(runs.starts, runs.answers), runs.are_needed()
+  require router.holds(runs), runs.come_from(routes)
   claim router.follows(routes)
 
   prove every digits: List<u8> {

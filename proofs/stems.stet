@@ -3,8 +3,7 @@
 part of stems
 
 internal spec fn are_built(runs: Runs, plain: Tables) -> Bool {
-  are_runs(runs.starts, runs.answers)
-    and runs.are_needed()
+  runs.are_sound()
     and (every bits: u64 { plain.look_up(bits) == runs.answer_at(bits >> 4) })
     and (runs.starts.size == 1 or (plain.entries.size > 0 and plain.keeps_apart(runs.starts[1..])))
 }
@@ -151,7 +150,7 @@ spec fn number_at(runs: Runs, run: Int) -> [u8] {
 }
 
 proof fn stems_in_run(runs: Runs, run: Int, digits: [u8]) {
-  require are_runs(runs.starts, runs.answers), runs.are_needed(), 0 <= run < runs.starts.size - 1
+  require runs.are_sound(), 0 <= run < runs.starts.size - 1
   require is_number(digits)
 
   next = number_at(runs, run + 1)
