@@ -6,9 +6,8 @@
 // decides.
 
 import ./layout { Entry, reach_of }
-import ./least
 import ./number { is_number, key_for, keys_under, max_digits }
-import ./rules { are_alike, are_good, can_go_on, is_best, is_complete }
+import ./rules { are_good, can_go_on, is_best, is_complete }
 import ./runs { Route, Runs, answer_of_run, are_runs, gives_longest_match }
 import ./stems { goes_on, has_bar_ahead, is_stem }
 import ./tables

@@ -4,12 +4,12 @@
 // numbers in it would need different answers. Where it holds a table, the recurrence has tried that
 // table's stride.
 
-import ./costs { height, is_clear, is_mixed, leaves, middle_cost, middles, table_size, trie_cost }
+import ./costs { height, is_clear, is_mixed, leaves, middles, table_size }
 import ./layout { Destination, Verdict }
 import ./nodes { is_edge, keys_in, slot_key }
-import ./number { Depth, Key, can_be_dialled, key_bits, key_count, max_digits }
+import ./number { Depth, Key, can_be_dialled, key_bits, max_digits }
 import ./rules { AnyTrie, are_good, is_verdict, none_is_smaller }
-import ./runs { Route, Runs, answer_of_run, are_runs, gives_longest_match, is_rising }
+import ./runs { Route, Runs, answer_of_run, is_rising }
 import ./strides { Strides }
 
 internal proof fn plan_is_least(routes: [Route], runs: Runs, strides: Strides) {

@@ -5,7 +5,7 @@ import ./going_on
 import ./layout { Entry, Line, entry_bytes, is_answer, is_child, line_of, next_position }
 import ./number { Length, Number, bits_for, is_number }
 import ./rules { are_good, is_longest_match, is_right_advice }
-import ./runs { Route, Runs, are_runs, gives_longest_match }
+import ./runs { Route, Runs, gives_longest_match }
 import ./stems
 import ./trie { Slots, Trie }
 

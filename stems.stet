@@ -18,12 +18,12 @@ import ./costs
 import ./layout {
   Entry, decode_reach, differ_only_in_reach, is_answer, is_child, next_position, reach_of,
 }
-import ./nodes { keys_in }
+import ./nodes
 import ./number {
   Beginning, Length, Number, bits_for, digit_count, is_number, key_bits, key_for, keys_under,
   length_for, max_digits,
 }
-import ./runs { Runs, answer_of_run, are_runs }
+import ./runs { Runs, answer_of_run }
 import ./tables { Tables, descend }
 
 part proofs/stems, proofs/dead_ends

@@ -4,7 +4,7 @@ import ./costs
 import ./layout { Entry, Places, Stride, max_stride }
 import ./nodes { is_edge, keys_in, slot_key }
 import ./number { Depth, Key, key_bits, key_count }
-import ./runs { Runs, answer_in, answer_of_run, answers_are_answers, are_runs, is_rising }
+import ./runs { Runs, answer_in, answers_are_answers, are_runs, is_rising }
 import ./strides { Strides }
 import ./survey { Table, key_at }
 
