@@ -263,6 +263,8 @@ internal inline fn beginnings_of(key: Key) -> Beginnings {
   while rest != 0 {
     invariant 0 <= count <= digits.size and rest == key_for(digits[count..])
     invariant length == length_for(digits[..count])
+
+    // Each digit that's been passed has its start recorded.
     invariant every size in 0..count { lengths[size] == length_for(digits[..size]) }
     decreases max_digits - count
 

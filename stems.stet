@@ -11,8 +11,8 @@
 // Without bars, every stem can be completed. With them, a stem may be a *dead end*, which leads to
 // no complete number. A second pass works back from each bar, and takes those stems' reach away.
 //
-// Both passes go through the runs, list the beginnings of a number at which one starts, and set the
-// reach of some of them.
+// Both passes take a number at which a run starts, go through its beginnings from the longest down,
+// and set the reach of some of them.
 
 import ./costs
 import ./layout {
@@ -91,14 +91,16 @@ fn raise_stems(runs: Runs, edit tables: Tables) {
     beginnings = number.beginnings_of(runs.starts[run + 1])
     proof enters_run(runs, plain, tables, run)
 
-    // The longest goes first, since once one is in an earlier run, or in reach, so are the rest.
+    // The longest goes first. Once one is in an earlier run, or within reach, so are the rest.
     for size in reverse 0..beginnings.count {
+      // The run's longer stems are marked.
       invariant has_marked(runs, plain, tables, run, size)
 
       stem = beginnings.of_size(size).number
       spec before = tables
       proof can_mark(runs, plain, tables, run, size)
       if stem.key() < runs.starts[run] or size < reach {
+        // No shorter beginning needs a mark.
         proof finishes_run(runs, plain, tables, run, size + 1)
         break
       }

@@ -294,8 +294,6 @@ proof fn appends_code(digits: [u8], digit: u8) {
   if digits.size > 0 {
     appends_code(digits[1..], digit)
     key_fits(digits[1..])
-    prove (digits + [digit])[1..] == digits[1..] + [digit]
-    prove key_for(digits[1..]) % 16 == 0
     shifts_sum(key_for(digits[1..]), code_key(digit), length_for(digits[1..]), digits[0])
   }
 }
@@ -318,6 +316,7 @@ proof fn appends_digit(digits: [u8], digit: u8) {
   claim key == key_for(digits + [digit]) < key_count
   claim digit_count(bits_for(digits)) == digits.size
 
+  // The code looks the digit up in a table, and `key_for` works it out.
   digit_is_coded(digit)
   bits_hold_key(digits)
   appends_code(digits, digit)

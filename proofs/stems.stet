@@ -281,7 +281,6 @@ proof fn finishes_run(runs: Runs, plain: Tables, tables: Tables, run: Int, size:
     }
   } by {
     stems_in_run(runs, run, digits)
-    number.key_fits(digits)
     if 0 < size <= next.size { number.span_has_its_numbers(digits, next[..size - 1]) }
   }
 }
