@@ -225,7 +225,8 @@ internal fn significant_bits(key: Key) -> Depth { key_bits - (key | key_count).t
 fn drop_digit(edit key: Key) -> Int {
   claim key == after_digit(old key) and result == code_length(first_digit(old key))
 
-  length = if key < 0b011 << (key_bits - 3) { 4 } else { 3 }
+  // The codes that start below 011 have a fourth bit. A branch on that couldn't be predicted.
+  length = 3 + Int(key < 0b011 << (key_bits - 3))
   key = (key & ((key_count >> length) - 1)) << length
   length
 }
